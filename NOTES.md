@@ -1,0 +1,26 @@
+# Notes
+
+## Open questions
+- **Can the person at the top be moved?** Not today. Every move gives someone a new manager, so the top stays the top.
+- **Does a team go with its manager?** Yes. Their reports keep the same manager, so they get no conversation of their own.
+- **May a planner confirm for an absent manager?** No. The planner takes the move back and assigns it to someone else.
+- **What if a planner is being moved?** Every planner sees the whole plan, including a move of their own.
+
+## Rules that always hold
+
+| Who | Sees | Does |
+|-|-|-|
+| Someone whose address isn't on the chart | Nothing | Nothing |
+| An employee | The chart, its head counts, and the confirmed moves | Nothing |
+| A manager | The same, and the moves that were sent to them to deliver | Confirms those conversations |
+| A planner | Everything | Keeps the chart, drafts and sends moves, and looks after accounts |
+
+1. Until a move is confirmed, only planners and its assigned manager can tell that it exists. No head count, id or refusal gives it away.
+2. The chart is always one tree: one person is at the top, and everyone else's line leads there with no loop. That's so even when two managers confirm at once.
+3. A move reaches the chart only when its assigned manager confirms it, and just as that manager saw it.
+4. Nobody is assigned their own move, so nobody learns of it from a screen.
+5. Apart from confirming a move, only a planner changes the chart or the plan.
+6. An announcement is never changed or taken back. To undo a move, draft another.
+7. An account has the address that its owner confirmed, and nobody can change it.
+
+## Other rules
