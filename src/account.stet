@@ -3,17 +3,17 @@ import calls
 import server/backend { Password, Session, User }
 import ../share/joining { anyone_may_join }
 import ./account_mail
-import ./roles { Role }
-import ./state { database, State }
+import ./roles
+import ./state { Account, database, State }
 
 pub type UserName = state.Name
 
-pub fn name_of(db: State, user_id: Str) -> Text { db.names.get(user_id) else "" }
+pub data Me { name: Text, email: Text, is_planner: Bool }
 
-export query my_name(user: User, db: State) -> Text { name_of(db, user.id) }
-
-export query is_staff(user: User) -> Bool { user.role >= Role.staff.rank() }
-export query is_admin(user: User) -> Bool { user.role >= Role.admin.rank() }
+export query me(user: User, db: State) -> Me {
+  account = db.accounts.get(user.id) else panic("every way of joining saves an account")
+  Me { name: account.name, email: account.email, is_planner: roles.is_planner(user.role) }
+}
 
 // The page calls this twice: the first call mails a code, and the second brings it. Without that, a
 // stranger could take someone's address, and be given their records by staff who go by it. The
@@ -31,7 +31,7 @@ export mutation join(
   if not anyone_may_join { fail calls.forbidden("You need an invitation to join.") }
   account_mail.check_can_send()
   backend.sign_up_with_code(edit session, email, password, code, database, (draft, user) => {
-    draft.state.names.insert(user.id, name)
+    draft.state.accounts.insert(user.id, Account(name, user.name))
   })
 }
 

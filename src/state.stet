@@ -11,6 +11,13 @@ pub type Name = Text
 
 pub type Label = Text where it.char_count() <= 100, "Keep this to 100 characters."
 
+// `email` is the address that they sign in with, in lower case.
+pub data Account { name: Name, email: Text }
+
+pub fn Account.new(name: Name, email: Str) -> Account {
+  Account { name, email: email.lower_ascii() }
+}
+
 pub type EmployeeId = Int
 
 // `team` names the team that they lead, if it has a name. Whoever signs in with `email` is them.
@@ -20,7 +27,7 @@ pub data Profile { name: Name, title: Label = "", team: Label = "", email: Email
 pub data Employee { profile: Profile, boss: EmployeeId? }
 
 pub type State {
-  pub names: store.Table<Text, Name> = store.Table(),  // by account id
+  pub accounts: store.Table<Text, Account> = store.Table(),  // by account id
   pub employees: store.Table<EmployeeId, Employee> = store.Table(),
 }
 
@@ -33,25 +40,32 @@ pub const store_options: saved_state.Options = saved_state.Options {
   members: members.Options {
     token_transport: :cookie,
     names: :confirmed_emails,
-    // So that an admin who leaves can be removed by another.
-    top_role: Role.admin.rank(),
+    // So that a planner who leaves can be removed by another.
+    top_role: Role.planner.rank(),
   },
 }
 
 pub State is saved_state.Stored {
   keeps_members = true
   keeps_jobs = true
-  staff_role = Role.staff.rank()  // The lowest rank for an export that takes `Staff`.
+  staff_role = Role.planner.rank()  // The lowest rank for an export that takes `Staff`.
 
   // This runs after every change. If a rule is broken, nothing is saved.
   fn rules(before: State, after: State, edit tx: saved_state.Tx) {
-    State { names, employees } = after
-    is_staff = tx.role >= Role.staff.rank()
+    State { accounts, employees } = after
+    is_planner = roles.is_planner(tx.role)
 
-    only_own_name = names.all_changes(before.names, (member_id, _, _) => member_id == tx.user_id)
-    tx.guard_rule("only staff can set someone else's name", only_own_name or is_staff)
+    // An address decides whose conversations an account sees.
+    addresses_are_true = accounts.all_changes(before.accounts, (id, _, account) => {
+      account is none or account?.email == tx.members.get(id)?.name.lower_ascii()
+    })
+
+    tx.guard_rule("an account has the address that it signs in with", addresses_are_true)
+
+    only_own_account = accounts.all_changes(before.accounts, (id, _, _) => id == tx.user_id)
+    tx.guard_rule("only a planner changes someone else's account", only_own_account or is_planner)
 
     chart_is_same = employees.all_changes(before.employees, (_, _, _) => false)
-    tx.guard_rule("only staff change the chart", chart_is_same or is_staff)
+    tx.guard_rule("only a planner changes the chart", chart_is_same or is_planner)
   }
 }

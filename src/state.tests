@@ -2,21 +2,26 @@
 // one were weakened.
 
 fn is_allowed(user_id: Str, role: Int = 0, make_edit: fn(edit State)) -> Bool {
-  before = State {}
+  var before = State {}
+  before.accounts.put("ann", Account("Ann", "ann@example.com"))
   var after = copy before, tx = saved_state.fake_tx(user_id, Moment.epoch(), role)
   make_edit(edit after)
   saved_state.run_rules(before, after, edit tx)
   tx.broken_rule is none
 }
 
-test "only staff can set someone else's name" {
-  expect is_allowed("ann", current => current.names.put("ann", "Ann"))
-  expect not is_allowed("bo", current => current.names.put("ann", "Ann"))
-  expect is_allowed("bo", Role.staff.rank(), current => current.names.put("ann", "Ann"))
+test "nobody can give an account an address that it doesn't sign in with" {
+  forged = Account("Ann", "the-boss@example.com")
+  expect not is_allowed("ann", each(0, Role.planner.rank()), db => db.accounts.put("ann", forged))
 }
 
-test "only staff change the chart" {
+test "only a planner changes someone else's account" {
+  expect not is_allowed("bo", db => db.accounts.remove("ann"))
+  expect is_allowed("bo", Role.planner.rank(), db => db.accounts.remove("ann"))
+}
+
+test "only a planner changes the chart" {
   ann = Employee { profile: Profile { name: "Ann" }, boss: none }
   expect not is_allowed("ann", db => db.employees.put(1, ann))
-  expect is_allowed("bo", Role.staff.rank(), db => db.employees.put(1, ann))
+  expect is_allowed("bo", Role.planner.rank(), db => db.employees.put(1, ann))
 }

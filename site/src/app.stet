@@ -19,7 +19,12 @@ view ErrorPage(error: CallError) at else in Layout {
   if error.kind is :signed_out and not Server.session_ended {
     <SignInForm/>
   } else {
-    <h1>{error.message}</h1>
-    <a href="/">"Go to the chart"</a>
+    <main class="flow narrow">
+      <h1>{error.message}</h1>
+      <div class="row">
+        <a class="button" href="/">"Go to the chart"</a>
+        <button class="ghost" on.click={Server.sign_out("/")}>"Sign out"</button>
+      </div>
+    </main>
   }
 }

@@ -1,20 +1,74 @@
 // What the screens share.
+import avatar { Avatar }
+import icons { Icon }
+import router
+import widgets/dialog
+import widgets/menus
+import widgets/toasts
+import ../../src/account
 import ./sign_in { SignInAgain }
 
-// Goes around every screen.
+// Goes around every screen, including the sign-in form.
 pub view Layout(children: view()) {
   <title>"Waves"</title>
   if Server.session_ended { <SignInAgain/> }
 
-  // Put any header in here too. An invisible screen keeps its typing and its scroll position.
+  // An invisible screen keeps its typing and its scroll position.
   <div class.signed-out={Server.session_ended}>
-    <main class="flow narrow">children()</main>
+    children()
+    <dialog.ConfirmDialog/>
+    <toasts.ToastList/>
   </div>
 
   // The last title wins, and the screen's may be private.
   if Server.session_ended { <title>"Sign in again"</title> }
 }
 
+// Goes around the screens that a visitor may use.
+pub view Lobby(children: view()) in Layout { <main class="flow narrow">children()</main> }
+
+// Goes around the screens that need an account.
+pub view Shell(children: view()) in Layout {
+  live me = await Server.account.me()
+
+  task live { await Server.follow_changes() }
+
+  <div class="shell">
+    <header>
+      <a class="brand" href="/"><Icon name={icons.waves}/>"Waves"</a>
+      <nav>
+        <a href="/" aria-current={current("")}><Icon name={icons.network}/>"Chart"</a>
+        if @me.is_planner {
+          <a href="/people" aria-current={current("people")}>
+            <Icon name={icons.key_round}/>"Accounts"
+          </a>
+        }
+      </nav>
+      <div class="row"><AccountMenu name={@me.name}/></div>
+    </header>
+    children()
+  </div>
+}
+
+fn current(section: Str) -> Literal? {
+  if (router.segments().first() else "") == section { "page" } else { none }
+}
+
+view AccountMenu(name: Str) {
+  <menus.Menu aria-label="Your menu" class="ghost">
+    view label() {
+      <Avatar name={name}/> <span class="wide-only">{name}</span>
+    }
+    <menus.MenuLink href="/account">"Your account"</menus.MenuLink>
+    <menus.MenuItem on.click={Server.sign_out("/")}>"Sign out"</menus.MenuItem>
+  </menus.Menu>
+}
+
 // An input and its label. If what's typed is refused, Stet puts the reason after the label, inside
 // the div.
-pub view Field(label: Str, ...input) {<div><label>{label} <input .../></label></div>}
+pub view Field(label: Str, hint: Str = "", ...input) {
+  <div>
+    <label>{label} <input .../></label>
+    if not hint.is_empty() { <small class="muted">{hint}</small> }
+  </div>
+}
