@@ -24,3 +24,6 @@
 7. An account has the address that its owner confirmed, and nobody can change it.
 
 ## Other rules
+- Anyone may create an account. It shows the chart only while its address belongs to someone on it.
+- A planner's corrections to the chart show to everyone at once.
+- Someone can be removed from the chart only when nobody reports to them.

@@ -5,8 +5,9 @@ import ../share/joining { anyone_may_join }
 import ./account_mail
 import ./roles
 import ./state { Account, database, State }
+import ./org
 
-pub type UserName = state.Name
+pub type UserName = org.Name
 
 pub data Me { name: Text, email: Text, is_planner: Bool }
 

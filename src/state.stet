@@ -1,15 +1,9 @@
 // What the server saves, and the rules that every change has to follow.
-import email { Email }
 import server/members
 import server/saved_state
 import server/store
+import ./org { EmployeeId, Name, Org }
 import ./roles { Role }
-
-// A form shows the message that follows each `where`.
-pub type Name = Text
-  where not it.is_blank() and it.char_count() <= 100, "Enter a name of up to 100 characters."
-
-pub type Label = Text where it.char_count() <= 100, "Keep this to 100 characters."
 
 // `email` is the address that they sign in with, in lower case.
 pub data Account { name: Name, email: Text }
@@ -18,20 +12,17 @@ pub fn Account.new(name: Name, email: Str) -> Account {
   Account { name, email: email.lower_ascii() }
 }
 
-pub type EmployeeId = Int
-
-// `team` names the team that they lead, if it has a name. Whoever signs in with `email` is them.
-pub data Profile { name: Name, title: Label = "", team: Label = "", email: Email? = none }
-
-// Only the person at the top has no boss.
-pub data Employee { profile: Profile, boss: EmployeeId? }
-
 pub type State {
   pub accounts: store.Table<Text, Account> = store.Table(),  // by account id
-  pub employees: store.Table<EmployeeId, Employee> = store.Table(),
+  pub org: Org = Org(),
 }
 
 pub State is store.Tables
+
+// An account belongs to the person on the chart who has its address.
+pub fn State.employee_of(self, account_id: Str) -> EmployeeId? {
+  @org.with_email((try @accounts.get(account_id)).email)
+}
 
 pub const database = saved_state.Database<State>.new()
 
@@ -52,7 +43,7 @@ pub State is saved_state.Stored {
 
   // This runs after every change. If a rule is broken, nothing is saved.
   fn rules(before: State, after: State, edit tx: saved_state.Tx) {
-    State { accounts, employees } = after
+    State { accounts, org } = after
     is_planner = roles.is_planner(tx.role)
 
     // An address decides whose conversations an account sees.
@@ -65,7 +56,12 @@ pub State is saved_state.Stored {
     only_own_account = accounts.all_changes(before.accounts, (id, _, _) => id == tx.user_id)
     tx.guard_rule("only a planner changes someone else's account", only_own_account or is_planner)
 
-    chart_is_same = employees.all_changes(before.employees, (_, _, _) => false)
+    chart_is_same = org.employees.all_changes(before.org.employees, (_, _, _) => false)
     tx.guard_rule("only a planner changes the chart", chart_is_same or is_planner)
+  }
+
+  // These also run on all the rows when a new release starts.
+  fn invariants(before: State, after: State, edit checks: saved_state.Checks) {
+    checks.guard_rule("the chart is one tree", after.org.is_still_a_tree(before.org))
   }
 }

@@ -4,6 +4,7 @@
 fn is_allowed(user_id: Str, role: Int = 0, make_edit: fn(edit State)) -> Bool {
   var before = State {}
   before.accounts.put("ann", Account("Ann", "ann@example.com"))
+  _ = before.org.add(org.Profile { name: "Ada" }, none)
   var after = copy before, tx = saved_state.fake_tx(user_id, Moment.epoch(), role)
   make_edit(edit after)
   saved_state.run_rules(before, after, edit tx)
@@ -21,7 +22,6 @@ test "only a planner changes someone else's account" {
 }
 
 test "only a planner changes the chart" {
-  ann = Employee { profile: Profile { name: "Ann" }, boss: none }
-  expect not is_allowed("ann", db => db.employees.put(1, ann))
-  expect is_allowed("bo", Role.planner.rank(), db => db.employees.put(1, ann))
+  expect not is_allowed("ann", db => db.org.remove(1))
+  expect is_allowed("bo", Role.planner.rank(), db => db.org.remove(1))
 }

@@ -1,0 +1,40 @@
+// The small company that most scenes start from:
+//
+//     Ada ─┬─ Bo (Sales) ─┬─ Di ── Flo
+//          │              └─ Ed
+//          └─ Cy (Labs) ──── Gus
+import email { Email }
+import server/scenarios { TestClient }
+import ./account { signed_in }
+import ./chart
+import ./employees
+import ./org { EmployeeId, Profile }
+
+pub const ada = 1
+pub const bo = 2
+pub const cy = 3
+pub const di = 4
+pub const ed = 5
+pub const flo = 6
+pub const gus = 7
+
+pub fn profile(name: Str, team: Str = "") -> Profile {
+  Profile { name, team, email: Email.read("{name}@example.com") }
+}
+
+// Enters the company, and returns its planner.
+pub fn set_up() -> TestClient {
+  planner = signed_in("admin")
+  _ = planner.send(Server.employees.add(none, profile("Ada")))
+  _ = planner.send(Server.employees.add(ada, profile("Bo", team: "Sales")))
+  _ = planner.send(Server.employees.add(ada, profile("Cy", team: "Labs")))
+  for (name, boss) in [("Di", bo), ("Ed", bo), ("Flo", di), ("Gus", cy)] {
+    _ = planner.send(Server.employees.add(boss, profile(name)))
+  }
+
+  planner
+}
+
+pub fn boss_shown(client: TestClient, id: EmployeeId) -> EmployeeId? {
+  client.send(Server.chart.show()).first_where(card => card.id == id)?.boss
+}
