@@ -2,6 +2,7 @@
 import calls
 import email { Email }
 import server/store
+import ./tree
 
 // A form shows the message that follows each `where`.
 pub type Name = Text
@@ -57,12 +58,23 @@ pub fn Org.has_reports(self, id: EmployeeId) -> Bool { @employees.count_by(it =>
 
 // Whether `id` is `leader`, or is anywhere below them.
 pub fn Org.is_within(self, id: EmployeeId, leader: EmployeeId) -> Bool {
+  claim if not result { not tree.is_within(@employees, id, leader) }
+
   var current = id
-  while current != leader { current = @employees.get(current)?.boss else return false }
+  while current != leader {
+    invariant if tree.is_within(@employees, id, leader) {
+      tree.is_within(@employees, current, leader)
+    }
+
+    current = @employees.get(current)?.boss else return false
+  }
+
   true
 }
 
 pub fn Org.add(edit self, profile: Profile, boss: EmployeeId?) -> EmployeeId {
+  claim if tree.is_tree(old @employees) { tree.is_tree(@employees) }
+
   if boss is some(boss_id) {
     _ = @get(boss_id)
   } else if @employees.size() > 0 {
@@ -73,16 +85,27 @@ pub fn Org.add(edit self, profile: Profile, boss: EmployeeId?) -> EmployeeId {
   @check_email_is_free(id, profile)
   @employees.insert(id, Employee { profile, boss })
   @last_id = id
+  if boss is some(boss_id) {
+    proof tree.placing_keeps_tree(old @employees, @employees, id, boss_id)
+  } else {
+    proof tree.one_person_is_a_tree(@employees, id)
+  }
+
   id
 }
 
 pub fn Org.set_profile(edit self, id: EmployeeId, profile: Profile) {
+  claim if tree.is_tree(old @employees) { tree.is_tree(@employees) }
+
   @check_email_is_free(id, profile)
   @employees.put(id, Employee { ..@get(id), profile })
+  proof tree.other_edits_keep_tree(old @employees, @employees, id)
 }
 
 // Their own reports go with them.
 pub fn Org.set_boss(edit self, id: EmployeeId, boss: EmployeeId) {
+  claim if tree.is_tree(old @employees) { tree.is_tree(@employees) }
+
   (employee, boss_name) = (@get(id), @name_of(boss))
   if id == boss { fail calls.invalid("Nobody can report to themselves.") }
   if @is_within(boss, id) {
@@ -92,14 +115,18 @@ pub fn Org.set_boss(edit self, id: EmployeeId, boss: EmployeeId) {
   }
 
   @employees.put(id, Employee { ..employee, boss })
+  proof tree.placing_keeps_tree(old @employees, @employees, id, boss)
 }
 
 pub fn Org.remove(edit self, id: EmployeeId) {
+  claim if tree.is_tree(old @employees) { tree.is_tree(@employees) }
+
   if @has_reports(id) {
     fail calls.invalid("People still report to {@name_of(id)}. Move them first.")
   }
 
   @employees.remove(id)
+  proof tree.other_edits_keep_tree(old @employees, @employees, id)
 }
 
 fn Org.check_email_is_free(self, id: EmployeeId, profile: Profile) {

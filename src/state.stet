@@ -4,6 +4,7 @@ import server/saved_state
 import server/store
 import ./org { EmployeeId, Name, Org }
 import ./roles { Role }
+import ./tree
 
 // `email` is the address that they sign in with, in lower case.
 pub data Account { name: Name, email: Text }
@@ -58,6 +59,11 @@ pub State is saved_state.Stored {
 
     chart_is_same = org.employees.all_changes(before.org.employees, (_, _, _) => false)
     tx.guard_rule("only a planner changes the chart", chart_is_same or is_planner)
+
+    // No mutation needs the invariants' check to keep the chart one tree.
+    if not tx.skips_proof {
+      proved require if tree.is_tree(before.org.employees) { tree.is_tree(org.employees) }
+    }
   }
 
   // These also run on all the rows when a new release starts.
