@@ -27,3 +27,5 @@
 - Anyone may create an account. It shows the chart only while its address belongs to someone on it.
 - A planner's corrections to the chart show to everyone at once.
 - Someone can be removed from the chart only when nobody reports to them.
+- A person has at most one unconfirmed move. While they do, their line can't be corrected, and nobody that it names can be removed.
+- A move is assigned to someone who has reports, or to the person's new manager.

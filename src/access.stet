@@ -1,7 +1,9 @@
 // Who may see what. Exports ask these functions, or take `Staff`, and don't test the user
 // themselves.
-import calls
-import server/backend { User }
+import calls { Seen }
+import server/backend { Staff, User }
+import server/private_rows
+import ./moves { Pending }
 import ./org { EmployeeId }
 import ./roles
 import ./state { State }
@@ -17,4 +19,29 @@ pub fn viewer(db: State, user: User) -> Viewer {
   }
 
   Viewer { employee, is_planner }
+}
+
+pub fn planner(_: Staff) -> Viewer { Viewer { employee: none, is_planner: true } }
+
+// This is the only way to read a move. One that the viewer may not see is the same as none.
+pub fn find_move(db: State, viewer: Viewer, id: EmployeeId) -> Pending? {
+  claim if result is some(found) and not viewer.is_planner {
+    found.sent_at is not none and viewer.employee == found.proposal.manager
+  }
+
+  stored = try db.moves.get(id)
+  saved = try stored.read(private_rows.read_as(moves.owner))
+  if not viewer.is_planner and not saved.is_sent_to(viewer.employee) { return none }
+  Pending { id, proposal: saved.proposal, sent_at: saved.sent_at }
+}
+
+pub fn move(db: State, viewer: Viewer, id: EmployeeId) -> Pending {
+  find_move(db, viewer, id) else fail calls.not_found("That move has been confirmed or taken back.")
+}
+
+// Fails unless the move is still as the viewer's screen showed it.
+pub fn move_as_seen(db: State, viewer: Viewer, seen: Seen<Pending>) -> Pending {
+  saved = move(db, viewer, seen.value.id)
+  seen.check_unchanged(saved)
+  saved
 }

@@ -3,12 +3,16 @@
 //     Ada ─┬─ Bo (Sales) ─┬─ Di ── Flo
 //          │              └─ Ed
 //          └─ Cy (Labs) ──── Gus
+import calls { Seen }
 import email { Email }
 import server/scenarios { TestClient }
 import ./account { signed_in }
 import ./chart
 import ./employees
+import ./moves { Pending, Proposal }
 import ./org { EmployeeId, Profile }
+import ./drafts
+import ./plan
 
 pub const ada = 1
 pub const bo = 2
@@ -37,4 +41,13 @@ pub fn set_up() -> TestClient {
 
 pub fn boss_shown(client: TestClient, id: EmployeeId) -> EmployeeId? {
   client.send(Server.chart.show()).first_where(card => card.id == id)?.boss
+}
+
+pub fn draft(planner: TestClient, id: EmployeeId, new_boss: EmployeeId, manager: EmployeeId) {
+  planner.send(Server.drafts.add(id, Proposal { new_boss, manager }))
+}
+
+// Someone's move, as an up-to-date screen would pass it back.
+pub fn seen(planner: TestClient, id: EmployeeId) -> Seen<Pending> {
+  Seen.of(planner.send(Server.plan.move_of(id)) else panic("they have no move"))
 }

@@ -3,6 +3,7 @@ import calls { Edit, Seen }
 import server/backend { Staff }
 import ./org { Employee, EmployeeId, Profile }
 import ./state { State }
+import ./moves
 
 pub data Details { profile: Profile, boss: EmployeeId? }
 
@@ -25,6 +26,12 @@ export mutation correct(
   saved = Details(db.org.get(id))
   wanted = change.over(saved)
   if wanted.boss != saved.boss {
+    if db.moves.has(id) {
+      fail calls.invalid(
+        "{saved.profile.name} has a planned move, so only that can change who they report to."
+      )
+    }
+
     db.org.set_boss(id, wanted.boss else fail calls.invalid("Choose who they report to."))
   }
 
@@ -34,5 +41,9 @@ export mutation correct(
 
 export mutation remove(_: Staff, edit db: State, id: EmployeeId, name: Seen<Text>) {
   name.check_unchanged(db.org.name_of(id))
+  if moves.involve(db.moves, id) {
+    fail calls.invalid("{name.value} is part of a planned move. Change the plan first.")
+  }
+
   db.org.remove(id)
 }

@@ -1,7 +1,9 @@
 // What the server saves, and the rules that every change has to follow.
 import server/members
+import server/private_rows
 import server/saved_state
 import server/store
+import ./moves { Moves, Proposal }
 import ./org { EmployeeId, Name, Org }
 import ./roles { Role }
 import ./tree
@@ -16,6 +18,7 @@ pub fn Account.new(name: Name, email: Str) -> Account {
 pub type State {
   pub accounts: store.Table<Text, Account> = store.Table(),  // by account id
   pub org: Org = Org(),
+  pub moves: Moves = store.Table(),
 }
 
 pub State is store.Tables
@@ -44,7 +47,7 @@ pub State is saved_state.Stored {
 
   // This runs after every change. If a rule is broken, nothing is saved.
   fn rules(before: State, after: State, edit tx: saved_state.Tx) {
-    State { accounts, org } = after
+    State { accounts, org, moves: plan } = after
     is_planner = roles.is_planner(tx.role)
 
     // An address decides whose conversations an account sees.
@@ -60,6 +63,10 @@ pub State is saved_state.Stored {
     chart_is_same = org.employees.all_changes(before.org.employees, (_, _, _) => false)
     tx.guard_rule("only a planner changes the chart", chart_is_same or is_planner)
 
+    plan_is_same = plan.all_changes(before.moves, (_, _, _) => false)
+    kept_plan = tx.keeps_rule("only a planner changes the plan", plan_is_same or is_planner)
+    proved require kept_plan
+
     // No mutation needs the invariants' check to keep the chart one tree.
     if not tx.skips_proof {
       proved require if tree.is_tree(before.org.employees) { tree.is_tree(org.employees) }
@@ -69,5 +76,23 @@ pub State is saved_state.Stored {
   // These also run on all the rows when a new release starts.
   fn invariants(before: State, after: State, edit checks: saved_state.Checks) {
     checks.guard_rule("the chart is one tree", after.org.is_still_a_tree(before.org))
+
+    (employees, reader) = (after.org.employees, private_rows.read_as(moves.owner))
+    moves_are_deliverable = after.moves.all_changes(before.moves, (id, _, stored) => {
+      row = stored else return true
+      Proposal { new_boss, manager, .. } = (row.read(reader) else return false).proposal
+      manager != id and employees.has(id) and employees.has(new_boss) and employees.has(manager)
+    })
+
+    checks.guard_rule(
+      "a move names real people, and nobody delivers their own",
+      moves_are_deliverable,
+    )
+
+    nobody_is_missing = employees.all_changes(before.org.employees, (id, _, employee) => {
+      employee is not none or not moves.involve(after.moves, id)
+    })
+
+    checks.guard_rule("nobody in a move is removed", nobody_is_missing)
   }
 }
