@@ -31,3 +31,4 @@
 - A move is assigned to someone who has reports, or to the person's new manager.
 - A move's wave is one more than the number of unconfirmed moves above that person in the planned chart. So waves renumber as moves are confirmed, and wave 1 is always the one to brief now.
 - A move must wait if confirming it today would make a loop. A plan that would end in a loop can be drafted, and is flagged.
+- A head count is a person and everyone below them.
