@@ -32,3 +32,5 @@
 - A move's wave is one more than the number of unconfirmed moves above that person in the planned chart. So waves renumber as moves are confirmed, and wave 1 is always the one to brief now.
 - A move must wait if confirming it today would make a loop. A plan that would end in a loop can be drafted, and is flagged.
 - A head count is a person and everyone below them.
+- A manager sees a move only once it's sent. A move that must wait, or that leads into a loop, can't be sent. Any other can be sent ahead of its wave.
+- A sent move has to be taken back before it's edited.

@@ -45,3 +45,14 @@ pub fn move_as_seen(db: State, viewer: Viewer, seen: Seen<Pending>) -> Pending {
   seen.check_unchanged(saved)
   saved
 }
+
+pub fn all_moves(db: State, viewer: Viewer) -> List<Pending> {
+  db.moves.all().keys().filter_map(id => find_move(db, viewer, id))
+}
+
+// A planner who is also a manager can see their drafts, but doesn't deliver those.
+pub fn moves_to_deliver(db: State, viewer: Viewer) -> List<Pending> {
+  manager = viewer.employee else return []
+  assigned = db.moves.all_with_key(it => it.manager, manager).keys()
+  assigned.filter_map(id => find_move(db, viewer, id)).filter(it => it.sent_at is not none)
+}

@@ -13,6 +13,7 @@ import ./moves { Pending, Proposal }
 import ./org { EmployeeId, Profile }
 import ./drafts
 import ./plan
+import ./sending
 
 pub const ada = 1
 pub const bo = 2
@@ -50,4 +51,8 @@ pub fn draft(planner: TestClient, id: EmployeeId, new_boss: EmployeeId, manager:
 // Someone's move, as an up-to-date screen would pass it back.
 pub fn seen(planner: TestClient, id: EmployeeId) -> Seen<Pending> {
   Seen.of(planner.send(Server.plan.move_of(id)) else panic("they have no move"))
+}
+
+pub fn hand_over(planner: TestClient, ids: [EmployeeId]) {
+  planner.send(Server.sending.send(Seen.of(ids.map(id => seen(planner, id).value))))
 }

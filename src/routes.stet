@@ -10,6 +10,8 @@ import ./reset
 import ./state { database }
 import ./drafts
 import ./plan
+import ./conversations
+import ./sending
 
 // To keep one user from filling the server, add `calls_per_tenant` (`stet doc OVERLOAD`).
 pub fn config() -> http.Config {
@@ -22,11 +24,13 @@ pub fn config() -> http.Config {
 pub fn add(edit router: backend.Router) {
   account.add_routes(edit router)
   chart.add_routes(edit router)
+  conversations.add_routes(edit router)
   drafts.add_routes(edit router)
   employees.add_routes(edit router)
   people.add_routes(edit router)
   plan.add_routes(edit router)
   reset.add_routes(edit router)
+  sending.add_routes(edit router)
   backend.add_sign_out(edit router, database)
   router.background(() => account_mail.send_codes(database))
   router.background(() => account_mail.send_links(database))

@@ -1,10 +1,15 @@
 // The suggested briefing order. Leaders hear first: a move's wave comes after those of everyone who
 // will be above that person. So nobody joins a team that's about to move itself, and the moves in
 // one wave can be confirmed in any order without making a loop.
+import ./moves { Pending }
 import ./org { EmployeeId, Org }
 
 // The new boss of each person who has an unconfirmed move.
 pub type NewBosses = Map<EmployeeId, EmployeeId>
+
+pub fn new_bosses(moves: [Pending]) -> NewBosses {
+  Map.of(moves, move => (move.id, move.proposal.new_boss))
+}
 
 pub data Turn {
   wave: Int,

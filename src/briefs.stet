@@ -1,0 +1,32 @@
+// A move in words, for the planner who drafts it and the manager who delivers it.
+import ./moves { Pending }
+import ./org { Org }
+import ./teams { Place }
+
+// `followers` is how many people are below them today, and so would go along.
+pub data Brief {
+  move: Pending,
+  name: Text,
+  title: Text,
+  from: Place,
+  to: Place,
+  manager: Text,
+  followers: Int,
+}
+
+pub fn describe(org: Org, moves: [Pending]) -> List<Brief> {
+  if moves.is_empty() { return [] }  // Most people have none, so this spares them the count.
+  counts = teams.head_counts(org)
+  moves.map(move => {
+    employee = org.get(move.id)
+    Brief {
+      move,
+      name: employee.profile.name,
+      title: employee.profile.title,
+      from: teams.place_under(org, employee.boss else panic("the person at the top has no move")),
+      to: teams.place_under(org, move.proposal.new_boss),
+      manager: org.name_of(move.proposal.manager),
+      followers: (counts.get(move.id) else panic("everyone is counted")) - 1,
+    }
+  })
+}

@@ -1,0 +1,44 @@
+// How a planner hands moves to their managers, and takes them back.
+import calls { Seen }
+import server/backend { Now, Staff }
+import ./access
+import ./moves { Move, Pending }
+import ./org { Org }
+import ./state { State }
+import ./waves { NewBosses }
+
+// Sends all of these moves, or none of them.
+export mutation send(staff: Staff, now: Now, edit db: State, seen: Seen<List<Pending>>) {
+  viewer = access.planner(staff)
+  chosen = seen.value.map(move => access.move(db, viewer, move.id))
+  seen.check_unchanged(chosen)
+  plan = waves.new_bosses(access.all_moves(db, viewer))
+  for move in chosen {
+    if obstacle(db.org, plan, move) is some(reason) { fail calls.invalid(reason) }
+    db.moves.put(move.id, Move { proposal: move.proposal, sent_at: now }.sealed())
+  }
+}
+
+// Says why a move can't be sent yet. The plan screen asks too, so it only offers what will work.
+pub fn obstacle(org: Org, plan: NewBosses, move: Pending) -> Text? {
+  (name, manager) = (org.name_of(move.id), org.get(move.proposal.manager).profile)
+  if move.sent_at is not none { return "{name}'s move has already been sent." }
+  :scheduled(turn) =
+    waves.timing(org, plan, move.id) else return "{name}'s move leads into a reporting loop."
+
+  // Its manager couldn't confirm it, and could guess from it that the new boss is moving too.
+  if turn.waits_for.first() is some(other) {
+    return "{name}'s move must wait for {org.name_of(other)}'s."
+  }
+
+  if manager.email is none {
+    return "{manager.name} has no email address on the chart, so can't sign in."
+  }
+
+  none
+}
+
+export mutation take_back(staff: Staff, edit db: State, seen: Seen<Pending>) {
+  move = access.move_as_seen(db, access.planner(staff), seen)
+  db.moves.put(move.id, Move { proposal: move.proposal }.sealed())
+}

@@ -1,0 +1,59 @@
+import calls { Edit }
+import server/scenarios { TestClient }
+import ./account { joined }
+import ./company { ada, bo, cy, di, draft, ed, gus, hand_over, seen }
+import ./main { play }
+import ./org { Profile }
+import ./conversations
+import ./drafts
+import ./employees
+
+with scenarios
+
+fn names_to_tell(manager: TestClient) -> List<Text> {
+  manager.send(Server.conversations.mine()).map(it => it.brief.name)
+}
+
+test "only its manager sees a move, from when it's sent until it's taken back" {
+  play(() => {
+    (planner, manager) = (company.set_up(), joined("Bo"))
+    draft(planner, ed, cy, bo)
+    expect names_to_tell(manager).is_empty()
+    hand_over(planner, [ed])
+    expect names_to_tell(manager) == ["Ed"]
+    for other in ["Ed", "Cy", "Ada"] { expect names_to_tell(joined(other)).is_empty() }
+
+    sent = seen(planner, ed).value.proposal
+    expect planner.send(Server.drafts.revise(ed, Edit.of(sent, sent))) fails e
+      and e.message.contains("Take it back")
+    expect hand_over(planner, [ed]) fails e and e.message == "Ed's move has already been sent."
+    planner.send(Server.sending.take_back(seen(planner, ed)))
+    expect names_to_tell(manager).is_empty()
+  })
+}
+
+test "a move that must wait isn't sent, and nor is the rest of its batch" {
+  play(() => {
+    planner = company.set_up()
+    draft(planner, bo, di, ada)
+    expect hand_over(planner, [bo]) fails e
+      and e.message == "Bo's move leads into a reporting loop."
+    draft(planner, di, ada, ada)
+    expect hand_over(planner, [di, bo]) fails e and e.message == "Bo's move must wait for Di's."
+    expect names_to_tell(joined("Ada")).is_empty()
+  })
+}
+
+test "a move isn't sent if it has changed, or if its manager can't sign in" {
+  play(() => {
+    planner = company.set_up()
+    hal = planner.send(Server.employees.add(ada, Profile { name: "Hal" }))
+    draft(planner, gus, hal, cy)
+    stale = seen(planner, gus)
+    planner.send(Server.drafts.discard(stale))
+    draft(planner, gus, hal, hal)
+    expect planner.send(Server.sending.send(Seen.of([stale.value]))) fails e
+      and e.code == "changed_elsewhere"
+    expect hand_over(planner, [gus]) fails e and e.message.starts_with("Hal has no email address")
+  })
+}
