@@ -56,3 +56,12 @@ pub fn moves_to_deliver(db: State, viewer: Viewer) -> List<Pending> {
   assigned = db.moves.all_with_key(it => it.manager, manager).keys()
   assigned.filter_map(id => find_move(db, viewer, id)).filter(it => it.sent_at is not none)
 }
+
+pub fn move_to_confirm(db: State, viewer: Viewer, seen: Seen<Pending>) -> Pending {
+  saved = move_as_seen(db, viewer, seen)
+  if saved.sent_at is none or viewer.employee != saved.proposal.manager {
+    fail calls.forbidden("Only the manager that a move was sent to can confirm it.")
+  }
+
+  saved
+}

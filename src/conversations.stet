@@ -1,8 +1,11 @@
 // The moves that a manager has been sent to deliver.
-import server/backend { User }
+import calls { Seen }
+import server/backend { Now, User }
 import ./access
 import ./briefs { Brief }
-import ./state { State }
+import ./moves { Pending, Proposal }
+import ./org { Profile }
+import ./state { Announcement, State }
 
 // `is_on_hold` says that confirming would make a loop. It comes from the chart that everyone sees,
 // and a manager is never told a wave, since that would count other people's moves.
@@ -14,4 +17,34 @@ export query mine(user: User, db: State) -> List<Conversation> {
     brief,
     is_on_hold: db.org.is_within(brief.move.proposal.new_boss, brief.move.id),
   })
+}
+
+// The manager says that they've told this person, and the move goes on the chart for all to see.
+export mutation confirm(user: User, now: Now, edit db: State, seen: Seen<Pending>) {
+  move = access.move_to_confirm(db, access.viewer(db, user), seen)
+  Proposal { new_boss, new_title, .. } = move.proposal
+  Brief { name, from, to, manager, .. } = briefs.describe(db.org, [move])[0]
+  if db.org.is_within(new_boss, move.id) {
+    fail calls.invalid(
+      "{to.boss} is under {name} on the chart, so this move would make a reporting loop. It has to wait."
+    )
+  }
+
+  db.org.set_boss(move.id, new_boss)
+  if not new_title.is_blank() {
+    db.org.set_profile(move.id, Profile { ..db.org.get(move.id).profile, title: new_title })
+  }
+
+  db.moves.remove(move.id)
+  announcement = Announcement {
+    employee: move.id,
+    name,
+    from,
+    to,
+    new_title: new_title.trim(),
+    told_by: manager,
+    at: now,
+  }
+
+  db.announcements.insert(db.announcements.size() + 1, announcement)
 }

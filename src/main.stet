@@ -18,7 +18,11 @@ import ./routes
 import ./state { database }
 
 // No query or mutation can look inside a move, except by asking access.stet.
-claim never uses private_rows.read_as except [access.find_move, state.State.invariants]
+claim never uses private_rows.read_as except [
+  access.find_move,
+  state.State.rules,
+  state.State.invariants,
+]
 
 fn main() {
   system.private_file_modes()  // so that this machine's other users can't read what it saves

@@ -12,6 +12,7 @@ import ./drafts
 import ./plan
 import ./conversations
 import ./sending
+import ./announcements
 
 // To keep one user from filling the server, add `calls_per_tenant` (`stet doc OVERLOAD`).
 pub fn config() -> http.Config {
@@ -23,6 +24,7 @@ pub fn config() -> http.Config {
 // A file's add_routes serves its queries and mutations.
 pub fn add(edit router: backend.Router) {
   account.add_routes(edit router)
+  announcements.add_routes(edit router)
   chart.add_routes(edit router)
   conversations.add_routes(edit router)
   drafts.add_routes(edit router)

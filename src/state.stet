@@ -3,9 +3,11 @@ import server/members
 import server/private_rows
 import server/saved_state
 import server/store
-import ./moves { Moves, Proposal }
+import ./moves { Moves }
 import ./org { EmployeeId, Name, Org }
 import ./roles { Role }
+import ./rules
+import ./teams { Place }
 import ./tree
 
 // `email` is the address that they sign in with, in lower case.
@@ -15,10 +17,22 @@ pub fn Account.new(name: Name, email: Str) -> Account {
   Account { name, email: email.lower_ascii() }
 }
 
+// A confirmed move. It keeps the names as they were, so it still makes sense after someone leaves.
+pub data Announcement {
+  employee: EmployeeId,
+  name: Text,
+  from: Place,
+  to: Place,
+  new_title: Text,
+  told_by: Text,
+  at: Moment,
+}
+
 pub type State {
   pub accounts: store.Table<Text, Account> = store.Table(),  // by account id
   pub org: Org = Org(),
   pub moves: Moves = store.Table(),
+  pub announcements: store.Table<Int, Announcement> = store.Table(),  // numbered from 1
 }
 
 pub State is store.Tables
@@ -47,7 +61,7 @@ pub State is saved_state.Stored {
 
   // This runs after every change. If a rule is broken, nothing is saved.
   fn rules(before: State, after: State, edit tx: saved_state.Tx) {
-    State { accounts, org, moves: plan } = after
+    State { accounts, org, moves: _, announcements: _ } = after
     is_planner = roles.is_planner(tx.role)
 
     // An address decides whose conversations an account sees.
@@ -60,12 +74,24 @@ pub State is saved_state.Stored {
     only_own_account = accounts.all_changes(before.accounts, (id, _, _) => id == tx.user_id)
     tx.guard_rule("only a planner changes someone else's account", only_own_account or is_planner)
 
-    chart_is_same = org.employees.all_changes(before.org.employees, (_, _, _) => false)
-    tx.guard_rule("only a planner changes the chart", chart_is_same or is_planner)
+    (reader, caller) = (private_rows.read_as(moves.owner), before.employee_of(tx.user_id))
+    kept_waiting = tx.keeps_rule(
+      "a move reaches the chart only when its manager confirms it",
+      rules.moves_wait_for_their_manager(before, after, reader, caller),
+    )
+    proved require kept_waiting
 
-    plan_is_same = plan.all_changes(before.moves, (_, _, _) => false)
-    kept_plan = tx.keeps_rule("only a planner changes the plan", plan_is_same or is_planner)
-    proved require kept_plan
+    kept_roles = tx.keeps_rule(
+      "apart from a confirmation, only a planner changes the chart or the plan",
+      is_planner or rules.only_confirms(before, after, reader, caller),
+    )
+    proved require kept_roles
+
+    kept_announcements = tx.keeps_rule(
+      "an announcement comes with a confirmation, and never changes",
+      rules.announcements_are_confirmed(before, after, reader, caller),
+    )
+    proved require kept_announcements
 
     // No mutation needs the invariants' check to keep the chart one tree.
     if not tx.skips_proof {
@@ -77,22 +103,14 @@ pub State is saved_state.Stored {
   fn invariants(before: State, after: State, edit checks: saved_state.Checks) {
     checks.guard_rule("the chart is one tree", after.org.is_still_a_tree(before.org))
 
-    (employees, reader) = (after.org.employees, private_rows.read_as(moves.owner))
-    moves_are_deliverable = after.moves.all_changes(before.moves, (id, _, stored) => {
-      row = stored else return true
-      Proposal { new_boss, manager, .. } = (row.read(reader) else return false).proposal
-      manager != id and employees.has(id) and employees.has(new_boss) and employees.has(manager)
-    })
-
+    reader = private_rows.read_as(moves.owner)
     checks.guard_rule(
-      "a move names real people, and nobody delivers their own",
-      moves_are_deliverable,
+      "nobody delivers their own move",
+      rules.nobody_delivers_their_own(before, after, reader),
     )
-
-    nobody_is_missing = employees.all_changes(before.org.employees, (id, _, employee) => {
-      employee is not none or not moves.involve(after.moves, id)
-    })
-
-    checks.guard_rule("nobody in a move is removed", nobody_is_missing)
+    checks.guard_rule(
+      "everyone in a move is on the chart",
+      rules.moves_name_real_people(before, after, reader),
+    )
   }
 }

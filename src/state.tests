@@ -1,27 +1,97 @@
 // These tests break each rule on purpose. The mutations never do, so nothing else would notice if
 // one were weakened.
+import ./company { ada, bo, cy, di, profile }
+import ./moves { Move, Proposal }
+import ./org { force_boss }
+import ./teams { Place }
 
-fn is_allowed(user_id: Str, role: Int = 0, make_edit: fn(edit State)) -> Bool {
-  var before = State {}
-  before.accounts.put("ann", Account("Ann", "ann@example.com"))
-  _ = before.org.add(org.Profile { name: "Ada" }, none)
-  var after = copy before, tx = saved_state.fake_tx(user_id, Moment.epoch(), role)
+// Bo and Cy report to Ada, and Di to Bo. Di's move to Cy has been sent to Bo.
+fn sample_state() -> State {
+  var db = State {}
+  for (name, boss) in [("ada", none), ("bo", some(ada)), ("cy", some(ada)), ("di", some(bo))] {
+    _ = db.org.add(profile(name), boss)
+    db.accounts.put(name, Account(name, "{name}@example.com"))
+  }
+
+  plan_move(edit db, di, cy, bo)
+  db
+}
+
+fn plan_move(edit db: State, id: EmployeeId, new_boss: EmployeeId, manager: EmployeeId) {
+  db.moves.put(
+    id,
+    Move { proposal: Proposal { new_boss, manager }, sent_at: Moment.epoch() }.sealed(),
+  )
+}
+
+fn move_di(edit db: State, new_boss: EmployeeId) {
+  db.org.set_boss(di, new_boss)
+  db.moves.remove(di)
+}
+
+fn announce_di(edit db: State) {
+  place = Place { boss: "", team: "" }
+  db.announcements.put(1, Announcement {
+    employee: di,
+    name: "di",
+    from: place,
+    to: place,
+    new_title: "",
+    told_by: "bo",
+    at: Moment.epoch(),
+  })
+}
+
+// Returns the name of the rule that the edit breaks, or "".
+fn broken_by<E>(
+  user: Str,
+  before: State = sample_state(),
+  make_edit: fn(edit State) fails E,
+) -> Text {
+  role = if user == "planner" { Role.planner } else { Role.employee }
+  var after = copy before, tx = saved_state.fake_tx(user, Moment.epoch(), role.rank())
   make_edit(edit after)
   saved_state.run_rules(before, after, edit tx)
-  tx.broken_rule is none
+  if tx.broken_rule is some(rule) { "{rule.text()}" } else { "" }
 }
 
-test "nobody can give an account an address that it doesn't sign in with" {
-  forged = Account("Ann", "the-boss@example.com")
-  expect not is_allowed("ann", each(0, Role.planner.rank()), db => db.accounts.put("ann", forged))
+test "an account can't be given another address, or be changed by a colleague" {
+  forged = Account("di", "bo@example.com")
+  expect broken_by(each("di", "planner"), db => db.accounts.put("di", forged)).contains("address")
+  expect broken_by("bo", db => db.accounts.remove("di")).contains("someone else's account")
+  expect broken_by("planner", db => db.accounts.remove("di")) == ""
 }
 
-test "only a planner changes someone else's account" {
-  expect not is_allowed("bo", db => db.accounts.remove("ann"))
-  expect is_allowed("bo", Role.planner.rank(), db => db.accounts.remove("ann"))
+test "a move reaches the chart only by its manager, and only as it was planned" {
+  expect broken_by("bo", db => move_di(edit db, cy)) == ""
+  expect broken_by("bo", db => move_di(edit db, ada)).contains("when its manager confirms")
+  expect broken_by(each("cy", "di", "planner", ""), db => move_di(edit db, cy))
+    .contains("when its manager confirms")
 }
 
-test "only a planner changes the chart" {
-  expect not is_allowed("ann", db => db.org.remove(1))
-  expect is_allowed("bo", Role.planner.rank(), db => db.org.remove(1))
+test "a draft can't be confirmed" {
+  var before = sample_state()
+  before.moves.put(di, Move { proposal: Proposal { new_boss: cy, manager: bo } }.sealed())
+  expect broken_by("bo", before, db => move_di(edit db, cy)).contains("when its manager confirms")
+}
+
+test "only a planner otherwise changes the chart or the plan" {
+  expect broken_by("planner", db => db.org.set_boss(cy, bo)) == ""
+  expect broken_by("bo", db => db.org.set_boss(cy, bo)).contains("only a planner")
+  expect broken_by("bo", db => db.moves.remove(di)).contains("only a planner")
+  expect broken_by("bo", db => plan_move(edit db, cy, bo, bo)).contains("only a planner")
+}
+
+test "an announcement comes only with a confirmation, and stays" {
+  expect broken_by(each("bo", "planner"), db => announce_di(edit db)).contains("announcement")
+  var before = sample_state()
+  announce_di(edit before)
+  expect broken_by("planner", before, db => db.announcements.remove(1)).contains("announcement")
+}
+
+test "not even a planner can save a loop, or a move that can't be delivered" {
+  expect broken_by("planner", db => force_boss(edit db.org, bo, di)).contains("one tree")
+  expect broken_by("planner", db => plan_move(edit db, bo, cy, bo)).contains("their own")
+  expect broken_by("planner", db => plan_move(edit db, bo, 99, ada)).contains("on the chart")
+  expect broken_by("planner", db => db.org.remove(each(cy, di))) != ""
 }

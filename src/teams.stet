@@ -1,4 +1,5 @@
 // What a chart says about its teams. Nothing here is given the moves, so nothing here can leak one.
+import fields
 import ./org { EmployeeId, Org }
 
 // Each person's head count, which is themselves and everyone below them.
@@ -18,6 +19,8 @@ pub fn head_counts(org: Org) -> Map<EmployeeId, Int> {
 
 // Where someone works, in words. `team` is blank if no team above them has a name.
 pub data Place { boss: Text, team: Text }
+
+pub Place is fields.Fields
 
 pub fn place_under(org: Org, boss: EmployeeId) -> Place {
   var leader = org.get(boss)

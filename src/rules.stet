@@ -1,0 +1,83 @@
+// The tests behind the store's rules, which state.stet names. Each compares the State before a
+// change with the State after it.
+import server/private_rows { Reader }
+import ./moves { Proposal }
+import ./org { EmployeeId }
+import ./state { State }
+
+// Whether this change is `caller` confirming the move of person `id`: it had been sent to them,
+// it's gone from the plan, and the chart has just what it said.
+fn is_confirmed(
+  before: State,
+  after: State,
+  reader: Reader,
+  caller: EmployeeId?,
+  id: EmployeeId,
+) -> Bool {
+  stored = before.moves.get(id) else return false
+  move = stored.read(reader) else return false
+  var expected = before.org.employees.get(id) else return false
+  expected.boss = move.proposal.new_boss
+  if not move.proposal.new_title.is_blank() { expected.profile.title = move.proposal.new_title }
+
+  move.sent_at is not none
+    and caller == move.proposal.manager
+    and not after.moves.has(id)
+    and after.org.employees.get(id) == expected
+}
+
+pub fn moves_wait_for_their_manager(
+  before: State,
+  after: State,
+  reader: Reader,
+  caller: EmployeeId?,
+) -> Bool {
+  after.org.employees.all_changes(before.org.employees, (id, was, now) => {
+    is_moved = was is some(employee) and employee.boss != now?.boss
+    not (is_moved and before.moves.has(id)) or is_confirmed(before, after, reader, caller, id)
+  })
+}
+
+pub fn only_confirms(before: State, after: State, reader: Reader, caller: EmployeeId?) -> Bool {
+  after.org.employees.all_changes(
+    before.org.employees,
+    (id, _, _) => is_confirmed(before, after, reader, caller, id),
+  )
+    and after.moves.all_changes(
+      before.moves,
+      (id, _, _) => is_confirmed(before, after, reader, caller, id),
+    )
+}
+
+pub fn announcements_are_confirmed(
+  before: State,
+  after: State,
+  reader: Reader,
+  caller: EmployeeId?,
+) -> Bool {
+  after.announcements.all_changes(before.announcements, (_, was, now) => {
+    was is none
+      and now is some(added)
+      and is_confirmed(before, after, reader, caller, added.employee)
+  })
+}
+
+pub fn nobody_delivers_their_own(before: State, after: State, reader: Reader) -> Bool {
+  after.moves.all_changes(before.moves, (id, _, now) => {
+    stored = now else return true
+    stored.read(reader) is some(move) and move.proposal.manager != id
+  })
+}
+
+pub fn moves_name_real_people(before: State, after: State, reader: Reader) -> Bool {
+  employees = after.org.employees
+  new_moves_do = after.moves.all_changes(before.moves, (id, _, now) => {
+    stored = now else return true
+    Proposal { new_boss, manager, .. } = (stored.read(reader) else return false).proposal
+    employees.has(id) and employees.has(new_boss) and employees.has(manager)
+  })
+
+  new_moves_do and employees.all_changes(before.org.employees, (id, _, now) => {
+    now is not none or not moves.involve(after.moves, id)
+  })
+}
