@@ -1,25 +1,25 @@
 import server/access_test { Customer }
-import server/scenarios { anonymous }
+import server/scenarios { TestClient, anonymous }
 import server/two_worlds
 import ./account { joined, signed_in }
+import ./company { ada, profile }
 import ./main { play }
 import ./people { invited }
+import ./employees
 
-// This fails if a user can see or change what's another's, or use what's only for staff. It finds
-// each export by itself, so keep it when you replace the example. If the app is meant to share
-// something, list that here.
+// This fails if a manager can see or confirm another's moves, or use what's only for planners. It
+// finds each export by itself.
 test "each route keeps users apart" with scenarios {
   set_time_limit(5m)
-  access_test.run(play, set_up_users, [
+  access_test.run(play_with_company, set_up_users, [
     :shared("/_calls/account/join"),
     :shared("/_calls/reset/*"),
     :shared("/_calls/chart/show"),
+    :shared("/_calls/announcements/*"),
   ])
 }
 
-// The test above lets a `:shared` route send anything. This one plays a scene twice, changing only
-// a secret, and fails if any route then sends an outsider something different. Copy it for each
-// thing that your app hides, such as a private title or a bid.
+// The test above lets a `:shared` route send anything, so this and secrecy.tests check those.
 test "only a planner can tell what an account's email address is" with scenarios {
   set_time_limit(5m)
   two_worlds.run(play, worlds => {
@@ -33,12 +33,20 @@ test "only a planner can tell what an account's email address is" with scenarios
   })
 }
 
+fn play_with_company(scene: fn()) {
+  play(() => {
+    _ = company.set_up()
+    scene()
+  })
+}
+
 // This is called for each of two users, on one server. If the test can't make an export work, it
 // prints a line to add here, and a release waits for that.
 fn set_up_users(name: Str) -> Customer {
   (user, signed_out, admin) = (joined(name), joined("old-{name}"), signed_in("admin"))
   expect signed_out.post("/_calls/sign_out", "").status() == 204
   (leaver, leaver_id) = invited("left-{name}", :planner)
+  give_move_to_deliver(admin, name)
   Customer {
     people: [user],
     staff: [copy admin],  // They may see every user's data.
@@ -49,4 +57,11 @@ fn set_up_users(name: Str) -> Customer {
     refused: [(signed_out, "/_calls/account/me")],
     leavers: [(leaver, admin.new_call(Server.people.set_disabled(leaver_id, true)))],
   }
+}
+
+fn give_move_to_deliver(planner: TestClient, name: Str) {
+  manager = planner.send(Server.employees.add(ada, profile(name)))
+  mover = planner.send(Server.employees.add(manager, profile("report-of-{name}")))
+  company.draft(planner, mover, ada, manager)
+  company.hand_over(planner, [mover])
 }

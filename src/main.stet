@@ -15,6 +15,7 @@ import server/saved_state
 import ./access
 import ./people
 import ./routes
+import ./secrecy
 import ./state { database }
 
 // No query or mutation can look inside a move, except by asking access.stet.

@@ -1,0 +1,54 @@
+// Each of these plays a scene with a secret and without it, and fails if any call gives an outsider
+// a different reply.
+import calls { Seen }
+import server/scenarios { anonymous }
+import server/two_worlds
+import ./account { joined }
+import ./company { ada, bo, cy, di, draft, ed, flo, gus, hand_over, profile, seen }
+import ./main { play }
+import ./moves { Pending, Proposal }
+import ./drafts
+import ./conversations
+import ./employees
+import ./sending
+
+with scenarios
+
+test "a draft makes no difference to anyone but a planner" {
+  set_time_limit(5m)
+  two_worlds.run(play, worlds => {
+    (planner, mover, manager) = (company.set_up(), joined("Ed"), joined("Bo"))
+    proposal = Proposal { new_boss: cy, manager: bo }
+    _ = worlds.secretly(
+      owner: planner,
+      outsiders: [copy mover, copy manager, anonymous()],
+      () => planner.post_call(Server.drafts.add(ed, proposal)),
+    )
+
+    // Neither a lucky guess nor the next person's id gives it away.
+    guess = Server.conversations.confirm(Seen.of(Pending { id: ed, proposal, sent_at: none }))
+    _ = (mover.post_call(guess), manager.post_call(guess))
+    _ = planner.send(Server.employees.add(ada, profile("Hal")))
+  })
+}
+
+// Cy's move would put Ed's in a later wave, but Bo mustn't be able to tell.
+test "a sent move makes no difference to the person, their new boss or another manager" {
+  set_time_limit(5m)
+  two_worlds.run(play, worlds => {
+    (planner, other_manager) = (company.set_up(), joined("Bo"))
+    draft(planner, ed, gus, bo)
+    draft(planner, flo, cy, bo)
+    hand_over(planner, [ed, flo])
+    _ = worlds.secretly(
+      owner: planner,
+      outsiders: [joined("Cy"), joined("Di"), copy other_manager],
+      () => {
+        draft(planner, cy, di, ada)
+        planner.post_call(Server.sending.send(Seen.of([seen(planner, cy).value])))
+      },
+    )
+
+    other_manager.send(Server.conversations.confirm(seen(planner, flo)))
+  })
+}
