@@ -34,3 +34,4 @@
 - A head count is a person and everyone below them.
 - A manager sees a move only once it's sent. A move that must wait, or that leads into a loop, can't be sent. Any other can be sent ahead of its wave.
 - A sent move has to be taken back before it's edited.
+- An import only adds people, and adds nobody if any row has a mistake. A row whose name someone else has needs an email address.

@@ -4,6 +4,7 @@ import server/backend { Staff }
 import ./org { Employee, EmployeeId, Profile }
 import ./state { State }
 import ./moves
+import ./roster
 
 pub data Details { profile: Profile, boss: EmployeeId? }
 
@@ -46,4 +47,9 @@ export mutation remove(_: Staff, edit db: State, id: EmployeeId, name: Seen<Text
   }
 
   db.org.remove(id)
+}
+
+// If any row has a mistake, nobody is added.
+export mutation add_from_spreadsheet(_: Staff, edit db: State, rows: Text) -> Int {
+  roster.add_all(edit db.org, rows)
 }
