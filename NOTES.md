@@ -20,7 +20,7 @@
 3. A move reaches the chart only when its assigned manager confirms it, and just as that manager saw it.
 4. Nobody is assigned their own move, so nobody learns of it from a screen.
 5. Apart from confirming a move, only a planner changes the chart or the plan.
-6. An announcement is never changed or taken back. To undo a move, draft another.
+6. An announcement is never changed or taken back, unless the sample company is removed. To undo a move, draft another.
 7. An account has the address that its owner confirmed, and nobody can change it.
 
 ## Other rules
@@ -35,3 +35,4 @@
 - A manager sees a move only once it's sent. A move that must wait, or that leads into a loop, can't be sent. Any other can be sent ahead of its wave.
 - A sent move has to be taken back before it's edited.
 - An import only adds people, and adds nobody if any row has a mistake. A row whose name someone else has needs an email address.
+- The sample company can only be loaded into an empty chart. Removing it empties the chart, the plan and the announcements.

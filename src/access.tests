@@ -52,7 +52,7 @@ fn set_up_users(name: Str) -> Customer {
     staff: [copy admin],  // They may see every user's data.
     staff_only: [
       "/_calls/people/*", "/_calls/employees/*", "/_calls/drafts/*", "/_calls/plan/*",
-      "/_calls/sending/*",
+      "/_calls/sample/*", "/_calls/sending/*",
     ],
     refused: [(signed_out, "/_calls/account/me")],
     leavers: [(leaver, admin.new_call(Server.people.set_disabled(leaver_id, true)))],

@@ -74,6 +74,7 @@ pub fn Org.is_within(self, id: EmployeeId, leader: EmployeeId) -> Bool {
 
 pub fn Org.add(edit self, profile: Profile, boss: EmployeeId?) -> EmployeeId {
   claim if tree.is_tree(old @employees) { tree.is_tree(@employees) }
+  claim @only_adds_to(old self)
 
   if boss is some(boss_id) {
     _ = @get(boss_id)
@@ -92,6 +93,12 @@ pub fn Org.add(edit self, profile: Profile, boss: EmployeeId?) -> EmployeeId {
   }
 
   id
+}
+
+pub spec fn Org.only_adds_to(self, before: Org) -> Bool {
+  every id: EmployeeId {
+    before.employees.row(id) is none or identical(@employees.row(id), before.employees.row(id))
+  }
 }
 
 pub fn Org.set_profile(edit self, id: EmployeeId, profile: Profile) {
@@ -127,6 +134,12 @@ pub fn Org.remove(edit self, id: EmployeeId) {
 
   @employees.remove(id)
   proof tree.other_edits_keep_tree(old @employees, @employees, id)
+}
+
+pub fn Org.clear(edit self) {
+  claim tree.is_tree(@employees)
+
+  @employees.clear()
 }
 
 fn Org.check_email_is_free(self, id: EmployeeId, profile: Profile) {

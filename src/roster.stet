@@ -33,6 +33,8 @@ pub fn add_all(edit org: Org, text: Str) -> Int {
   }
 
   while ready.pop_front() is some((index, boss)) {
+    invariant org.only_adds_to(old org)
+
     id = org.add(rows[index].profile, boss) catch refusal {
       fail mistake(rows[index].line, refusal.message)
     }

@@ -13,6 +13,7 @@ import ./plan
 import ./conversations
 import ./sending
 import ./announcements
+import ./sample
 
 // To keep one user from filling the server, add `calls_per_tenant` (`stet doc OVERLOAD`).
 pub fn config() -> http.Config {
@@ -32,6 +33,7 @@ pub fn add(edit router: backend.Router) {
   people.add_routes(edit router)
   plan.add_routes(edit router)
   reset.add_routes(edit router)
+  sample.add_routes(edit router)
   sending.add_routes(edit router)
   backend.add_sign_out(edit router, database)
   router.background(() => account_mail.send_codes(database))

@@ -33,7 +33,7 @@ pub fn moves_wait_for_their_manager(
   caller: EmployeeId?,
 ) -> Bool {
   after.org.employees.all_changes(before.org.employees, (id, was, now) => {
-    is_moved = was is some(employee) and employee.boss != now?.boss
+    is_moved = was is some(earlier) and now is some(later) and earlier.boss != later.boss
     not (is_moved and before.moves.has(id)) or is_confirmed(before, after, reader, caller, id)
   })
 }

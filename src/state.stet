@@ -33,6 +33,7 @@ pub type State {
   pub org: Org = Org(),
   pub moves: Moves = store.Table(),
   pub announcements: store.Table<Int, Announcement> = store.Table(),  // numbered from 1
+  pub is_sample: Bool = false,
 }
 
 pub State is store.Tables
@@ -61,7 +62,7 @@ pub State is saved_state.Stored {
 
   // This runs after every change. If a rule is broken, nothing is saved.
   fn rules(before: State, after: State, edit tx: saved_state.Tx) {
-    State { accounts, org, moves: _, announcements: _ } = after
+    State { accounts, org, moves: _, announcements: _, is_sample } = after
     is_planner = roles.is_planner(tx.role)
 
     // An address decides whose conversations an account sees.
@@ -87,11 +88,19 @@ pub State is saved_state.Stored {
     )
     proved require kept_roles
 
+    // Announcements go only when the sample does.
     kept_announcements = tx.keeps_rule(
       "an announcement comes with a confirmation, and never changes",
-      rules.announcements_are_confirmed(before, after, reader, caller),
+      (before.is_sample and not is_sample)
+        or rules.announcements_are_confirmed(before, after, reader, caller),
     )
     proved require kept_announcements
+
+    may_switch_sample = is_planner and (before.is_sample or before.org.employees.size() == 0)
+    tx.guard_rule(
+      "a real chart never becomes the sample",
+      is_sample == before.is_sample or may_switch_sample,
+    )
 
     // No mutation needs the invariants' check to keep the chart one tree.
     if not tx.skips_proof {

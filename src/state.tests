@@ -95,3 +95,7 @@ test "not even a planner can save a loop, or a move that can't be delivered" {
   expect broken_by("planner", db => plan_move(edit db, bo, 99, ada)).contains("on the chart")
   expect broken_by("planner", db => db.org.remove(each(cy, di))) != ""
 }
+
+test "a real chart can't be marked as the sample, which would let it be wiped" {
+  expect broken_by("planner", db => db.is_sample = true).contains("sample")
+}

@@ -1,0 +1,36 @@
+import server/scenarios
+import ./account { joined, signed_in }
+import ./company { hand_over, seen }
+import ./main { play }
+import ./chart
+import ./conversations
+import ./announcements
+
+with scenarios
+
+test "removing the sample leaves nothing of it" {
+  play(() => {
+    planner = signed_in("admin")
+    planner.send(Server.sample.load())
+    cards = planner.send(Server.chart.show())
+    kenji =
+      cards.first_where(it => it.name == "Kenji Watanabe")?.id else panic("he's in the sample")
+    expect cards[0].head_count == 32
+    hand_over(planner, [kenji])
+    joined("daniel").send(Server.conversations.confirm(seen(planner, kenji)))
+
+    planner.send(Server.sample.remove())
+    expect planner.send(Server.chart.show()).is_empty()
+    expect planner.send(Server.announcements.newest_first()).is_empty()
+  })
+}
+
+test "the sample can't replace a real chart, or be used to wipe one" {
+  play(() => {
+    planner = company.set_up()
+    expect planner.send(Server.sample.load()) fails e and e.message.contains("empty chart")
+    expect planner.send(Server.sample.remove()) fails e
+      and e.message.contains("already been removed")
+    expect planner.send(Server.chart.show()).size == 7
+  })
+}
