@@ -9,11 +9,16 @@ import ./org
 
 pub type UserName = org.Name
 
-pub data Me { name: Text, email: Text, is_planner: Bool }
+pub data Me { name: Text, email: Text, is_planner: Bool, employee: org.EmployeeId? }
 
 export query me(user: User, db: State) -> Me {
   account = db.accounts.get(user.id) else panic("every way of joining saves an account")
-  Me { name: account.name, email: account.email, is_planner: roles.is_planner(user.role) }
+  Me {
+    name: account.name,
+    email: account.email,
+    is_planner: roles.is_planner(user.role),
+    employee: db.employee_of(user.id),
+  }
 }
 
 // The page calls this twice: the first call mails a code, and the second brings it. Without that, a

@@ -1,4 +1,4 @@
-import test_tabs
+import test_tabs { css }
 import server/scenarios { anonymous }
 import ./account { joined, signed_in }
 import ./company
@@ -18,5 +18,29 @@ test "an employee sees each head count, and a stranger with an account sees noth
     expect joined("Gus").send(Server.chart.show()).map(card => card.head_count)
       == [7, 4, 2, 2, 1, 1, 1]
     expect joined("mal").send(Server.chart.show()) fails e and e.kind is :forbidden
+  })
+}
+
+// ## Through the page
+
+test "the drawing and the outline show each team and its head count" with scenarios, test_tabs {
+  play(() => {
+    _ = company.set_up()
+    tab = joined("Flo").open_tab("/")
+    expect tab.texts(css(".drawing .name")) == ["Ada", "Bo", "Di", "Ed", "Cy", "Gus"]
+    expect tab.texts(css(".drawing .head-count")) == ["7", "4", "2", "2"]
+    expect tab.texts(css("[role=treeitem]")) == ["Ada 7", "Bo 4", "Cy 2"]
+    expect tab.is_visible("2 direct reports")
+
+    tab.click("Find me")
+    expect tab.texts(css(".line-above .name")) == ["Ada", "Bo", "Di"]
+    expect tab.texts(css(".line-above .head-count")) == ["7", "4", "2"]
+    expect tab.texts(css(".leader .name, .leader .badge")) == ["Flo", "You"]
+
+    tab.type("Find someone", "labs")
+    tab.press_in("Find someone", "enter")
+    expect tab.texts(css(".leader .name, .report .name")) == ["Cy", "Gus"]
+    tab.visit("/?person=99")
+    expect tab.texts(css(".leader .name")) == ["Ada"]
   })
 }

@@ -1,10 +1,38 @@
-// The organization chart.
+// The chart as it is today. It shows no unconfirmed move to anyone, so a planner can share their
+// screen.
+import icons { Icon }
+import router
+import ../../src/account
 import ../../src/chart
+import ../../src/org { EmployeeId }
+import ./explorer { Explorer }
 import ./layout { Shell }
+import ./team_drawing { Marks }
 
-view ChartScreen() at "/" in Shell {
+view ChartScreen(person: EmployeeId? = none) at "/" in Shell {
+  live me = await Server.account.me()
   live cards = await Server.chart.show()
 
-  if @cards.is_empty() { <h1>"Nobody is on the chart yet"</h1> }
-  for card in @cards { <p>{card.name}</p> }
+  <title>"Chart"</title>
+  <main class="flow">
+    <header>
+      <hgroup>
+        <h1>"Organization chart"</h1>
+        <p>"A move shows here only after that person has heard about it."</p>
+      </hgroup>
+      if @me.employee is some(id) {
+        <a class="button" href="?person={id}"><Icon name={icons.locate_fixed}/>"Find me"</a>
+      }
+    </header>
+    if @cards.is_empty() {
+      <h2>"Nobody is on the chart yet"</h2>
+    } else {
+      <Explorer
+        cards={@cards}
+        person={person}
+        marks={Marks { me: @me.employee }}
+        on.select={router.step("/?person={value}")}
+      />
+    }
+  </main>
 }
