@@ -14,3 +14,8 @@
 .sign-in-again > .row { order: -1 }
 .sign-in-again::backdrop { background: var(--background) }
 fieldset[name=code] { display: contents }
+
+dialog:not(.sign-in-again) { width: 30rem }
+dialog.broad { width: 44rem }
+textarea.rows { height: 14rem; field-sizing: fixed; font-family: ui-monospace, monospace; font-size: 0.85rem }
+.tight { --gap: 0.375rem }

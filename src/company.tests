@@ -5,6 +5,7 @@
 //          └─ Cy (Labs) ──── Gus
 import calls { Seen }
 import email { Email }
+import test_tabs { BrowserTab }
 import server/scenarios { TestClient }
 import ./account { signed_in }
 import ./chart
@@ -55,4 +56,10 @@ pub fn seen(planner: TestClient, id: EmployeeId) -> Seen<Pending> {
 
 pub fn hand_over(planner: TestClient, ids: [EmployeeId]) {
   planner.send(Server.sending.send(Seen.of(ids.map(id => seen(planner, id).value))))
+}
+
+// Picks someone in one of the page's fields.
+pub fn choose(tab: BrowserTab, field: Str, name: Str) {
+  tab.type(field, name)
+  tab.press_in(field, "enter")
 }

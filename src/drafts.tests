@@ -1,6 +1,6 @@
 import server/scenarios
 import ./company { ada, bo, boss_shown, cy, di, draft, ed, flo, gus, seen }
-import ./employees { Details }
+import ./employees { Boss, Details }
 import ./main { play }
 import ./plan
 
@@ -60,7 +60,7 @@ test "nobody in a move can be removed, and a correction can't announce it early"
     saved = planner.send(Server.employees.details(ed))
     expect planner.send(Server.employees.correct(ed, Edit.of(saved, Details {
       ..saved,
-      boss: gus,
+      boss: Boss { id: gus },
     }))) fails e and e.message.starts_with("Ed has a planned move")
   })
 }

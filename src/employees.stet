@@ -6,10 +6,11 @@ import ./state { State }
 import ./moves
 import ./roster
 
-pub data Details { profile: Profile, boss: EmployeeId? }
+pub data Boss { id: EmployeeId }
+pub data Details { profile: Profile, boss: Boss? }
 
 fn Details.new(employee: Employee) -> Details {
-  Details { profile: employee.profile, boss: employee.boss }
+  Details { profile: employee.profile, boss: employee.boss.map(id => Boss { id }) }
 }
 
 export query details(_: Staff, db: State, id: EmployeeId) -> Details { Details(db.org.get(id)) }
@@ -33,7 +34,7 @@ export mutation correct(
       )
     }
 
-    db.org.set_boss(id, wanted.boss else fail calls.invalid("Choose who they report to."))
+    db.org.set_boss(id, wanted.boss?.id else fail calls.invalid("Choose who they report to."))
   }
 
   db.org.set_profile(id, wanted.profile)

@@ -1,5 +1,6 @@
+import test_tabs { css }
 import server/scenarios { TestClient }
-import ./account { joined }
+import ./account { joined, signed_in }
 import ./company { ada, bo, boss_shown, cy, di, ed, flo, profile }
 import ./main { play }
 import ./chart
@@ -8,7 +9,10 @@ with scenarios
 
 fn correct_boss(planner: TestClient, id: EmployeeId, boss: EmployeeId?) {
   saved = planner.send(Server.employees.details(id))
-  _ = planner.send(Server.employees.correct(id, Edit.of(saved, Details { ..saved, boss })))
+  _ = planner.send(Server.employees.correct(id, Edit.of(saved, Details {
+    ..saved,
+    boss: boss.map(it => Boss { id: it }),
+  })))
 }
 
 test "a planner corrects a line, but can't make a loop or a second top" {
@@ -53,5 +57,49 @@ test "only someone with no reports can be removed, and then they can't see the c
       and e.message == "People still report to Di. Move them first."
     planner.send(Server.employees.remove(flo, Seen.of("Flo")))
     expect leaver.send(Server.chart.show()) fails e and e.kind is :forbidden
+  })
+}
+
+// ## Through the page
+
+test "a planner builds a chart by hand and from a spreadsheet" with test_tabs {
+  play(() => {
+    tab = signed_in("admin").open_tab("/")
+    tab.click("Add the person at the top")
+    tab.type("Name", "Ada")
+    tab.click("Add to the chart")
+    tab.click("Add a report")
+    tab.type("Name", "Bo")
+    tab.click("Add to the chart")
+
+    tab.click("Import people")
+    tab.type("Rows", "Name,Manager\nCy,Bo\nDi,")
+    tab.click("Import")
+    expect tab.has_text(css("dialog"), "Line 3: Someone is already at the top")
+    tab.type("Rows", "Name,Manager\nCy,Bo\nDi,Ada")
+    tab.click("Import")
+    expect tab.is_visible("Added 2 people.")
+    expect tab.texts(css(".drawing .name")) == ["Ada", "Bo", "Cy", "Di"]
+    expect tab.texts(css(".drawing .head-count")) == ["4", "2"]
+  })
+}
+
+test "a planner corrects and removes someone, and an employee isn't offered that" with test_tabs {
+  play(() => {
+    tab = company.set_up().open_tab("/?person={ed}")
+    expect not joined("Ed").open_tab("/?person={ed}").is_visible("Edit Ed")
+    tab.click("Edit Ed")
+    expect tab.value("Work email") == "ed@example.com" and tab.value("Reports to") == "Bo"
+    tab.type("Name", "Edwin")
+    tab.type("Reports to", "Nobody")
+    tab.press_in("Name", "enter")
+    expect tab.is_visible("Choose someone from the list.")
+    company.choose(tab, "Reports to", "Cy")
+    tab.click("Save")
+    expect tab.texts(css(".drawing .name")) == ["Ada", "Cy", "Edwin"]
+
+    tab.click("Remove Edwin")
+    tab.click("Remove")
+    expect tab.texts(css(".leader .head-count")) == ["6"]
   })
 }

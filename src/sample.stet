@@ -32,6 +32,8 @@ const plan: [(Str, Str, Str, Str, Str)] = [
   ("tessa", "victor", "marcus", "Escalations Engineer", "She hands over her on-call shifts first."),
 ]
 
+export query is_loaded(_: Staff, db: State) -> Bool { db.is_sample }
+
 export mutation load(_: Staff, edit db: State) {
   if db.org.employees.size() > 0 {
     fail calls.invalid("The sample can only go in an empty chart.")

@@ -5,7 +5,9 @@ import router
 import ../../src/account
 import ../../src/chart
 import ../../src/org { EmployeeId }
+import ./employee_forms { EmployeeActions }
 import ./explorer { Explorer }
+import ./getting_started { EmptyChart, ImportButton, SampleNotice }
 import ./layout { Shell }
 import ./team_drawing { Marks }
 
@@ -23,16 +25,24 @@ view ChartScreen(person: EmployeeId? = none) at "/" in Shell {
       if @me.employee is some(id) {
         <a class="button" href="?person={id}"><Icon name={icons.locate_fixed}/>"Find me"</a>
       }
+      if @me.is_planner { <ImportButton/> }
     </header>
     if @cards.is_empty() {
-      <h2>"Nobody is on the chart yet"</h2>
+      <EmptyChart/>
     } else {
       <Explorer
         cards={@cards}
         person={person}
         marks={Marks { me: @me.employee }}
         on.select={router.step("/?person={value}")}
-      />
+      >
+        view actions(card) {
+          if @me.is_planner {
+            <EmployeeActions key={card.id} card={card} cards={@cards}/>
+          }
+        }
+      </Explorer>
     }
+    if @me.is_planner { <SampleNotice/> }
   </main>
 }
