@@ -19,3 +19,10 @@ dialog:not(.sign-in-again) { width: 30rem }
 dialog.broad { width: 44rem }
 textarea.rows { height: 14rem; field-sizing: fixed; font-family: ui-monospace, monospace; font-size: 0.85rem }
 .tight { --gap: 0.375rem }
+
+/* A move's card, on the plan and among a manager's conversations. */
+.moves { display: grid; grid-template-columns: repeat(auto-fill, minmax(min(100%, var(--card-width, 19rem)), 1fr)); gap: 0.875rem; margin: 0; padding: 0; list-style: none }
+.move { display: flex; flex-direction: column; gap: 0.5rem; margin: 0; padding: 1rem; overflow-wrap: anywhere }
+.move > footer { margin-top: auto; padding-top: 0.25rem }
+.fact { display: flex; gap: 0.5rem; margin: 0; font-size: 0.85rem }
+.fact svg { flex: none; margin-top: 0.15em; opacity: 0.7 }

@@ -1,9 +1,56 @@
 // The whole plan, as a planner sees it.
 import server/backend { Staff }
 import ./access
+import ./briefs { Brief }
 import ./moves { Pending }
+import ./org { EmployeeId, Org }
+import ./sending
 import ./state { State }
-import ./org { EmployeeId }
+import ./waves { NewBosses }
+
+// This has a waves.Timing, with names for its ids. A move that leads into a loop has no wave.
+pub data PlannedMove {
+  brief: Brief,
+  wave: Int? = none,
+  follows: Text? = none,
+  waits_for: List<Text> = [],
+  looped: List<Text> = [],
+  obstacle: Text?,  // why it can't be sent
+  manager_moves_too: Bool,
+}
+
+pub data Overview { moves: List<PlannedMove>, announced: Int }
+
+// Within a wave, the moves that take the most people along come first.
+export query overview(staff: Staff, db: State) -> Overview {
+  pending = access.all_moves(db, access.planner(staff))
+  plan = waves.new_bosses(pending)
+  described =
+    briefs.describe(db.org, pending).sorted_by(brief => (-brief.followers, brief.name[..]))
+  Overview {
+    moves: described.map(brief => place_in_plan(db.org, plan, brief)),
+    announced: db.announcements.size(),
+  }
+}
+
+fn place_in_plan(org: Org, plan: NewBosses, brief: Brief) -> PlannedMove {
+  var planned = PlannedMove {
+    brief,
+    obstacle: sending.obstacle(org, plan, brief.move),
+    manager_moves_too: plan.has(brief.move.proposal.manager),
+  }
+
+  match waves.timing(org, plan, brief.move.id) {
+    :looped(people) => planned.looped = people.map(id => org.name_of(id))
+    :scheduled(turn) => {
+      planned.wave = turn.wave
+      planned.follows = turn.follows.map(id => org.name_of(id))
+      planned.waits_for = turn.waits_for.map(id => org.name_of(id))
+    }
+  }
+
+  planned
+}
 
 export query move_of(staff: Staff, db: State, id: EmployeeId) -> Pending? {
   access.find_move(db, access.planner(staff), id)

@@ -6,6 +6,7 @@ import ./layout { Layout }
 import ./account_screen
 import ./chart_screen
 import ./people_screen
+import ./plan_screen
 import ./reset_screens
 import ./sign_in { SignInForm }
 

@@ -39,6 +39,7 @@ pub view Shell(children: view()) in Layout {
       <nav>
         <a href="/" aria-current={current("")}><Icon name={icons.network}/>"Chart"</a>
         if @me.is_planner {
+          <a href="/plan" aria-current={current("plan")}><Icon name={icons.list_ordered}/>"Plan"</a>
           <a href="/people" aria-current={current("people")}>
             <Icon name={icons.key_round}/>"Accounts"
           </a>

@@ -1,0 +1,92 @@
+// The planner's board: every unconfirmed move, in the suggested briefing order.
+import icons { Icon }
+import ../../src/plan { Overview, PlannedMove }
+import ./layout { Shell }
+import ./planned_move { PlannedMoveCard, SendButton, stage_of }
+
+view PlanScreen() at "/plan" in Shell {
+  live overview = await Server.plan.overview()
+  live last_wave = @overview.moves.filter_map(planned => planned.wave).max() else 0
+  live looped = @overview.moves.filter(planned => planned.wave is none)
+
+  <title>"Plan"</title>
+  <main class="flow">
+    <header>
+      <hgroup>
+        <h1>"Briefing plan"</h1>
+        <p>
+          "Only planners see this. Leaders hear first, so nobody joins a team that's about to move."
+        </p>
+      </hgroup>
+    </header>
+    <Progress overview={@overview}/>
+    if @overview.moves.is_empty() {
+      <div class="empty">
+        <Icon name={icons.waves}/>
+        <h2>
+          if @overview.announced == 0 { "No moves yet" } else { "Everyone has heard" }
+        </h2>
+        <p>"Draft a move, and it's put in a wave here. Nobody else sees it until you send it."</p>
+      </div>
+    }
+    if not @looped.is_empty() { <Loops moves={@looped}/> }
+    for number in 1..=@last_wave {
+      <Wave number={number} moves={@overview.moves.filter(planned => planned.wave == number)}/>
+    }
+  </main>
+}
+
+view Progress(overview: Overview) {
+  live stages = overview.moves.map(stage_of)
+  live total = overview.announced + overview.moves.size
+
+  <dl class="stats">
+    <div><dt>"Drafts"</dt><dd>"{@stages.count(stage => stage is :draft)}"</dd></div>
+    <div><dt>"Blocked"</dt><dd>"{@stages.count(stage => stage is :waiting | :looped)}"</dd></div>
+    <div><dt>"With managers"</dt><dd>"{@stages.count(stage => stage is :sent)}"</dd></div>
+    <div><dt>"Announced"</dt><dd>"{overview.announced} of {@total}"</dd></div>
+  </dl>
+}
+
+view Wave(number: Int, moves: List<PlannedMove>) {
+  live ready = moves.filter(planned => planned.obstacle is none)
+
+  <div class="wave" class.current={number == 1} id="wave-{number}">
+    <span class="marker" aria-hidden="true">"{number}"</span>
+    <div class="row">
+      <hgroup>
+        <h2>"Wave {number}"</h2>
+        <p>
+          if number == 1 {
+            "Brief these now, in any order."
+          } else {
+            "Brief these after wave {number - 1}. They move up as people hear."
+          }
+        </p>
+      </hgroup>
+      if number == 1 and not @ready.is_empty() {
+        <SendButton moves={@ready} class="primary end">"Send {@ready.size} to managers"</SendButton>
+      }
+    </div>
+    <Cards moves={moves}/>
+  </div>
+}
+
+view Loops(moves: List<PlannedMove>) {
+  <div class="wave looped">
+    <span class="marker"><Icon name={icons.repeat}/></span>
+    <hgroup>
+      <h2>"No order works for these"</h2>
+      <p>
+        "They'd end in a reporting loop. Move someone out of the loop, or discard a move in it."
+      </p>
+    </hgroup>
+    <Cards moves={moves}/>
+  </div>
+}
+
+view Cards(moves: List<PlannedMove>) {
+  <ul class="moves">
+    for planned in moves key planned.brief.move.id { <PlannedMoveCard planned={planned}/> }
+  </ul>
+}

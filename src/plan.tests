@@ -1,0 +1,56 @@
+import test_tabs { css }
+import server/scenarios { becomes_true }
+import ./account { joined }
+import ./company { ada, bo, cy, di, draft, ed, flo, gus, seen }
+import ./main { play }
+import ./conversations
+
+with scenarios
+
+test "the board puts moves in waves, and they move up as people hear" with test_tabs {
+  play(() => {
+    planner = company.set_up()
+    for (id, new_boss, manager) in [(gus, ed, cy), (bo, di, ada), (flo, cy, di), (di, ada, ada)] {
+      draft(planner, id, new_boss, manager)
+    }
+
+    tab = planner.open_tab("/plan")
+    expect tab.texts(css(".wave h2, .move h3"))
+      == ["Wave 1", "Di", "Flo", "Wave 2", "Bo", "Wave 3", "Gus"]
+    expect tab.texts(css(".stats dd")) == ["3", "1", "0", "0 of 4"]
+    expect tab.is_visible("Di hasn't heard about their own move yet")
+    expect tab.texts(css("#wave-2 .fact")) == [
+      "Takes 3 people along",
+      "Ada will tell them",
+      "Must wait for Di to move, since Di is under Bo today",
+    ]
+    expect tab.texts(css("#wave-3 .stop > *")) == ["From", "Cy", "Labs", "To", "Ed", "Sales"]
+    expect tab.is_visible("Best after Bo has heard") and not tab.is_visible("Send Bo's move")
+
+    tab.click("Send 2 to managers")
+    tab.click("Send now")
+    expect tab.texts(css(".move .badge")) == ["With manager", "With manager", "Must wait", "Draft"]
+    joined("Ada").send(Server.conversations.confirm(seen(planner, di)))
+    expect becomes_true(5s, () => tab.is_visible("Send Bo's move"))
+    expect tab.texts(css(".wave h2, .move h3")) == ["Wave 1", "Bo", "Flo", "Wave 2", "Gus"]
+    expect tab.texts(css(".stats dd")) == ["2", "0", "1", "1 of 4"]
+  })
+}
+
+test "a loop is flagged until one of its moves is taken back and discarded" with test_tabs {
+  play(() => {
+    planner = company.set_up()
+    draft(planner, bo, gus, ada)
+    company.hand_over(planner, [bo])
+    draft(planner, cy, bo, ada)
+    tab = planner.open_tab("/plan")
+    expect tab.is_visible("Loop: Bo → Gus → Cy → Bo") and not tab.is_visible("Send Cy's move")
+    expect tab.texts(css(".stats dd")) == ["0", "2", "0", "0 of 2"]
+
+    for button in ["Take back Bo's move", "Take it back", "Discard Bo's move", "Discard it"] {
+      tab.click(button)
+    }
+
+    expect tab.texts(css(".wave h2, .move h3")) == ["Wave 1", "Cy"]
+  })
+}
