@@ -18,6 +18,8 @@ fieldset[name=code] { display: contents }
 dialog:not(.sign-in-again) { width: 30rem }
 dialog.broad { width: 44rem }
 textarea.rows { height: 14rem; field-sizing: fixed; font-family: ui-monospace, monospace; font-size: 0.85rem }
+.empty > .row { justify-content: center; margin-top: 1rem }
+.alert > .row { flex: 1 }
 .tight { --gap: 0.375rem }
 
 /* A move's card, on the plan and among a manager's conversations. */

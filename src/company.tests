@@ -46,7 +46,7 @@ pub fn boss_shown(client: TestClient, id: EmployeeId) -> EmployeeId? {
 }
 
 pub fn draft(planner: TestClient, id: EmployeeId, new_boss: EmployeeId, manager: EmployeeId) {
-  planner.send(Server.drafts.add(id, Proposal { new_boss, manager }))
+  planner.send(Server.drafts.add(drafts.NewMove { id, proposal: Proposal { new_boss, manager } }))
 }
 
 // Someone's move, as an up-to-date screen would pass it back.

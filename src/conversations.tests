@@ -12,7 +12,8 @@ with scenarios
 test "confirming moves a person and their team, and that lasts through a restart" {
   play(() => {
     (planner, manager, colleague) = (company.set_up(), joined("Bo"), joined("Gus"))
-    planner.send(Server.drafts.add(di, Proposal { new_boss: cy, manager: bo, new_title: "Lead" }))
+    proposal = Proposal { new_boss: cy, manager: bo, new_title: "Lead" }
+    planner.send(Server.drafts.add(drafts.NewMove { id: di, proposal }))
     hand_over(planner, [di])
     expect boss_shown(colleague, di) == bo
     manager.send(Server.conversations.confirm(seen(planner, di)))

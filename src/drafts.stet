@@ -6,7 +6,10 @@ import ./moves { Move, Pending, Proposal }
 import ./org { EmployeeId, Org }
 import ./state { State }
 
-export mutation add(_: Staff, edit db: State, id: EmployeeId, proposal: Proposal) {
+pub data NewMove { id: EmployeeId, proposal: Proposal }
+
+export mutation add(_: Staff, edit db: State, move: NewMove) {
+  NewMove { id, proposal } = move
   if db.moves.has(id) {
     fail calls.invalid("{db.org.name_of(id)} already has a move in the plan.")
   }

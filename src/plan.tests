@@ -1,7 +1,7 @@
 import test_tabs { css }
 import server/scenarios { becomes_true }
 import ./account { joined }
-import ./company { ada, bo, cy, di, draft, ed, flo, gus, seen }
+import ./company { ada, bo, choose, cy, di, draft, ed, flo, gus, seen }
 import ./main { play }
 import ./conversations
 
@@ -20,7 +20,7 @@ test "the board puts moves in waves, and they move up as people hear" with test_
     expect tab.texts(css(".stats dd")) == ["3", "1", "0", "0 of 4"]
     expect tab.is_visible("Di hasn't heard about their own move yet")
     expect tab.texts(css("#wave-2 .fact")) == [
-      "Takes 3 people along",
+      "Leads 3 people today",
       "Ada will tell them",
       "Must wait for Di to move, since Di is under Bo today",
     ]
@@ -52,5 +52,39 @@ test "a loop is flagged until one of its moves is taken back and discarded" with
     }
 
     expect tab.texts(css(".wave h2, .move h3")) == ["Wave 1", "Cy"]
+  })
+}
+
+test "a planner drafts a move, is told of a mistake, and revises it" with test_tabs {
+  play(() => {
+    tab = company.set_up().open_tab("/plan")
+    expect tab.is_visible("No moves yet")
+    tab.click("Draft a move")
+    choose(tab, "Who moves", "Ed")
+    expect tab.value("Manager who tells them") == "Bo"
+    choose(tab, "Will report to", "Bo")
+    tab.click("Save draft")
+    expect tab.is_visible("Ed already reports to Bo.")
+    choose(tab, "Will report to", "Cy")
+    tab.click("Save draft")
+    expect tab.texts(css(".move h3, .stop strong, .fact"))
+      == ["Ed", "Bo", "Cy", "Bo will tell them"]
+
+    tab.click("Edit Ed's move")
+    choose(tab, "Manager who tells them", "Ada")
+    tab.type("New title", "Chemist")
+    tab.click("Save draft")
+    expect tab.texts(css(".fact")) == ["New title: Chemist", "Ada will tell them"]
+  })
+}
+
+test "a move can be started from someone's place on the chart" with test_tabs {
+  play(() => {
+    tab = company.set_up().open_tab("/?person={flo}")
+    tab.click("Draft a move")
+    expect tab.value("Who moves") == "Flo" and tab.value("Manager who tells them") == "Di"
+    choose(tab, "Will report to", "Gus")
+    tab.click("Save draft")
+    expect tab.address() == "/plan" and tab.texts(css(".move h3")) == ["Flo"]
   })
 }

@@ -22,7 +22,7 @@ test "a draft makes no difference to anyone but a planner" {
     _ = worlds.secretly(
       owner: planner,
       outsiders: [copy mover, copy manager, anonymous()],
-      () => planner.post_call(Server.drafts.add(ed, proposal)),
+      () => planner.post_call(Server.drafts.add(drafts.NewMove { id: ed, proposal })),
     )
 
     // Neither a lucky guess nor the next person's id gives it away.

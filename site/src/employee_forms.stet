@@ -27,6 +27,11 @@ pub view EmployeeActions(card: Card, cards: List<Card>) {
   }
 
   <div class="row tight">
+    if card.boss is not none {
+      <a class="button small" href="/plan?draft_for={card.id}">
+        <Icon name={icons.arrow_right_left}/>"Draft a move"
+      </a>
+    }
     <button class="small" on.click={@is_adding = true}>
       <Icon name={icons.user_plus}/>"Add a report"
     </button>

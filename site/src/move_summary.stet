@@ -26,7 +26,7 @@ pub view MoveSummary(brief: Brief, children: view()) {
   }
   if brief.followers > 0 {
     <p class="fact">
-      <Icon name={icons.users}/>"Takes {brief.followers.with_noun("person", "people")} along"
+      <Icon name={icons.users}/>"Leads {brief.followers.with_noun("person", "people")} today"
     </p>
   }
 }

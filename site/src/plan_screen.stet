@@ -1,13 +1,28 @@
 // The planner's board: every unconfirmed move, in the suggested briefing order.
 import icons { Icon }
+import router
+import ../../src/chart
+import ../../src/org { EmployeeId }
 import ../../src/plan { Overview, PlannedMove }
 import ./layout { Shell }
+import ./move_forms { DraftMove, ReviseMove }
 import ./planned_move { PlannedMoveCard, SendButton, stage_of }
 
-view PlanScreen() at "/plan" in Shell {
+// `draft_for` opens the form for that person.
+view PlanScreen(draft_for: EmployeeId? = none) at "/plan" in Shell {
+  live cards = await Server.chart.show()
   live overview = await Server.plan.overview()
   live last_wave = @overview.moves.filter_map(planned => planned.wave).max() else 0
   live looped = @overview.moves.filter(planned => planned.wave is none)
+  var is_drafting = false
+
+  // This is kept here, since a card is drawn afresh whenever it changes wave.
+  var revising: EmployeeId? = none
+
+  fn stop_drafting() {
+    @is_drafting = false
+    if draft_for is not none { router.replace("/plan") }
+  }
 
   <title>"Plan"</title>
   <main class="flow">
@@ -18,6 +33,7 @@ view PlanScreen() at "/plan" in Shell {
           "Only planners see this. Leaders hear first, so nobody joins a team that's about to move."
         </p>
       </hgroup>
+      <button on.click={@is_drafting = true}><Icon name={icons.plus}/>"Draft a move"</button>
     </header>
     <Progress overview={@overview}/>
     if @overview.moves.is_empty() {
@@ -29,11 +45,25 @@ view PlanScreen() at "/plan" in Shell {
         <p>"Draft a move, and it's put in a wave here. Nobody else sees it until you send it."</p>
       </div>
     }
-    if not @looped.is_empty() { <Loops moves={@looped}/> }
+    if not @looped.is_empty() { <Loops moves={@looped} on.revise={@revising = value}/> }
     for number in 1..=@last_wave {
-      <Wave number={number} moves={@overview.moves.filter(planned => planned.wave == number)}/>
+      <Wave
+        number={number}
+        moves={@overview.moves.filter(planned => planned.wave == number)}
+        on.revise={@revising = value}
+      />
     }
   </main>
+  if @is_drafting or draft_for is not none {
+    <DraftMove
+      cards={@cards}
+      person={@cards.first_where(card => card.id == draft_for)}
+      on.close={stop_drafting()}
+    />
+  }
+  if @overview.moves.first_where(it => it.brief.move.id == @revising) is some(planned) {
+    <ReviseMove brief={planned.brief} cards={@cards} on.close={@revising = none}/>
+  }
 }
 
 view Progress(overview: Overview) {
@@ -48,7 +78,7 @@ view Progress(overview: Overview) {
   </dl>
 }
 
-view Wave(number: Int, moves: List<PlannedMove>) {
+view Wave(number: Int, moves: List<PlannedMove>, on.revise: EmployeeId) {
   live ready = moves.filter(planned => planned.obstacle is none)
 
   <div class="wave" class.current={number == 1} id="wave-{number}">
@@ -68,11 +98,11 @@ view Wave(number: Int, moves: List<PlannedMove>) {
         <SendButton moves={@ready} class="primary end">"Send {@ready.size} to managers"</SendButton>
       }
     </div>
-    <Cards moves={moves}/>
+    <Cards moves={moves} on.revise={on.revise(value)}/>
   </div>
 }
 
-view Loops(moves: List<PlannedMove>) {
+view Loops(moves: List<PlannedMove>, on.revise: EmployeeId) {
   <div class="wave looped">
     <span class="marker"><Icon name={icons.repeat}/></span>
     <hgroup>
@@ -81,12 +111,14 @@ view Loops(moves: List<PlannedMove>) {
         "They'd end in a reporting loop. Move someone out of the loop, or discard a move in it."
       </p>
     </hgroup>
-    <Cards moves={moves}/>
+    <Cards moves={moves} on.revise={on.revise(value)}/>
   </div>
 }
 
-view Cards(moves: List<PlannedMove>) {
+view Cards(moves: List<PlannedMove>, on.revise: EmployeeId) {
   <ul class="moves">
-    for planned in moves key planned.brief.move.id { <PlannedMoveCard planned={planned}/> }
+    for planned in moves key planned.brief.move.id {
+      <PlannedMoveCard planned={planned} on.revise={on.revise(planned.brief.move.id)}/>
+    }
   </ul>
 }

@@ -20,7 +20,7 @@ pub fn stage_of(planned: PlannedMove) -> Stage {
   if planned.brief.move.sent_at is none { :draft } else { :sent }
 }
 
-pub view PlannedMoveCard(planned: PlannedMove) {
+pub view PlannedMoveCard(planned: PlannedMove, on.revise) {
   live stage = stage_of(planned)
 
   <li class="card move" tabindex="-1">
@@ -28,7 +28,7 @@ pub view PlannedMoveCard(planned: PlannedMove) {
       <span class="badge {@stage.tone}">{@stage.label}</span>
     </MoveSummary>
     <Facts planned={planned}/>
-    <Buttons planned={planned}/>
+    <Buttons planned={planned} on.revise={on.revise()}/>
   </li>
 }
 
@@ -65,7 +65,7 @@ view Facts(planned: PlannedMove) {
   }
 }
 
-view Buttons(planned: PlannedMove) {
+view Buttons(planned: PlannedMove, on.revise) {
   live name = planned.brief.name
   live decision = calls.deciding_on(planned.brief.move)
 
@@ -89,11 +89,10 @@ view Buttons(planned: PlannedMove) {
           "Send"
         </SendButton>
       }
-      <button
-        class="small ghost end"
-        aria-label="Discard {@name}'s move"
-        on.click={await discard()}
-      >
+      <button class="small ghost end" aria-label="Edit {@name}'s move" on.click={on.revise()}>
+        "Edit"
+      </button>
+      <button class="small ghost" aria-label="Discard {@name}'s move" on.click={await discard()}>
         "Discard"
       </button>
     } else {

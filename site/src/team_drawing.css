@@ -15,7 +15,7 @@ a { color: inherit; text-decoration: none }
 .stem { display: grid; justify-items: center; margin: 0; font-size: 0.8rem; color: var(--muted-foreground) }
 
 .leader, .report { border: 1px solid var(--border); border-radius: var(--radius); background: var(--card); overflow-wrap: anywhere }
-.leader { display: grid; gap: 0.75rem; width: min(100%, 25rem); padding: 1rem 1.25rem; border-color: var(--primary); box-shadow: 0 4px 16px #0f234418 }
+.leader { display: grid; margin: 0; gap: 0.75rem; width: min(100%, 25rem); padding: 1rem 1.25rem; border-color: var(--primary); box-shadow: 0 4px 16px #0f234418 }
 .leader .name { font-size: 1.2rem }
 
 .reports { display: flex; flex-wrap: wrap; justify-content: center; align-items: start; gap: 0.75rem; max-width: 100%; padding: 0.75rem 0.75rem 0; border-top: 2px solid var(--line); border-radius: 1.25rem 1.25rem 0 0 }

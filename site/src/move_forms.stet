@@ -1,0 +1,93 @@
+// The forms that draft a move and revise one.
+import editing { Draft }
+import widgets/dialog
+import ../../src/briefs { Brief }
+import ../../src/chart { Card }
+import ../../src/drafts { NewMove }
+import ../../src/moves { Proposal }
+import ../../src/org { EmployeeId }
+import ./layout { Field }
+import ./person_field { PersonField }
+
+// `person` is who moves, if the planner came from their place on the chart.
+pub view DraftMove(cards: List<Card>, person: Card?, on.close) {
+  var draft = Draft<NewMove>.blank()
+    .preset((edit new) => if person is some(card) { choose_mover(edit new, card) })
+
+  <dialog.Dialog aria-label="New move" on.close={on.close()}>
+    <form
+      edits={edit @draft}
+      key={person?.id else 0}
+      on.submit={
+        await Server.drafts.add(form)
+        on.close()
+      }
+    >
+      <hgroup><h2>"New move"</h2><p>"Only planners see it until you send it."</p></hgroup>
+      <PersonField
+        label="Who moves"
+        id="mover"
+        cards={cards.filter(card => card.boss is not none)}
+        person={edit @draft.id}
+        on.choose={choose_mover(edit @draft, value)}
+      />
+      <ProposalFields cards={cards} mover={@draft.id.value()} proposal={edit @draft.proposal}/>
+      <footer>
+        <button class="primary">"Save draft"</button>
+        <button type="button" on.click={on.close()}>"Cancel"</button>
+      </footer>
+    </form>
+  </dialog.Dialog>
+}
+
+// People usually hear from the manager that they have today.
+fn choose_mover(edit new: Draft<NewMove>, card: Card) {
+  new.id.set(card.id)
+  if card.boss is some(boss) { new.proposal.manager.set(boss) }
+}
+
+pub view ReviseMove(brief: Brief, cards: List<Card>, on.close) {
+  var draft = Draft.of(brief.move.proposal)
+
+  <dialog.Dialog aria-label="{brief.name}'s move" on.close={on.close()}>
+    <form
+      edits={edit @draft}
+      key={brief.move.id}
+      on.submit={
+        await Server.drafts.revise(brief.move.id, form)
+        on.close()
+      }
+    >
+      <h2>"{brief.name}'s move"</h2>
+      <ProposalFields cards={cards} mover={brief.move.id} proposal={edit @draft}/>
+      <footer>
+        <button class="primary">"Save draft"</button>
+        <button type="button" on.click={on.close()}>"Cancel"</button>
+      </footer>
+    </form>
+  </dialog.Dialog>
+}
+
+view ProposalFields(cards: List<Card>, mover: EmployeeId?, edit proposal: Draft<Proposal>) {
+  live others = cards.filter(card => card.id != mover)
+  live managers =
+    @others.filter(card => card.head_count > 1 or card.id == @proposal.new_boss.value())
+
+  <PersonField
+    label="Will report to"
+    id="new-boss"
+    cards={@others}
+    person={edit @proposal.new_boss}
+  />
+  <PersonField
+    label="Manager who tells them"
+    id="manager"
+    cards={@managers}
+    person={edit @proposal.manager}
+  />
+  <Field label="New title" placeholder="No change" value={edit @proposal.new_title}/>
+  <div>
+    <label>"Talking points" <textarea value={edit @proposal.talking_points}></textarea></label>
+    <small class="muted">"For that manager only. Don't mention anyone else's move."</small>
+  </div>
+}
