@@ -1,5 +1,6 @@
 import tasks
-import server/scenarios { kill, start }
+import test_tabs { css }
+import server/scenarios { TestClient, becomes_true, kill, start, wait }
 import ./account { joined }
 import ./company { ada, bo, boss_shown, cy, di, draft, ed, flo, gus, hand_over, seen }
 import ./main { play }
@@ -64,13 +65,17 @@ test "a manager can't confirm a move that has changed since they read it" {
 }
 
 // Bo goes under Cy, and Cy under Di, who is still under Bo. Either move is fine alone.
+fn send_clashing_moves(planner: TestClient) {
+  draft(planner, di, ada, ada)
+  draft(planner, bo, cy, ada)
+  draft(planner, cy, di, di)
+  hand_over(planner, [bo, cy, di])
+}
+
 test "when two managers at once confirm moves that together make a loop, one is told to wait" {
   play(() => {
     (planner, managers) = (company.set_up(), [joined("Ada"), joined("Di")])
-    draft(planner, di, ada, ada)
-    draft(planner, bo, cy, ada)
-    draft(planner, cy, di, di)
-    hand_over(planner, [bo, cy, di])
+    send_clashing_moves(planner)
     confirmations = [bo, cy].map(id => Server.conversations.confirm(seen(planner, id)))
     simulate(only: [], () => {
       replies = tasks.map_index(2, i => managers[i].post_call(confirmations[i]))
@@ -97,5 +102,50 @@ test "a move is announced once, even if the server crashes or its disk fails" {
     manager.send(confirming)
     expect boss_shown(planner, ed) == cy
       and planner.send(Server.announcements.newest_first()).size == 1
+  })
+}
+
+// ## Through the page
+
+test "a manager confirms once, whatever the network does, and a colleague's chart follows"
+    with test_tabs {
+  set_time_limit(2m)
+  play(() => {
+    planner = company.set_up()
+    proposal = Proposal { new_boss: cy, manager: bo, talking_points: "Same desk." }
+    planner.send(Server.drafts.add(drafts.NewMove { id: di, proposal }))
+    hand_over(planner, [di])
+    (colleague, tab) = (joined("Gus").open_tab("/"), joined("Bo").open_tab("/conversations"))
+    expect colleague.texts(css(".drawing .head-count")) == ["7", "4", "2", "2"]
+    expect tab.texts(css("nav .badge, .move h3, .stop strong, .talking-points p"))
+      == ["1", "Di", "Bo", "Cy", "Same desk."]
+
+    tab.click("I've told Di")
+    tab.click("Not yet")
+    expect boss_shown(planner, di) == bo
+    tab.click("I've told Di")
+    tab.set_network(each(:ok, :lost_reply(1)))
+    tab.click("Yes, announce it")
+    expect becomes_true(45s, () => tab.is_visible("Di's move is now on the chart."))
+    wait(2s)
+    expect tab.is_visible("You have nobody to tell")
+    expect colleague.texts(css(".drawing .name")) == ["Ada", "Bo", "Ed", "Cy", "Di", "Gus"]
+    expect colleague.texts(css(".drawing .head-count")) == ["7", "2", "4", "2"]
+    expect planner.send(Server.announcements.newest_first()).size == 1
+  })
+}
+
+test "a manager whose confirmation is overtaken by one that closes a loop is told to wait"
+    with test_tabs {
+  play(() => {
+    (planner, rival) = (company.set_up(), joined("Ada"))
+    send_clashing_moves(planner)
+    tab = joined("Di").open_tab("/conversations")
+    tab.click("I've told Cy")
+    tab.set_network(:late_request(2s))
+    tab.click("Yes, announce it")
+    rival.send(Server.conversations.confirm(seen(planner, bo)))
+    expect becomes_true(10s, () => tab.has_text(css("body"), "It has to wait."))
+    expect becomes_true(10s, () => tab.is_visible("On hold")) and not tab.is_visible("I've told Cy")
   })
 }

@@ -5,6 +5,7 @@ import site
 import ./layout { Layout }
 import ./account_screen
 import ./chart_screen
+import ./conversations_screen
 import ./people_screen
 import ./plan_screen
 import ./reset_screens

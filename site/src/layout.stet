@@ -6,6 +6,7 @@ import widgets/dialog
 import widgets/menus
 import widgets/toasts
 import ../../src/account
+import ../../src/conversations
 import ./sign_in { SignInAgain }
 
 // Goes around every screen, including the sign-in form.
@@ -38,6 +39,7 @@ pub view Shell(children: view()) in Layout {
       <a class="brand" href="/"><Icon name={icons.waves}/>"Waves"</a>
       <nav>
         <a href="/" aria-current={current("")}><Icon name={icons.network}/>"Chart"</a>
+        if @me.employee is not none { <ConversationsLink/> }
         if @me.is_planner {
           <a href="/plan" aria-current={current("plan")}><Icon name={icons.list_ordered}/>"Plan"</a>
           <a href="/people" aria-current={current("people")}>
@@ -53,6 +55,18 @@ pub view Shell(children: view()) in Layout {
 
 fn current(section: Str) -> Literal? {
   if (router.segments().first() else "") == section { "page" } else { none }
+}
+
+view ConversationsLink() {
+  live mine = Server.conversations.mine()
+  live count = @mine?.size else 0
+
+  <a href="/conversations" aria-current={current("conversations")}>
+    <Icon name={icons.messages_square}/>
+    <span>
+      "Conversations" if @count > 0 { " " <span class="badge primary">"{@count}"</span> }
+    </span>
+  </a>
 }
 
 view AccountMenu(name: Str) {
