@@ -36,3 +36,4 @@
 - A sent move has to be taken back before it's edited.
 - An import only adds people, and adds nobody if any row has a mistake. A row whose name someone else has needs an email address.
 - The sample company can only be loaded into an empty chart. Removing it empties the chart, the plan and the announcements.
+- The chart marks a confirmed move for two weeks.

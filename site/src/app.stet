@@ -4,6 +4,7 @@ import calls { CallError }
 import site
 import ./layout { Layout }
 import ./account_screen
+import ./announcements_screen
 import ./chart_screen
 import ./conversations_screen
 import ./people_screen

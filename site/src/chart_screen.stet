@@ -3,6 +3,7 @@
 import icons { Icon }
 import router
 import ../../src/account
+import ../../src/announcements
 import ../../src/chart
 import ../../src/org { EmployeeId }
 import ./employee_forms { EmployeeActions }
@@ -11,9 +12,15 @@ import ./getting_started { EmptyChart, ImportButton, SampleNotice }
 import ./layout { Shell }
 import ./team_drawing { Marks }
 
+const news_lasts = 24h * 14
+
 view ChartScreen(person: EmployeeId? = none) at "/" in Shell {
   live me = await Server.account.me()
   live cards = await Server.chart.show()
+  live changes = await Server.announcements.newest_first()
+  var opened_at = Clock.now()
+  live news = @changes.filter(change => @opened_at - change.at < news_lasts)
+  live marks = Marks { me: @me.employee, moved: Set.of(@news.map(change => change.employee)) }
 
   <title>"Chart"</title>
   <main class="flow">
@@ -27,13 +34,18 @@ view ChartScreen(person: EmployeeId? = none) at "/" in Shell {
       }
       if @me.is_planner { <ImportButton/> }
     </header>
+    if @news.first_where(change => change.employee == @me.employee) is some(mine) {
+      <p class="alert success">
+        <Icon name={icons.megaphone}/>"Your move to {mine.to.boss}'s team has been announced."
+      </p>
+    }
     if @cards.is_empty() {
       <EmptyChart/>
     } else {
       <Explorer
         cards={@cards}
         person={person}
-        marks={Marks { me: @me.employee }}
+        marks={@marks}
         on.select={router.step("/?person={value}")}
       >
         view actions(card) {

@@ -39,6 +39,9 @@ pub view Shell(children: view()) in Layout {
       <a class="brand" href="/"><Icon name={icons.waves}/>"Waves"</a>
       <nav>
         <a href="/" aria-current={current("")}><Icon name={icons.network}/>"Chart"</a>
+        <a href="/announced" aria-current={current("announced")}>
+          <Icon name={icons.megaphone}/>"Announced"
+        </a>
         if @me.employee is not none { <ConversationsLink/> }
         if @me.is_planner {
           <a href="/plan" aria-current={current("plan")}><Icon name={icons.list_ordered}/>"Plan"</a>

@@ -1,0 +1,1 @@
+.two-lines { display: grid; line-height: 1.35 }

@@ -1,0 +1,43 @@
+import test_tabs { css }
+import server/scenarios { TestClient, wait }
+import ./account { joined }
+import ./company { ada, bo, cy, draft, ed, flo, gus, hand_over, seen }
+import ./main { play }
+import ./conversations
+
+with scenarios
+
+fn announce(planner: TestClient, teller: TestClient, id: EmployeeId, new_boss: EmployeeId) {
+  draft(planner, id, new_boss, ada)
+  hand_over(planner, [id])
+  teller.send(Server.conversations.confirm(seen(planner, id)))
+}
+
+test "the list has only the confirmed moves, newest first" with test_tabs {
+  play(() => {
+    (planner, teller) = (company.set_up(), joined("Ada"))
+    draft(planner, flo, cy, bo)
+    tab = joined("Flo").open_tab("/announced")
+    expect tab.is_visible("Nothing has been announced")
+    announce(planner, teller, ed, cy)
+    announce(planner, teller, gus, bo)
+    tab.reload()
+    expect tab.texts(css(".two-lines > *"))
+      == ["Gus", "Cy", "Labs", "Bo", "Sales", "Ed", "Bo", "Sales", "Cy", "Labs"]
+    expect tab.count(css("td", text: "Ada")) == 2
+  })
+}
+
+test "the chart points out a move for two weeks, and tells its person" with test_tabs {
+  set_time_limit(2m)
+  play(() => {
+    (planner, teller, mover) = (company.set_up(), joined("Ada"), joined("Ed"))
+    announce(planner, teller, gus, bo)
+    wait(24h * 15)
+    announce(planner, teller, ed, ada)
+    announce(planner, teller, ed, cy)
+    tab = mover.open_tab("/")
+    expect tab.texts(css(".members a:has(.success) .name")) == ["Ed"]
+    expect tab.is_visible("Your move to Cy's team has been announced.")
+  })
+}
