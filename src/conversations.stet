@@ -4,7 +4,6 @@ import server/backend { Now, User }
 import ./access
 import ./briefs { Brief }
 import ./moves { Pending, Proposal }
-import ./org { Profile }
 import ./state { Announcement, State }
 
 // `is_on_hold` says that confirming would make a loop. It comes from the chart that everyone sees,
@@ -30,11 +29,7 @@ export mutation confirm(user: User, now: Now, edit db: State, seen: Seen<Pending
     )
   }
 
-  db.org.set_boss(move.id, new_boss)
-  if not new_title.is_blank() {
-    db.org.set_profile(move.id, Profile { ..db.org.get(move.id).profile, title: new_title })
-  }
-
+  move.apply_to(edit db.org)
   db.moves.remove(move.id)
   announcement = Announcement {
     employee: move.id,

@@ -2,7 +2,7 @@
 // own, and only access.stet and the store's rules can look inside a row.
 import server/private_rows { Private }
 import server/store
-import ./org { EmployeeId, Label }
+import ./org { EmployeeId, Label, Org, Profile }
 
 pub type TalkingPoints = Text where it.char_count() <= 2_000, "Keep this to 2,000 characters."
 
@@ -28,6 +28,13 @@ pub fn Move.sealed(self) -> Private<Move> { Private(owner, self) }
 
 // A move and whose it is. The page passes this back to say which move a person saw when they acted.
 pub data Pending { key id: EmployeeId, proposal: Proposal, sent_at: Moment? }
+
+pub fn Pending.apply_to(self, edit org: Org) {
+  org.set_boss(@id, @proposal.new_boss)
+  if not @proposal.new_title.is_blank() {
+    org.set_profile(@id, Profile { ..org.get(@id).profile, title: @proposal.new_title })
+  }
+}
 
 pub data MoveIndexes { new_boss: store.Index<EmployeeId>, manager: store.Index<EmployeeId> }
 

@@ -2,6 +2,7 @@
 import server/backend { Staff }
 import ./access
 import ./briefs { Brief }
+import ./chart { Card }
 import ./moves { Pending }
 import ./org { EmployeeId, Org }
 import ./sending
@@ -50,6 +51,19 @@ fn place_in_plan(org: Org, plan: NewBosses, brief: Brief) -> PlannedMove {
   }
 
   planned
+}
+
+// `left_out` counts the moves that lead into a loop, and so can't be drawn.
+pub data Outcome { cards: List<Card>, left_out: Int }
+
+export query outcome(staff: Staff, db: State) -> Outcome {
+  pending = access.all_moves(db, access.planner(staff))
+  in_order = waves.in_order(db.org, pending)
+  var planned = copy db.org
+
+  // allow(lost-edit): this is a preview, and has to leave the real chart alone.
+  for move in in_order { move.apply_to(edit planned) }
+  Outcome { cards: chart.cards_of(planned), left_out: pending.size - in_order.size }
 }
 
 export query move_of(staff: Staff, db: State, id: EmployeeId) -> Pending? {

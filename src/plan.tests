@@ -88,3 +88,31 @@ test "a move can be started from someone's place on the chart" with test_tabs {
     expect tab.address() == "/plan" and tab.texts(css(".move h3")) == ["Flo"]
   })
 }
+
+test "the preview has the planned chart, and each head count's change" with test_tabs {
+  play(() => {
+    planner = company.set_up()
+    draft(planner, bo, di, ada)
+    draft(planner, di, ada, ada)
+    draft(planner, gus, di, ada)
+    tab = planner.open_tab("/plan")
+    tab.click("Preview the result")
+    expect tab.texts(css(".drawing .name")) == ["Ada", "Di", "Bo", "Flo", "Gus", "Cy"]
+    expect tab.texts(css(".drawing .head-count")) == ["7", "5 +3", "2 −2", "1 −1"]
+    expect tab.count(css(".drawing .badge")) == 3
+
+    draft(planner, ed, flo, ada)
+    draft(planner, flo, ed, ada)
+    expect becomes_true(5s, () => tab.is_visible("It leaves out 2 moves that would end in a loop."))
+    tab.visit("/")
+    expect tab.texts(css(".drawing .head-count")) == ["7", "4", "2", "2"]
+  })
+}
+
+test "an employee who types a planner's address gets a refusal" with test_tabs {
+  play(() => {
+    draft(company.set_up(), ed, cy, bo)
+    tab = joined("Bo").open_tab(each("/plan", "/plan/outcome", "/people"))
+    expect tab.is_visible("Go to the chart") and not tab.screen().contains("Ed")
+  })
+}

@@ -62,13 +62,13 @@ fn blockers(
   found
 }
 
-// The chart once every move that has a turn is confirmed.
-pub fn outcome(take org: Org, plan: NewBosses) -> Org {
-  var turns = List<(Int, EmployeeId, EmployeeId)>()
-  for id, new_boss in plan {
-    if timing(org, plan, id) is :scheduled(turn) { turns.push((turn.wave, id, new_boss)) }
+// The moves that have a turn, earliest wave first.
+pub fn in_order(org: Org, moves: [Pending]) -> List<Pending> {
+  plan = new_bosses(moves)
+  var turns = List<(Int, Pending)>()
+  for move in moves {
+    if timing(org, plan, move.id) is :scheduled(turn) { turns.push((turn.wave, move)) }
   }
 
-  for (_, id, new_boss) in turns.sorted() { org.set_boss(id, new_boss) }
-  org
+  turns.sorted_by(turn => turn.0).map(turn => turn.1)
 }

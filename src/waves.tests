@@ -25,7 +25,7 @@ test "a move waits for each step that its new boss takes out of the team, and no
 test "moves in a planned loop, or under one, have no turn, and the rest go ahead" {
   (org, plan) = (org_of([1, 1, 1, 4]), plan_of([(2, 3), (3, 2), (4, 3), (5, 1)]))
   expect timing(org, plan, 2) == :looped([2, 3]) and timing(org, plan, 4) == :looped([3, 2])
-  expect outcome(org, plan).employees.all().values().filter_map(it => it.boss) == [1, 1, 1, 1]
+  expect timing(org, plan, 5) == turn(1)
 }
 
 // ## Every small plan

@@ -7,6 +7,7 @@ import ./account_screen
 import ./announcements_screen
 import ./chart_screen
 import ./conversations_screen
+import ./outcome_screen
 import ./people_screen
 import ./plan_screen
 import ./reset_screens

@@ -33,6 +33,11 @@ view PlanScreen(draft_for: EmployeeId? = none) at "/plan" in Shell {
           "Only planners see this. Leaders hear first, so nobody joins a team that's about to move."
         </p>
       </hgroup>
+      if not @overview.moves.is_empty() {
+        <a class="button ghost" href="/plan/outcome">
+          <Icon name={icons.eye}/>"Preview the result"
+        </a>
+      }
       <button on.click={@is_drafting = true}><Icon name={icons.plus}/>"Draft a move"</button>
     </header>
     <Progress overview={@overview}/>
