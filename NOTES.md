@@ -37,3 +37,4 @@
 - An import only adds people, and adds nobody if any row has a mistake. A row whose name someone else has needs an email address.
 - The sample company can only be loaded into an empty chart. Removing it empties the chart, the plan and the announcements.
 - The chart marks a confirmed move for two weeks.
+- Sending moves mails each of their managers once. The mail names nobody, and taking a move back sends none.

@@ -14,6 +14,7 @@ import ./conversations
 import ./sending
 import ./announcements
 import ./sample
+import ./manager_mail
 
 // To keep one user from filling the server, add `calls_per_tenant` (`stet doc OVERLOAD`).
 pub fn config() -> http.Config {
@@ -38,6 +39,7 @@ pub fn add(edit router: backend.Router) {
   backend.add_sign_out(edit router, database)
   router.background(() => account_mail.send_codes(database))
   router.background(() => account_mail.send_links(database))
+  router.background(() => manager_mail.send_queued())
 }
 
 // Says who sent each request.

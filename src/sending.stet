@@ -1,21 +1,26 @@
 // How a planner hands moves to their managers, and takes them back.
 import calls { Seen }
-import server/backend { Now, Staff }
+import server/backend { Staff, Tx }
 import ./access
+import ./manager_mail
 import ./moves { Move, Pending }
 import ./org { Org }
 import ./state { State }
 import ./waves { NewBosses }
 
 // Sends all of these moves, or none of them.
-export mutation send(staff: Staff, now: Now, edit db: State, seen: Seen<List<Pending>>) {
+export mutation send(staff: Staff, edit db: State, edit tx: Tx, seen: Seen<List<Pending>>) {
   viewer = access.planner(staff)
   chosen = seen.value.map(move => access.move(db, viewer, move.id))
   seen.check_unchanged(chosen)
   plan = waves.new_bosses(access.all_moves(db, viewer))
   for move in chosen {
     if obstacle(db.org, plan, move) is some(reason) { fail calls.invalid(reason) }
-    db.moves.put(move.id, Move { proposal: move.proposal, sent_at: now }.sealed())
+    db.moves.put(move.id, Move { proposal: move.proposal, sent_at: tx.now }.sealed())
+  }
+
+  for manager in Set.of(chosen.map(move => move.proposal.manager)) {
+    manager_mail.queue(edit tx, db.org.get(manager).profile)
   }
 }
 

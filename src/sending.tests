@@ -1,5 +1,5 @@
 import calls { Edit }
-import server/scenarios { TestClient }
+import server/scenarios { TestClient, checkpoint, last_as_reply, wait }
 import ./account { joined }
 import ./company { ada, bo, cy, di, draft, ed, gus, hand_over, seen }
 import ./main { play }
@@ -55,5 +55,23 @@ test "a move isn't sent if it has changed, or if its manager can't sign in" {
     expect planner.send(Server.sending.send(Seen.of([stale.value]))) fails e
       and e.code == "changed_elsewhere"
     expect hand_over(planner, [gus]) fails e and e.message.starts_with("Hal has no email address")
+  })
+}
+
+test "a manager gets one mail for a batch, and it names nobody" {
+  play(() => {
+    (planner, since) = (company.set_up(), checkpoint())
+    draft(planner, ed, cy, bo)
+    draft(planner, di, cy, bo)
+    draft(planner, gus, bo, cy)
+    hand_over(planner, [ed, di])
+    wait(1m)
+    expect since.outgoing_calls("MAIL bo@example.com").size == 1
+    expect ["cy", "di", "ed"].all(
+      name => since.outgoing_calls("MAIL {name}@example.com").is_empty()
+    )
+    body = copy last_as_reply(since.outgoing_calls("MAIL bo@example.com")).body
+    expect body.starts_with("https://app.example/conversations")
+    expect not ["Cy", "Di", "Ed"].any(name => body.contains(name))
   })
 }
