@@ -5,7 +5,7 @@
 
 :root { --radius: 0.625rem }
 
-.sign-in { width: 100%; max-width: 24rem; margin: 12vh auto 0 }
+.sign-in { width: calc(100% - 2rem); max-width: 24rem; margin: 12vh auto 0 }
 .sign-in h1 { display: flex; align-items: center; gap: 0.5rem; color: var(--primary-text) }
 .sign-in-again .sign-in { margin-top: 0 }
 .signed-out { visibility: hidden }
@@ -19,6 +19,7 @@ dialog:not(.sign-in-again) { width: 30rem }
 dialog.broad { width: 44rem }
 textarea.rows { height: 14rem; field-sizing: fixed; font-family: ui-monospace, monospace; font-size: 0.85rem }
 .empty > .row { justify-content: center; margin-top: 1rem }
+.alert { max-width: none }
 .alert > .row { flex: 1 }
 .tight { --gap: 0.375rem }
 
@@ -28,3 +29,5 @@ textarea.rows { height: 14rem; field-sizing: fixed; font-family: ui-monospace, m
 .move > footer { margin-top: auto; padding-top: 0.25rem }
 .fact { display: flex; gap: 0.5rem; margin: 0; font-size: 0.85rem }
 .fact svg { flex: none; margin-top: 0.15em; opacity: 0.7 }
+.move details { padding: 0; border: 0; font-size: 0.85rem; white-space: pre-wrap }
+.move summary { padding: 0; min-height: 0; font-weight: 400; color: var(--muted-foreground) }

@@ -1,6 +1,7 @@
 // The page. Each screen is a view with an address. To add one, write it in a file of its own and
 // import that file here.
 import calls { CallError }
+import icons { Icon }
 import site
 import ./layout { Layout }
 import ./account_screen
@@ -23,11 +24,11 @@ view ErrorPage(error: CallError) at else in Layout {
   if error.kind is :signed_out and not Server.session_ended {
     <SignInForm/>
   } else {
-    <main class="flow narrow">
-      <h1>{error.message}</h1>
-      <div class="row">
-        <a class="button" href="/">"Go to the chart"</a>
-        <button class="ghost" on.click={Server.sign_out("/")}>"Sign out"</button>
+    <main class="flow">
+      <div class="empty">
+        <Icon name={icons.circle_alert}/>
+        <h1>{error.message}</h1>
+        <div class="row"><a class="button" href="/">"Go to the chart"</a></div>
       </div>
     </main>
   }

@@ -1,4 +1,5 @@
-// The forms that draft a move and revise one.
+// The forms that draft a move and revise one. What's typed in them is secret, so it isn't kept on
+// the device.
 import editing { Draft }
 import widgets/dialog
 import ../../src/briefs { Brief }
@@ -16,6 +17,7 @@ pub view DraftMove(cards: List<Card>, person: Card?, on.close) {
 
   <dialog.Dialog aria-label="New move" on.close={on.close()}>
     <form
+      data-never-store=""
       edits={edit @draft}
       key={person?.id else 0}
       on.submit={
@@ -51,6 +53,7 @@ pub view ReviseMove(brief: Brief, cards: List<Card>, on.close) {
 
   <dialog.Dialog aria-label="{brief.name}'s move" on.close={on.close()}>
     <form
+      data-never-store=""
       edits={edit @draft}
       key={brief.move.id}
       on.submit={

@@ -2,6 +2,7 @@
 import calls
 import icons { Icon }
 import widgets/dialog
+import widgets/relative_time { RelativeTime }
 import ../../src/drafts
 import ../../src/plan { PlannedMove }
 import ../../src/sending
@@ -28,6 +29,10 @@ pub view PlannedMoveCard(planned: PlannedMove, on.revise) {
       <span class="badge {@stage.tone}">{@stage.label}</span>
     </MoveSummary>
     <Facts planned={planned}/>
+    talking_points = planned.brief.move.proposal.talking_points
+    if not talking_points.is_blank() {
+      <details><summary>"Talking points"</summary><p>{talking_points}</p></details>
+    }
     <Buttons planned={planned} on.revise={on.revise()}/>
   </li>
 }
@@ -96,6 +101,9 @@ view Buttons(planned: PlannedMove, on.revise) {
         "Discard"
       </button>
     } else {
+      if planned.brief.move.sent_at is some(at) {
+        <small class="muted">"Sent "<RelativeTime at={at} is_past={true}/></small>
+      }
       <button
         class="small ghost end"
         aria-label="Take back {@name}'s move"

@@ -18,12 +18,12 @@ a { color: inherit; text-decoration: none }
 .leader { display: grid; margin: 0; gap: 0.75rem; width: min(100%, 25rem); padding: 1rem 1.25rem; border-color: var(--primary); box-shadow: 0 4px 16px #0f234418 }
 .leader .name { font-size: 1.2rem }
 
-.reports { display: flex; flex-wrap: wrap; justify-content: center; align-items: start; gap: 0.75rem; max-width: 100%; padding: 0.75rem 0.75rem 0; border-top: 2px solid var(--line); border-radius: 1.25rem 1.25rem 0 0 }
-.report { width: 12.75rem }
+/* The frame shows that a card in a second row doesn't report to the one above it. */
+.reports { display: grid; grid-template-columns: repeat(auto-fit, minmax(12.5rem, 1fr)); gap: 0.5rem; width: 100%; padding: 0.5rem; border: 2px solid var(--line); border-radius: 1.125rem; background: color-mix(in srgb, var(--primary) 7%, var(--muted)) }
 .report > a { display: grid; gap: 0.5rem; padding: 0.75rem }
 .report:has(> a:hover), .line-above a:hover { border-color: var(--primary) }
 .members { padding: 0.35rem; border-top: 1px solid var(--border); font-size: 0.85rem }
-.members a { display: flex; align-items: center; gap: 0.35rem; padding: 0.25rem 0.4rem; border-radius: 0.35rem }
+.members a { display: flex; justify-content: space-between; align-items: center; gap: 0.35rem; padding: 0.25rem 0.4rem; border-radius: 0.35rem }
 .members a:hover { background: var(--muted) }
 
 .team { display: flex; align-items: center; gap: 0.5rem; font-size: 0.72rem; font-weight: 600; letter-spacing: 0.05em; text-transform: uppercase; color: var(--primary-text) }
@@ -31,7 +31,3 @@ a { color: inherit; text-decoration: none }
 .named { display: flex; flex-wrap: wrap; align-items: center; gap: 0 0.4rem }
 .badge { flex: none }
 .head-count { display: inline-flex; flex: none; align-items: center; gap: 0.25rem; margin-inline-start: auto; font-size: 0.85rem; font-weight: 600; letter-spacing: 0; color: var(--muted-foreground) }
-
-@media (max-width: 34rem) {
-  .reports, .report { width: 100% }
-}

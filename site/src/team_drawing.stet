@@ -30,7 +30,7 @@ pub view TeamDrawing(cards: List<Card>, leader: Card, marks: Marks, children: vi
     </div>
     if not @reports.is_empty() {
       <p class="stem">{@reports.size.with_noun("direct report", "direct reports")}</p>
-      <ul class="reports">
+      <ul class="reports" style.max-width="{@reports.size * 17}rem">
         for report in @reports {
           <Report card={report} team={reports_of(cards, report)} marks={marks}/>
         }
@@ -64,8 +64,9 @@ view Report(card: Card, team: List<Card>, marks: Marks) {
         for member in team[..min(team.size, most_listed)] {
           <li>
             <a href="?person={member.id}">
-              <span class="name">{member.name}</span>
-              <Badges card={member} marks={marks}/>
+              <span class="named">
+                <span class="name">{member.name}</span><Badges card={member} marks={marks}/>
+              </span>
               <HeadCount card={member} marks={marks}/>
             </a>
           </li>
