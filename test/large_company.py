@@ -1,0 +1,67 @@
+#!/usr/bin/env python3
+"""Puts 10,000 people and 500 moves through the built server, and checks the head counts."""
+import json, os, subprocess, time, urllib.request, uuid
+
+PEOPLE, MOVES, TEAM_SIZE = 10_000, 500, 6
+URL = os.environ["URL"]
+cookies = {}
+
+
+def call(name, **arguments):
+    headers = {"content-type": "application/json", "origin": URL, "idempotency-key": str(uuid.uuid4())}
+    request = urllib.request.Request(f"{URL}/_calls/{name}", json.dumps(arguments).encode(), headers | cookies)
+    try:
+        with urllib.request.urlopen(request, timeout=60) as reply:
+            if cookie := reply.headers["set-cookie"]:
+                cookies["cookie"] = cookie.split(";")[0]
+            return json.load(reply)
+    except urllib.error.HTTPError as refusal:
+        raise SystemExit(f"{name}: {refusal.code} {refusal.read().decode()}")
+
+
+def wait_for_server():
+    for _ in range(300):
+        try:
+            return urllib.request.urlopen(f"{URL}/healthz", timeout=5).close()
+        except OSError:
+            time.sleep(0.1)
+    raise SystemExit("the server didn't start")
+
+
+def check_head_counts(cards):
+    expected = {card["id"]: 1 for card in cards}
+    for card in cards[1:]:
+        expected[card["boss"]] += card["head_count"]
+    assert {card["id"]: card["head_count"] for card in cards} == expected
+    assert cards[0]["head_count"] == PEOPLE
+
+
+def play():
+    call("account/sign_in", email="admin@example.com", password="a-password")
+    rows = [f"Person {n},Person {(n - 1) // TEAM_SIZE},p{n}@example.com" for n in range(1, PEOPLE)]
+    call("employees/add_from_spreadsheet", rows="\n".join(["Name,Manager,Email", *rows, "Person 0,,p0@example.com"]))
+    today = call("chart/show")
+    check_head_counts(today)
+
+    # Each of these managers goes under an earlier one, so the plan has several waves and no loop.
+    new_bosses = {n: n // 2 for n in range(10, 10 + MOVES)}
+    for mover, new_boss in new_bosses.items():
+        call("drafts/add", move={"id": mover, "proposal": {"new_boss": new_boss, "manager": 1}})
+    ready = [move["brief"]["move"] for move in call("plan/overview")["moves"] if not move.get("obstacle")]
+    assert len(ready) == MOVES
+    call("sending/send", seen=ready)
+
+    planned = call("plan/outcome")["cards"]
+    check_head_counts(planned)
+    assert all(planned[mover - 1]["boss"] == new_boss for mover, new_boss in new_bosses.items())
+    assert call("chart/show") == today
+
+
+settings = {"ADMIN_EMAIL": "admin@example.com", "ADMIN_PASSWORD": "a-password"}
+server = subprocess.Popen([os.environ["PROGRAM"]], env=os.environ | settings, stderr=subprocess.DEVNULL)
+try:
+    wait_for_server()
+    play()
+finally:
+    server.terminate()
+    server.wait()
