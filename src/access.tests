@@ -1,4 +1,5 @@
 import server/access_test { Customer }
+import server/request_search
 import server/scenarios { TestClient, anonymous }
 import server/two_worlds
 import ./account { joined, signed_in }
@@ -19,7 +20,12 @@ test "each route keeps users apart" with scenarios {
   ])
 }
 
-// The test above lets a `:shared` route send anything, so this and secrecy.tests check those.
+test "no generated request breaks a rule or panics" (seed: request_search.Seed) with scenarios {
+  set_time_limit(10m)
+  request_search.run(play_with_company, seed, set_up_users)
+}
+
+// The first test lets a `:shared` route send anything, so this and secrecy.tests check those.
 test "only a planner can tell what an account's email address is" with scenarios {
   set_time_limit(5m)
   two_worlds.run(play, worlds => {

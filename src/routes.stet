@@ -16,12 +16,8 @@ import ./announcements
 import ./sample
 import ./manager_mail
 
-// To keep one user from filling the server, add `calls_per_tenant` (`stet doc OVERLOAD`).
-pub fn config() -> http.Config {
-  http.Config {
-    logged_params: ["id"],  // The log shows each mutation's id, so it mustn't be a secret.
-  }
-}
+// This logs no parameters, since an id in the log would say whose move a call is about.
+pub fn config() -> http.Config { http.Config {} }
 
 // A file's add_routes serves its queries and mutations.
 pub fn add(edit router: backend.Router) {

@@ -1,7 +1,7 @@
 // Each of these plays a scene with a secret and without it, and fails if any call gives an outsider
 // a different reply.
-import calls { Seen }
-import server/scenarios { anonymous }
+import calls { Edit, Seen }
+import server/scenarios { TestClient, anonymous }
 import server/two_worlds
 import ./account { joined }
 import ./company { ada, bo, cy, di, draft, ed, flo, gus, hand_over, profile, seen }
@@ -11,6 +11,7 @@ import ./drafts
 import ./conversations
 import ./employees
 import ./sending
+import ./sample
 
 with scenarios
 
@@ -50,5 +51,23 @@ test "a sent move makes no difference to the person, their new boss or another m
     )
 
     other_manager.send(Server.conversations.confirm(seen(planner, flo)))
+    try_planners_calls(other_manager, Pending {
+      id: cy,
+      proposal: Proposal { new_boss: di, manager: ada },
+      sent_at: none,
+    })
   })
+}
+
+// The test can't make up arguments for these by itself.
+fn try_planners_calls(outsider: TestClient, guess: Pending) {
+  replies = [
+    outsider.post_call(Server.drafts.revise(guess.id, Edit.of(guess.proposal, guess.proposal))),
+    outsider.post_call(Server.drafts.discard(Seen.of(guess))),
+    outsider.post_call(Server.sending.take_back(Seen.of(guess))),
+    outsider.post_call(Server.employees.add_from_spreadsheet("Name,Manager\nHal,Ada")),
+    outsider.post_call(Server.sample.load()),
+    outsider.post_call(Server.sample.remove()),
+  ]
+  expect replies.all(reply => reply.status() == 403)
 }
