@@ -4,9 +4,9 @@ import server/scenarios { TestClient, anonymous }
 import server/two_worlds
 import ./account { joined, signed_in }
 import ./company { ada, profile }
+import ./employees
 import ./main { play }
 import ./people { invited }
-import ./employees
 
 // This fails if a manager can see or confirm another's moves, or use what's only for planners. It
 // finds each export by itself.

@@ -3,9 +3,9 @@ import calls
 import server/backend { Password, Session, User }
 import ../share/joining { anyone_may_join }
 import ./account_mail
+import ./org
 import ./roles
 import ./state { Account, database, State }
-import ./org
 
 pub type UserName = org.Name
 

@@ -2,8 +2,8 @@ import test_tabs { css }
 import server/scenarios { TestClient, wait }
 import ./account { joined }
 import ./company { ada, bo, cy, draft, ed, flo, gus, hand_over, seen }
-import ./main { play }
 import ./conversations
+import ./main { play }
 
 with scenarios
 

@@ -3,7 +3,7 @@ import ./moves { Pending }
 import ./org { Org }
 import ./teams { Place }
 
-// `followers` is how many people are below them today, and so would go along.
+// `followers` is how many people are below them today.
 pub data Brief {
   move: Pending,
   name: Text,

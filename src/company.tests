@@ -9,10 +9,10 @@ import test_tabs { BrowserTab }
 import server/scenarios { TestClient }
 import ./account { signed_in }
 import ./chart
+import ./drafts
 import ./employees
 import ./moves { Pending, Proposal }
 import ./org { EmployeeId, Profile }
-import ./drafts
 import ./plan
 import ./sending
 
@@ -51,7 +51,8 @@ pub fn draft(planner: TestClient, id: EmployeeId, new_boss: EmployeeId, manager:
 
 // Someone's move, as an up-to-date screen would pass it back.
 pub fn seen(planner: TestClient, id: EmployeeId) -> Seen<Pending> {
-  Seen.of(planner.send(Server.plan.move_of(id)) else panic("they have no move"))
+  planned = planner.send(Server.plan.overview()).moves.map(it => it.brief.move)
+  Seen.of(planned.first_where(move => move.id == id) else panic("they have no move"))
 }
 
 pub fn hand_over(planner: TestClient, ids: [EmployeeId]) {

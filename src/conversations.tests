@@ -2,11 +2,11 @@ import tasks
 import test_tabs { css }
 import server/scenarios { TestClient, becomes_true, kill, start, wait }
 import ./account { joined }
-import ./company { ada, bo, boss_shown, cy, di, draft, ed, flo, gus, hand_over, seen }
-import ./main { play }
-import ./drafts
-import ./chart
 import ./announcements
+import ./chart
+import ./company { ada, bo, boss_shown, cy, di, draft, ed, flo, gus, hand_over, seen }
+import ./drafts
+import ./main { play }
 
 with scenarios
 

@@ -44,7 +44,7 @@ test "a draft can be revised and discarded, but not from a screen that's behind"
 
     expect planner.send(Server.drafts.discard(stale)) fails e and e.code == "changed_elsewhere"
     planner.send(Server.drafts.discard(seen(planner, ed)))
-    expect planner.send(Server.plan.move_of(ed)) is none and boss_shown(planner, ed) == bo
+    expect planner.send(Server.plan.overview()).moves.is_empty() and boss_shown(planner, ed) == bo
   })
 }
 

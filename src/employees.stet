@@ -1,10 +1,10 @@
 // How a planner keeps the chart as it is today. Everyone sees these changes at once.
 import calls { Edit, Seen }
 import server/backend { Staff }
-import ./org { Employee, EmployeeId, Profile }
-import ./state { State }
 import ./moves
+import ./org { Employee, EmployeeId, Profile }
 import ./roster
+import ./state { State }
 
 pub data Boss { id: EmployeeId }
 pub data Details { profile: Profile, boss: Boss? }

@@ -1,9 +1,9 @@
 import test_tabs { css }
 import server/scenarios { TestClient }
 import ./account { joined, signed_in }
+import ./chart
 import ./company { ada, bo, boss_shown, cy, di, ed, flo, profile }
 import ./main { play }
-import ./chart
 
 with scenarios
 

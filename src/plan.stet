@@ -3,8 +3,7 @@ import server/backend { Staff }
 import ./access
 import ./briefs { Brief }
 import ./chart { Card }
-import ./moves { Pending }
-import ./org { EmployeeId, Org }
+import ./org { Org }
 import ./sending
 import ./state { State }
 import ./waves { NewBosses }
@@ -22,7 +21,7 @@ pub data PlannedMove {
 
 pub data Overview { moves: List<PlannedMove>, announced: Int }
 
-// Within a wave, the moves that take the most people along come first.
+// Within a wave, the people with the largest teams come first.
 export query overview(staff: Staff, db: State) -> Overview {
   pending = access.all_moves(db, access.planner(staff))
   plan = waves.new_bosses(pending)
@@ -64,8 +63,4 @@ export query outcome(staff: Staff, db: State) -> Outcome {
   // allow(lost-edit): this is a preview, and has to leave the real chart alone.
   for move in in_order { move.apply_to(edit planned) }
   Outcome { cards: chart.cards_of(planned), left_out: pending.size - in_order.size }
-}
-
-export query move_of(staff: Staff, db: State, id: EmployeeId) -> Pending? {
-  access.find_move(db, access.planner(staff), id)
 }

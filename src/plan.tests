@@ -2,8 +2,8 @@ import test_tabs { css }
 import server/scenarios { becomes_true }
 import ./account { joined }
 import ./company { ada, bo, choose, cy, di, draft, ed, flo, gus, seen }
-import ./main { play }
 import ./conversations
+import ./main { play }
 
 with scenarios
 

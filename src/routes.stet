@@ -3,18 +3,18 @@ import server/backend
 import server/http
 import ./account
 import ./account_mail
-import ./chart
-import ./employees
-import ./people
-import ./reset
-import ./state { database }
-import ./drafts
-import ./plan
-import ./conversations
-import ./sending
 import ./announcements
-import ./sample
+import ./chart
+import ./conversations
+import ./drafts
+import ./employees
 import ./manager_mail
+import ./people
+import ./plan
+import ./reset
+import ./sample
+import ./sending
+import ./state { database }
 
 // This logs no parameters, since an id in the log would say whose move a call is about.
 pub fn config() -> http.Config { http.Config {} }

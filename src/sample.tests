@@ -1,10 +1,10 @@
 import server/scenarios
 import ./account { joined, signed_in }
-import ./company { hand_over, seen }
-import ./main { play }
-import ./chart
-import ./conversations
 import ./announcements
+import ./chart
+import ./company { hand_over, seen }
+import ./conversations
+import ./main { play }
 
 with scenarios
 

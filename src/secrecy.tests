@@ -5,13 +5,13 @@ import server/scenarios { TestClient, anonymous }
 import server/two_worlds
 import ./account { joined }
 import ./company { ada, bo, cy, di, draft, ed, flo, gus, hand_over, profile, seen }
+import ./conversations
+import ./drafts
+import ./employees
 import ./main { play }
 import ./moves { Pending, Proposal }
-import ./drafts
-import ./conversations
-import ./employees
-import ./sending
 import ./sample
+import ./sending
 
 with scenarios
 

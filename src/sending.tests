@@ -2,11 +2,11 @@ import calls { Edit }
 import server/scenarios { TestClient, checkpoint, last_as_reply, wait }
 import ./account { joined }
 import ./company { ada, bo, cy, di, draft, ed, gus, hand_over, seen }
-import ./main { play }
-import ./org { Profile }
 import ./conversations
 import ./drafts
 import ./employees
+import ./main { play }
+import ./org { Profile }
 
 with scenarios
 

@@ -3,11 +3,11 @@
 import calls { CallError }
 import icons { Icon }
 import site
-import ./layout { Layout }
 import ./account_screen
 import ./announcements_screen
 import ./chart_screen
 import ./conversations_screen
+import ./layout { Layout }
 import ./outcome_screen
 import ./people_screen
 import ./plan_screen
