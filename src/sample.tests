@@ -1,3 +1,4 @@
+import test_tabs { css }
 import server/scenarios
 import ./account { joined, signed_in }
 import ./announcements
@@ -32,5 +33,17 @@ test "the sample can't replace a real chart, or be used to wipe one" {
     expect planner.send(Server.sample.remove()) fails e
       and e.message.contains("already been removed")
     expect planner.send(Server.chart.show()).size == 7
+  })
+}
+
+test "a planner loads the sample from the page, and removes it" with test_tabs {
+  play(() => {
+    tab = signed_in("admin").open_tab("/")
+    tab.click("Try a sample company")
+    expect tab.texts(css(".team .head-count")) == ["32", "12", "8", "4", "7"]
+    tab.click("Plan")
+    expect [1, 2, 3].map(wave => tab.count(css("#wave-{wave} .move"))) == [4, 3, 1]
+    for button in ["Chart", "Remove the sample", "Remove everything"] { tab.click(button) }
+    expect tab.is_visible("Nobody is on the chart yet")
   })
 }
