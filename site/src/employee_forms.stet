@@ -38,7 +38,7 @@ pub view EmployeeActions(card: Card, cards: List<Card>) {
     <button
       class="small ghost icon end"
       aria-label="Edit {card.name}"
-      title="Edit"
+      data-tip="Edit"
       on.click={@is_editing = true}
     >
       <Icon name={icons.pencil}/>
@@ -47,7 +47,7 @@ pub view EmployeeActions(card: Card, cards: List<Card>) {
       <button
         class="small ghost icon"
         aria-label="Remove {card.name}"
-        title="Remove"
+        data-tip="Remove"
         on.click={await remove()}
       >
         <Icon name={icons.trash}/>

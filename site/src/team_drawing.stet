@@ -108,7 +108,7 @@ view HeadCount(card: Card, marks: Marks) {
   growth = marks.growth.get(card.id) else 0
 
   if card.head_count > 1 or growth != 0 {
-    <span class="head-count" title="Head count, including {card.name}">
+    <span class="head-count" data-tip="Head count, including {card.name}">
       <Icon name={icons.users}/>
       {card.head_count.with_commas()}
       if growth > 0 { <b class="success">" +{growth}"</b> }
