@@ -3,6 +3,7 @@ import server/scenarios { anonymous }
 import ./account { joined, signed_in }
 import ./company
 import ./main { play }
+import ./employees
 
 test "a new server has an empty chart, which a visitor can't see" with scenarios, test_tabs {
   play(() => {
@@ -42,5 +43,18 @@ test "the drawing and the outline show each team and its head count" with scenar
     expect tab.texts(css(".leader .name, .report .name")) == ["Cy", "Gus"]
     tab.visit("/?person=99")
     expect tab.texts(css(".leader .name")) == ["Ada"]
+  })
+}
+
+test "a large team's card lists seven, and counts the rest" with scenarios, test_tabs {
+  play(() => {
+    planner = company.set_up()
+    for number in 1..=9 {
+      _ = planner.send(Server.employees.add(company.cy, company.profile("New{number}")))
+    }
+
+    tab = planner.open_tab("/")
+    tab.click("and 3 more")
+    expect tab.is_visible("10 direct reports") and tab.count(css(".report")) == 10
   })
 }

@@ -116,3 +116,19 @@ test "an employee who types a planner's address gets a refusal" with test_tabs {
     expect tab.is_visible("Go to the chart") and not tab.screen().contains("Ed")
   })
 }
+
+test "a planner is warned before sending a move ahead of its wave" with test_tabs {
+  play(() => {
+    planner = company.set_up()
+    draft(planner, di, cy, bo)
+    draft(planner, ed, di, bo)
+    tab = planner.open_tab("/plan")
+    tab.click("Send Di's move")
+    expect tab.is_visible("Bo will be asked to deliver the news.")
+    tab.click("Cancel")
+    tab.click("Send Ed's move")
+    expect tab.has_text(css("dialog"), "This is ahead of the suggested order.")
+    tab.click("Send now")
+    expect tab.texts(css(".move .badge")) == ["Draft", "With manager"]
+  })
+}
