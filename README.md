@@ -20,7 +20,7 @@ Proved for the server, taking the store's word that changes happen one at a time
 - Apart from that, only a planner changes the chart or the plan.
 - An announcement is only added by its move's confirmation, and stays as it is unless the sample is removed.
 - The chart, its head counts and the announcements are the same whatever unconfirmed moves there are.
-- Queries and mutations can look inside a move through only one function, which gives it only to a planner or the manager that it was sent to. Working out who the caller is, from their role and address, is only tested.
+- Queries and mutations can look inside a move through only one function, which gives it only to a planner or the manager that it was sent to. That doesn't cover the table's keys and indexes, or working out who the caller is, which are only tested.
 
 Checked on every change, and tested: nobody delivers their own move, everyone in a move is on the chart, and an account keeps its own address.
 
