@@ -1,10 +1,15 @@
 // Measures the chart and the preview in Chromium, since the simulated browser has no layout.
-import test_tabs { BoundingBox, BrowserTab, css }
-import server/scenarios { TestClient }
-import ./account { signed_in }
-import ./company { choose }
+import random
+import test_tabs { BoundingBox, BrowserTab, css, role, wait }
+import server/scenarios { TestClient, anonymous, checkpoint }
+import ./account { mailed_code, signed_in }
+import ./company { choose, draft, hand_over, profile, seen }
+import ./conversations
 import ./employees
 import ./main { play }
+import ./org { EmployeeId, Profile }
+import ./people
+import ./reset
 import ./sample
 
 with scenarios, test_tabs
@@ -87,5 +92,126 @@ test "forty reports and the longest names fit the narrowest phone" {
       expect tab.texts(css(".leader .name")) == [name]
       expect_chart_fits(tab)
     }
+  })
+}
+
+// ## Any company in any window
+
+type Wording = short | many_words | one_long_word
+
+// Pads `start` to the longest text that the app accepts, unless the wording is short.
+fn Wording.of(self, start: Str) -> Text {
+  match self {
+    :short => Text(start)
+    :many_words => Text("{start}{" Wide".repeat(20)}".first_bytes(100))
+    :one_long_word => "{start}{"W".repeat(100 - start.size)}"
+  }
+}
+
+data Wordings { name: Wording, title: Wording, team: Wording }
+
+fn hire(planner: TestClient, boss: EmployeeId?, name: Str, wordings: Wordings) -> EmployeeId {
+  planner.send(Server.employees.add(boss, Profile {
+    ..profile(name),
+    name: wordings.name.of(name),
+    title: wordings.title.of("Title"),
+    team: wordings.team.of(""),
+  }))
+}
+
+// Starts a chart of three, and returns the person whose page has the most on it: a planner with a
+// move of their own announced, and a conversation to hold about another.
+fn busiest_viewer(wordings: Wordings) -> TestClient {
+  (admin, since) = (signed_in("admin"), checkpoint())
+  admin.send(Server.people.invite(wordings.name.of("Cy"), "cy@example.com", :planner))
+  anonymous().send(Server.reset.set_password(mailed_code("cy", since), "a-password"))
+
+  top = hire(admin, none, "Admin", wordings)
+  bo = hire(admin, top, "Bo", wordings)
+  cy = hire(admin, bo, "Cy", wordings)
+  draft(admin, cy, top, top)
+  hand_over(admin, [cy])
+  admin.send(Server.conversations.confirm(seen(admin, cy)))
+  draft(admin, bo, cy, cy)
+  hand_over(admin, [bo])
+  signed_in("cy")
+}
+
+// The reports share a frame under the leader, and fill it row by row.
+fn expect_reports_in_order(tab: BrowserTab) {
+  if tab.count(css(".report")) == 0 { return }
+  (frame, cards) = (tab.bounding_box(css(".reports")), tab.bounding_boxes(css(".report")))
+  leader = tab.bounding_box(css(".leader"))
+  expect bottom(leader) < frame.y and (middle(leader) - middle(frame)).abs() < 1.0
+  expect cards.all(card => is_inside(card, frame))
+  for index in 1..cards.size {
+    (earlier, card) = (cards[index - 1], cards[index])
+    expect (card.y == earlier.y and card.x > right(earlier)) or card.y > bottom(earlier)
+  }
+}
+
+// A run takes seconds, so this draws from a dozen seeds, where parameters would get 200 runs.
+test "any team fits any window, on the chart and in the preview" {
+  set_time_limit(120s)
+  seed = each(0..12)
+  play(() => {
+    var rng = random.new(seed)
+    wordings = List.filled_by(3 + rng.below(40), _ => Wordings {
+      name: Wording.all[rng.below(3)],
+      title: Wording.all[rng.below(3)],
+      team: Wording.all[rng.below(3)],
+    })
+
+    // Few managers make wide teams, and many make long lines.
+    (viewer, managers) = (busiest_viewer(wordings[0]), 1 + rng.below(12))
+    for count in 3..wordings.size {
+      _ = hire(viewer, 1 + rng.below(min(managers, count)), "P{count}", wordings[count])
+    }
+
+    tab = viewer.open_tab("/")
+    for person in [1, 3, 1 + rng.below(wordings.size)] {
+      for screen in ["/", "/plan/outcome"] {
+        tab.visit("{screen}?person={person}")
+
+        // Room is tight again at 769, where the outline appears and the links join the top bar.
+        for width in [360, 361 + rng.below(408), 769, 770 + rng.below(1200)] {
+          tab.resize(width, 800)
+          expect_chart_fits(tab)
+          expect_reports_in_order(tab)
+        }
+      }
+    }
+  })
+}
+
+const unbroken = Wordings { name: :one_long_word, title: :one_long_word, team: :one_long_word }
+
+test "the longest names fit every screen" {
+  play(() => {
+    tab = busiest_viewer(unbroken).open_tab("/")
+    for screen in ["", "announced", "conversations", "plan", "plan/outcome", "people", "account"] {
+      tab.visit("/{screen}")
+      for width in [360, 769, 1280] {
+        tab.resize(width, 800)
+        expect not tab.overflows_horizontally(css("html"))
+      }
+    }
+  })
+}
+
+test "the longest names fit the outline, and what opens over the chart" {
+  play(() => {
+    tab = busiest_viewer(unbroken).open_tab("/?person=2")
+    expect not tab.overflows_horizontally(css("[role=tree], [role=treeitem]"))
+
+    tab.resize(360, 800)
+    tab.hover(css(".line-above .head-count"))
+    wait(2s)
+    expect not tab.overflows_horizontally(role(:tooltip))
+    tab.type("Find someone", "Bo")
+    expect not tab.overflows_horizontally(css("[role=listbox], [role=option]"))
+    tab.press("escape")
+    tab.click("Remove {unbroken.name.of("Bo")}")
+    expect not tab.overflows_horizontally(css("dialog"))
   })
 }
