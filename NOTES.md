@@ -22,6 +22,7 @@
 5. Apart from confirming a move, only a planner changes the chart or the plan.
 6. An announcement is never changed or taken back, unless the sample company is removed. To undo a move, draft another.
 7. An account has the address that its owner confirmed, and nobody can change it.
+8. Every card of the team that's shown can be read without scrolling sideways, on the chart and in the preview, in any window from 360 pixels up.
 
 ## Other rules
 - Anyone may create an account. It shows the chart only while its address belongs to someone on it.
@@ -36,5 +37,7 @@
 - A sent move has to be taken back before it's edited.
 - An import only adds people, and adds nobody if any row has a mistake. A row whose name someone else has needs an email address.
 - The sample company can only be loaded into an empty chart. Removing it empties the chart, the plan and the announcements.
+- The leader's card is centered. Reports that don't fit in one row go on to further rows, in the same order, inside one frame under the leader.
+- Long names, titles and team names wrap, and never hide a head count. The outline and the top bar keep a name to one line, and shorten it to fit.
 - The chart marks a confirmed move for two weeks.
 - Sending moves mails each of their managers once. The mail names nobody, and taking a move back sends none.

@@ -23,6 +23,15 @@ textarea.rows { height: 14rem; field-sizing: fixed; font-family: ui-monospace, m
 .alert > .row { flex: 1 }
 .tight { --gap: 0.375rem }
 
+/* These may hold a name, which can be one word of 100 letters. */
+.alert, hgroup, dialog, .floating-panel { overflow-wrap: anywhere }
+[role=option] { white-space: normal }
+
+/* The user's name gets whatever room is left in the top bar. */
+.account { flex: 1 1 0; min-width: 3.5rem; justify-content: end }
+.account > button { max-width: 100% }
+.account .wide-only { overflow: hidden; text-overflow: ellipsis }
+
 /* A move's card, on the plan and among a manager's conversations. */
 .moves { display: grid; grid-template-columns: repeat(auto-fill, minmax(min(100%, var(--card-width, 19rem)), 1fr)); gap: 0.875rem; margin: 0; padding: 0; list-style: none }
 .move { display: flex; flex-direction: column; gap: 0.5rem; margin: 0; padding: 1rem; overflow-wrap: anywhere }

@@ -52,7 +52,7 @@ pub view Shell(children: view()) in Layout {
           </a>
         }
       </nav>
-      <div class="row"><AccountMenu name={@me.name}/></div>
+      <div class="row account"><AccountMenu name={@me.name}/></div>
     </header>
     children()
   </div>

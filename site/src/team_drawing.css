@@ -1,7 +1,8 @@
+/* The column's width is given, or it would grow to hold every report in one row. */
 .drawing {
   --line: color-mix(in srgb, var(--primary) 40%, var(--border));
-  display: grid; gap: 0; justify-items: center; align-content: start;
-  min-height: 60dvh; padding: 1.5rem 0.5rem;
+  display: grid; grid-template-columns: minmax(0, 1fr); gap: 0; justify-items: center; align-content: start;
+  min-height: 60dvh; padding: 1.5rem 0.5rem; overflow-wrap: anywhere;
   border: 1px solid var(--border); border-radius: calc(var(--radius) * 1.5);
   background: radial-gradient(var(--border) 1px, transparent 1px) 0 0 / 18px 18px, var(--muted);
 }
@@ -10,11 +11,11 @@ li { margin: 0 }
 a { color: inherit; text-decoration: none }
 
 .line-above li { display: grid; justify-items: center }
-.line-above a { display: flex; align-items: center; gap: 0.75rem; padding: 0.3rem 0.9rem; border: 1px solid var(--line); border-radius: 2rem; background: var(--card) }
+.line-above a { display: flex; align-items: center; gap: 0.75rem; padding: 0.3rem 0.9rem; border: 1px solid var(--line); border-radius: 1.125rem; background: var(--card) }
 .line-above li::after, .stem::before, .stem::after { content: ""; width: 2px; height: 1rem; background: var(--line) }
 .stem { display: grid; justify-items: center; margin: 0; font-size: 0.8rem; color: var(--muted-foreground) }
 
-.leader, .report { border: 1px solid var(--border); border-radius: var(--radius); background: var(--card); overflow-wrap: anywhere }
+.leader, .report { border: 1px solid var(--border); border-radius: var(--radius); background: var(--card) }
 .leader { display: grid; margin: 0; gap: 0.75rem; width: min(100%, 25rem); padding: 1rem 1.25rem; border-color: var(--primary); box-shadow: 0 4px 16px #0f234418 }
 .leader .name { font-size: 1.2rem }
 
