@@ -1,4 +1,4 @@
-import test_tabs { css }
+import test_tabs { css, role }
 import server/scenarios { TestClient }
 import ./account { joined, signed_in }
 import ./chart
@@ -101,5 +101,25 @@ test "a planner corrects and removes someone, and an employee isn't offered that
     tab.click("Remove Edwin")
     tab.click("Remove")
     expect tab.texts(css(".leader .head-count")) == ["6"]
+  })
+}
+
+test "rows with an unknown heading are refused, and stay to be corrected" with test_tabs {
+  play(() => {
+    rows = "Name,Manager,Email Address\nAda,,ada@example.com\nBo,Ada,bo@example.com"
+    planner = signed_in("admin")
+    tab = planner.open_tab("/")
+    tab.click("Import people")
+    tab.type("Rows", rows)
+    tab.click("Import")
+    expect planner.send(Server.chart.show()).is_empty()
+    expect tab.has_text(role(:alert), `"Email Address"`)
+    expect tab.has_text(role(:alert), "Name, Manager, Title, Team and Email")
+    expect tab.value("Rows") == rows
+
+    tab.type("Rows", rows.replace("Email Address", "Email"))
+    tab.click("Import")
+    expect tab.is_visible("Added 2 people.")
+    expect joined("Bo").open_tab("/").texts(css(".drawing .name")) == ["Ada", "Bo"]
   })
 }

@@ -43,3 +43,16 @@ test "a list needs its headings" {
   var org = Org()
   expect add_all(edit org, each("", "Ada,CEO")) fails e and e.message.contains("headings")
 }
+
+test "another column is ignored if its cells are blank" {
+  var org = Org()
+  expect add_all(edit org, "Name,Manager,Notes,,\nAda,,,,\nBo,Ada, ,,") == 2
+  expect lines_in(org) == ["Bo>Ada"]
+}
+
+test "other columns that have something in them are named, by heading or by number" {
+  var org = Org()
+  expect add_all(edit org, "Name,Manager,Office,\nAda,,Leeds,\nBo,Ada,,bo@example.com") fails e
+    and e.message.contains(`"Office", column 4`)
+  expect org.employees.size() == 0
+}
