@@ -1,3 +1,4 @@
+import random
 import ./org { org_of }
 
 fn lines_in(org: Org) -> List<Text> {
@@ -55,4 +56,79 @@ test "other columns that have something in them are named, by heading or by numb
   expect add_all(edit org, "Name,Manager,Office,\nAda,,Leeds,\nBo,Ada,,bo@example.com") fails e
     and e.message.contains(`"Office", column 4`)
   expect org.employees.size() == 0
+}
+
+// ## Any columns
+
+table OtherHeading | text: Str {
+  notes            | "Notes"
+  near_miss        | " E-mail "
+  empty            | ""
+  spaces           | "  "
+}
+
+table OtherCell | text: Str {
+  empty         | ""
+  spaces        | " \u{a0}"
+  filled        | "Leeds"
+}
+
+type Optional = title | team | email
+data Column { heading: Text, ada: Text, bo: Text, is_lost: Bool = false }
+
+table optional_column(which: Optional) -> Column {
+  :title => Column { heading: "Title", ada: "Chief", bo: "Seller" }
+  :team  => Column { heading: "Team", ada: "Acme", bo: "Sales" }
+  :email => Column { heading: "Email", ada: "ada@example.com", bo: "bo@example.com" }
+}
+
+fn filled(cells: [Text]) -> List<Text> { cells.filter(it => not it.is_blank()).sorted() }
+
+fn saved_cells(org: Org, id: EmployeeId) -> List<Text> {
+  employee = org.get(id)
+  Profile { name, title, team, email: address } = employee.profile
+  manager = if employee.boss is some(boss) { org.name_of(boss) } else { "" }
+  filled([name, title, team, manager, address.map(it => "{it}") else ""])
+}
+
+test "an import saves every cell that was pasted, or names each column that it can't" (
+  optional: Set<Optional>,
+  others: List<(OtherHeading, OtherCell, OtherCell)>,
+  seed: u8,
+) {
+  var columns: List<Column> = [
+    Column { heading: "Name", ada: "Ada", bo: "Bo" },
+    Column { heading: "Manager", ada: "", bo: "Ada" },
+  ]
+  for which in optional { columns.push(optional_column(which)) }
+
+  var rng = random.new(seed)
+  for edit column in columns {
+    if rng.below(2) == 0 { column.heading = " {column.heading.upper_ascii()} " }
+  }
+
+  for (heading, ada, bo) in others {
+    is_lost = ada is :filled or bo is :filled
+    columns.push(Column { heading: heading.text, ada: ada.text, bo: bo.text, is_lost })
+  }
+
+  rng.shuffle(edit columns)
+  lines = [columns.map(it => it.heading), columns.map(it => it.ada), columns.map(it => it.bo)]
+  separator = each(",", "\t", ";")
+  text = lines.map(cells => cells.join(separator)).join("\n")
+
+  var org = Org(), lost = List<Text>()
+  for index, it in columns {
+    if not it.is_lost { continue }
+    by_number: Text = "column {index + 1} (line {if it.ada.is_blank() { 3 } else { 2 }})"
+    lost.push(if it.heading.is_blank() { by_number } else { "\"{it.heading.trim()}\"" })
+  }
+
+  if lost.is_empty() {
+    expect add_all(edit org, text) == 2
+    expect saved_cells(org, 1) == filled(lines[1]) and saved_cells(org, 2) == filled(lines[2])
+  } else {
+    expect add_all(edit org, text) fails e and e.message.contains(": {lost.join(", ")}.")
+    expect org.employees.size() == 0
+  }
 }
