@@ -23,6 +23,7 @@
 6. An announcement is never changed or taken back, unless the sample company is removed. To undo a move, draft another.
 7. An account has the address that its owner confirmed, and nobody can change it.
 8. Every card of the team that's shown can be read without scrolling sideways, on the chart and in the preview, in any window from 360 pixels up.
+9. An import never drops something that was pasted without saying so.
 
 ## Other rules
 - Anyone may create an account. It shows the chart only while its address belongs to someone on it.
@@ -36,6 +37,7 @@
 - A manager sees a move only once it's sent. A move that must wait, or that leads into a loop, can't be sent. Any other can be sent ahead of its wave.
 - A sent move has to be taken back before it's edited.
 - An import only adds people, and adds nobody if any row has a mistake. A row whose name someone else has needs an email address.
+- An import is refused if one of the five headings is repeated, or if a row has more or fewer cells than the first line. A filled cell past the last heading is reported as a column with a blank heading. With a column's number, the refusal gives the first line that has something there.
 - The sample company can only be loaded into an empty chart. Removing it empties the chart, the plan and the announcements.
 - The leader's card is centered. Reports that don't fit in one row go on to further rows, in the same order, inside one frame under the leader.
 - Long names, titles and team names wrap, and never hide a head count. The outline and the top bar keep a name to one line, and shorten it to fit.

@@ -13,6 +13,11 @@ It's written in Stet, and needs Node 22.15 or later.
 
 Open http://127.0.0.1:8081 and sign in with those, as the first planner. The empty chart offers a sample company. Everyone else creates an account with the address that the chart has for them, such as the sample's walter@example.com. With no mail settings, their code is printed in the terminal. Planners can appoint more planners, and can demote or disable each other.
 
+## Importing people
+Paste a spreadsheet's cells or a CSV into "Import people". The first line's headings can be **Name, Manager, Title, Team and Email**, in any order and case, and with spaces around them. Name and Manager are required.
+
+If any other column has something in it below the first line, the import is refused and nobody is added. The refusal names each such heading, or the column's number from 1 if its heading is blank, and what was pasted stays in the box. Any other column with only blank cells is ignored.
+
 ## What's proved, and what's tested
 Proved for the server, taking the store's word that changes happen one at a time:
 - No change leaves the chart with a loop, a second top or a missing manager.
@@ -28,7 +33,9 @@ Only tested:
 - That no other reply, id or refusal shows that a move exists. Scenes are played with a move and without it, and outsiders' replies are compared. How long a reply takes isn't.
 - That fair changes are accepted, and that the head counts and announcements are right.
 - The waves and waits, on every plan for every shape of five-person company.
-- Two managers at once, stale screens, lost replies, crashes, mail, the import, and all of the page. The server is tried with 10,000 people, and the page only with small companies.
+- That an import saves every cell that was pasted, or names the columns that it can't, on generated mixes of columns.
+- That the chart and the preview fit their panel. They're measured in Chromium, with generated companies, names of 100 letters and windows from 360 pixels up.
+- Two managers at once, stale screens, lost replies, crashes, mail, the rest of the import, and all of the page. The server is tried with 10,000 people, and the page only with small companies.
 
 `stet prove --thorough` and `stet test --thorough --scripts` run all of that.
 

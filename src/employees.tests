@@ -110,6 +110,8 @@ test "rows with an unknown heading are refused, and stay to be corrected" with t
     planner = signed_in("admin")
     tab = planner.open_tab("/")
     tab.click("Import people")
+    expect tab.has_text(css("dialog"), "Name, Manager, Title, Team and Email")
+    expect tab.has_text(css("dialog"), "If any other column has something in it")
     tab.type("Rows", rows)
     tab.click("Import")
     expect planner.send(Server.chart.show()).is_empty()

@@ -5,6 +5,11 @@ import email { Email }
 import unicode
 import ./org { EmployeeId, Label, Name, Org, Profile }
 
+type Heading = name | manager | title | team | email
+
+// Each column's heading, or none if it has any other.
+type Columns = List<Heading?>
+
 // `manager` is a name or an email address, and is blank for the person at the top.
 data Row { line: Int, profile: Profile, manager: Text }
 
@@ -55,27 +60,68 @@ pub fn add_all(edit org: Org, text: Str) -> Int {
 fn mistake(line: Int, message: Str) -> CallError { calls.invalid("Line {line}: {message}") }
 
 fn read_rows(text: Str) -> List<Row> {
-  var reader = csv.named_reader(text, csv.guess_separator(text))
-  reader.rename_columns(heading => heading.trim().lower_ascii())
-  if not reader.names.has("name") or not reader.names.has("manager") {
+  // A named_reader would refuse two blank columns that have the same heading.
+  var reader = csv.reader(text, csv.guess_separator(text))
+  headings: List<Text> = if reader.next() {
+    reader.row.map(it => Text(unicode.trim(it)))
+  } else {
+    []
+  }
+
+  columns = headings.map(it => Heading.from_name(it.lower_ascii()))
+  check_nothing_is_dropped(copy reader, headings, columns)
+  if Heading.all.any(heading => columns.count(it => it == heading) > 1) {
+    fail csv.ParseError { line: reader.line, kind: :duplicate_column }
+  }
+
+  if not columns.has(:name) or not columns.has(:manager) {
     fail calls.invalid("The first line needs the headings Name and Manager.")
   }
 
   var rows = List<Row>()
   while reader.next() {
-    if reader.row.any(it => not it.is_blank()) { rows.push(read_row(reader)) }
+    if reader.row.size != columns.size {
+      fail csv.ParseError { line: reader.line, kind: :wrong_cell_count }
+    }
+
+    if reader.row.any(it => not it.is_blank()) { rows.push(read_row(reader, columns)) }
   }
 
   rows
 }
 
-fn read_row(reader: csv.Reader) -> Row {
-  (line, address) = (reader.line, cell(reader, "email"))
+// This reads ahead in a copy of the reader, so that a wrong heading is reported before any mistake
+// that it causes in a row.
+fn check_nothing_is_dropped(take reader: csv.Reader, headings: [Text], columns: Columns) {
+  var first_lines = Map<Int, Int>()  // by column
+  while reader.next() {
+    for column, text in reader.row {
+      is_read = columns.get(column) is some(some(_))
+      if not is_read and not text.is_blank() { _ = first_lines.get_or_insert(column, reader.line) }
+    }
+  }
+
+  if first_lines.is_empty() { return }
+  dropped = first_lines.map((column, line) => (column, line)).sorted().map(((column, line)) => {
+    heading = headings.get(column) else ""
+    if heading.is_blank() { "column {column + 1} (line {line})" } else { "\"{heading}\"" }
+  })
+
+  fail calls.invalid(
+    "Nobody was added, since the chart has no place for: {dropped.join(", ")}. "
+      + "The first line's headings can be Name, Manager, Title, Team and Email."
+  )
+}
+
+fn read_row(reader: csv.Reader, columns: Columns) -> Row {
+  (line, address) = (reader.line, cell(reader, columns, :email))
   profile = Profile {
-    name: Name.of(cell(reader, "name"))
+    name: Name.of(cell(reader, columns, :name))
       else fail mistake(line, "Enter a name of up to 100 characters."),
-    title: Label.of(cell(reader, "title")) else fail mistake(line, "That title is too long."),
-    team: Label.of(cell(reader, "team")) else fail mistake(line, "That team name is too long."),
+    title: Label.of(cell(reader, columns, :title))
+      else fail mistake(line, "That title is too long."),
+    team: Label.of(cell(reader, columns, :team))
+      else fail mistake(line, "That team name is too long."),
     email: Email.read(address),
   }
 
@@ -83,10 +129,13 @@ fn read_row(reader: csv.Reader) -> Row {
     fail mistake(line, "That isn't an email address.")
   }
 
-  Row { line, profile, manager: cell(reader, "manager") }
+  Row { line, profile, manager: cell(reader, columns, :manager) }
 }
 
-fn cell(reader: csv.Reader, heading: Str) -> Text { unicode.trim(reader.get(heading) else "") }
+fn cell(reader: csv.Reader, columns: Columns, heading: Heading) -> Text {
+  column = columns.find(heading) else return ""
+  unicode.trim(reader.row[column])
+}
 
 fn directory_of(org: Org, rows: [Row]) -> Directory {
   var directory = Directory()

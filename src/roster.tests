@@ -33,6 +33,8 @@ test "a mistake is explained, with its line" {
     ("p2,P1,", "Line 2: There's another p2."),
     ("P2,P1,p@example.com\nBo,P2,", "Line 3: There's more than one P2."),
     ("\"Bo,P1,", "Line 2: "),
+    ("Bo,P1", "Line 2: a row has a different number of cells"),
+    ("Bo,P1,,", "Line 2: a row has a different number of cells"),
   ]
   for (rows, reason) in mistakes {
     var org = org_of([1])
@@ -56,6 +58,23 @@ test "other columns that have something in them are named, by heading or by numb
   expect add_all(edit org, "Name,Manager,Office,\nAda,,Leeds,\nBo,Ada,,bo@example.com") fails e
     and e.message.contains(`"Office", column 4`)
   expect org.employees.size() == 0
+}
+
+test "a column is named ahead of other mistakes, and even if the first line stops short of it" {
+  (text, column) = each(
+    ("Full Name,Manager\nAda,", `"Full Name"`),
+    ("Name,Manager,Office\n,Bo,\nBo,,Leeds", `"Office"`),
+    ("Name,Manager\nAda,\nBo,Ada,bo@example.com", "column 3 (line 3)"),
+  )
+
+  var org = Org()
+  expect add_all(edit org, text) fails e and e.message.contains(": {column}.")
+}
+
+test "one of the five headings can't be used twice" {
+  var org = Org()
+  expect add_all(edit org, "Name,Manager,Email, EMAIL\nAda,,,ada@example.com") fails e
+    and e.message == "Line 1: two columns have the same name."
 }
 
 // ## Any columns

@@ -7,6 +7,10 @@ URL = os.environ["URL"]
 cookies = {}
 
 
+class Refused(Exception):
+    pass
+
+
 def call(name, **arguments):
     headers = {"content-type": "application/json", "origin": URL, "idempotency-key": str(uuid.uuid4())}
     request = urllib.request.Request(f"{URL}/_calls/{name}", json.dumps(arguments).encode(), headers | cookies)
@@ -16,7 +20,7 @@ def call(name, **arguments):
                 cookies["cookie"] = cookie.split(";")[0]
             return json.load(reply)
     except urllib.error.HTTPError as refusal:
-        raise SystemExit(f"{name}: {refusal.code} {refusal.read().decode()}")
+        raise Refused(f"{name}: {refusal.code} {refusal.read().decode()}")
 
 
 def wait_for_server():
@@ -36,9 +40,19 @@ def check_head_counts(cards):
     assert cards[0]["head_count"] == PEOPLE
 
 
+def check_stray_cell_is_found(rows):
+    lines = ["Name,Manager,Email,", *(f"{row}," for row in rows), "Person 0,,,p0@example.com"]
+    try:
+        call("employees/add_from_spreadsheet", rows="\n".join(lines))
+    except Refused as refusal:
+        assert f"column 4 (line {len(lines)})" in str(refusal), refusal
+    assert call("chart/show") == []
+
+
 def play():
     call("account/sign_in", email="admin@example.com", password="a-password")
     rows = [f"Person {n},Person {(n - 1) // TEAM_SIZE},p{n}@example.com" for n in range(1, PEOPLE)]
+    check_stray_cell_is_found(rows)
     call("employees/add_from_spreadsheet", rows="\n".join(["Name,Manager,Email", *rows, "Person 0,,p0@example.com"]))
     today = call("chart/show")
     check_head_counts(today)

@@ -44,7 +44,7 @@ pub view ImportButton() {
         <hgroup>
           <h2>"Import from a spreadsheet"</h2>
           <p>
-            "Paste the cells or a CSV, with its headings. Manager is a name or an email address, and Team is the one that a person leads."
+            "Paste the cells or a CSV. The first line's headings can be Name, Manager, Title, Team and Email, in any order. Name and Manager are required. Manager is a name or an email address, and Team is the one that a person leads."
           </p>
         </hgroup>
         <label>
@@ -58,6 +58,9 @@ pub view ImportButton() {
             autofocus
           ></textarea>
         </label>
+        <small class="muted">
+          "If any other column has something in it below the first line, nobody is added. One with only blank cells is ignored."
+        </small>
         <footer>
           <button class="primary">"Import"</button>
           <button type="button" on.click={@is_open = false}>"Cancel"</button>
