@@ -1,10 +1,7 @@
 # Notes
 
 ## Open questions
-- **Can the person at the top be moved?** Not today. Every move gives someone a new manager, so the top stays the top.
-- **Does a team go with its manager?** Yes. Their reports keep the same manager, so they get no conversation of their own.
-- **May a planner confirm for an absent manager?** No. The planner takes the move back and assigns it to someone else.
-- **What if a planner is being moved?** Every planner sees the whole plan, including a move of their own.
+None.
 
 ## Rules that always hold
 
@@ -29,6 +26,10 @@
 - Anyone may create an account. It shows the chart only while its address belongs to someone on it.
 - A planner's corrections to the chart show to everyone at once.
 - Someone can be removed from the chart only when nobody reports to them.
+- The person at the top can't be moved.
+- A team goes with its manager. Their reports keep the same manager, so they get no conversation of their own.
+- A planner can't confirm for an absent manager. They take the move back and assign it to someone else.
+- Every planner sees the whole plan, including a move of their own.
 - A person has at most one unconfirmed move. While they do, their line can't be corrected, and nobody that it names can be removed.
 - A move is assigned to someone who has reports, or to the person's new manager.
 - A move's wave is one more than the number of unconfirmed moves above that person in the planned chart. So waves renumber as moves are confirmed, and wave 1 is always the one to brief now.
