@@ -38,6 +38,21 @@ pub fn moves_wait_for_their_manager(
   })
 }
 
+// Drafting, revising, sending, taking back or discarding a move mustn't show any part of it, such as
+// its title.
+pub fn planning_leaves_the_chart_alone(
+  before: State,
+  after: State,
+  reader: Reader,
+  caller: EmployeeId?,
+) -> Bool {
+  keeps_plan = after.moves.all_changes(before.moves, (_, _, _) => false)
+  keeps_plan or after.org.employees.all_changes(
+    before.org.employees,
+    (id, _, _) => is_confirmed(before, after, reader, caller, id),
+  )
+}
+
 pub fn only_confirms(before: State, after: State, reader: Reader, caller: EmployeeId?) -> Bool {
   after.org.employees.all_changes(
     before.org.employees,
@@ -60,6 +75,10 @@ pub fn announcements_are_confirmed(
       and now is some(added)
       and is_confirmed(before, after, reader, caller, added.employee)
   })
+}
+
+pub fn is_blank(db: State) -> Bool {
+  db.org.employees.size() == 0 and db.moves.size() == 0 and db.announcements.size() == 0
 }
 
 pub fn nobody_delivers_their_own(before: State, after: State, reader: Reader) -> Bool {

@@ -88,19 +88,28 @@ pub State is saved_state.Stored {
     )
     proved require kept_roles
 
-    // Announcements go only when the sample does.
+    // The sample comes and goes whole, and no other change can pass for it.
+    loads_sample = is_sample and before.org.employees.size() == 0
+    removes_sample = before.is_sample and not is_sample and rules.is_blank(after)
+    kept_sample = tx.keeps_rule(
+      "the sample only goes in an empty chart, and leaves nothing behind",
+      is_sample == before.is_sample or (is_planner and (loads_sample or removes_sample)),
+    )
+    proved require kept_sample
+
+    kept_chart = tx.keeps_rule(
+      "apart from a confirmation, a change to the plan leaves the chart alone",
+      loads_sample
+        or removes_sample
+        or rules.planning_leaves_the_chart_alone(before, after, reader, caller),
+    )
+    proved require kept_chart
+
     kept_announcements = tx.keeps_rule(
       "an announcement comes with a confirmation, and never changes",
-      (before.is_sample and not is_sample)
-        or rules.announcements_are_confirmed(before, after, reader, caller),
+      removes_sample or rules.announcements_are_confirmed(before, after, reader, caller),
     )
     proved require kept_announcements
-
-    may_switch_sample = is_planner and (before.is_sample or before.org.employees.size() == 0)
-    tx.guard_rule(
-      "a real chart never becomes the sample",
-      is_sample == before.is_sample or may_switch_sample,
-    )
 
     // No mutation needs the invariants' check to keep the chart one tree.
     if not tx.skips_proof {

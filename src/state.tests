@@ -2,7 +2,7 @@
 // one were weakened.
 import ./company { ada, bo, cy, di, profile }
 import ./moves { Move, Proposal }
-import ./org { force_boss }
+import ./org { force_boss, Profile }
 import ./teams { Place }
 
 // Bo and Cy report to Ada, and Di to Bo. Di's move to Cy has been sent to Bo.
@@ -22,6 +22,22 @@ fn plan_move(edit db: State, id: EmployeeId, new_boss: EmployeeId, manager: Empl
     id,
     Move { proposal: Proposal { new_boss, manager }, sent_at: Moment.epoch() }.sealed(),
   )
+}
+
+type Stage = unplanned | drafted | sent
+
+// This move also makes Di a Lead.
+fn plan_promotion(edit db: State, stage: Stage) {
+  proposal = Proposal { new_boss: cy, manager: bo, new_title: "Lead" }
+  match stage {
+    :unplanned => db.moves.remove(di)
+    :drafted => db.moves.put(di, Move { proposal }.sealed())
+    :sent => db.moves.put(di, Move { proposal, sent_at: Moment.epoch() }.sealed())
+  }
+}
+
+fn make_lead(edit db: State, id: EmployeeId) {
+  db.org.set_profile(id, Profile { ..db.org.get(id).profile, title: "Lead" })
 }
 
 fn move_di(edit db: State, new_boss: EmployeeId) {
@@ -75,6 +91,30 @@ test "a draft can't be confirmed" {
   expect broken_by("bo", before, db => move_di(edit db, cy)).contains("when its manager confirms")
 }
 
+test "no step of planning a move shows its title or its line, or changes anyone else" {
+  (from, to) = (each(Stage.all), each(Stage.all))
+  if from == to { return }
+  var before = sample_state()
+  plan_promotion(edit before, from)
+  expect broken_by("planner", before, db => plan_promotion(edit db, to)) == ""
+  for id in [di, cy] {
+    expect broken_by("planner", before, db => {
+      plan_promotion(edit db, to)
+      make_lead(edit db, id)
+    }).contains("leaves the chart alone")
+  }
+
+  expect broken_by("planner", before, db => {
+    plan_promotion(edit db, to)
+    _ = db.org.add(profile("vacancy"), cy)
+  }).contains("leaves the chart alone")
+
+  expect broken_by("planner", before, db => {
+    plan_promotion(edit db, to)
+    db.org.set_boss(di, cy)
+  }).contains(if from is :unplanned { "leaves the chart alone" } else { "its manager confirms" })
+}
+
 test "only a planner otherwise changes the chart or the plan" {
   expect broken_by("planner", db => db.org.set_boss(cy, bo)) == ""
   expect broken_by("bo", db => db.org.set_boss(cy, bo)).contains("only a planner")
@@ -98,4 +138,21 @@ test "not even a planner can save a loop, or a move that can't be delivered" {
 
 test "a real chart can't be marked as the sample, which would let it be wiped" {
   expect broken_by("planner", db => db.is_sample = true).contains("sample")
+}
+
+test "the sample goes whole or not at all, and only by a planner" {
+  var before = sample_state()
+  before.is_sample = true
+  announce_di(edit before)
+  expect broken_by("planner", before, db => db.is_sample = false).contains("sample")
+
+  (user, keeps_announcement) = (each("planner", "bo"), each(false, true))
+  broken = broken_by(user, before, db => {
+    db.is_sample = false
+    db.org.clear()
+    db.moves.clear()
+    if not keeps_announcement { db.announcements.clear() }
+  })
+
+  expect broken.is_empty() == (user == "planner" and not keeps_announcement)
 }
