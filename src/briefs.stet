@@ -15,6 +15,17 @@ pub data Brief {
 }
 
 pub fn describe(org: Org, moves: [Pending]) -> List<Brief> {
+  // The proof about an announcement's words needs these.
+  claim if succeeds {
+    every i in 0..moves.size { result[i].to.is_under(org, moves[i].proposal.new_boss) }
+  }
+
+  claim if succeeds {
+    every i in 0..moves.size {
+      org.employees.row(moves[i].id)?.boss is some(boss) and result[i].from.is_under(org, boss)
+    }
+  }
+
   if moves.is_empty() { return [] }  // Most people have none, so this spares them the count.
   counts = teams.head_counts(org)
   moves.map(move => {

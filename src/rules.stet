@@ -3,7 +3,7 @@
 import server/private_rows { Reader }
 import ./moves { Proposal }
 import ./org { EmployeeId }
-import ./state { State }
+import ./state { Announcement, State }
 
 // Whether this change is `caller` confirming the move of person `id`: it had been sent to them,
 // it's gone from the plan, and the chart has just what it said.
@@ -38,8 +38,8 @@ pub fn moves_wait_for_their_manager(
   })
 }
 
-// Drafting, revising, sending, taking back or discarding a move mustn't show any part of it, such as
-// its title.
+// Drafting, revising, sending, taking back or discarding a move mustn't show any part of it, such
+// as its title.
 pub fn planning_leaves_the_chart_alone(
   before: State,
   after: State,
@@ -47,10 +47,11 @@ pub fn planning_leaves_the_chart_alone(
   caller: EmployeeId?,
 ) -> Bool {
   keeps_plan = after.moves.all_changes(before.moves, (_, _, _) => false)
-  keeps_plan or after.org.employees.all_changes(
-    before.org.employees,
-    (id, _, _) => is_confirmed(before, after, reader, caller, id),
-  )
+  keeps_plan
+    or after.org.employees.all_changes(
+      before.org.employees,
+      (id, _, _) => is_confirmed(before, after, reader, caller, id),
+    )
 }
 
 pub fn only_confirms(before: State, after: State, reader: Reader, caller: EmployeeId?) -> Bool {
@@ -64,16 +65,49 @@ pub fn only_confirms(before: State, after: State, reader: Reader, caller: Employ
     )
 }
 
+// Whether these are the words for that person's planned move, by the chart as it stood. This
+// doesn't use briefs.stet, which words the real announcement.
+fn describes_move(announcement: Announcement, before: State, reader: Reader) -> Bool {
+  Announcement { employee, name, from, to, new_title, told_by, at: _ } = announcement
+  stored = before.moves.get(employee) else return false
+  move = stored.read(reader) else return false
+  mover = before.org.employees.get(employee) else return false
+  old_boss = mover.boss else return false
+
+  name == mover.profile.name
+    and from.is_under(before.org, old_boss)
+    and to.is_under(before.org, move.proposal.new_boss)
+    and new_title == move.proposal.new_title.trim()
+    and told_by == before.org.employees.get(move.proposal.manager)?.profile.name
+}
+
 pub fn announcements_are_confirmed(
   before: State,
   after: State,
   reader: Reader,
   caller: EmployeeId?,
+  time: Moment,
 ) -> Bool {
-  after.announcements.all_changes(before.announcements, (_, was, now) => {
+  after.announcements.all_changes(before.announcements, (number, was, now) => {
     was is none
+      and number == before.announcements.size() + 1
       and now is some(added)
       and is_confirmed(before, after, reader, caller, added.employee)
+      and describes_move(added, before, reader)
+      and added.at == time
+  })
+}
+
+pub fn confirmations_are_announced(
+  before: State,
+  after: State,
+  reader: Reader,
+  caller: EmployeeId?,
+) -> Bool {
+  next = before.announcements.size() + 1
+  after.org.employees.all_changes(before.org.employees, (id, _, _) => {
+    not is_confirmed(before, after, reader, caller, id)
+      or (not before.announcements.has(next) and after.announcements.get(next)?.employee == id)
   })
 }
 

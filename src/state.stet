@@ -106,10 +106,16 @@ pub State is saved_state.Stored {
     proved require kept_chart
 
     kept_announcements = tx.keeps_rule(
-      "an announcement comes with a confirmation, and never changes",
-      removes_sample or rules.announcements_are_confirmed(before, after, reader, caller),
+      "an announcement comes with a confirmation, says what was confirmed, and never changes",
+      removes_sample or rules.announcements_are_confirmed(before, after, reader, caller, tx.now),
     )
     proved require kept_announcements
+
+    kept_confirmations = tx.keeps_rule(
+      "every confirmation is announced",
+      rules.confirmations_are_announced(before, after, reader, caller),
+    )
+    proved require kept_confirmations
 
     // No mutation needs the invariants' check to keep the chart one tree.
     if not tx.skips_proof {

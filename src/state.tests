@@ -5,11 +5,12 @@ import ./moves { Move, Proposal }
 import ./org { force_boss, Profile }
 import ./teams { Place }
 
-// Bo and Cy report to Ada, and Di to Bo. Di's move to Cy has been sent to Bo.
+// Bo and Cy report to Ada, and Di to Bo. Each leads a team of their own name.
+// Di's move to Cy has been sent to Bo.
 fn sample_state() -> State {
   var db = State {}
   for (name, boss) in [("ada", none), ("bo", some(ada)), ("cy", some(ada)), ("di", some(bo))] {
-    _ = db.org.add(profile(name), boss)
+    _ = db.org.add(profile(name, team: "Team {name}"), boss)
     db.accounts.put(name, Account(name, "{name}@example.com"))
   }
 
@@ -43,20 +44,22 @@ fn make_lead(edit db: State, id: EmployeeId) {
 fn move_di(edit db: State, new_boss: EmployeeId) {
   db.org.set_boss(di, new_boss)
   db.moves.remove(di)
+  announce_di(edit db)
 }
 
-fn announce_di(edit db: State) {
-  place = Place { boss: "", team: "" }
-  db.announcements.put(1, Announcement {
+fn announcement_of_di() -> Announcement {
+  Announcement {
     employee: di,
     name: "di",
-    from: place,
-    to: place,
+    from: Place { boss: "bo", team: "Team bo" },
+    to: Place { boss: "cy", team: "Team cy" },
     new_title: "",
     told_by: "bo",
     at: Moment.epoch(),
-  })
+  }
 }
+
+fn announce_di(edit db: State) { db.announcements.put(1, announcement_of_di()) }
 
 // Returns the name of the rule that the edit breaks, or "".
 fn broken_by<E>(
@@ -127,6 +130,54 @@ test "an announcement comes only with a confirmation, and stays" {
   var before = sample_state()
   announce_di(edit before)
   expect broken_by("planner", before, db => db.announcements.remove(1)).contains("announcement")
+}
+
+test "an announcement can't get any of its words wrong" {
+  right = announcement_of_di()
+  mistakes = [
+    Announcement { ..right, employee: cy },
+    Announcement { ..right, name: "cy" },
+    Announcement { ..right, from: Place { ..right.from, boss: "cy" } },
+    Announcement { ..right, from: Place { ..right.from, team: "Team cy" } },
+    Announcement { ..right, to: Place { ..right.to, boss: "bo" } },
+    Announcement { ..right, to: Place { ..right.to, team: "Team bo" } },
+    Announcement { ..right, new_title: "Lead" },
+    Announcement { ..right, told_by: "ada" },
+    Announcement { ..right, at: right.at + 1s },
+  ]
+  for mistake in mistakes {
+    expect broken_by("bo", db => {
+      move_di(edit db, cy)
+      db.announcements.put(1, mistake)
+    }).contains("says what was confirmed")
+  }
+}
+
+test "a confirmation adds exactly one announcement" {
+  expect broken_by("bo", db => {
+    move_di(edit db, cy)
+    db.announcements.remove(1)
+  }) == "every confirmation is announced"
+
+  expect broken_by("bo", db => {
+    move_di(edit db, cy)
+    db.announcements.put(2, announcement_of_di())
+  }).contains("an announcement comes with a confirmation")
+}
+
+test "a confirmed title has to be both on the chart and in the announcement" {
+  var before = sample_state()
+  plan_promotion(edit before, :sent)
+  (is_on_chart, is_announced) = (each(false, true), each(false, true))
+  broken = broken_by("bo", before, db => {
+    move_di(edit db, cy)
+    if is_on_chart { make_lead(edit db, di) }
+    if is_announced {
+      db.announcements.put(1, Announcement { ..announcement_of_di(), new_title: "Lead" })
+    }
+  })
+
+  expect broken.is_empty() == (is_on_chart and is_announced)
 }
 
 test "not even a planner can save a loop, or a move that can't be delivered" {

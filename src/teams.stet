@@ -27,3 +27,9 @@ pub fn place_under(org: Org, boss: EmployeeId) -> Place {
   while leader.profile.team.is_blank() and leader.boss is some(next) { leader = org.get(next) }
   Place { boss: org.name_of(boss), team: leader.profile.team.trim() }
 }
+
+// For the store's rules. This takes `place_under`'s word for the team, but not for the boss.
+pub fn Place.is_under(self, org: Org, boss: EmployeeId) -> Bool {
+  found = place_under(org, boss) catch _ { return false }
+  @boss == org.employees.get(boss)?.profile.name and @team == found.team
+}
