@@ -3,7 +3,7 @@
 import calls { Seen }
 import server/backend { Staff, User }
 import server/private_rows
-import ./moves { Pending }
+import ./moves { Moves, Pending }
 import ./org { EmployeeId }
 import ./roles
 import ./state { State }
@@ -50,11 +50,50 @@ pub fn all_moves(db: State, viewer: Viewer) -> List<Pending> {
   db.moves.all().keys().filter_map(id => find_move(db, viewer, id))
 }
 
+// The move of person `id`, if it has been sent to this manager.
+pub spec fn sent_to(plan: Moves, manager: EmployeeId?, id: EmployeeId) -> Pending? {
+  stored = try plan.row(id)
+  saved = try stored.read(private_rows.read_as(moves.owner))
+  if saved.sent_at is none or manager != saved.proposal.manager { return none }
+  Pending { id, proposal: saved.proposal, sent_at: saved.sent_at }
+}
+
 // A planner who is also a manager can see their drafts, but doesn't deliver those.
 pub fn moves_to_deliver(db: State, viewer: Viewer) -> List<Pending> {
+  // These leave only one possible list, so not even its order can depend on another move.
+  claim every found in result {
+    identical(sent_to(db.moves, viewer.employee, found.id), some(found))
+  }
+
+  claim every id: EmployeeId {
+    if sent_to(db.moves, viewer.employee, id) is not none {
+      any found in result { found.id == id }
+    }
+  }
+
+  claim result.strictly_sorted((a, b) => a.id < b.id)
+
   manager = viewer.employee else return []
   assigned = db.moves.all_with_key(it => it.manager, manager).keys()
-  assigned.filter_map(id => find_move(db, viewer, id)).filter(it => it.sent_at is not none)
+  var sent = List<Pending>()
+  for at, id in assigned {
+    invariant every found in sent { identical(sent_to(db.moves, manager, found.id), some(found)) }
+    invariant every found in sent {
+      every i in at..assigned.size { found.id < assigned[i] }
+    }
+
+    invariant every i in 0..at {
+      if sent_to(db.moves, manager, assigned[i]) is not none {
+        any found in sent { found.id == assigned[i] }
+      }
+    }
+
+    invariant sent.strictly_sorted((a, b) => a.id < b.id)
+
+    if find_move(db, viewer, id) is some(found) and found.sent_at is not none { sent.push(found) }
+  }
+
+  sent
 }
 
 pub fn move_to_confirm(db: State, viewer: Viewer, seen: Seen<Pending>) -> Pending {

@@ -1,10 +1,16 @@
-// Proves that what every employee sees doesn't depend on the unconfirmed moves. Nothing calls this.
-import calls { CallError }
+// Proves that no reply depends on a move that its caller may not see. Nothing calls this. Add each
+// new export here, unless it takes `Staff`.
+import calls { CallError, Seen }
 import error
-import server/backend { User }
+import server/backend { Now, User }
+import ./access { sent_to }
+import ./account
 import ./announcements
 import ./chart
-import ./moves { Moves }
+import ./conversations
+import ./moves { Moves, Pending }
+import ./org { EmployeeId }
+import ./roles
 import ./state { State }
 
 type Outcome<T> = replied(T) | refused(CallError) | failed(error.Error)
@@ -20,7 +26,8 @@ fn outcome<T>(ask: fn() -> T fails CallError | error.Error) -> Outcome<T> {
   :replied(reply)
 }
 
-// Swapping the whole plan for any other changes no card, head count, announcement or refusal.
+// Swapping the whole plan for any other changes no card, head count, announcement or refusal, and
+// nothing that an account is told about itself.
 pub fn plan_makes_no_difference(
   user: User,
   edit db: State,
@@ -30,9 +37,65 @@ pub fn plan_makes_no_difference(
 
   cards = outcome(() => chart.show(user, db))
   changes = outcome(() => announcements.newest_first(user, db))
+  me = outcome(() => account.me(user, db))
   db.moves = other_plan
   proof_only(
     identical(cards, outcome(() => chart.show(user, db)))
       and identical(changes, outcome(() => announcements.newest_first(user, db)))
+      and identical(me, outcome(() => account.me(user, db)))
+  )
+}
+
+// The user isn't a planner, and has been sent the same moves in both plans. Anything else may
+// differ.
+spec fn is_hidden_from(user: User, db: State, other_plan: Moves) -> Bool {
+  manager = db.employee_of(user.id)
+  not roles.is_planner(user.role) and every id: EmployeeId {
+    identical(sent_to(db.moves, manager, id), sent_to(other_plan, manager, id))
+  }
+}
+
+pub fn hidden_moves_change_no_conversation(
+  user: User,
+  edit db: State,
+  take other_plan: Moves,
+) -> ProofOnly<Bool> fails nothing {
+  proved require is_hidden_from(user, db, other_plan)
+  claim result
+
+  listed = outcome(() => conversations.mine(user, db))
+  sent = outcome(() => access.moves_to_deliver(db, access.viewer(db, user)))
+  db.moves = other_plan
+  other_listed = outcome(() => conversations.mine(user, db))
+  other_sent = outcome(() => access.moves_to_deliver(db, access.viewer(db, user)))
+  if sent is :replied(first) and other_sent is :replied(second) {
+    proof same_members_sorted(first, second, (a, b) => a.id < b.id)
+  }
+
+  proof_only(identical(listed, other_listed))
+}
+
+// A right guess at a hidden move is refused just as a wrong one is, and a real confirmation
+// publishes the same chart and announcement whatever else is planned.
+pub fn hidden_moves_change_no_confirmation(
+  user: User,
+  now: Now,
+  edit db: State,
+  take other_plan: Moves,
+  guess: Seen<Pending>,
+) -> ProofOnly<Bool> fails nothing {
+  proved require is_hidden_from(user, db, other_plan)
+  claim result
+
+  var other_db = copy db
+
+  // allow(lost-edit): this copy is only there to be compared.
+  other_db.moves = other_plan
+  reply = outcome(() => conversations.confirm(user, now, edit db, guess))
+  other_reply = outcome(() => conversations.confirm(user, now, edit other_db, guess))
+  proof_only(
+    identical(reply, other_reply)
+      and identical(db.org, other_db.org)
+      and identical(db.announcements, other_db.announcements)
   )
 }
