@@ -5,7 +5,7 @@ import server/backend { Staff, User }
 import server/private_rows
 import ./moves { Moves, Pending }
 import ./org { EmployeeId }
-import ./roles
+import ./roles { Role }
 import ./state { State }
 
 // Someone who belongs here. A planner may come from outside the company, and have no place on the
@@ -13,12 +13,22 @@ import ./state { State }
 pub check Viewer { pub readonly employee: EmployeeId?, pub readonly is_planner: Bool }
 
 pub fn viewer(db: State, user: User) -> Viewer {
+  // An account is only ever taken for the person who has its address now.
+  claim if succeeds and result.employee is some(id) { has_address_of(db, user, id) }
+  claim if succeeds { result.is_planner == (user.role >= Role.planner.rank()) }
+  claim if succeeds { result.is_planner or result.employee is not none }
+
   (employee, is_planner) = (db.employee_of(user.id), roles.is_planner(user.role))
   if employee is none and not is_planner {
     fail calls.forbidden("Your email address isn't on the chart. Ask a planner to add it.")
   }
 
   Viewer { employee, is_planner }
+}
+
+pub spec fn has_address_of(db: State, user: User, id: EmployeeId) -> Bool {
+  account = db.accounts.row(user.id) else return false
+  db.org.employees.rows_with(it => it.email, account.email).has(id)
 }
 
 pub fn planner(_: Staff) -> Viewer { Viewer { employee: none, is_planner: true } }

@@ -15,6 +15,11 @@ pub data Brief {
 }
 
 pub fn describe(org: Org, moves: [Pending]) -> List<Brief> {
+  claim if succeeds { result.size == moves.size }
+  claim if succeeds {
+    every i in 0..moves.size { identical(result[i].move, moves[i]) }
+  }
+
   // The proof about an announcement's words needs these.
   claim if succeeds {
     every i in 0..moves.size { result[i].to.is_under(org, moves[i].proposal.new_boss) }

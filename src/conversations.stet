@@ -10,7 +10,17 @@ import ./state { Announcement, State }
 // and a manager is never told a wave, since that would count other people's moves.
 pub data Conversation { brief: Brief, is_on_hold: Bool }
 
+// The move is in the plan just like this, and was sent to the person who has the user's address.
+spec fn is_theirs_to_deliver(db: State, user: User, move: Pending) -> Bool {
+  access.has_address_of(db, user, move.proposal.manager)
+    and access.sent_to(db.moves, move.proposal.manager, move.id) == move
+}
+
 export query mine(user: User, db: State) -> List<Conversation> {
+  claim if succeeds {
+    every i in 0..result.size { is_theirs_to_deliver(db, user, result[i].brief.move) }
+  }
+
   sent = access.moves_to_deliver(db, access.viewer(db, user))
   briefs.describe(db.org, sent).map(brief => Conversation {
     brief,
@@ -20,6 +30,14 @@ export query mine(user: User, db: State) -> List<Conversation> {
 
 // The manager says that they've told this person, and the move goes on the chart for all to see.
 export mutation confirm(user: User, now: Now, edit db: State, seen: Seen<Pending>) {
+  // What's confirmed is the move that was on their screen.
+  claim if succeeds { is_theirs_to_deliver(old db, user, seen.value) }
+  claim if succeeds {
+    db.org.employees.row(seen.value.id)?.boss == seen.value.proposal.new_boss
+  }
+
+  claim if succeeds { db.announcements.size() == (old db).announcements.size() + 1 }
+
   move = access.move_to_confirm(db, access.viewer(db, user), seen)
   Proposal { new_boss, new_title, .. } = move.proposal
   Brief { name, from, to, manager, .. } = briefs.describe(db.org, [move])[0]

@@ -1,12 +1,14 @@
 import calls { Edit }
-import server/scenarios { TestClient, checkpoint, last_as_reply, wait }
+import email { Email }
+import test_tabs
+import server/scenarios { TestClient, becomes_true, checkpoint, last_as_reply, wait }
 import ./account { joined }
 import ./company { ada, bo, cy, di, draft, ed, gus, hand_over, seen }
 import ./conversations
 import ./drafts
-import ./employees
+import ./employees { Details }
 import ./main { play }
-import ./org { Profile }
+import ./org { EmployeeId, Profile }
 
 with scenarios
 
@@ -29,6 +31,52 @@ test "only its manager sees a move, from when it's sent until it's taken back" {
     expect hand_over(planner, [ed]) fails e and e.message == "Ed's move has already been sent."
     planner.send(Server.sending.take_back(seen(planner, ed)))
     expect names_to_tell(manager).is_empty()
+  })
+}
+
+fn set_address(planner: TestClient, id: EmployeeId, address: Str) {
+  saved = planner.send(Server.employees.details(id))
+  profile = Profile { ..saved.profile, email: Email.read(address) }
+  _ = planner.send(Server.employees.correct(id, Edit.of(saved, Details { ..saved, profile })))
+}
+
+test "a move follows the address on its manager's row, and the account that had it loses it" {
+  play(() => {
+    (planner, former, successor) = (company.set_up(), joined("Bo"), joined("Bob"))
+    draft(planner, ed, cy, bo)
+    hand_over(planner, [ed])
+    confirming = Server.conversations.confirm(seen(planner, ed))
+    expect names_to_tell(former) == ["Ed"]
+    expect names_to_tell(successor) fails e and e.kind is :forbidden
+
+    for address in ["", "BOB@example.com"] {
+      set_address(planner, bo, address)
+      expect names_to_tell(former) fails e and e.kind is :forbidden
+      expect former.send(confirming) fails e and e.kind is :forbidden
+    }
+
+    // Coming back to the chart as someone else doesn't bring the move back.
+    set_address(planner, gus, "bo@example.com")
+    expect former.send(Server.account.me()).employee == gus and names_to_tell(former).is_empty()
+    expect former.send(confirming) fails e and e.kind is :not_found
+
+    expect names_to_tell(successor) == ["Ed"]
+    successor.send(confirming)
+    expect company.boss_shown(former, ed) == cy
+  })
+}
+
+test "a move leaves an open screen when its manager's address is taken off the chart"
+    with test_tabs {
+  play(() => {
+    planner = company.set_up()
+    draft(planner, ed, cy, bo)
+    hand_over(planner, [ed])
+    tab = joined("Bo").open_tab("/conversations")
+    expect tab.is_visible("I've told Ed")
+    set_address(planner, bo, "")
+    expect becomes_true(5s, () => not tab.screen().contains("Ed"))
+    expect tab.screen().contains("Your email address isn't on the chart.")
   })
 }
 
