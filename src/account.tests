@@ -70,6 +70,22 @@ test "signing in takes the right password, which its owner can change" with scen
   })
 }
 
+test "changing a password takes the old one, and then ends it and its other sessions"
+    with scenarios {
+  play(() => {
+    (ann, other_device) = (joined("ann"), signed_in("ann"))
+    expect ann.send(Server.account.change_password("a-wrong-one", "another-password")) fails e
+      and e.field == "old_password"
+    expect other_device.send(Server.account.me()).name == "ann"
+
+    ann.send(Server.account.change_password("a-password", "another-password"))
+    expect other_device.send(Server.account.me()) fails e and e.kind is :signed_out
+    expect anonymous().send(Server.account.sign_in("ann@example.com", "a-password")) fails e
+      and e.message == "Those details don't match an account."
+    expect anonymous().send(Server.account.sign_in("ann@example.com", "another-password")) succeeds
+  })
+}
+
 test "nobody joins without the code that was mailed to their address" with scenarios {
   play(() => {
     since = checkpoint()

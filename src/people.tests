@@ -1,6 +1,6 @@
 import test_tabs { open_tab }
-import server/scenarios { TestClient, anonymous, checkpoint }
-import ./account { mailed_code, signed_in }
+import server/scenarios { TestClient, anonymous, checkpoint, stored_rows }
+import ./account { joined, mailed_code, signed_in }
 import ./main { play }
 import ./people
 import ./reset
@@ -8,13 +8,23 @@ import ./roles { Role }
 
 // Returns someone whom the first planner has invited, and their account's id.
 pub fn invited(name: Str, role: Role = :employee) -> (TestClient, Text) {
-  (admin, since) = (signed_in("admin"), checkpoint())
-  admin.send(Server.people.invite(name, "{name}@example.com", role))
-  anonymous().send(Server.reset.set_password(mailed_code(name, since), "a-password"))
+  admin = signed_in("admin")
+  accept(invite_for_code(admin, name, role))
   (signed_in(name), id_of(admin, name))
 }
 
-fn id_of(staff: TestClient, name: Str) -> Text {
+// Returns the code in the link that they're mailed.
+pub fn invite_for_code(planner: TestClient, name: Str, role: Role = :employee) -> Text {
+  since = checkpoint()
+  planner.send(Server.people.invite(name, "{name}@example.com", role))
+  mailed_code(name, since)
+}
+
+fn accept(code: Str) {
+  anonymous().send(Server.reset.set_password(code, "a-password"))
+}
+
+pub fn id_of(staff: TestClient, name: Str) -> Text {
   everyone = staff.send(Server.people.list())
   copy (everyone.first_where(it => it.email == "{name}@example.com") else panic("not listed")).id
 }
@@ -58,5 +68,50 @@ test "a planner can disable another, even the first, but not themselves" with sc
     ann.send(Server.people.set_disabled(id_of(ann, "admin"), true))
     expect first.send(Server.people.list()) fails e and e.kind is :signed_out
     expect ann.send(Server.people.set_disabled(ann_id, true)) fails e and e.kind is :forbidden
+  })
+}
+
+// ## Withdrawing an invitation
+
+test "withdrawing an invitation ends its link and its role, and frees the address"
+    with scenarios, test_tabs {
+  play(() => {
+    admin = signed_in("admin")
+    (code, other_code) = (invite_for_code(admin, "ann", :planner), invite_for_code(admin, "bo"))
+    office = admin.open_tab("/people")
+    office.click("Change ann@example.com")
+    office.click("Withdraw invitation")
+    expect not office.screen().contains("ann@example.com")
+    expect stored_rows("accounts").size == 2
+
+    expect accept(code) fails e and e.kind is :invalid
+    expect anonymous().send(Server.account.sign_in("ann@example.com", "a-password")) fails e
+      and e.message == "Those details don't match an account."
+    expect not joined("ann").send(Server.account.me()).is_planner
+
+    accept(other_code)
+    expect signed_in("bo").send(Server.account.me()).name == "bo"
+  })
+}
+
+test "only a planner withdraws an invitation, and only before it's accepted" with scenarios {
+  play(() => {
+    admin = signed_in("admin")
+    code = invite_for_code(admin, "ann")
+    withdrawing = Server.people.withdraw(id_of(admin, "ann"))
+    expect joined("bo").send(withdrawing) fails e and e.kind is :forbidden
+    accept(code)
+    expect admin.post_call(withdrawing).status() == 409
+    expect signed_in("ann").send(Server.account.me()).email == "ann@example.com"
+  })
+}
+
+test "an invitation can't take over an account, however its address is spelled" with scenarios {
+  play(() => {
+    ann = joined("ann")
+    inviting = Server.people.invite("Mal", each("ann@example.com", "ANN@example.com"), :planner)
+    expect signed_in("admin").post_call(inviting).status() == 409
+    me = ann.send(Server.account.me())
+    expect me.name == "ann" and not me.is_planner
   })
 }
