@@ -41,7 +41,7 @@ export mutation discard(staff: Staff, edit db: State, seen: Seen<Pending>) {
 }
 
 // A move that would make a loop is allowed here, since the planner's next one may undo the loop.
-fn check_proposal(org: Org, id: EmployeeId, proposal: Proposal) {
+pub fn check_proposal(org: Org, id: EmployeeId, proposal: Proposal) {
   Proposal { new_boss, manager, .. } = proposal
   (name, boss_name, manager_name) = (org.name_of(id), org.name_of(new_boss), org.name_of(manager))
   boss = org.get(id).boss else fail calls.invalid("{name} is at the top, and can't be moved.")

@@ -1,7 +1,7 @@
 // The tests behind the store's rules, which state.stet names. Each compares the State before a
 // change with the State after it.
 import server/private_rows { Reader }
-import ./moves { Proposal }
+import ./moves { Moves, Proposal }
 import ./org { EmployeeId }
 import ./state { Announcement, State }
 
@@ -120,6 +120,16 @@ pub fn nobody_delivers_their_own(before: State, after: State, reader: Reader) ->
     stored = now else return true
     stored.read(reader) is some(move) and move.proposal.manager != id
   })
+}
+
+pub spec fn stays_assigned_to_others(before: Moves, after: Moves) -> Bool {
+  not is_assigned_to_others(before) or is_assigned_to_others(after)
+}
+
+spec fn is_assigned_to_others(plan: Moves) -> Bool {
+  every id: EmployeeId {
+    plan.row(id)?.read(private_rows.read_as(moves.owner))?.proposal.manager != id
+  }
 }
 
 pub fn moves_name_real_people(before: State, after: State, reader: Reader) -> Bool {

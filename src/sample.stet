@@ -1,9 +1,11 @@
 // A made-up company and plan, for trying the app.
 import calls
 import server/backend { Staff }
+import ./drafts
 import ./moves { Move, Proposal }
 import ./org { EmployeeId, Org }
 import ./roster
+import ./rules
 import ./state { State }
 
 const people: Str = embed "sample.csv"
@@ -42,6 +44,8 @@ export mutation load(_: Staff, edit db: State) {
   db.is_sample = true
   _ = roster.add_all(edit db.org, people)
   for (mover, new_boss, manager, new_title, talking_points) in plan {
+    invariant rules.stays_assigned_to_others(old db.moves, db.moves)
+
     proposal = Proposal {
       new_boss: id_of(db.org, new_boss),
       manager: id_of(db.org, manager),
@@ -49,7 +53,9 @@ export mutation load(_: Staff, edit db: State) {
       talking_points,
     }
 
-    db.moves.insert(id_of(db.org, mover), Move { proposal }.sealed())
+    id = id_of(db.org, mover)
+    drafts.check_proposal(db.org, id, proposal)
+    db.moves.insert(id, Move { proposal }.sealed())
   }
 }
 

@@ -5,6 +5,7 @@ import ./access
 import ./manager_mail
 import ./moves { Move, Pending }
 import ./org { Org }
+import ./rules
 import ./state { State }
 import ./waves { NewBosses }
 
@@ -15,6 +16,8 @@ export mutation send(staff: Staff, edit db: State, edit tx: Tx, seen: Seen<List<
   seen.check_unchanged(chosen)
   plan = waves.new_bosses(access.all_moves(db, viewer))
   for move in chosen {
+    invariant rules.stays_assigned_to_others(old db.moves, db.moves)
+
     if obstacle(db.org, plan, move) is some(reason) { fail calls.invalid(reason) }
     db.moves.put(move.id, Move { proposal: move.proposal, sent_at: tx.now }.sealed())
   }

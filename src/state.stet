@@ -73,7 +73,9 @@ pub State is saved_state.Stored {
     tx.guard_rule("an account has the address that it signs in with", addresses_are_true)
 
     only_own_account = accounts.all_changes(before.accounts, (id, _, _) => id == tx.user_id)
-    tx.guard_rule("only a planner changes someone else's account", only_own_account or is_planner)
+    kept_accounts =
+      tx.keeps_rule("only a planner changes someone else's account", only_own_account or is_planner)
+    proved require kept_accounts
 
     (reader, caller) = (private_rows.read_as(moves.owner), before.employee_of(tx.user_id))
     kept_waiting = tx.keeps_rule(
@@ -117,9 +119,11 @@ pub State is saved_state.Stored {
     )
     proved require kept_confirmations
 
-    // No mutation needs the invariants' check to keep the chart one tree.
+    // No mutation needs the invariants' checks to keep the chart one tree, or to keep people from
+    // being assigned their own moves.
     if not tx.skips_proof {
       proved require if tree.is_tree(before.org.employees) { tree.is_tree(org.employees) }
+      proved require rules.stays_assigned_to_others(before.moves, after.moves)
     }
   }
 
