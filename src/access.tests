@@ -6,7 +6,9 @@ import ./account { joined, signed_in }
 import ./company { ada, profile }
 import ./employees
 import ./main { play }
-import ./people { invited }
+import ./people { id_of, invite_for_code, invited }
+import ./sample
+import ./secrecy { try_remaining_calls }
 
 // This fails if a manager can see or confirm another's moves, or use what's only for planners. It
 // finds each export by itself.
@@ -20,9 +22,25 @@ test "each route keeps users apart" with scenarios {
   ])
 }
 
+// A real chart always refuses these, so they're searched from the sample.
+const load_sample = "POST /_calls/sample/load"
+const remove_sample = "POST /_calls/sample/remove"
+
+// A search can't read the code out of a mail. reset.tests and people.tests have scenes for this.
+const set_password = "POST /_calls/reset/set_password"
+
 test "no generated request breaks a rule or panics" (seed: request_search.Seed) with scenarios {
   set_time_limit(10m)
-  request_search.run(play_with_company, seed, set_up_users)
+  request_search.run(play_with_company, seed, set_up_users, except: [
+    load_sample,
+    remove_sample,
+    set_password,
+  ])
+}
+
+test "nor does one that starts from the sample" (seed: request_search.Seed) with scenarios {
+  set_time_limit(10m)
+  request_search.run(play_with_sample, seed, set_up_users, except: [set_password], requests: 200)
 }
 
 // The first test lets a `:shared` route send anything, so this and secrecy.tests check those.
@@ -36,6 +54,9 @@ test "only a planner can tell what an account's email address is" with scenarios
       () => admin.post_call(Server.people.invite("Ann", "ann@example.com", :employee)),
       () => admin.post_call(Server.people.invite("Ann", "amy@example.com", :employee)),
     )
+
+    try_remaining_calls(admin, bo)
+    try_remaining_calls(admin, anonymous(), refusal: 401)
   })
 }
 
@@ -46,13 +67,24 @@ fn play_with_company(scene: fn()) {
   })
 }
 
+fn play_with_sample(scene: fn()) {
+  play(() => {
+    signed_in("admin").send(Server.sample.load())
+    scene()
+  })
+}
+
 // This is called for each of two users, on one server. If the test can't make an export work, it
 // prints a line to add here, and a release waits for that.
 fn set_up_users(name: Str) -> Customer {
   (user, signed_out, admin) = (joined(name), joined("old-{name}"), signed_in("admin"))
   expect signed_out.post("/_calls/sign_out", "").status() == 204
   (leaver, leaver_id) = invited("left-{name}", :planner)
+  _ = (invite_for_code(admin, "awaited-{name}"), invite_for_code(admin, "unwanted-{name}"))
+  admin.send(Server.people.set_role(id_of(admin, "awaited-{name}"), :planner))
+  admin.send(Server.people.withdraw(id_of(admin, "unwanted-{name}")))
   give_move_to_deliver(admin, name)
+  _ = admin.send(Server.employees.add_from_spreadsheet("Name,Manager\nimported-{name},{name}"))
   Customer {
     people: [user],
     staff: [copy admin],  // They may see every user's data.

@@ -10,6 +10,8 @@ import ./drafts
 import ./employees
 import ./main { play }
 import ./moves { Pending, Proposal }
+import ./people { invite_for_code }
+import ./reset
 import ./sample
 import ./sending
 
@@ -30,6 +32,12 @@ test "a draft makes no difference to anyone but a planner" {
     guess = Server.conversations.confirm(Seen.of(Pending { id: ed, proposal, sent_at: none }))
     _ = (mover.post_call(guess), manager.post_call(guess))
     _ = planner.send(Server.employees.add(ada, profile("Hal")))
+
+    hidden = Pending { id: ed, proposal, sent_at: none }
+    for (outsider, refusal) in [(mover, 403), (manager, 403), (anonymous(), 401)] {
+      try_planners_calls(outsider, hidden, refusal)
+      try_remaining_calls(planner, outsider, refusal)
+    }
   })
 }
 
@@ -41,33 +49,42 @@ test "a sent move makes no difference to the person, their new boss or another m
     draft(planner, ed, gus, bo)
     draft(planner, flo, cy, bo)
     hand_over(planner, [ed, flo])
-    _ = worlds.secretly(
-      owner: planner,
-      outsiders: [joined("Cy"), joined("Di"), copy other_manager],
-      () => {
-        draft(planner, cy, di, ada)
-        planner.post_call(Server.sending.send(Seen.of([seen(planner, cy).value])))
-      },
-    )
+    outsiders = [joined("Cy"), joined("Di"), copy other_manager]
+    _ = worlds.secretly(owner: planner, outsiders: outsiders, () => {
+      draft(planner, cy, di, ada)
+      planner.post_call(Server.sending.send(Seen.of([seen(planner, cy).value])))
+    })
 
     other_manager.send(Server.conversations.confirm(seen(planner, flo)))
-    try_planners_calls(other_manager, Pending {
-      id: cy,
-      proposal: Proposal { new_boss: di, manager: ada },
-      sent_at: none,
-    })
+    hidden = Pending { id: cy, proposal: Proposal { new_boss: di, manager: ada }, sent_at: none }
+    for outsider in outsiders {
+      expect outsider.post_call(Server.conversations.confirm(Seen.of(hidden))).status() == 404
+      try_planners_calls(outsider, hidden)
+      try_remaining_calls(planner, outsider)
+    }
   })
 }
 
-// The test can't make up arguments for these by itself.
-fn try_planners_calls(outsider: TestClient, guess: Pending) {
+fn try_planners_calls(outsider: TestClient, guess: Pending, refusal: Int = 403) {
   replies = [
     outsider.post_call(Server.drafts.revise(guess.id, Edit.of(guess.proposal, guess.proposal))),
     outsider.post_call(Server.drafts.discard(Seen.of(guess))),
+    outsider.post_call(Server.sending.send(Seen.of([guess]))),
     outsider.post_call(Server.sending.take_back(Seen.of(guess))),
+  ]
+  expect replies.all(reply => reply.status() == refusal)
+}
+
+// two_worlds can't make up arguments for these by itself.
+pub fn try_remaining_calls(planner: TestClient, outsider: TestClient, refusal: Int = 403) {
+  replies = [
     outsider.post_call(Server.employees.add_from_spreadsheet("Name,Manager\nHal,Ada")),
     outsider.post_call(Server.sample.load()),
     outsider.post_call(Server.sample.remove()),
   ]
-  expect replies.all(reply => reply.status() == 403)
+  expect replies.all(reply => reply.status() == refusal)
+
+  code = invite_for_code(planner, "guest-{planner.send(Server.people.list()).size}")
+  outsider.send(Server.reset.set_password(code, "a-password"))
+  _ = outsider.post_call(Server.account.change_password("a-password", "a-password"))
 }

@@ -1,0 +1,255 @@
+// Plays generated reorganizations on the server and on a plain model of NOTES.md, and compares what
+// each accepts and what everyone is shown. The proofs would pass a server that refused everything.
+import calls { Edit, Seen }
+import server/scenarios { TestClient, kill, start }
+import ./account { joined }
+import ./announcements
+import ./briefs { Brief }
+import ./chart
+import ./company { ada, bo, cy, di, ed, hand_over, seen }
+import ./conversations
+import ./drafts { NewMove }
+import ./employees { Boss }
+import ./main { play }
+import ./moves { Proposal }
+import ./people { invited }
+import ./sending
+import ./teams { Place }
+
+type Someone = Int where 1 <= it <= 7
+
+table Title | text: Str {
+  unchanged | ""
+  spaces    | "  "
+  lead      | "Lead"
+  chief     | "Chief"
+}
+
+data Terms { new_boss: Someone, manager: Someone, title: Title = :unchanged }
+
+type Step = send | take_back | discard | revise(Terms) | confirm | confirm_as(Someone)
+
+// `planned` picks one of the plan's moves by counting round them, so that it seldom misses.
+type Action = draft(Someone, Terms) | planned(u8, Step) | correct_line(Someone, Someone) | crash
+type Actions = List<Action> where it.size <= 24
+
+// ## The model
+
+const names: [Str] = ["", "Ada", "Bo", "Cy", "Di", "Ed", "Flo", "Gus"]
+
+data Planned { id: Int, terms: Terms, is_sent: Bool = false }
+
+// The lists of people go by id, and 0 stands for nobody.
+data Model {
+  bosses: List<Int> = [0, 0, ada, ada, bo, bo, di, cy],
+  titles: List<Text> = ["", "", "", "", "", "", "", ""],
+  plan: List<Planned> = [],
+  announced: List<Text> = [],
+}
+
+fn Model.is_within(self, id: Int, leader: Int) -> Bool {
+  id == leader or (id != 0 and @is_within(@bosses[id], leader))
+}
+
+fn Model.team(self, id: Int) -> Text {
+  if id == bo {
+    "Sales"
+  } else if id == cy {
+    "Labs"
+  } else if id == 0 {
+    ""
+  } else {
+    @team(@bosses[id])
+  }
+}
+
+fn Model.words(self, move: Planned) -> Text {
+  (from, to) = (@bosses[move.id], move.terms.new_boss)
+  "{names[move.id]}: {names[from]}/{@team(from)} > {names[to]}/{@team(to)}"
+    + " as {move.terms.title.text.trim()} by {names[move.terms.manager]}"
+}
+
+fn Model.makes_sense(self, id: Int, terms: Terms) -> Bool {
+  Terms { new_boss, manager, .. } = terms
+  id != ada
+    and new_boss != id
+    and new_boss != @bosses[id]
+    and manager != id
+    and (manager == new_boss or @bosses.has(manager))
+}
+
+fn Model.leads_into_loop(self, id: Int) -> Bool {
+  var current = id
+  for _ in names {
+    move = @plan.first_where(it => it.id == current)
+    current = if move is some(found) { found.terms.new_boss } else { @bosses[current] }
+  }
+
+  current != 0
+}
+
+// Returns whether the action is accepted.
+fn Model.play(edit self, action: Action) -> Bool {
+  match action {
+    :draft(id, terms) => {
+      if @plan.any(it => it.id == id) or not @makes_sense(id, terms) { return false }
+      @plan.push(Planned { id, terms })
+    }
+    :planned(count, step) => return @take_step(Int(count) % @plan.size, step)
+    :correct_line(id, boss) => {
+      if boss == @bosses[id] { return true }
+      if @plan.any(it => it.id == id) or @is_within(boss, id) { return false }
+      @bosses[id] = boss
+    }
+    :crash => {}
+  }
+
+  true
+}
+
+fn Model.take_step(edit self, index: Int, step: Step) -> Bool {
+  move = @plan[index]
+  would_loop = @is_within(move.terms.new_boss, move.id)
+  match step {
+    :send => {
+      if move.is_sent or would_loop or @leads_into_loop(move.id) { return false }
+      @plan[index].is_sent = true
+    }
+    :take_back => @plan[index].is_sent = false
+    :discard => _ = @plan.remove(index)
+    :revise(terms) => {
+      if move.is_sent or not @makes_sense(move.id, terms) { return false }
+      @plan[index].terms = terms
+    }
+    :confirm_as(caller) => return caller == move.terms.manager and @take_step(index, :confirm)
+    :confirm => {
+      if not move.is_sent or would_loop { return false }
+      @announced.insert(0, @words(move))
+      @bosses[move.id] = move.terms.new_boss
+      if move.terms.title is :lead | :chief { @titles[move.id] = move.terms.title.text }
+      _ = @plan.remove(index)
+    }
+  }
+
+  true
+}
+
+// ## The server
+
+fn Terms.proposal(self) -> Proposal {
+  Proposal { new_boss: @new_boss, manager: @manager, new_title: @title.text }
+}
+
+// `clients` goes by id, and has the outside planner at 0.
+fn play_on_server(clients: [TestClient], model: Model, action: Action) {
+  planner = clients[0]
+  match action {
+    :draft(id, terms) => planner.send(Server.drafts.add(NewMove { id, proposal: terms.proposal() }))
+    :planned(count, step) => {
+      move = model.plan[Int(count) % model.plan.size]
+      shown = seen(planner, move.id)
+      match step {
+        :send => hand_over(planner, [move.id])
+        :take_back => planner.send(Server.sending.take_back(shown))
+        :discard => planner.send(Server.drafts.discard(shown))
+        :revise(terms) => {
+          change = Edit.of(shown.value.proposal, terms.proposal())
+          _ = planner.send(Server.drafts.revise(move.id, change))
+        }
+        :confirm => clients[move.terms.manager].send(Server.conversations.confirm(shown))
+        :confirm_as(caller) => clients[caller].send(Server.conversations.confirm(shown))
+      }
+    }
+    :correct_line(id, boss) => {
+      saved = planner.send(Server.employees.details(id))
+      wanted = employees.Details { ..saved, boss: Boss { id: boss } }
+      _ = planner.send(Server.employees.correct(id, Edit.of(saved, wanted)))
+    }
+    :crash => {
+      kill()
+      start([])
+    }
+  }
+}
+
+fn compare_screens(clients: [TestClient], model: Model) {
+  cards = clients[ed].send(Server.chart.show())
+  expect cards.map(card => card.id) == [1, 2, 3, 4, 5, 6, 7]
+  for card in cards {
+    expect (card.boss else 0) == model.bosses[card.id] and card.title == model.titles[card.id]
+    expect card.head_count == cards.count(other => model.is_within(other.id, card.id))
+  }
+
+  announced = clients[ed].send(Server.announcements.newest_first())
+    .map(it => { in_words(it.name, it.from, it.to, it.new_title, it.told_by) })
+
+  expect announced == model.announced
+
+  for manager in 1..=7 {
+    listed = clients[manager].send(Server.conversations.mine()).map(it => {
+      Brief { move, name, from, to, manager: teller, .. } = it.brief
+      (in_words(name, from, to, move.proposal.new_title.trim(), teller), it.is_on_hold)
+    })
+
+    sent =
+      model.plan.filter(it => it.is_sent and it.terms.manager == manager).sorted_by(it => it.id)
+    expect listed == sent.map(it => (model.words(it), model.is_within(it.terms.new_boss, it.id)))
+  }
+}
+
+fn in_words(name: Str, from: Place, to: Place, title: Str, teller: Str) -> Text {
+  "{name}: {from.boss}/{from.team} > {to.boss}/{to.team} as {title} by {teller}"
+}
+
+// Every run begins with moves to confirm, of which Bo's and Cy's would together make a loop.
+const opening: List<Action> = [
+  :draft(bo, Terms { new_boss: cy, manager: ada, title: :chief }),
+  :draft(cy, Terms { new_boss: di, manager: di }),
+  :draft(di, Terms { new_boss: ada, manager: cy, title: :lead }),
+  :planned(0, :send),
+  :planned(1, :send),
+  :planned(2, :send),
+]
+
+fn compare(actions: [Action]) {
+  play(() => {
+    var clients: List<TestClient> = [company.set_up()], model = Model {}
+
+    // Cy is a planner as well as a manager.
+    for name in names[1..] {
+      clients.push(if name == "Cy" { invited("cy", :planner).0 } else { joined(name) })
+    }
+
+    for action in opening + actions {
+      if action is :planned(_, _) and model.plan.is_empty() { continue }
+      before = copy model
+      if model.play(action) {
+        play_on_server(clients, before, action)
+      } else {
+        expect play_on_server(clients, before, action) fails e
+          and e.kind is :invalid | :not_found | :forbidden
+      }
+
+      compare_screens(clients, model)
+    }
+  })
+}
+
+test "the server agrees with a plain model of a reorganization" (actions: Actions) with scenarios {
+  set_time_limit(10m)
+  compare(actions)
+}
+
+test "it agrees in every order of confirming the opening's moves, and then a second move"
+    with scenarios {
+  set_time_limit(2m)
+  compare([
+    :planned(each(0, 1, 2), :confirm),
+    :planned(each(0, 1), :confirm),
+    :planned(1, :confirm),
+    :planned(0, :confirm),
+    :draft(bo, Terms { new_boss: ada, manager: ada, title: :spaces }),
+    :planned(0, :send),
+    :planned(0, :confirm),
+  ])
+}
