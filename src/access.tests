@@ -10,6 +10,11 @@ import ./people { id_of, invite_for_code, invited }
 import ./sample
 import ./secrecy { try_remaining_calls }
 
+pub const planner_routes: List<Text> = [
+  "/_calls/people/*", "/_calls/employees/*", "/_calls/drafts/*", "/_calls/plan/*",
+  "/_calls/sample/*", "/_calls/sending/*",
+]
+
 // This fails if a manager can see or confirm another's moves, or use what's only for planners. It
 // finds each export by itself.
 test "each route keeps users apart" with scenarios {
@@ -88,10 +93,7 @@ fn set_up_users(name: Str) -> Customer {
   Customer {
     people: [user],
     staff: [copy admin],  // They may see every user's data.
-    staff_only: [
-      "/_calls/people/*", "/_calls/employees/*", "/_calls/drafts/*", "/_calls/plan/*",
-      "/_calls/sample/*", "/_calls/sending/*",
-    ],
+    staff_only: planner_routes,
     refused: [(signed_out, "/_calls/account/me")],
     leavers: [(leaver, admin.new_call(Server.people.set_disabled(leaver_id, true)))],
   }

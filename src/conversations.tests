@@ -1,12 +1,14 @@
 import tasks
 import test_tabs { css }
 import server/scenarios { TestClient, becomes_true, kill, start, wait }
-import ./account { joined }
+import ./account { joined, signed_in }
 import ./announcements
 import ./chart
 import ./company { ada, bo, boss_shown, cy, di, draft, ed, flo, gus, hand_over, seen }
 import ./drafts
 import ./main { play }
+import ./plan
+import ./sending
 
 with scenarios
 
@@ -87,6 +89,29 @@ test "when two managers at once confirm moves that together make a loop, one is 
       managers[0].send(Server.conversations.confirm(seen(planner, di)))
       managers[late].send(confirmations[late])
       expect boss_shown(planner, bo) == cy and boss_shown(planner, cy) == di
+    })
+  })
+}
+
+test "a confirmation that races a taking back, or its own double, is whole or doesn't happen" {
+  play(() => {
+    (planner, manager) = (company.set_up(), joined("Bo"))
+    draft(planner, ed, cy, bo)
+    hand_over(planner, [ed])
+    shown = seen(planner, ed)
+    racers = [
+      manager.new_call(Server.conversations.confirm(shown)),
+      signed_in("Bo").new_call(Server.conversations.confirm(shown)),
+      planner.new_call(Server.sending.take_back(shown)),
+    ]
+    first = each(0..3)
+    simulate(only: [], () => {
+      replies = tasks.map_index(3, i => racers[(first + i) % 3].send())
+      expect replies.count(reply => reply.status() == 200) == 1
+      is_taken_back = replies[2 - first].status() == 200
+      overview = planner.send(Server.plan.overview())
+      expect (boss_shown(planner, ed), overview.moves.size, overview.announced)
+        == if is_taken_back { (some(bo), 1, 0) } else { (some(cy), 0, 1) }
     })
   })
 }

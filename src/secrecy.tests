@@ -1,8 +1,9 @@
-// Each of these plays a scene with a secret and without it, and fails if any call gives an outsider
-// a different reply.
+// The first two play a scene with a secret and without it, and fail if any call gives an outsider a
+// different reply.
 import calls { Edit, Seen }
-import server/scenarios { TestClient, anonymous }
+import server/scenarios { TestClient, anonymous, checkpoint, served_routes, wait }
 import server/two_worlds
+import ./access { planner_routes }
 import ./account { joined }
 import ./company { ada, bo, cy, di, draft, ed, flo, gus, hand_over, profile, seen }
 import ./conversations
@@ -87,4 +88,49 @@ pub fn try_remaining_calls(planner: TestClient, outsider: TestClient, refusal: I
   code = invite_for_code(planner, "guest-{planner.send(Server.people.list()).size}")
   outsider.send(Server.reset.set_password(code, "a-password"))
   _ = outsider.post_call(Server.account.change_password("a-password", "a-password"))
+}
+
+test "a move's words reach no log, metric or mail" {
+  play(() => {
+    (planner, manager, since) = (company.set_up(), joined("Bo"), checkpoint())
+    mover = planner.send(Server.employees.add(bo, profile("Quillon")))
+    proposal = Proposal {
+      new_boss: cy,
+      manager: bo,
+      new_title: "Alchemist",
+      talking_points: "No raise",
+    }
+
+    drafting = Server.drafts.add(drafts.NewMove { id: mover, proposal })
+    planner.send(drafting)
+    expect planner.send(drafting) fails e and e.message.contains("Quillon")
+    hand_over(planner, [mover])
+    expect manager.post_call(Server.conversations.mine()).contains("No raise")
+    wait(1m)
+    expect since.outgoing_calls("MAIL bo@example.com").size == 1
+    for secret in ["Quillon", "Alchemist", "No raise"] {
+      expect since.places_reached(secret).is_empty()
+    }
+  })
+}
+
+// If a new export fails this, prove it in secrecy.stet, or have it take `Staff`.
+test "secrecy.stet covers every call that isn't for planners or for signing in" {
+  play(() => {
+    paths = served_routes().map(route => route.1).filter(path => {
+      not planner_routes.any(pattern => path.starts_with(pattern.replace("*", "")))
+    })
+
+    names = paths.filter_map(path => some(Text(try path.strip_prefix("/_calls/"))))
+    for_signing_in = [
+      "account/change_password", "account/join", "account/sign_in", "reset/send_link",
+      "reset/set_password", "session", "sign_out",
+    ]
+
+    // "live" is Stet's own, and only runs a page's queries again.
+    expect names.filter(name => name != "live" and not for_signing_in.has(name)).sorted() == [
+      "account/me", "announcements/newest_first", "chart/show", "conversations/confirm",
+      "conversations/mine",
+    ]
+  })
 }
