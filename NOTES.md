@@ -1,7 +1,7 @@
 # Notes
 
 ## Open questions
-None.
+- Should a planner be stopped from correcting someone's title to the one in their unconfirmed move? Today only their line is locked, so that correction is accepted, and everyone sees the title before the person has been told.
 
 ## Rules that always hold
 
@@ -14,16 +14,18 @@ None.
 
 1. Until a move is confirmed, only planners and its assigned manager can tell that it exists. No head count, id or refusal gives it away.
 2. The chart is always one tree: one person is at the top, and everyone else's line leads there with no loop. That's so even when two managers confirm at once.
-3. A move reaches the chart only when its assigned manager confirms it, and just as that manager saw it.
+3. A move reaches the chart only when its assigned manager confirms it, and just as that manager saw it. No step of planning it changes the chart, not even a title.
 4. Nobody is assigned their own move, so nobody learns of it from a screen.
 5. Apart from confirming a move, only a planner changes the chart or the plan.
-6. An announcement is never changed or taken back, unless the sample company is removed. To undo a move, draft another.
+6. A confirmation adds exactly one announcement, in the words of its move. An announcement is never changed or taken back, unless the sample company is removed. To undo a move, draft another.
 7. An account has the address that its owner confirmed, and nobody can change it.
 8. Every card of the team that's shown can be read without scrolling sideways, on the chart and in the preview, in any window from 360 pixels up.
 9. An import never drops something that was pasted without saying so.
 
 ## Other rules
 - Anyone may create an account. It shows the chart only while its address belongs to someone on it.
+- A sent move goes with the address on its manager's row. An account whose address is taken off that row loses the move at once, and one whose address is put there gets it.
+- An invitation can be withdrawn until it's accepted. That ends its link and its role, and frees the address.
 - A planner's corrections to the chart show to everyone at once.
 - Someone can be removed from the chart only when nobody reports to them.
 - The person at the top can't be moved.

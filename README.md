@@ -19,19 +19,29 @@ Paste a spreadsheet's cells or a CSV into "Import people". The first line's head
 If any other column has something in it below the first line, the import is refused and nobody is added. The refusal names each such heading, or the column's number from 1 if its heading is blank, and what was pasted stays in the box. Any other column with only blank cells is ignored.
 
 ## What's proved, and what's tested
-Proved for the server, taking the store's word that changes happen one at a time:
-- No change leaves the chart with a loop, a second top or a missing manager.
+Proved of every change, taking the store's word that changes happen one at a time:
+- None leaves the chart with a loop, a second top or a missing manager.
 - Someone with a planned move gets a new manager only when the manager that it was sent to confirms it, and then gets just what the move said.
-- Apart from that, only a planner changes the chart or the plan.
-- An announcement is only added by its move's confirmation, and stays as it is unless the sample is removed.
-- The chart, its head counts and the announcements are the same whatever unconfirmed moves there are.
-- Queries and mutations can look inside a move through only one function, which gives it only to a planner or the manager that it was sent to. That doesn't cover the table's keys and indexes, or working out who the caller is, which are only tested.
+- Drafting, revising, sending, taking back or discarding a move changes nothing on the chart, not even a title. A planner can still correct a title by hand. The sample is let off only to go in an empty chart, or to be removed whole.
+- Apart from a confirmation, only a planner changes the chart or the plan. Only a planner changes the name or address that's saved for someone else's account.
+- Nobody is assigned their own move.
+- A confirmation adds exactly one announcement, and nothing else adds any. It stays as it is unless the sample is removed.
+- That announcement is saved with the person's name, their old and new manager, the move's title, who told them, and the time. Its teams are those that were found for the two managers. Finding them is only tested.
 
-Checked on every change, and tested: nobody delivers their own move, everyone in a move is on the chart, and an account keeps its own address.
+Proved of the replies and refusals:
+- The chart, its head counts, the announcements and what an account is told about itself are the same whatever unconfirmed moves there are.
+- For anyone but a planner, moves that weren't sent to them make no difference to their list of conversations, to the answer to a confirmation, or to what that publishes. So a right guess is refused just as a wrong one is.
+- An account's conversations have only moves that were sent to the person whom the chart now lists under its address. It can confirm only those, and only as its screen showed them. That addresses match whatever their case is only tested.
+- Queries and mutations can look inside a move through only one function, which gives it only to a planner or the manager that it was sent to. That doesn't cover the table's keys and indexes.
+
+Those proofs trust Stet to say who is signed in, and to keep others out of the planners' calls. They say nothing of panics, or of how long a reply takes, which isn't tested either.
+
+Checked on every change, and tested: everyone in a move is on the chart, and an account keeps its own address.
 
 Only tested:
-- That no other reply, id or refusal shows that a move exists. Scenes are played with a move and without it, and outsiders' replies are compared. How long a reply takes isn't.
-- That fair changes are accepted, and that the head counts and announcements are right.
+- That no other reply, id or refusal shows that a move exists, such as those of the planners' calls and of signing in. Scenes are played with a move and without it, and outsiders' replies are compared. Another looks for a move's words in the log and the mail.
+- That fair changes are accepted, and that the head counts, announcements and conversations are shown right. Generated reorganizations of a seven-person company are compared with a plain model.
+- Invitations and withdrawing them, roles and passwords. The search for requests that break a rule can't read a mailed code, so only scenes set a password by one.
 - The waves and waits, on every plan for every shape of five-person company.
 - That an import saves every cell that was pasted, or names the columns that it can't, on generated mixes of columns.
 - That the chart and the preview fit their panel. They're measured in Chromium, with generated companies, names of 100 letters and windows from 360 pixels up.
@@ -40,7 +50,7 @@ Only tested:
 `stet prove --thorough` and `stet test --thorough --scripts` run all of that.
 
 ## Reading the code
-Start at src/state.stet, which has the data and its rules. org.stet keeps the tree, access.stet says who may see a move, and waves.stet works out the order. The screens are in site/src/.
+Start at src/state.stet, which has the data and its rules. org.stet keeps the tree, access.stet says who may see a move, secrecy.stet proves that no one else can tell, and waves.stet works out the order. The screens are in site/src/.
 
 The page uses Stet's look, tree_view, data_table, combobox, dialog, menus and toasts. It leaves these:
 - zoomable, since the chart shows one team at a time at a readable size, and panes, since the outline gives way to the search on a phone.

@@ -1,5 +1,5 @@
-// Proves that no reply depends on a move that its caller may not see. Nothing calls this. Add each
-// new export here, unless it takes `Staff`.
+// Proves that these replies don't depend on a move that their caller may not see. Nothing calls
+// this. Add each new export here, unless it takes `Staff` or is for signing in.
 import calls { CallError, Seen }
 import error
 import server/backend { Now, User }
