@@ -5,6 +5,7 @@ import ./access
 import ./briefs { Brief }
 import ./moves { Pending, Proposal }
 import ./state { Announcement, State }
+import ./teams
 
 // `is_on_hold` says that confirming would make a loop. It comes from the chart that everyone sees,
 // and a manager is never told a wave, since that would count other people's moves.
@@ -40,7 +41,8 @@ export mutation confirm(user: User, now: Now, edit db: State, seen: Seen<Pending
 
   move = access.move_to_confirm(db, access.viewer(db, user), seen)
   Proposal { new_boss, new_title, .. } = move.proposal
-  Brief { name, from, to, manager, .. } = briefs.describe(db.org, [move])[0]
+  Brief { name, from, to, manager, .. } =
+    briefs.describe_one(db.org, teams.head_counts(db.org), move)
   if db.org.is_within(new_boss, move.id) {
     fail calls.invalid(
       "{to.boss} is under {name} on the chart, so this move would make a reporting loop. It has to wait."
