@@ -93,6 +93,20 @@ test "when two managers at once confirm moves that together make a loop, one is 
   })
 }
 
+// This is short, so that the simulation can try many more orders than the last one does.
+test "of two clashing confirmations, exactly one is saved in any order of their tasks" {
+  play(() => {
+    (planner, managers) = (company.set_up(), [joined("Ada"), joined("Di")])
+    send_clashing_moves(planner)
+    confirmations = [bo, cy].map(id => Server.conversations.confirm(seen(planner, id)))
+    order = each([0, 1], [1, 0])
+    simulate(only: [], () => {
+      replies = tasks.map(order, i => managers[i].post_call(confirmations[i]))
+      expect replies.map(reply => reply.status()).sorted() == [200, 400]
+    })
+  })
+}
+
 test "a confirmation that races a taking back, or its own double, is whole or doesn't happen" {
   play(() => {
     (planner, manager) = (company.set_up(), joined("Bo"))
