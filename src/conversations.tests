@@ -93,7 +93,7 @@ test "when two managers at once confirm moves that together make a loop, one is 
   })
 }
 
-// This is short, so that the simulation can try many more orders than the last one does.
+// This is short, so that the simulation can try more orders than the last one does.
 test "of two clashing confirmations, exactly one is saved in any order of their tasks" {
   play(() => {
     (planner, managers) = (company.set_up(), [joined("Ada"), joined("Di")])
