@@ -1,7 +1,10 @@
 import server/scenarios
+import ./account { joined }
+import ./chart
 import ./company { ada, bo, boss_shown, cy, di, draft, ed, flo, gus, seen }
 import ./employees { Boss, Details }
 import ./main { play }
+import ./org { Profile }
 import ./plan
 
 with scenarios
@@ -62,5 +65,22 @@ test "nobody in a move can be removed, and a correction can't announce it early"
       ..saved,
       boss: Boss { id: gus },
     }))) fails e and e.message.starts_with("Ed has a planned move")
+  })
+}
+
+test "a correction can't show a move's title early" {
+  play(() => {
+    (planner, colleague) = (company.set_up(), joined("Gus"))
+    proposal = Proposal { new_boss: cy, manager: bo, new_title: "Chemist" }
+    planner.send(Server.drafts.add(NewMove { id: ed, proposal }))
+
+    saved = planner.send(Server.employees.details(ed))
+    retitled = Details { ..saved, profile: Profile { ..saved.profile, title: "Chemist" } }
+    reply = planner.post_call(Server.employees.correct(ed, Edit.of(saved, retitled)))
+    expect colleague.send(Server.chart.show())[ed - 1].title == ""
+    expect reply.status() == 400 and reply.contains("only that can change their title")
+
+    renamed = Details { ..saved, profile: company.profile("Edwin") }
+    expect planner.send(Server.employees.correct(ed, Edit.of(saved, renamed))) == renamed
   })
 }
