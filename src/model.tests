@@ -30,7 +30,13 @@ data Terms { new_boss: Someone, manager: Someone, title: Title = :unchanged }
 type Step = send | take_back | discard | revise(Terms) | confirm | confirm_as(Someone)
 
 // `planned` picks one of the plan's moves by counting round them, so that it seldom misses.
-type Action = draft(Someone, Terms) | planned(u8, Step) | correct_line(Someone, Someone) | crash
+type Action =
+  | draft(Someone, Terms)
+  | planned(u8, Step)
+  | correct_line(Someone, Someone)
+  | correct_title(Someone, Title)
+  | crash
+
 type Actions = List<Action> where it.size <= 24
 
 // ## The model
@@ -101,6 +107,11 @@ fn Model.play(edit self, action: Action) -> Bool {
       if @plan.any(it => it.id == id) or @is_within(boss, id) { return false }
       @bosses[id] = boss
     }
+    :correct_title(id, title) => {
+      if title.text == @titles[id] { return true }
+      if @plan.any(it => it.id == id and it.terms.title is :lead | :chief) { return false }
+      @titles[id] = title.text
+    }
     :crash => {}
   }
 
@@ -163,6 +174,12 @@ fn play_on_server(clients: [TestClient], model: Model, action: Action) {
     :correct_line(id, boss) => {
       saved = planner.send(Server.employees.details(id))
       wanted = employees.Details { ..saved, boss: Boss { id: boss } }
+      _ = planner.send(Server.employees.correct(id, Edit.of(saved, wanted)))
+    }
+    :correct_title(id, title) => {
+      saved = planner.send(Server.employees.details(id))
+      var wanted = copy saved
+      wanted.profile.title = title.text
       _ = planner.send(Server.employees.correct(id, Edit.of(saved, wanted)))
     }
     :crash => {

@@ -26,6 +26,7 @@ fn is_confirmed(
     and after.org.employees.get(id) == expected
 }
 
+// Whatever a planned move would change stays as it is until that move is confirmed.
 pub fn moves_wait_for_their_manager(
   before: State,
   after: State,
@@ -33,8 +34,11 @@ pub fn moves_wait_for_their_manager(
   caller: EmployeeId?,
 ) -> Bool {
   after.org.employees.all_changes(before.org.employees, (id, was, now) => {
-    is_moved = was is some(earlier) and now is some(later) and earlier.boss != later.boss
-    not (is_moved and before.moves.has(id)) or is_confirmed(before, after, reader, caller, id)
+    (some(earlier), some(later)) = (was, now) else return true
+    stored = before.moves.get(id) else return true
+    has_new_title = stored.read(reader) is some(move) and not move.proposal.new_title.is_blank()
+    keeps_title = not has_new_title or earlier.profile.title == later.profile.title
+    (earlier.boss == later.boss and keeps_title) or is_confirmed(before, after, reader, caller, id)
   })
 }
 

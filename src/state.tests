@@ -94,17 +94,34 @@ test "a draft can't be confirmed" {
   expect broken_by("bo", before, db => move_di(edit db, cy)).contains("when its manager confirms")
 }
 
+test "a title can be corrected unless that person's move would change it" {
+  (stage, id) = (each(Stage.all), each(di, cy))
+  expect broken_by("planner", db => make_lead(edit db, id)) == ""
+
+  var before = sample_state()
+  plan_promotion(edit before, stage)
+  broken = broken_by("planner", before, db => make_lead(edit db, id))
+  if id == di and stage is not :unplanned {
+    expect broken.contains("when its manager confirms")
+  } else {
+    expect broken == ""
+  }
+}
+
 test "no step of planning a move shows its title or its line, or changes anyone else" {
   (from, to) = (each(Stage.all), each(Stage.all))
   if from == to { return }
   var before = sample_state()
   plan_promotion(edit before, from)
   expect broken_by("planner", before, db => plan_promotion(edit db, to)) == ""
+
+  // A change that breaks both of these rules is reported under the earlier one.
+  movers_rule = if from is :unplanned { "leaves the chart alone" } else { "its manager confirms" }
   for id in [di, cy] {
     expect broken_by("planner", before, db => {
       plan_promotion(edit db, to)
       make_lead(edit db, id)
-    }).contains("leaves the chart alone")
+    }).contains(if id == di { movers_rule } else { "leaves the chart alone" })
   }
 
   expect broken_by("planner", before, db => {
@@ -115,7 +132,7 @@ test "no step of planning a move shows its title or its line, or changes anyone 
   expect broken_by("planner", before, db => {
     plan_promotion(edit db, to)
     db.org.set_boss(di, cy)
-  }).contains(if from is :unplanned { "leaves the chart alone" } else { "its manager confirms" })
+  }).contains(movers_rule)
 }
 
 test "only a planner otherwise changes the chart or the plan" {
