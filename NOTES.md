@@ -1,7 +1,7 @@
 # Notes
 
 ## Open questions
-- Should a planner be stopped from correcting someone's title to the one in their unconfirmed move? Today only their line is locked, so that correction is accepted, and everyone sees the title before the person has been told.
+None.
 
 ## Rules that always hold
 
@@ -32,7 +32,7 @@
 - A team goes with its manager. Their reports keep the same manager, so they get no conversation of their own.
 - A planner can't confirm for an absent manager. They take the move back and assign it to someone else.
 - Every planner sees the whole plan, including a move of their own.
-- A person has at most one unconfirmed move. While they do, their line can't be corrected, and nobody that it names can be removed.
+- A person has at most one unconfirmed move. While they do, their line can't be corrected, and nor can their title if the move has a new one. Nobody that it names can be removed.
 - A move is assigned to someone who has reports, or to the person's new manager.
 - A move's wave is one more than the number of unconfirmed moves above that person in the planned chart. So waves renumber as moves are confirmed, and wave 1 is always the one to brief now.
 - A move must wait if confirming it today would make a loop. A plan that would end in a loop can be drafted, and is flagged.

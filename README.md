@@ -21,8 +21,8 @@ If any other column has something in it below the first line, the import is refu
 ## What's proved, and what's tested
 Proved of every change, taking the store's word that changes happen one at a time:
 - None leaves the chart with a loop, a second top or a missing manager.
-- Someone with a planned move gets a new manager only when the manager that it was sent to confirms it, and then gets just what the move said.
-- Drafting, revising, sending, taking back or discarding a move changes nothing on the chart, not even a title. A planner can still correct a title by hand. The sample is let off only to go in an empty chart, or to be removed whole.
+- Someone with a planned move gets a new manager only when the manager that it was sent to confirms it, and then gets just what the move said. If the move has a new title, theirs stays as it is until then too.
+- Drafting, revising, sending, taking back or discarding a move changes nothing on the chart, not even a title. The sample is let off only to go in an empty chart, or to be removed whole.
 - Apart from a confirmation, only a planner changes the chart or the plan. Only a planner changes the name or address that's saved for someone else's account.
 - Nobody is assigned their own move.
 - A confirmation adds exactly one announcement, and nothing else adds any. It stays as it is unless the sample is removed.

@@ -1,6 +1,7 @@
 // How a planner keeps the chart as it is today. Everyone sees these changes at once.
 import calls { Edit, Seen }
 import server/backend { Staff }
+import ./access
 import ./moves
 import ./org { Employee, EmployeeId, Profile }
 import ./roster
@@ -20,13 +21,21 @@ export mutation add(_: Staff, edit db: State, boss: EmployeeId?, profile: Profil
 }
 
 export mutation correct(
-  _: Staff,
+  staff: Staff,
   edit db: State,
   id: EmployeeId,
   change: Edit<Details>,
 ) -> Details {
   saved = Details(db.org.get(id))
   wanted = change.over(saved)
+  if wanted.profile.title != saved.profile.title
+      and access.find_move(db, access.planner(staff), id) is some(move)
+      and not move.proposal.new_title.is_blank() {
+    fail calls.invalid(
+      "{saved.profile.name}'s planned move has a new title, so only that can change their title."
+    )
+  }
+
   if wanted.boss != saved.boss {
     if db.moves.has(id) {
       fail calls.invalid(
