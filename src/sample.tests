@@ -1,3 +1,4 @@
+import calls { Seen }
 import test_tabs { css }
 import server/scenarios
 import ./account { joined, signed_in }
@@ -5,7 +6,9 @@ import ./announcements
 import ./chart
 import ./company { hand_over, seen }
 import ./conversations
+import ./employees
 import ./main { play }
+import ./plan
 
 with scenarios
 
@@ -33,6 +36,33 @@ test "the sample can't replace a real chart, or be used to wipe one" {
     expect planner.send(Server.sample.remove()) fails e
       and e.message.contains("already been removed")
     expect planner.send(Server.chart.show()).size == 7
+  })
+}
+
+test "a company that's entered after the sample's people were removed by hand can't be wiped" {
+  play(() => {
+    planner = signed_in("admin")
+    planner.send(Server.sample.load())
+    for planned in planner.send(Server.plan.overview()).moves {
+      id = planned.brief.move.id
+      if planned.brief.name == "Kenji Watanabe" {
+        hand_over(planner, [id])
+        joined("daniel").send(Server.conversations.confirm(seen(planner, id)))
+      } else {
+        planner.send(Server.drafts.discard(seen(planner, id)))
+      }
+    }
+
+    for card in planner.send(Server.chart.show()).sorted_by(it => it.head_count) {
+      expect planner.send(Server.sample.is_loaded())
+      planner.send(Server.employees.remove(card.id, Seen.of(card.name)))
+    }
+
+    _ = planner.send(Server.employees.add_from_spreadsheet("Name,Manager\nAda,\nBo,Ada"))
+    expect planner.send(Server.sample.remove()) fails e
+      and e.message.contains("already been removed")
+    expect planner.send(Server.chart.show()).size == 2
+    expect planner.send(Server.announcements.newest_first()).is_empty()
   })
 }
 
