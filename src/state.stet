@@ -99,6 +99,12 @@ pub State is saved_state.Stored {
     )
     proved require kept_sample
 
+    // Otherwise the next company would pass for the sample, and could be wiped.
+    empties_chart = before.org.employees.size() > 0 and org.employees.size() == 0
+    kept_ending =
+      tx.keeps_rule("the sample ends with its last person", not (is_sample and empties_chart))
+    proved require kept_ending
+
     kept_chart = tx.keeps_rule(
       "apart from a confirmation, a change to the plan leaves the chart alone",
       loads_sample

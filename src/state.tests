@@ -224,3 +224,11 @@ test "the sample goes whole or not at all, and only by a planner" {
 
   expect broken.is_empty() == (user == "planner" and not keeps_announcement)
 }
+
+test "an emptied chart can't stay marked as the sample" {
+  var before = sample_state()
+  before.is_sample = true
+  before.moves.clear()
+  expect broken_by("planner", before, db => db.org.remove(di)) == ""
+  expect broken_by("planner", before, db => db.org.clear()).contains("last person")
+}
