@@ -23,6 +23,7 @@ Proved of every change, taking the store's word that changes happen one at a tim
 - None leaves the chart with a loop, a second top or a missing manager.
 - Someone with a planned move gets a new manager only when the manager that it was sent to confirms it, and then gets just what the move said. If the move has a new title, theirs stays as it is until then too.
 - Drafting, revising, sending, taking back or discarding a move changes nothing on the chart, not even a title. The sample is let off only to go in an empty chart, or to be removed whole.
+- A chart that's emptied stops being the sample, so the next company can't be removed as one.
 - Apart from a confirmation, only a planner changes the chart or the plan. Only a planner changes the name or address that's saved for someone else's account.
 - Nobody is assigned their own move.
 - A confirmation adds exactly one announcement, and nothing else adds any. It stays as it is unless the sample is removed.

@@ -5,6 +5,7 @@ import ./access
 import ./moves
 import ./org { Employee, EmployeeId, Profile }
 import ./roster
+import ./sample
 import ./state { State }
 
 pub data Boss { id: EmployeeId }
@@ -57,6 +58,7 @@ export mutation remove(_: Staff, edit db: State, id: EmployeeId, name: Seen<Text
   }
 
   db.org.remove(id)
+  if db.is_sample and db.org.employees.size() == 0 { sample.clear(edit db) }
 }
 
 // If any row has a mistake, nobody is added.

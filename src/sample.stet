@@ -63,9 +63,13 @@ fn id_of(org: Org, first_name: Str) -> EmployeeId {
   org.with_email("{first_name}@example.com") else panic("they're in sample.csv")
 }
 
-// This also removes whatever has been added to the sample. Accounts stay.
 export mutation remove(_: Staff, edit db: State) {
   if not db.is_sample { fail calls.invalid("The sample has already been removed.") }
+  clear(edit db)
+}
+
+// This also removes whatever has been added to the sample. Accounts stay.
+pub fn clear(edit db: State) {
   db.is_sample = false
   db.org.clear()
   db.moves.clear()
