@@ -63,7 +63,7 @@ pub view EmployeeActions(card: Card, cards: List<Card>) {
 pub view AddEmployee(boss: Card?, on.close) {
   var draft = Draft<Profile>.blank()
 
-  <dialog.Dialog aria-label="Add someone" on.close={on.close()}>
+  <dialog.AlertDialog aria-label="Add someone" on.close={on.close()}>
     <form
       edits={edit @draft}
       key={boss?.id else 0}
@@ -81,7 +81,7 @@ pub view AddEmployee(boss: Card?, on.close) {
         <button type="button" on.click={on.close()}>"Cancel"</button>
       </footer>
     </form>
-  </dialog.Dialog>
+  </dialog.AlertDialog>
 }
 
 // Only planners get email addresses, so the details are a query of their own.
@@ -89,9 +89,9 @@ view EditEmployee(card: Card, cards: List<Card>, on.close) {
   live details = Server.employees.details(card.id)
 
   if @details is some(details) {
-    <dialog.Dialog aria-label="Correct the chart" on.close={on.close()}>
+    <dialog.AlertDialog aria-label="Correct the chart" on.close={on.close()}>
       <DetailsForm card={card} details={details} cards={cards} on.close={on.close()}/>
-    </dialog.Dialog>
+    </dialog.AlertDialog>
   }
 }
 

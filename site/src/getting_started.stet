@@ -33,7 +33,7 @@ pub view ImportButton() {
 
   <button on.click={@is_open = true}><Icon name={icons.sheet}/>"Import people"</button>
   if @is_open {
-    <dialog.Dialog aria-label="Import from a spreadsheet" class="broad" on.close={@is_open = false}>
+    <dialog.AlertDialog aria-label="Import from a spreadsheet" class="broad" on.close={@is_open = false}>
       <form
         on.submit={
           count = await Server.employees.add_from_spreadsheet(form)
@@ -66,7 +66,7 @@ pub view ImportButton() {
           <button type="button" on.click={@is_open = false}>"Cancel"</button>
         </footer>
       </form>
-    </dialog.Dialog>
+    </dialog.AlertDialog>
   }
 }
 

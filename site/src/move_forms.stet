@@ -15,7 +15,7 @@ pub view DraftMove(cards: List<Card>, person: Card?, on.close) {
   var draft = Draft<NewMove>.blank()
     .preset((edit new) => if person is some(card) { choose_mover(edit new, card) })
 
-  <dialog.Dialog aria-label="New move" on.close={on.close()}>
+  <dialog.AlertDialog aria-label="New move" on.close={on.close()}>
     <form
       data-never-store=""
       edits={edit @draft}
@@ -39,7 +39,7 @@ pub view DraftMove(cards: List<Card>, person: Card?, on.close) {
         <button type="button" on.click={on.close()}>"Cancel"</button>
       </footer>
     </form>
-  </dialog.Dialog>
+  </dialog.AlertDialog>
 }
 
 // People usually hear from the manager that they have today.
@@ -51,7 +51,7 @@ fn choose_mover(edit new: Draft<NewMove>, card: Card) {
 pub view ReviseMove(brief: Brief, cards: List<Card>, on.close) {
   var draft = Draft.of(brief.move.proposal)
 
-  <dialog.Dialog aria-label="{brief.name}'s move" on.close={on.close()}>
+  <dialog.AlertDialog aria-label="{brief.name}'s move" on.close={on.close()}>
     <form
       data-never-store=""
       edits={edit @draft}
@@ -68,7 +68,7 @@ pub view ReviseMove(brief: Brief, cards: List<Card>, on.close) {
         <button type="button" on.click={on.close()}>"Cancel"</button>
       </footer>
     </form>
-  </dialog.Dialog>
+  </dialog.AlertDialog>
 }
 
 view ProposalFields(cards: List<Card>, mover: EmployeeId?, edit proposal: Draft<Proposal>) {
