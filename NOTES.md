@@ -45,5 +45,6 @@ None.
 - The leader's card is centered. Reports that don't fit in one row go on to further rows, in the same order, inside one frame under the leader.
 - Long names, titles and team names wrap, and never hide a head count. The outline and the top bar keep a name to one line, and shorten it to fit.
 - A click outside a form's dialog does nothing. Cancel and Escape close it, and discard what was typed.
+- A search for a person matches names, titles and teams, whatever their case or accents. It lists up to 30, starting with anyone whose whole name was typed.
 - The chart marks a confirmed move for two weeks.
 - Sending moves mails each of their managers once. The mail names nobody, and taking a move back sends none.

@@ -48,10 +48,12 @@ fn outline_item(card: Card) -> trees.Item {
 
 const most_matches = 30
 
+// Enter picks the first match, so anyone whose whole name was typed comes first.
 pub fn search(cards: [Card], typed: Str) -> List<Card> {
-  var found = cards.filter(
-    card => text_search.contains("{card.name} · {card.title} {card.team}", typed.trim())
-  )
+  wanted = text_search.fold(typed.trim())
+  var found =
+    cards.filter(card => text_search.contains("{card.name} · {card.title} {card.team}", wanted))
+  found.sort_by(card => text_search.fold(card.name.trim()) != wanted)
   found.truncate(most_matches)
   found
 }
