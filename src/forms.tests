@@ -1,7 +1,9 @@
 // What the planner's forms have in common.
 import test_tabs { css }
 import server/scenarios
-import ./company { bo, choose, cy, draft, ed }
+import ./account { joined }
+import ./company { ada, bo, choose, cy, draft, ed, gus, hand_over, seen }
+import ./conversations
 import ./employees
 import ./main { play }
 
@@ -47,5 +49,21 @@ test "typing someone's whole name chooses them, however many others have it in t
     tab.click("Chart")
     choose(tab, "Find someone", "An Le")
     expect tab.texts(css(".leader .name")) == ["An Le"]
+  })
+}
+
+test "a move's form still names a manager whose last report has moved" {
+  play(() => {
+    planner = company.set_up()
+    for id in [ed, gus] { draft(planner, id, ada, cy) }
+    hand_over(planner, [gus])
+    joined("Cy").send(Server.conversations.confirm(seen(planner, gus)))
+
+    tab = planner.open_tab("/plan")
+    tab.click("Edit Ed's move")
+    expect tab.value("Manager who tells them") == "Cy"
+    tab.type("New title", "Chemist")
+    tab.click("Save draft")
+    expect tab.is_visible("Cy isn't a manager.")
   })
 }
