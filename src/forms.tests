@@ -1,10 +1,11 @@
 // What the planner's forms have in common.
-import test_tabs { css }
-import server/scenarios
+import calls { Edit }
+import test_tabs { css, wait }
+import server/scenarios { TestClient }
 import ./account { joined }
 import ./company { ada, bo, choose, cy, draft, ed, gus, hand_over, seen }
 import ./conversations
-import ./employees
+import ./employees { Boss, Details }
 import ./main { play }
 
 with scenarios, test_tabs
@@ -65,5 +66,39 @@ test "a move's form still names a manager whose last report has moved" {
     tab.type("New title", "Chemist")
     tab.click("Save draft")
     expect tab.is_visible("Cy isn't a manager.")
+  })
+}
+
+// ## While a form is open
+
+type Someone = Int where 1 <= it <= 7
+type Change = move_report(Someone)
+type Changes = List<Change> where it.size <= 8
+
+// Gus is Cy's only report. A change that's refused does nothing.
+fn Change.make(self, planner: TestClient) {
+  match self {
+    :move_report(boss) => {
+      saved = planner.send(Server.employees.details(gus))
+      wanted = Details { ..saved, boss: Boss { id: boss } }
+      _ = planner.post_call(Server.employees.correct(gus, Edit.of(saved, wanted)))
+    }
+  }
+}
+
+test "a move's form stays as the planner left it, whatever changes elsewhere" (changes: Changes) {
+  set_time_limit(5m)
+  play(() => {
+    planner = company.set_up()
+    draft(planner, ed, ada, cy)
+    tab = planner.open_tab("/plan")
+    tab.click("Edit Ed's move")
+    tab.type("Talking points", "Careful words")
+    for change in changes {
+      change.make(planner)
+      wait(5s)
+      expect ["Will report to", "Manager who tells them", "Talking points"].map(it => tab.value(it))
+        == ["Ada", "Cy", "Careful words"]
+    }
   })
 }
