@@ -73,8 +73,10 @@ pub view ReviseMove(brief: Brief, cards: List<Card>, on.close) {
 
 view ProposalFields(cards: List<Card>, mover: EmployeeId?, edit proposal: Draft<Proposal>) {
   live others = cards.filter(card => card.id != mover)
-  live managers =
-    @others.filter(card => card.head_count > 1 or card.id == @proposal.new_boss.value())
+
+  // The chosen manager may have lost their reports, but the field still needs their name.
+  live chosen = [@proposal.new_boss.value(), @proposal.manager.value()]
+  live managers = @others.filter(card => card.head_count > 1 or @chosen.has(card.id))
 
   <PersonField
     label="Will report to"
