@@ -5,6 +5,7 @@ import server/scenarios { TestClient }
 import ./account { joined }
 import ./company { ada, bo, choose, cy, draft, ed, gus, hand_over, seen }
 import ./conversations
+import ./drafts
 import ./employees { Boss, Details }
 import ./main { play }
 
@@ -70,6 +71,25 @@ test "a move's form still names a manager whose last report has moved" {
 }
 
 // ## While a form is open
+
+test "a planner who is editing a discarded move is told so, and its form doesn't come back" {
+  play(() => {
+    planner = company.set_up()
+    draft(planner, ed, cy, bo)
+    tab = planner.open_tab("/plan")
+    tab.click("Edit Ed's move")
+    tab.type("Talking points", "Careful words")
+    planner.send(Server.drafts.discard(seen(planner, ed)))
+    wait(5s)
+    tab.click("Save draft")
+    expect tab.is_visible("That move has been confirmed or taken back.")
+
+    tab.click("Cancel")
+    draft(planner, ed, gus, bo)
+    wait(5s)
+    expect tab.is_enabled("Edit Ed's move") and not tab.is_visible("Save draft")
+  })
+}
 
 type Someone = Int where 1 <= it <= 7
 type Change = move_report(Someone)
