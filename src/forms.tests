@@ -1,5 +1,5 @@
 // What the planner's forms have in common.
-import calls { Edit }
+import calls { Edit, Seen }
 import test_tabs { css, wait }
 import server/scenarios { TestClient }
 import ./account { joined }
@@ -8,6 +8,8 @@ import ./conversations
 import ./drafts
 import ./employees { Boss, Details }
 import ./main { play }
+import ./plan
+import ./sending
 
 with scenarios, test_tabs
 
@@ -92,17 +94,21 @@ test "a planner who is editing a discarded move is told so, and its form doesn't
 }
 
 type Someone = Int where 1 <= it <= 7
-type Change = move_report(Someone)
+type Change = move_report(Someone) | discard | draft_again | send
 type Changes = List<Change> where it.size <= 8
 
 // Gus is Cy's only report. A change that's refused does nothing.
 fn Change.make(self, planner: TestClient) {
+  planned = planner.send(Server.plan.overview()).moves.map(it => it.brief.move)
   match self {
     :move_report(boss) => {
       saved = planner.send(Server.employees.details(gus))
       wanted = Details { ..saved, boss: Boss { id: boss } }
       _ = planner.post_call(Server.employees.correct(gus, Edit.of(saved, wanted)))
     }
+    :discard => for move in planned { planner.send(Server.drafts.discard(Seen.of(move))) }
+    :draft_again => draft(planner, ed, ada, cy) catch e { expect e.kind is :invalid }
+    :send => _ = planner.post_call(Server.sending.send(Seen.of(planned)))
   }
 }
 
