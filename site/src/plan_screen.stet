@@ -1,6 +1,7 @@
 // The planner's board: every unconfirmed move, in the suggested briefing order.
 import icons { Icon }
 import router
+import ../../src/briefs { Brief }
 import ../../src/chart
 import ../../src/org { EmployeeId }
 import ../../src/plan { Overview, PlannedMove }
@@ -17,7 +18,7 @@ view PlanScreen(draft_for: EmployeeId? = none) at "/plan" in Shell {
   var is_drafting = false
 
   // This is kept here, since a card is drawn afresh whenever it changes wave.
-  var revising: EmployeeId? = none
+  var revising: Brief? = none
 
   fn stop_drafting() {
     @is_drafting = false
@@ -66,8 +67,10 @@ view PlanScreen(draft_for: EmployeeId? = none) at "/plan" in Shell {
       on.close={stop_drafting()}
     />
   }
-  if @overview.moves.first_where(it => it.brief.move.id == @revising) is some(planned) {
-    <ReviseMove brief={planned.brief} cards={@cards} on.close={@revising = none}/>
+  if @revising is some(opened) {
+    // If the move leaves the plan, its form stays open, and saving says what happened.
+    latest = @overview.moves.first_where(it => it.brief.move.id == opened.move.id)
+    <ReviseMove brief={latest?.brief else opened} cards={@cards} on.close={@revising = none}/>
   }
 }
 
@@ -83,7 +86,7 @@ view Progress(overview: Overview) {
   </dl>
 }
 
-view Wave(number: Int, moves: List<PlannedMove>, on.revise: EmployeeId) {
+view Wave(number: Int, moves: List<PlannedMove>, on.revise: Brief) {
   live ready = moves.filter(planned => planned.obstacle is none)
 
   <div class="wave" class.current={number == 1} id="wave-{number}">
@@ -107,7 +110,7 @@ view Wave(number: Int, moves: List<PlannedMove>, on.revise: EmployeeId) {
   </div>
 }
 
-view Loops(moves: List<PlannedMove>, on.revise: EmployeeId) {
+view Loops(moves: List<PlannedMove>, on.revise: Brief) {
   <div class="wave looped">
     <span class="marker"><Icon name={icons.repeat}/></span>
     <hgroup>
@@ -120,10 +123,10 @@ view Loops(moves: List<PlannedMove>, on.revise: EmployeeId) {
   </div>
 }
 
-view Cards(moves: List<PlannedMove>, on.revise: EmployeeId) {
+view Cards(moves: List<PlannedMove>, on.revise: Brief) {
   <ul class="moves">
     for planned in moves key planned.brief.move.id {
-      <PlannedMoveCard planned={planned} on.revise={on.revise(planned.brief.move.id)}/>
+      <PlannedMoveCard planned={planned} on.revise={on.revise(planned.brief)}/>
     }
   </ul>
 }
