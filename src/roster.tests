@@ -21,6 +21,15 @@ test "rows can go under people who are on the chart" {
   expect org.get(3).boss == 2
 }
 
+test "a cell may have quotation marks in it, as a spreadsheet copies them" {
+  name = each(`Robert "Bob" Lee`, `"Bob" Lee`, `Lee "Bob"`)
+  text = "Name,Manager,Title\n{name},P1,Buyer of 12\" pipe\nCy,{name},"
+  var org = org_of([])
+  expect add_all(edit org, text.replace(",", each("\t", ",", ";"))) == 2
+  expect lines_in(org) == ["{name}>P1", "Cy>{name}"]
+  expect org.get(2).profile.title == `Buyer of 12" pipe`
+}
+
 test "a mistake is explained, with its line" {
   mistakes = [
     ("Bo,Zed,", "Line 2: Zed isn't in this list or on the chart."),
