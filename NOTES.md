@@ -41,6 +41,7 @@ None.
 - A sent move has to be taken back before it's edited.
 - An import only adds people, and adds nobody if any row has a mistake. A row whose name someone else has needs an email address.
 - An import is refused if one of the five headings is repeated, or if a row has more or fewer cells than the first line. A filled cell past the last heading is reported as a column with a blank heading. With a column's number, the refusal gives the first line that has something there.
+- In an import, quotation marks around a whole cell are CSV's quoting. Any others are kept as they're written, unless one opens a cell and is never closed, which is refused.
 - The sample company can only be loaded into an empty chart. Removing it, or the last person in it, empties the chart, the plan and the announcements. Until then, whatever is added to it counts as part of it.
 - The leader's card is centered. Reports that don't fit in one row go on to further rows, in the same order, inside one frame under the leader.
 - Long names, titles and team names wrap, and never hide a head count. The outline and the top bar keep a name to one line, and shorten it to fit.

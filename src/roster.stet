@@ -60,8 +60,12 @@ pub fn add_all(edit org: Org, text: Str) -> Int {
 fn mistake(line: Int, message: Str) -> CallError { calls.invalid("Line {line}: {message}") }
 
 fn read_rows(text: Str) -> List<Row> {
+  // Pasted cells aren't quoted, even if they have quotation marks in them.
+  separator = csv.guess_separator(text)
+  quoted = csv.repair(text, separator, csv.Leniency { quotes: :allow_stray })
+
   // A named_reader would refuse two blank columns that have the same heading.
-  var reader = csv.reader(text, csv.guess_separator(text))
+  var reader = csv.reader(quoted, separator)
   headings: List<Text> = if reader.next() {
     reader.row.map(it => Text(unicode.trim(it)))
   } else {
