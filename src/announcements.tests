@@ -3,7 +3,10 @@ import server/scenarios { TestClient, wait }
 import ./account { joined }
 import ./company { ada, bo, cy, draft, ed, flo, gus, hand_over, seen }
 import ./conversations
+import ./drafts { NewMove }
+import ./employees
 import ./main { play }
+import ./moves { Proposal }
 
 with scenarios
 
@@ -39,5 +42,21 @@ test "the chart points out a move for two weeks, and tells its person" with test
     tab = mover.open_tab("/")
     expect tab.texts(css(".members a:has(.success) .name")) == ["Ed"]
     expect tab.is_visible("Your move to Cy's team has been announced.")
+  })
+}
+
+test "a title or a team of nothing but invisible spaces is shown as none" with test_tabs {
+  play(() => {
+    (planner, blank) = (company.set_up(), each("\u{a0}", "\u{200b}"))
+    hal = planner.send(Server.employees.add(bo, company.profile("Hal", team: blank)))
+    proposal = Proposal { new_boss: cy, manager: ada, new_title: blank }
+    planner.send(Server.drafts.add(NewMove { id: hal, proposal }))
+    hand_over(planner, [hal])
+    joined("Ada").send(Server.conversations.confirm(seen(planner, hal)))
+
+    tab = planner.open_tab("/announced")
+    expect tab.texts(css(".two-lines > *")) == ["Hal", "Bo", "Sales", "Cy", "Labs"]
+    tab.click("Hal")
+    expect tab.texts(css(".leader .team, .leader .name")) == ["Hal"]
   })
 }

@@ -30,6 +30,13 @@ test "a cell may have quotation marks in it, as a spreadsheet copies them" {
   expect org.get(2).profile.title == `Buyer of 12" pipe`
 }
 
+test "a manager or an address of nothing but invisible spaces is blank" {
+  var org = Org()
+  expect add_all(edit org, "Name,Manager,Email\nAda,_,_".replace("_", each("\u{a0}", "\u{200b}")))
+    == 1
+  expect org.get(1).boss is none and org.get(1).profile.email is none
+}
+
 test "a mistake is explained, with its line" {
   mistakes = [
     ("Bo,Zed,", "Line 2: Zed isn't in this list or on the chart."),
