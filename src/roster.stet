@@ -129,7 +129,7 @@ fn read_row(reader: csv.Reader, columns: Columns) -> Row {
     email: Email.read(address),
   }
 
-  if profile.email is none and not address.is_empty() {
+  if profile.email is none and not address.is_blank() {
     fail mistake(line, "That isn't an email address.")
   }
 
@@ -167,7 +167,7 @@ fn check_is_distinct(directory: Directory, row: Row) {
 }
 
 fn manager_of(directory: Directory, row: Row) -> Someone? {
-  if row.manager.is_empty() { return none }
+  if row.manager.is_blank() { return none }
   matches = directory.get(unicode.name_key(row.manager))
     else fail mistake(row.line, "{row.manager} isn't in this list or on the chart.")
   [only] = matches

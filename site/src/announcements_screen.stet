@@ -33,7 +33,7 @@ view AnnouncementsScreen() at "/announced" in Shell {
           match field {
             "name" => <div class="two-lines">
               <a href="/?person={change.employee}">{change.name}</a>
-              if not change.new_title.is_empty() {
+              if not change.new_title.is_blank() {
                 <small class="muted">"Now {change.new_title}"</small>
               }
             </div>

@@ -80,10 +80,10 @@ view Report(card: Card, team: List<Card>, marks: Marks) {
 }
 
 view Summary(card: Card, marks: Marks) {
-  if card.head_count > 1 or not card.team.is_empty() {
+  if card.head_count > 1 or not card.team.is_blank() {
     <div class="team">
       <span>
-        {if card.team.is_empty() { "Team" } else { card.team }}
+        {if card.team.is_blank() { "Team" } else { card.team }}
       </span>
       <HeadCount card={card} marks={marks}/>
     </div>
