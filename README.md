@@ -30,6 +30,7 @@ Proved of every change, taking the store's word that changes happen one at a tim
 - That announcement is saved with the person's name, their old and new manager, the move's title, who told them, and the time. Its teams are those that were found for the two managers. Finding them is only tested.
 
 Proved of the replies and refusals:
+- The chart and the announcements go only to a planner, or to an account whose address is on the chart.
 - The chart, its head counts, the announcements and what an account is told about itself are the same whatever unconfirmed moves there are.
 - For anyone but a planner, moves that weren't sent to them make no difference to their list of conversations, to the answer to a confirmation, or to what that publishes. So a right guess is refused just as a wrong one is.
 - An account's conversations have only moves that were sent to the person whom the chart now lists under its address. It can confirm only those, and only as its screen showed them. That addresses match whatever their case is only tested.

@@ -31,6 +31,11 @@ pub spec fn has_address_of(db: State, user: User, id: EmployeeId) -> Bool {
   db.org.employees.rows_with(it => it.email, account.email).has(id)
 }
 
+// Anyone may create an account, so being signed in isn't enough to see the company.
+pub spec fn belongs(db: State, user: User) -> Bool {
+  user.role >= Role.planner.rank() or any id: EmployeeId { has_address_of(db, user, id) }
+}
+
 pub fn planner(_: Staff) -> Viewer { Viewer { employee: none, is_planner: true } }
 
 // This is the only way to read a move. One that the viewer may not see is the same as none.

@@ -20,6 +20,8 @@ pub data Change {
 pub Change is fields.Fields
 
 export query newest_first(user: User, db: State) -> List<Change> {
+  claim if succeeds { access.belongs(db, user) }
+
   _ = access.viewer(db, user)
   db.announcements.all().reversed().to_list().map(((number, announcement)) => {
     state.Announcement { employee, name, from, to, new_title, told_by, at } = announcement

@@ -1,3 +1,4 @@
+import calls { Seen }
 import test_tabs { css }
 import server/scenarios { TestClient, wait }
 import ./account { joined }
@@ -28,6 +29,18 @@ test "the list has only the confirmed moves, newest first" with test_tabs {
     expect tab.texts(css(".two-lines > *"))
       == ["Gus", "Cy", "Labs", "Bo", "Sales", "Ed", "Bo", "Sales", "Cy", "Labs"]
     expect tab.count(css("td", text: "Ada")) == 2
+  })
+}
+
+test "neither a stranger with an account nor someone who has left can read the list" {
+  play(() => {
+    (planner, leaver) = (company.set_up(), joined("Flo"))
+    announce(planner, joined("Ada"), ed, cy)
+    expect leaver.send(Server.announcements.newest_first()).size == 1
+    planner.send(Server.employees.remove(flo, Seen.of("Flo")))
+    for outsider in [leaver, joined("mal")] {
+      expect outsider.send(Server.announcements.newest_first()) fails e and e.kind is :forbidden
+    }
   })
 }
 

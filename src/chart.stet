@@ -15,6 +15,8 @@ pub data Card {
 }
 
 export query show(user: User, db: State) -> List<Card> {
+  claim if succeeds { access.belongs(db, user) }
+
   _ = access.viewer(db, user)
   cards_of(db.org)
 }
