@@ -1,3 +1,4 @@
+import tasks
 import test_tabs { open_tab }
 import server/scenarios { TestClient, anonymous, checkpoint, stored_rows }
 import ./account { joined, mailed_code, signed_in }
@@ -68,6 +69,23 @@ test "a planner can disable another, even the first, but not themselves" with sc
     ann.send(Server.people.set_disabled(id_of(ann, "admin"), true))
     expect first.send(Server.people.list()) fails e and e.kind is :signed_out
     expect ann.send(Server.people.set_disabled(ann_id, true)) fails e and e.kind is :forbidden
+  })
+}
+
+test "when two planners demote each other at once, one of them is left" with scenarios {
+  play(() => {
+    ((ann, ann_id), first) = (invited("ann", :planner), signed_in("admin"))
+    racers = [
+      ann.new_call(Server.people.set_role(id_of(ann, "admin"), :employee)),
+      first.new_call(Server.people.set_role(ann_id, :employee)),
+    ]
+    order = each([0, 1], [1, 0])
+    simulate(only: [], () => {
+      replies = tasks.map(order, i => racers[i].send())
+      expect replies.map(reply => reply.status()).sorted() == [200, 403]
+    })
+
+    expect ann.send(Server.account.me()).is_planner != first.send(Server.account.me()).is_planner
   })
 }
 
