@@ -32,6 +32,7 @@ test "the drawing and the outline show each team and its head count" with scenar
     expect tab.texts(css(".drawing .head-count")) == ["7", "4", "2", "2"]
     expect tab.texts(css("[role=treeitem]")) == ["Ada 7", "Bo 4", "Cy 2"]
     expect tab.is_visible("2 direct reports")
+    expect tab.has_text(css("main"), "A head count includes the team's leader.")
 
     tab.click("Find me")
     expect tab.texts(css(".line-above .name")) == ["Ada", "Bo", "Di"]
