@@ -15,7 +15,7 @@ None.
 1. Until a move is confirmed, only planners and its assigned manager can tell that it exists. No head count, id or refusal gives it away.
 2. The chart is always one tree: one person is at the top, and everyone else's line leads there with no loop. That's so even when two managers confirm at once.
 3. A move reaches the chart only when its assigned manager confirms it, and just as that manager saw it. No step of planning it changes the chart, not even a title.
-4. Nobody is assigned their own move, so nobody learns of it from a screen.
+4. Nobody is assigned their own move to deliver.
 5. Apart from confirming a move, only a planner changes the chart or the plan.
 6. A confirmation adds exactly one announcement, in the words of its move. An announcement is never changed or taken back, unless the sample company is removed. To undo a move, draft another.
 7. An account has the address that its owner confirmed, and nobody can change it.

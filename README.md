@@ -33,10 +33,10 @@ Proved of the replies and refusals:
 - The chart and the announcements go only to a planner, or to an account whose address is on the chart.
 - The chart, its head counts, the announcements and what an account is told about itself are the same whatever unconfirmed moves there are.
 - For anyone but a planner, moves that weren't sent to them make no difference to their list of conversations, to the answer to a confirmation, or to what that publishes. So a right guess is refused just as a wrong one is.
-- An account's conversations have only moves that were sent to the person whom the chart now lists under its address. It can confirm only those, and only as its screen showed them. That addresses match whatever their case is only tested.
+- An account's conversations have only moves that were sent to the person whom the chart now lists under its address. It can confirm only those, and only if the move is as its screen showed it. That leaves out the people's names and teams, which a planner may have corrected since. That addresses match whatever their case is only tested.
 - Queries and mutations can look inside a move through only one function, which gives it only to a planner or the manager that it was sent to. That doesn't cover the table's keys and indexes.
 
-Those proofs trust Stet to say who is signed in, and to keep others out of the planners' calls. They say nothing of panics, or of how long a reply takes, which isn't tested either.
+Those proofs trust Stet to say who is signed in, and to keep others out of the planners' calls. They trust planners with the chart's addresses, since "the manager" is whichever account has the address on that row, even the moved person's or a planner's. They say nothing of what a planner gives away in a team's name or another move's talking points, of panics, or of how long a reply takes. That time can show that something was saved, as NOTES.md explains.
 
 Checked on every change, and tested: everyone in a move is on the chart, and an account keeps its own address.
 
@@ -45,6 +45,7 @@ Only tested:
 - That fair changes are accepted, and that the head counts, announcements and conversations are shown right. Generated reorganizations of a seven-person company are compared with a plain model.
 - Invitations and withdrawing them, roles and passwords. The search for requests that break a rule can't read a mailed code, so only scenes set a password by one.
 - The waves and waits, on every plan for every shape of five-person company.
+- That a search lists first the person whose whole name was typed, on generated companies, and that a move's open form outlasts generated changes by another planner.
 - That an import saves every cell that was pasted, or names the columns that it can't, on generated mixes of columns.
 - That the chart and the preview fit their panel. They're measured in Chromium, with generated companies, names of 100 letters and windows from 360 pixels up.
 - Two managers at once, stale screens, lost replies, crashes, mail, the rest of the import, and all of the page. The server is tried with 10,000 people, and the page only with small companies.

@@ -1,5 +1,5 @@
-// The chart as it is today. It shows no unconfirmed move to anyone, so a planner can share their
-// screen.
+// The chart as it is today. It draws no unconfirmed move, even for a planner, though a refusal to
+// correct or remove someone may mention one.
 import icons { Icon }
 import router
 import ../../src/account
