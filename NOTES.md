@@ -1,7 +1,13 @@
 # Notes
 
 ## Open questions
-None.
+The first two bear on the spec's secrecy, so settle them before a release.
+- **Should a new address on a manager's row take back the moves that were sent to them?** Today they go with the address, which gets no mail. So a planner who puts the moved person's address there shows them their move. One who puts their own there can confirm it, and it's announced as told by the manager. Taking the moves back would stop an accident, but not a planner who sends them again.
+- **May an employee tell when something has been saved?** With 10,000 people, a live update is answered in about 1 ms if nothing has been, and 10 ms after a draft. That doesn't say what was saved or whose move it is, but a script could notice a busy evening. The alternative is for employees' screens to stop updating by themselves, with the server's route for that shut.
+- **Should the board warn of a move that nobody can confirm?** Today one can be sent to a manager whose account is disabled, and it stays "With manager" if their address is taken off the chart.
+- **Should a sent move count as "Blocked" when a later draft puts it in a loop?** Today it does, and isn't counted under "With managers", though its manager can still confirm it. It could be counted there instead.
+- **Should disabling or demoting a planner withdraw their invitations?** Today those still work, even for the planner's role, until another planner withdraws them.
+- **How should the forms tell namesakes apart?** Today they show only a name and a title, so a move could be sent to the wrong one of two people who share both. They could show each one's manager too.
 
 ## Rules that always hold
 
