@@ -27,7 +27,9 @@ view ChartScreen(person: EmployeeId? = none) at "/" in Shell {
     <header>
       <hgroup>
         <h1>"Organization chart"</h1>
-        <p>"A move shows here only after that person has heard about it. A head count includes the team's leader."</p>
+        <p>
+          "A move shows here only after that person has heard about it. A head count includes the team's leader."
+        </p>
       </hgroup>
       if @me.employee is some(id) {
         <a class="button" href="?person={id}"><Icon name={icons.locate_fixed}/>"Find me"</a>

@@ -33,7 +33,11 @@ pub view ImportButton() {
 
   <button on.click={@is_open = true}><Icon name={icons.sheet}/>"Import people"</button>
   if @is_open {
-    <dialog.AlertDialog aria-label="Import from a spreadsheet" class="broad" on.close={@is_open = false}>
+    <dialog.AlertDialog
+      aria-label="Import from a spreadsheet"
+      class="broad"
+      on.close={@is_open = false}
+    >
       <form
         on.submit={
           count = await Server.employees.add_from_spreadsheet(form)

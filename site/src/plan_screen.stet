@@ -69,7 +69,8 @@ view PlanScreen(draft_for: EmployeeId? = none) at "/plan" in Shell {
   }
   if @revising is some(opened) {
     // If the move leaves the plan, its form stays open, and saving says what happened.
-    latest: read PlannedMove? = @overview.moves.first_where(it => it.brief.move.id == opened.move.id)
+    latest: read PlannedMove? =
+      @overview.moves.first_where(it => it.brief.move.id == opened.move.id)
     <ReviseMove brief={latest?.brief else opened} cards={@cards} on.close={@revising = none}/>
   }
 }
