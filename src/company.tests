@@ -3,14 +3,14 @@
 //     Ada ─┬─ Bo (Sales) ─┬─ Di ── Flo
 //          │              └─ Ed
 //          └─ Cy (Labs) ──── Gus
-import calls { Seen }
+import calls { Edit, Seen }
 import email { Email }
-import test_tabs { BrowserTab }
+import test_tabs { BrowserTab, css }
 import server/scenarios { TestClient }
 import ./account { signed_in }
 import ./chart
 import ./drafts
-import ./employees
+import ./employees { Details }
 import ./moves { Pending, Proposal }
 import ./org { EmployeeId, Profile }
 import ./plan
@@ -45,6 +45,13 @@ pub fn boss_shown(client: TestClient, id: EmployeeId) -> EmployeeId? {
   client.send(Server.chart.show()).first_where(card => card.id == id)?.boss
 }
 
+// A blank address removes theirs.
+pub fn set_address(planner: TestClient, id: EmployeeId, address: Str) {
+  saved = planner.send(Server.employees.details(id))
+  profile = Profile { ..saved.profile, email: Email.read(address) }
+  _ = planner.send(Server.employees.correct(id, Edit.of(saved, Details { ..saved, profile })))
+}
+
 pub fn draft(planner: TestClient, id: EmployeeId, new_boss: EmployeeId, manager: EmployeeId) {
   planner.send(Server.drafts.add(drafts.NewMove { id, proposal: Proposal { new_boss, manager } }))
 }
@@ -64,3 +71,6 @@ pub fn choose(tab: BrowserTab, field: Str, name: Str) {
   tab.type(field, name)
   tab.press_in(field, "enter")
 }
+
+// The board's Drafts, Blocked, With managers and Announced.
+pub fn board_counts(tab: BrowserTab) -> List<Text> { tab.texts(css(".stats dd")) }

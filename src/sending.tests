@@ -1,14 +1,16 @@
 import calls { Edit }
-import email { Email }
 import test_tabs
 import server/scenarios { TestClient, becomes_true, checkpoint, last_as_reply, wait }
 import ./account { joined }
-import ./company { ada, bo, cy, di, draft, ed, gus, hand_over, seen }
+import ./company {
+  ada, bo, board_counts, cy, di, draft, ed, flo, gus, hand_over, seen, set_address,
+}
 import ./conversations
 import ./drafts
-import ./employees { Details }
+import ./employees
 import ./main { play }
-import ./org { EmployeeId, Profile }
+import ./moves { Proposal }
+import ./org { Profile }
 
 with scenarios
 
@@ -34,13 +36,74 @@ test "only its manager sees a move, from when it's sent until it's taken back" {
   })
 }
 
-fn set_address(planner: TestClient, id: EmployeeId, address: Str) {
-  saved = planner.send(Server.employees.details(id))
-  profile = Profile { ..saved.profile, email: Email.read(address) }
-  _ = planner.send(Server.employees.correct(id, Edit.of(saved, Details { ..saved, profile })))
+test "a manager's new address takes back their moves, and is told nothing of them" with test_tabs {
+  play(() => {
+    (planner, other, unaffected) = (company.set_up(), joined("other"), joined("Cy"))
+    proposal = Proposal {
+      new_boss: cy,
+      manager: bo,
+      new_title: "Lead",
+      talking_points: "Same desk",
+    }
+
+    planner.send(Server.drafts.add(drafts.NewMove { id: ed, proposal }))
+    draft(planner, flo, ed, bo)
+    draft(planner, gus, bo, cy)
+    hand_over(planner, [ed, flo, gus])
+    wait(1m)
+
+    (sent, since) = (seen(planner, ed), checkpoint())
+    tab = planner.open_tab("/?person={bo}")
+    tab.click("Edit Bo")
+    tab.type("Work email", "other@example.com")
+    tab.click("Save")
+    expect names_to_tell(other).is_empty() and names_to_tell(unaffected) == ["Gus"]
+    tab.click("Plan")
+    expect board_counts(tab) == ["2", "0", "1", "0 of 3"]
+    expect seen(planner, ed).value.proposal == proposal
+
+    refusal = other.post_call(Server.conversations.confirm(sent))
+    no_such_move = Seen.of(Pending { ..sent.value, id: di })
+    expect refusal.status() == 404
+    expect refusal.bytes() == other.post_call(Server.conversations.confirm(no_such_move)).bytes()
+    wait(1m)
+    expect since.outgoing_calls("MAIL").is_empty()
+
+    hand_over(planner, [ed])
+    wait(1m)
+    expect since.outgoing_calls("MAIL other@example.com").size == 1
+    expect names_to_tell(other) == ["Ed"]
+  })
 }
 
-test "a move follows the address on its manager's row, and the account that had it loses it" {
+test "no other correction takes a move back, and the old address doesn't send it again"
+    with test_tabs {
+  play(() => {
+    (planner, manager) = (company.set_up(), joined("Bo"))
+    draft(planner, ed, cy, bo)
+    hand_over(planner, [ed])
+    (sent, tab) = (seen(planner, ed).value, planner.open_tab("/?person={bo}"))
+    for (field, text) in [("Job title", "Director"), ("Work email", "BO@example.com")] {
+      tab.click("Edit Bo")
+      tab.type(field, text)
+      tab.click("Save")
+      expect not tab.is_visible("Save") and seen(planner, ed).value == sent
+    }
+
+    expect set_address(planner, bo, "cy@example.com") fails e
+      and e.message == "Cy already has the address cy@example.com."
+    expect seen(planner, ed).value == sent and names_to_tell(manager) == ["Ed"]
+
+    for address in ["", "bo@example.com"] {
+      set_address(planner, bo, address)
+      expect seen(planner, ed).value == Pending { ..sent, sent_at: none }
+    }
+
+    expect names_to_tell(manager).is_empty()
+  })
+}
+
+test "an account whose address is taken off a manager's row loses their moves" {
   play(() => {
     (planner, former, successor) = (company.set_up(), joined("Bo"), joined("Bob"))
     draft(planner, ed, cy, bo)
@@ -55,13 +118,17 @@ test "a move follows the address on its manager's row, and the account that had 
       expect former.send(confirming) fails e and e.kind is :forbidden
     }
 
+    expect names_to_tell(successor).is_empty()
+    hand_over(planner, [ed])
+    confirming_again = Server.conversations.confirm(seen(planner, ed))
+
     // Coming back to the chart as someone else doesn't bring the move back.
     set_address(planner, gus, "bo@example.com")
     expect former.send(Server.account.me()).employee == gus and names_to_tell(former).is_empty()
-    expect former.send(confirming) fails e and e.kind is :not_found
+    expect former.send(confirming_again) fails e and e.kind is :not_found
 
     expect names_to_tell(successor) == ["Ed"]
-    successor.send(confirming)
+    successor.send(confirming_again)
     expect company.boss_shown(former, ed) == cy
   })
 }
