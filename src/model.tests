@@ -6,7 +6,7 @@ import ./account { joined }
 import ./announcements
 import ./briefs { Brief }
 import ./chart
-import ./company { ada, bo, cy, di, ed, hand_over, seen }
+import ./company { ada, bo, cy, di, ed, hand_over, seen, set_address }
 import ./conversations
 import ./drafts { NewMove }
 import ./employees { Boss }
@@ -18,6 +18,9 @@ import ./teams { Place }
 
 type Someone = Int where 1 <= it <= 7
 
+// Each person starts with the account that has their id. 8 is a spare one, and 0 stands for none.
+type Login = Int where 0 <= it <= 8
+
 table Title | text: Str {
   unchanged | ""
   spaces    | "  "
@@ -27,7 +30,7 @@ table Title | text: Str {
 
 data Terms { new_boss: Someone, manager: Someone, title: Title = :unchanged }
 
-type Step = send | take_back | discard | revise(Terms) | confirm | confirm_as(Someone)
+type Step = send | take_back | discard | revise(Terms) | confirm | confirm_as(Login)
 
 // `planned` picks one of the plan's moves by counting round them, so that it seldom misses.
 type Action =
@@ -35,13 +38,14 @@ type Action =
   | planned(u8, Step)
   | correct_line(Someone, Someone)
   | correct_title(Someone, Title)
+  | correct_address(Someone, Login)
   | crash
 
 type Actions = List<Action> where it.size <= 24
 
 // ## The model
 
-const names: [Str] = ["", "Ada", "Bo", "Cy", "Di", "Ed", "Flo", "Gus"]
+const names: [Str] = ["", "Ada", "Bo", "Cy", "Di", "Ed", "Flo", "Gus", "Other"]
 
 data Planned { id: Int, terms: Terms, is_sent: Bool = false }
 
@@ -49,6 +53,7 @@ data Planned { id: Int, terms: Terms, is_sent: Bool = false }
 data Model {
   bosses: List<Int> = [0, 0, ada, ada, bo, bo, di, cy],
   titles: List<Text> = ["", "", "", "", "", "", "", ""],
+  logins: List<Int> = [0, 1, 2, 3, 4, 5, 6, 7],
   plan: List<Planned> = [],
   announced: List<Text> = [],
 }
@@ -112,6 +117,14 @@ fn Model.play(edit self, action: Action) -> Bool {
       if @plan.any(it => it.id == id and it.terms.title is :lead | :chief) { return false }
       @titles[id] = title.text
     }
+    :correct_address(id, login) => {
+      if login == @logins[id] { return true }
+      if login != 0 and @logins.has(login) { return false }
+      @logins[id] = login
+      for edit move in @plan {
+        if move.terms.manager == id { move.is_sent = false }
+      }
+    }
     :crash => {}
   }
 
@@ -124,6 +137,7 @@ fn Model.take_step(edit self, index: Int, step: Step) -> Bool {
   match step {
     :send => {
       if move.is_sent or would_loop or @leads_into_loop(move.id) { return false }
+      if @logins[move.terms.manager] == 0 { return false }
       @plan[index].is_sent = true
     }
     :take_back => @plan[index].is_sent = false
@@ -132,7 +146,9 @@ fn Model.take_step(edit self, index: Int, step: Step) -> Bool {
       if move.is_sent or not @makes_sense(move.id, terms) { return false }
       @plan[index].terms = terms
     }
-    :confirm_as(caller) => return caller == move.terms.manager and @take_step(index, :confirm)
+    :confirm_as(caller) => {
+      return caller == @logins[move.terms.manager] and @take_step(index, :confirm)
+    }
     :confirm => {
       if not move.is_sent or would_loop { return false }
       @announced.insert(0, @words(move))
@@ -151,7 +167,7 @@ fn Terms.proposal(self) -> Proposal {
   Proposal { new_boss: @new_boss, manager: @manager, new_title: @title.text }
 }
 
-// `clients` goes by id, and has the outside planner at 0.
+// `clients` goes by login, and has the outside planner at 0.
 fn play_on_server(clients: [TestClient], model: Model, action: Action) {
   planner = clients[0]
   match action {
@@ -167,7 +183,9 @@ fn play_on_server(clients: [TestClient], model: Model, action: Action) {
           change = Edit.of(shown.value.proposal, terms.proposal())
           _ = planner.send(Server.drafts.revise(move.id, change))
         }
-        :confirm => clients[move.terms.manager].send(Server.conversations.confirm(shown))
+        :confirm => {
+          clients[model.logins[move.terms.manager]].send(Server.conversations.confirm(shown))
+        }
         :confirm_as(caller) => clients[caller].send(Server.conversations.confirm(shown))
       }
     }
@@ -182,6 +200,9 @@ fn play_on_server(clients: [TestClient], model: Model, action: Action) {
       wanted.profile.title = title.text
       _ = planner.send(Server.employees.correct(id, Edit.of(saved, wanted)))
     }
+    :correct_address(id, login) => {
+      set_address(planner, id, if login == 0 { "" } else { "{names[login]}@example.com" })
+    }
     :crash => {
       kill()
       start([])
@@ -190,26 +211,33 @@ fn play_on_server(clients: [TestClient], model: Model, action: Action) {
 }
 
 fn compare_screens(clients: [TestClient], model: Model) {
-  cards = clients[ed].send(Server.chart.show())
+  colleague = clients[model.logins[ed]]
+  cards = colleague.send(Server.chart.show())
   expect cards.map(card => card.id) == [1, 2, 3, 4, 5, 6, 7]
   for card in cards {
     expect (card.boss else 0) == model.bosses[card.id] and card.title == model.titles[card.id]
     expect card.head_count == cards.count(other => model.is_within(other.id, card.id))
   }
 
-  announced = clients[ed].send(Server.announcements.newest_first())
+  announced = colleague.send(Server.announcements.newest_first())
     .map(it => { in_words(it.name, it.from, it.to, it.new_title, it.told_by) })
 
   expect announced == model.announced
 
-  for manager in 1..=7 {
-    listed = clients[manager].send(Server.conversations.mine()).map(it => {
+  for login in 1..=8 {
+    if not model.logins.has(login) and login != cy {
+      expect clients[login].send(Server.conversations.mine()) fails e and e.kind is :forbidden
+      continue
+    }
+
+    listed = clients[login].send(Server.conversations.mine()).map(it => {
       Brief { move, name, from, to, manager: teller, .. } = it.brief
       (in_words(name, from, to, move.proposal.new_title.trim(), teller), it.is_on_hold)
     })
 
-    sent =
-      model.plan.filter(it => it.is_sent and it.terms.manager == manager).sorted_by(it => it.id)
+    sent = model.plan
+      .filter(it => it.is_sent and model.logins[it.terms.manager] == login)
+      .sorted_by(it => it.id)
     expect listed == sent.map(it => (model.words(it), model.is_within(it.terms.new_boss, it.id)))
   }
 }

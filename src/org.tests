@@ -8,7 +8,8 @@ pub fn org_of(bosses: [EmployeeId]) -> Org {
 
 // Saves a line with none of the methods' checks.
 pub fn force_boss(edit org: Org, id: EmployeeId, boss: EmployeeId?) {
-  org.employees.put(id, Employee { profile: Profile { name: "Forced" }, boss })
+  profile = org.employees.get(id)?.profile else Profile { name: "Forced" }
+  org.employees.put(id, Employee { profile, boss })
 }
 
 test "the store's check notices a loop, a second top and a missing boss" {

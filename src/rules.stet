@@ -2,7 +2,7 @@
 // change with the State after it.
 import server/private_rows { Reader }
 import ./moves { Moves, Proposal }
-import ./org { EmployeeId }
+import ./org { Employee, EmployeeId }
 import ./state { Announcement, State }
 
 // Whether this change is `caller` confirming the move of person `id`: it had been sent to them,
@@ -39,6 +39,21 @@ pub fn moves_wait_for_their_manager(
     has_new_title = stored.read(reader) is some(move) and not move.proposal.new_title.is_blank()
     keeps_title = not has_new_title or earlier.profile.title == later.profile.title
     (earlier.boss == later.boss and keeps_title) or is_confirmed(before, after, reader, caller, id)
+  })
+}
+
+fn changes_address(was: Employee?, now: Employee?) -> Bool {
+  was is some(earlier) and now is some(later) and earlier.profile.email != later.profile.email
+}
+
+// An account is shown the moves that are sent to the person who has its address.
+pub fn sent_moves_keep_their_address(before: State, after: State, reader: Reader) -> Bool {
+  after.org.employees.all_changes(before.org.employees, (id, was, now) => {
+    not changes_address(was, now)
+      or after.moves
+        .all_with_key(it => it.manager, id)
+        .values()
+        .all(stored => stored.read(reader)?.sent_at is none)
   })
 }
 

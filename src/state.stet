@@ -90,6 +90,12 @@ pub State is saved_state.Stored {
     )
     proved require kept_roles
 
+    kept_addresses = tx.keeps_rule(
+      "a move doesn't stay sent once its manager's address has changed",
+      rules.sent_moves_keep_their_address(before, after, reader),
+    )
+    proved require kept_addresses
+
     // The sample comes and goes whole, and no other change can pass for it.
     loads_sample = is_sample and before.org.employees.size() == 0
     removes_sample = before.is_sample and not is_sample and rules.is_blank(after)

@@ -1,5 +1,6 @@
 // These tests break each rule on purpose. The mutations never do, so nothing else would notice if
 // one were weakened.
+import email { Email }
 import ./company { ada, bo, cy, di, profile }
 import ./moves { Move, Proposal }
 import ./org { force_boss, Profile }
@@ -39,6 +40,10 @@ fn plan_promotion(edit db: State, stage: Stage) {
 
 fn make_lead(edit db: State, id: EmployeeId) {
   db.org.set_profile(id, Profile { ..db.org.get(id).profile, title: "Lead" })
+}
+
+fn give_address(edit db: State, id: EmployeeId, address: Str) {
+  db.org.set_profile(id, Profile { ..db.org.get(id).profile, email: Email.read(address) })
 }
 
 fn move_di(edit db: State, new_boss: EmployeeId) {
@@ -133,6 +138,21 @@ test "no step of planning a move shows its title or its line, or changes anyone 
     plan_promotion(edit db, to)
     db.org.set_boss(di, cy)
   }).contains(movers_rule)
+}
+
+test "a manager's address can't be changed, removed or added while a move is sent to them" {
+  (stage, id) = (each(Stage.all), each(bo, cy, di))
+  (from, to) =
+    each(("a@example.com", "b@example.com"), ("a@example.com", ""), ("", "b@example.com"))
+  var before = sample_state()
+  plan_promotion(edit before, stage)
+  give_address(edit before, id, from)
+  broken = broken_by("planner", before, db => give_address(edit db, id, to))
+  if id == bo and stage is :sent {
+    expect broken.contains("doesn't stay sent")
+  } else {
+    expect broken == ""
+  }
 }
 
 test "only a planner otherwise changes the chart or the plan" {
