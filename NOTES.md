@@ -1,8 +1,6 @@
 # Notes
 
 ## Open questions
-The first two bear on the spec's secrecy, so settle them before a release.
-- **Should a new address on a manager's row take back the moves that were sent to them?** Today they go with the address, which gets no mail. So a planner who puts the moved person's address there shows them their move. One who puts their own there can confirm it, and it's announced as told by the manager. Taking the moves back would stop an accident, but not a planner who sends them again.
 - **May an employee tell when something has been saved?** With 10,000 people, a live update is answered in about 1 ms if nothing has been, and 10 ms after a draft. That doesn't say what was saved or whose move it is, but a script could notice a busy evening. The alternative is for employees' screens to stop updating by themselves, with the server's route for that shut.
 - **Should the board warn of a move that nobody can confirm?** Today one can be sent to a manager whose account is disabled, and it stays "With manager" if their address is taken off the chart.
 - **Should a sent move count as "Blocked" when a later draft puts it in a loop?** Today it does, and isn't counted under "With managers", though its manager can still confirm it. It could be counted there instead.
@@ -20,17 +18,18 @@ The first two bear on the spec's secrecy, so settle them before a release.
 
 1. Until a move is confirmed, only planners and its assigned manager can tell that it exists. No head count, id or refusal gives it away.
 2. The chart is always one tree: one person is at the top, and everyone else's line leads there with no loop. That's so even when two managers confirm at once.
-3. A move reaches the chart only when its assigned manager confirms it, and just as that manager saw it. No step of planning it changes the chart, not even a title.
+3. A move reaches the chart only when its assigned manager confirms it, and just as that manager saw it. No step of planning it changes the chart, not even a title. Apart from a confirmation and the sample, only the correction of an address changes both the chart and the plan.
 4. Nobody is assigned their own move to deliver.
 5. Apart from confirming a move, only a planner changes the chart or the plan.
 6. A confirmation adds exactly one announcement, in the words of its move. An announcement is never changed or taken back, unless the sample company is removed. To undo a move, draft another.
 7. An account has the address that its owner confirmed, and nobody can change it.
 8. Every card of the team that's shown can be read without scrolling sideways, on the chart and in the preview, in any window from 360 pixels up.
 9. An import never drops something that was pasted without saying so.
+10. A move is only ever shown to planners, and at the address that its manager had when it was sent.
 
 ## Other rules
 - Anyone may create an account. It shows the chart only while its address belongs to someone on it.
-- A sent move goes with the address on its manager's row. An account whose address is taken off that row loses the move at once, and one whose address is put there gets it.
+- Changing, removing or adding someone's address takes back every move that was sent to them, in the same change. Each becomes a draft with its words intact, and no mail goes out. If there are any, the form says how many. A change of case alone, any other correction and a refused one take back nothing.
 - An invitation can be withdrawn until it's accepted. That ends its link and its role, and frees the address.
 - A planner's corrections to the chart show to everyone at once.
 - Someone can be removed from the chart only when nobody reports to them.

@@ -6,6 +6,7 @@ import ./moves
 import ./org { Employee, EmployeeId, Profile }
 import ./roster
 import ./sample
+import ./sending
 import ./state { State }
 
 pub data Boss { id: EmployeeId }
@@ -16,6 +17,12 @@ fn Details.new(employee: Employee) -> Details {
 }
 
 export query details(_: Staff, db: State, id: EmployeeId) -> Details { Details(db.org.get(id)) }
+
+// How many moves a new address would take back. This isn't in Details, where sending one would
+// count as someone else's edit.
+export query sent_count(staff: Staff, db: State, id: EmployeeId) -> Int {
+  access.moves_sent_to(db, staff, id).size
+}
 
 export mutation add(_: Staff, edit db: State, boss: EmployeeId?, profile: Profile) -> EmployeeId {
   db.org.add(profile, boss)
@@ -48,6 +55,10 @@ export mutation correct(
   }
 
   db.org.set_profile(id, wanted.profile)
+
+  // Whoever has the new address wasn't sent these.
+  if wanted.profile.email != saved.profile.email { sending.take_back_all(staff, edit db, id) }
+
   wanted
 }
 

@@ -1,7 +1,7 @@
 // The tests behind the store's rules, which state.stet names. Each compares the State before a
 // change with the State after it.
 import server/private_rows { Reader }
-import ./moves { Moves, Proposal }
+import ./moves { Move, Moves, Proposal }
 import ./org { Employee, EmployeeId }
 import ./state { Announcement, State }
 
@@ -50,11 +50,24 @@ fn changes_address(was: Employee?, now: Employee?) -> Bool {
 pub fn sent_moves_keep_their_address(before: State, after: State, reader: Reader) -> Bool {
   after.org.employees.all_changes(before.org.employees, (id, was, now) => {
     not changes_address(was, now)
-      or after.moves
-        .all_with_key(it => it.manager, id)
-        .values()
-        .all(stored => stored.read(reader)?.sent_at is none)
+      or after.moves.all_with_key(it => it.manager, id).keys().all(mover => {
+        stored = after.moves.get(mover) else return true
+        not (stored.read(reader) is some(move) and move.is_sent_to(id))
+      })
   })
+}
+
+// Whether this change corrects only people who get a new address, and all that it does to the plan
+// is to take back moves that were sent to them, with their words intact.
+pub fn only_corrects_addresses(before: State, after: State, reader: Reader) -> Bool {
+  (was_chart, chart) = (before.org.employees, after.org.employees)
+  chart.all_changes(was_chart, (_, was, now) => changes_address(was, now))
+    and after.moves.all_changes(before.moves, (_, was, now) => {
+      (some(earlier), some(later)) = (was, now) else return false
+      Move { proposal, .. } = earlier.read(reader) else return false
+      later == Move { proposal }.sealed()
+        and changes_address(was_chart.get(proposal.manager), chart.get(proposal.manager))
+    })
 }
 
 // Drafting, revising, sending, taking back or discarding a move mustn't show any part of it, such

@@ -3,8 +3,8 @@ import calls { Seen }
 import server/backend { Staff, Tx }
 import ./access
 import ./manager_mail
-import ./moves { Move, Pending }
-import ./org { Org }
+import ./moves { Move, Moves, Pending }
+import ./org { EmployeeId, Org }
 import ./rules
 import ./state { State }
 import ./waves { NewBosses }
@@ -49,4 +49,27 @@ pub fn obstacle(org: Org, plan: NewBosses, move: Pending) -> Text? {
 export mutation take_back(staff: Staff, edit db: State, seen: Seen<Pending>) {
   move = access.move_as_seen(db, access.planner(staff), seen)
   db.moves.put(move.id, Move { proposal: move.proposal }.sealed())
+}
+
+// Makes a draft of each move that was sent to this manager.
+pub fn take_back_all(staff: Staff, edit db: State, manager: EmployeeId) {
+  claim every id: EmployeeId { is_taken_back(old db.moves, db.moves, manager, id) }
+
+  sent = access.moves_sent_to(db, staff, manager)
+  for at, move in sent {
+    invariant every i in 0..at { is_taken_back(old db.moves, db.moves, manager, sent[i].id) }
+    invariant every id: EmployeeId {
+      is_taken_back(old db.moves, db.moves, manager, id)
+        or identical(db.moves.row(id), (old db.moves).row(id))
+    }
+
+    db.moves.put(move.id, Move { proposal: move.proposal }.sealed())
+  }
+}
+
+// Person `id`'s move is a draft with the same words if it was sent to that manager, and is
+// otherwise as it was.
+spec fn is_taken_back(before: Moves, after: Moves, manager: EmployeeId, id: EmployeeId) -> Bool {
+  sent = access.sent_to(before, manager, id) else return identical(after.row(id), before.row(id))
+  identical(after.row(id), some(Move { proposal: sent.proposal }.sealed()))
 }

@@ -1,5 +1,6 @@
 import calls { Edit }
-import test_tabs
+import tasks
+import test_tabs { css }
 import server/scenarios { TestClient, becomes_true, checkpoint, last_as_reply, wait }
 import ./account { joined }
 import ./company {
@@ -11,6 +12,7 @@ import ./employees
 import ./main { play }
 import ./moves { Proposal }
 import ./org { Profile }
+import ./plan
 
 with scenarios
 
@@ -55,6 +57,7 @@ test "a manager's new address takes back their moves, and is told nothing of the
     (sent, since) = (seen(planner, ed), checkpoint())
     tab = planner.open_tab("/?person={bo}")
     tab.click("Edit Bo")
+    expect tab.has_text(css("dialog"), "A new address would take back 2 moves sent to Bo.")
     tab.type("Work email", "other@example.com")
     tab.click("Save")
     expect names_to_tell(other).is_empty() and names_to_tell(unaffected) == ["Gus"]
@@ -100,6 +103,45 @@ test "no other correction takes a move back, and the old address doesn't send it
     }
 
     expect names_to_tell(manager).is_empty()
+  })
+}
+
+test "an open form counts only the moves that have been sent to that person" with test_tabs {
+  play(() => {
+    planner = company.set_up()
+    draft(planner, ed, cy, bo)
+    draft(planner, flo, cy, bo)
+    tab = planner.open_tab("/?person={bo}")
+    tab.click("Edit Bo")
+    tab.type("Job title", "Director")
+    expect not tab.has_text(css("dialog"), "take back")
+    hand_over(planner, [ed])
+    expect becomes_true(5s, () => tab.has_text(css("dialog"), "take back 1 move sent to Bo."))
+    tab.click("Save")
+    expect planner.send(Server.employees.details(bo)).profile.title == "Director"
+  })
+}
+
+test "a confirmation that races its manager's new address is whole, or leaves a draft" {
+  play(() => {
+    (planner, manager) = (company.set_up(), joined("Bo"))
+    draft(planner, ed, cy, bo)
+    hand_over(planner, [ed])
+    saved = planner.send(Server.employees.details(bo))
+    wanted = employees.Details { ..saved, profile: company.profile("Other") }
+    racers = [
+      manager.new_call(Server.conversations.confirm(seen(planner, ed))),
+      planner.new_call(Server.employees.correct(bo, Edit.of(saved, wanted))),
+    ]
+    first = each(0, 1)
+    simulate(only: [], () => {
+      replies = tasks.map_index(2, i => racers[(first + i) % 2].send())
+      left = planner.send(Server.plan.overview()).moves.map(it => it.brief.move.sent_at)
+      expect replies[1 - first].status() == 200
+      expect (replies[first].status(), left.size)
+        == if company.boss_shown(planner, ed) == cy { (200, 0) } else { (403, 1) }
+      expect left.all(sent_at => sent_at is none)
+    })
   })
 }
 

@@ -112,10 +112,11 @@ pub State is saved_state.Stored {
     proved require kept_ending
 
     kept_chart = tx.keeps_rule(
-      "apart from a confirmation, a change to the plan leaves the chart alone",
+      "apart from a confirmation or a new address, a change to the plan leaves the chart alone",
       loads_sample
         or removes_sample
-        or rules.planning_leaves_the_chart_alone(before, after, reader, caller),
+        or rules.planning_leaves_the_chart_alone(before, after, reader, caller)
+        or rules.only_corrects_addresses(before, after, reader),
     )
     proved require kept_chart
 

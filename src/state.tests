@@ -26,6 +26,10 @@ fn plan_move(edit db: State, id: EmployeeId, new_boss: EmployeeId, manager: Empl
   )
 }
 
+fn draft_move(edit db: State, id: EmployeeId, new_boss: EmployeeId, manager: EmployeeId) {
+  db.moves.put(id, Move { proposal: Proposal { new_boss, manager } }.sealed())
+}
+
 type Stage = unplanned | drafted | sent
 
 // This move also makes Di a Lead.
@@ -95,7 +99,7 @@ test "a move reaches the chart only by its manager, and only as it was planned" 
 
 test "a draft can't be confirmed" {
   var before = sample_state()
-  before.moves.put(di, Move { proposal: Proposal { new_boss: cy, manager: bo } }.sealed())
+  draft_move(edit before, di, cy, bo)
   expect broken_by("bo", before, db => move_di(edit db, cy)).contains("when its manager confirms")
 }
 
@@ -153,6 +157,28 @@ test "a manager's address can't be changed, removed or added while a move is sen
   } else {
     expect broken == ""
   }
+}
+
+test "a new address lets a change take back that manager's moves, and do no other planning" {
+  var before = sample_state()
+  plan_promotion(edit before, :sent)
+  plan_move(edit before, cy, bo, ada)
+  slip = each("", "discard", "reword", "draft", "take back another", "retitle another", "hire")
+  broken = broken_by("planner", before, db => {
+    give_address(edit db, bo, "new@example.com")
+    plan_promotion(edit db, :drafted)
+    match slip {
+      "discard" => db.moves.remove(di)
+      "reword" => draft_move(edit db, di, cy, bo)
+      "draft" => draft_move(edit db, bo, cy, ada)
+      "take back another" => draft_move(edit db, cy, bo, ada)
+      "retitle another" => make_lead(edit db, ada)
+      "hire" => _ = db.org.add(profile("vacancy"), cy)
+      else => {}
+    }
+  })
+
+  expect if slip == "" { broken == "" } else { broken.contains("leaves the chart alone") }
 }
 
 test "only a planner otherwise changes the chart or the plan" {

@@ -1,5 +1,5 @@
-// The chart as it is today. It draws no unconfirmed move, even for a planner, though a refusal to
-// correct or remove someone may mention one.
+// The chart as it is today. It draws no unconfirmed move, even for a planner, though correcting
+// or removing someone may mention one.
 import icons { Icon }
 import router
 import ../../src/account

@@ -87,15 +87,22 @@ pub view AddEmployee(boss: Card?, on.close) {
 // Only planners get email addresses, so the details are a query of their own.
 view EditEmployee(card: Card, cards: List<Card>, on.close) {
   live details = Server.employees.details(card.id)
+  live sent_count = Server.employees.sent_count(card.id)
 
-  if @details is some(details) {
+  if @details is some(details) and @sent_count is some(sent_count) {
     <dialog.AlertDialog aria-label="Correct the chart" on.close={on.close()}>
-      <DetailsForm card={card} details={details} cards={cards} on.close={on.close()}/>
+      <DetailsForm
+        card={card}
+        details={details}
+        sent_count={sent_count}
+        cards={cards}
+        on.close={on.close()}
+      />
     </dialog.AlertDialog>
   }
 }
 
-view DetailsForm(card: Card, details: Details, cards: List<Card>, on.close) {
+view DetailsForm(card: Card, details: Details, sent_count: Int, cards: List<Card>, on.close) {
   var draft = Draft.of(details)
 
   <form
@@ -111,6 +118,12 @@ view DetailsForm(card: Card, details: Details, cards: List<Card>, on.close) {
       <p>"Everyone sees this at once. If {card.name} should hear first, draft a move instead."</p>
     </hgroup>
     <ProfileFields profile={edit @draft.profile}/>
+    if sent_count > 0 {
+      <p class="fact warning">
+        <Icon name={icons.triangle_alert}/>
+        "A new address would take back {sent_count.with_noun("move", "moves")} sent to {card.name}. So would removing it."
+      </p>
+    }
     if details.boss is not none {
       <PersonField
         label="Reports to"
