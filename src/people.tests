@@ -133,3 +133,61 @@ test "an invitation can't take over an account, however its address is spelled" 
     expect me.name == "ann" and not me.is_planner
   })
 }
+
+// ## When its sender stops being a planner
+
+type Removal = disabling | demoting
+
+fn Removal.make(self, planner: TestClient, id: Str) {
+  match self {
+    :disabling => planner.send(Server.people.set_disabled(id, true))
+    :demoting => planner.send(Server.people.set_role(id, :employee))
+  }
+}
+
+fn Removal.undo(self, planner: TestClient, id: Str) {
+  match self {
+    :disabling => planner.send(Server.people.set_disabled(id, false))
+    :demoting => planner.send(Server.people.set_role(id, :planner))
+  }
+}
+
+fn account_names(planner: TestClient) -> List<Text> {
+  planner.send(Server.people.list()).map(person => person.name)
+}
+
+test "disabling or demoting a planner withdraws their unaccepted invitations for good"
+    with scenarios {
+  play(() => {
+    ((ann, ann_id), admin) = (invited("ann", :planner), signed_in("admin"))
+    codes = [invite_for_code(ann, "zed", :planner), invite_for_code(ann, "yan")]
+    accept(invite_for_code(ann, "wes"))
+    other_code = invite_for_code(admin, "xia")
+
+    removal = each(Removal.all)
+    removal.make(admin, ann_id)
+    expect account_names(admin) == ["Planner", "ann", "wes", "xia"]
+    expect stored_rows("accounts").size == 4
+    for code in codes { expect accept(code) fails e and e.kind is :invalid }
+    removal.undo(admin, ann_id)
+    for code in codes { expect accept(code) fails e and e.kind is :invalid }
+
+    accept(other_code)
+    for name in ["wes", "xia"] {
+      expect signed_in(name).send(Server.account.me()).name == name
+    }
+  })
+}
+
+test "an invitation that's sent again belongs to its latest sender" with scenarios {
+  play(() => {
+    ((ann, ann_id), admin) = (invited("ann", :planner), signed_in("admin"))
+    role = each(Role.all)
+    _ = (invite_for_code(ann, "zed", role), invite_for_code(admin, "yan", role))
+    (kept, lost) = (invite_for_code(admin, "zed", role), invite_for_code(ann, "yan", role))
+    Removal.disabling.make(admin, ann_id)
+    expect accept(lost) fails e and e.kind is :invalid
+    accept(kept)
+    expect signed_in("zed").send(Server.account.me()).is_planner == (role is :planner)
+  })
+}
