@@ -4,7 +4,6 @@
 - **May an employee tell when something has been saved?** With 10,000 people, a live update is answered in about 1 ms if nothing has been, and 10 ms after a draft. That doesn't say what was saved or whose move it is, but a script could notice a busy evening. The alternative is for employees' screens to stop updating by themselves, with the server's route for that shut.
 - **Should the board warn of a move that nobody can confirm?** Today one can be sent to a manager whose account is disabled, and it stays "With manager" if their address is taken off the chart.
 - **Should a sent move count as "Blocked" when a later draft puts it in a loop?** Today it does, and isn't counted under "With managers", though its manager can still confirm it. It could be counted there instead.
-- **Should disabling or demoting a planner withdraw their invitations?** Today those still work, even for the planner's role, until another planner withdraws them.
 - **How should the forms tell namesakes apart?** Today they show only a name and a title, so a move could be sent to the wrong one of two people who share both. They could show each one's manager too.
 
 ## Rules that always hold
@@ -26,11 +25,13 @@
 8. Every card of the team that's shown can be read without scrolling sideways, on the chart and in the preview, in any window from 360 pixels up.
 9. An import never drops something that was pasted without saying so.
 10. A move is only ever shown to planners, and at the address that its manager had when it was sent.
+11. A disabled or demoted planner's unaccepted invitations let nobody in.
 
 ## Other rules
 - Anyone may create an account. It shows the chart only while its address belongs to someone on it.
 - Changing, removing or adding someone's address takes back every move that was sent to them, in the same change. Each becomes a draft with its words intact, and no mail goes out. If there are any, the form says how many. A change of case alone, any other correction and a refused one take back nothing.
 - An invitation can be withdrawn until it's accepted. That ends its link and its role, and frees the address.
+- Disabling or demoting a planner withdraws every unaccepted invitation that they sent, whatever its role, and enabling or promoting them brings none back. An invitation belongs to its latest sender, even if another planner has changed its role.
 - A planner's corrections to the chart show to everyone at once.
 - Someone can be removed from the chart only when nobody reports to them.
 - The person at the top can't be moved.

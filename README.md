@@ -13,6 +13,8 @@ It's written in Stet, and needs Node 22.15 or later.
 
 Open http://127.0.0.1:8081 and sign in with those, as the first planner. The empty chart offers a sample company. Everyone else creates an account with the address that the chart has for them, such as the sample's walter@example.com. With no mail settings, their code is printed in the terminal. Planners can appoint more planners, and can demote or disable each other.
 
+Demoting or disabling a planner withdraws the invitations that they sent and nobody has accepted. Invitations from before the app saved their senders stay, whoever sent them. Withdraw those by hand under Accounts, or send them again.
+
 ## Importing people
 Paste a spreadsheet's cells or a CSV into "Import people". The first line's headings can be **Name, Manager, Title, Team and Email**, in any order and case, and with spaces around them. Name and Manager are required.
 

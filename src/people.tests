@@ -191,3 +191,38 @@ test "an invitation that's sent again belongs to its latest sender" with scenari
     expect signed_in("zed").send(Server.account.me()).is_planner == (role is :planner)
   })
 }
+
+test "an invitation that races its sender's removal isn't left open" with scenarios {
+  play(() => {
+    ((ann, ann_id), admin) = (invited("ann", :planner), signed_in("admin"))
+    racers = [
+      ann.new_call(Server.people.invite("zed", "zed@example.com", :planner)),
+      if each(Removal.all) is :disabling {
+        admin.new_call(Server.people.set_disabled(ann_id, true))
+      } else {
+        admin.new_call(Server.people.set_role(ann_id, :employee))
+      },
+    ]
+    order = each([0, 1], [1, 0])
+    simulate(only: [], () => {
+      _ = tasks.map(order, i => racers[i].send())
+      expect account_names(admin) == ["Planner", "ann"]
+    })
+  })
+}
+
+test "someone who accepts as their sender is disabled is either in or gone" with scenarios {
+  play(() => {
+    ((ann, ann_id), admin) = (invited("ann", :planner), signed_in("admin"))
+    racers = [
+      anonymous().new_call(Server.reset.set_password(invite_for_code(ann, "zed"), "a-password")),
+      admin.new_call(Server.people.set_disabled(ann_id, true)),
+    ]
+    first = each(0, 1)
+    simulate(only: [], () => {
+      replies = tasks.map_index(2, i => racers[(first + i) % 2].send())
+      expect replies[1 - first].status() == 200
+      expect (replies[first].status() == 200) == account_names(admin).has("zed")
+    })
+  })
+}

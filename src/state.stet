@@ -10,8 +10,9 @@ import ./rules
 import ./teams { Place }
 import ./tree
 
-// `email` is the address that they sign in with, in lower case.
-pub data Account { name: Name, email: Text }
+// `email` is the address that they sign in with, in lower case. `invited_by` is the account that
+// sent their latest invitation, if that's known, and it stays after they accept.
+pub data Account { name: Name, email: Text, invited_by: Text? = none }
 
 pub fn Account.new(name: Name, email: Str) -> Account {
   Account { name, email: email.lower_ascii() }
