@@ -1,5 +1,6 @@
 // What the planner's forms have in common.
 import calls { Edit, Seen }
+import email { Email }
 import test_tabs { css, wait }
 import server/scenarios { TestClient }
 import ./account { joined }
@@ -8,6 +9,7 @@ import ./conversations
 import ./drafts
 import ./employees { Boss, Details }
 import ./main { play }
+import ./org { EmployeeId, Profile }
 import ./plan
 import ./sending
 
@@ -69,6 +71,54 @@ test "a move's form still names a manager whose last report has moved" {
     tab.type("New title", "Chemist")
     tab.click("Save draft")
     expect tab.is_visible("Cy isn't a manager.")
+  })
+}
+
+// ## Namesakes
+
+fn add_two_sams(planner: TestClient) -> List<EmployeeId> {
+  [(bo, "sam1@example.com"), (cy, "sam2@example.com")].map(((boss, address)) => {
+    sam = Profile { name: "Sam Lee", title: "Engineer", email: Email.read(address) }
+    planner.send(Server.employees.add(boss, sam))
+  })
+}
+
+test "namesakes are listed with their managers and addresses, which stay once one is chosen" {
+  play(() => {
+    planner = company.set_up()
+    sams = add_two_sams(planner)
+    tab = planner.open_tab("/plan")
+    tab.resize(360, 800)
+    tab.click("Draft a move")
+    tab.type("Who moves", "Sam Lee")
+    expect tab.texts(css("[role=option] small")) == [
+      "Engineer", "Reports to Bo · sam1@example.com",
+      "Engineer", "Reports to Cy · sam2@example.com",
+    ]
+
+    tab.press_in("Who moves", "arrowdown")
+    tab.press_in("Who moves", "enter")
+    choose(tab, "Will report to", "Ada")
+    expect tab.value("Who moves") == "Sam Lee"
+    expect tab.texts(css("#mover-namesake")) == ["Engineer · Reports to Cy · sam2@example.com"]
+    expect not tab.overflows_horizontally(css("html, dialog, #mover-namesake"))
+    tab.click("Save draft")
+    expect seen(planner, sams[1]).value.proposal.new_boss == ada
+  })
+}
+
+test "an employee is never sent a namesake's address" {
+  play(() => {
+    sams = add_two_sams(company.set_up())
+    tab = joined("Ed").open_tab("/?person={sams[1]}")
+    tab.type("Find someone", "Sam Lee")
+    expect tab.count(css("[role=option]")) == 2
+    for screen in ["/announced", "/conversations", "/plan", "/plan/outcome", "/people"] {
+      tab.visit(screen)
+    }
+
+    received = tab.received_text()
+    expect received.contains("Sam Lee") and not ["sam1@", "sam2@"].any(it => received.contains(it))
   })
 }
 
