@@ -1,6 +1,7 @@
 // What the planner's forms have in common.
 import calls { Edit, Seen }
 import email { Email }
+import random
 import test_tabs { css, wait }
 import server/scenarios { TestClient }
 import ./account { joined }
@@ -12,6 +13,7 @@ import ./main { play }
 import ./org { EmployeeId, Profile }
 import ./plan
 import ./sending
+import ./chart
 
 with scenarios, test_tabs
 
@@ -119,6 +121,80 @@ test "an employee is never sent a namesake's address" {
 
     received = tab.received_text()
     expect received.contains("Sam Lee") and not ["sam1@", "sam2@"].any(it => received.contains(it))
+  })
+}
+
+// The spellings in a row are one name. Ada is also at the top, where some fields don't list her.
+const spellings: List<List<Text>> = [
+  ["Ada", "ÁDA"],
+  ["Zoë Li", "zoe li", "Zoe\u{308} Li", "Zoë  Li "],
+  ["Zoë Lin"],
+  ["Ivy", "IVY"],
+]
+
+data Engineer { id: EmployeeId, row: Int, name: Text, boss: EmployeeId, address: Text }
+
+fn hire_engineers(planner: TestClient, seed: Int) -> List<Engineer> {
+  var rng = random.new(seed), hired = List<Engineer>()
+  for count in 0..5 {
+    (row, boss) = (rng.below(spellings.size), if count == 4 { 8 } else { 1 + rng.below(7 + count) })
+    name = spellings[row][rng.below(spellings[row].size)]
+    address = ["", "e{count}@example.com", "{"w".repeat(60)}{count}@example.com"][rng.below(3)]
+    profile = Profile { name, title: "Engineer", email: Email.read(address) }
+    hired.push(Engineer {
+      id: planner.send(Server.employees.add(boss, profile)),
+      row,
+      name,
+      boss,
+      address,
+    })
+  }
+
+  hired
+}
+
+// A run takes seconds, so this draws from a few seeds.
+test "every field that chooses a person says which namesake it is, and only for namesakes" {
+  set_time_limit(3m)
+  seed = each(0..6)
+  play(() => {
+    planner = company.set_up()
+    draft(planner, ed, cy, bo)
+    engineers = hire_engineers(planner, seed)
+    (cards, tab) = (planner.send(Server.chart.show()), planner.open_tab("/plan"))
+    tab.resize(360, 800)
+    for (address, button, field) in [
+      ("/plan", "Draft a move", "Who moves"),
+      ("/plan", "Draft a move", "Will report to"),
+      ("/plan", "Edit Ed's move", "Manager who tells them"),
+      ("/?person={ed}", "Edit Ed", "Reports to"),
+    ] {
+      listed =
+        engineers.filter(it => field != "Manager who tells them" or cards[it.id - 1].head_count > 1)
+      expected = listed.map(it => {
+        if it.row != 0 and engineers.count(other => other.row == it.row) == 1 { return none }
+        manager = cards[it.boss - 1].name.words().list().join(" ")
+        some("Reports to {manager}{if it.address == "" { "" } else { " · {it.address}" }}")
+      })
+
+      tab.visit(address)
+      tab.click(button)
+      tab.type(field, "Engineer")
+      expect tab.count(css("[role=option]")) == listed.size
+      for at, line in expected {
+        expect tab.texts(css("[role=option]:nth-child({at + 1}) small")).get(1) == line
+      }
+
+      expect not tab.overflows_horizontally(css("html, [role=listbox], [role=option]"))
+
+      for _ in 1..listed.size { tab.press_in(field, "arrowdown") }
+      tab.press_in(field, "enter")
+      chosen = expected[listed.size - 1].map(line => "Engineer · {line}")
+      expect tab.texts(css("dialog small[id$=namesake]")).has(chosen else "")
+        == (chosen is not none)
+      expect not tab.overflows_horizontally(css("html, dialog"))
+      tab.click("Cancel")
+    }
   })
 }
 
