@@ -4,7 +4,6 @@
 - **May an employee tell when something has been saved?** With 10,000 people, a live update is answered in about 1 ms if nothing has been, and 10 ms after a draft. That doesn't say what was saved or whose move it is, but a script could notice a busy evening. The alternative is for employees' screens to stop updating by themselves, with the server's route for that shut.
 - **Should the board warn of a move that nobody can confirm?** Today one can be sent to a manager whose account is disabled, and it stays "With manager" if their address is taken off the chart.
 - **Should a sent move count as "Blocked" when a later draft puts it in a loop?** Today it does, and isn't counted under "With managers", though its manager can still confirm it. It could be counted there instead.
-- **How should the forms tell namesakes apart?** Today they show only a name and a title, so a move could be sent to the wrong one of two people who share both. They could show each one's manager too.
 
 ## Rules that always hold
 
@@ -53,5 +52,6 @@
 - Long names, titles and team names wrap, and never hide a head count. The outline and the top bar keep a name to one line, and shorten it to fit.
 - A click outside a form's dialog does nothing. Cancel and Escape close it, and discard what was typed.
 - A search for a person matches names, titles and teams, whatever their case or accents. It lists up to 30, starting with anyone whose whole name was typed.
+- Wherever a planner's form chooses a person, anyone who shares a name with someone on the chart, ignoring case, accents and spacing, is also shown with their present manager and their address, if they have them. That's in the list, and under the field once they're chosen. Only planners get other people's addresses.
 - The chart marks a confirmed move for two weeks.
 - Sending moves mails each of their managers once. The mail names nobody, and taking a move back sends none.

@@ -15,6 +15,8 @@ Open http://127.0.0.1:8081 and sign in with those, as the first planner. The emp
 
 Demoting or disabling a planner withdraws the invitations that they sent and nobody has accepted. Invitations from before the app saved their senders stay, whoever sent them. Withdraw those by hand under Accounts, or send them again.
 
+When two people have the same name, a planner's forms also show each one's manager and address. People who are alike in name, title and manager need an address to be told apart.
+
 ## Importing people
 Paste a spreadsheet's cells or a CSV into "Import people". The first line's headings can be **Name, Manager, Title, Team and Email**, in any order and case, and with spaces around them. Name and Manager are required.
 

@@ -25,7 +25,7 @@ textarea.rows { height: 14rem; field-sizing: fixed; font-family: ui-monospace, m
 
 /* These may hold a name, which can be one word of 100 letters. */
 .alert, hgroup, dialog, .floating-panel { overflow-wrap: anywhere }
-[role=option] { white-space: normal }
+[role=option] { white-space: normal; padding-block: 0.25rem }
 
 /* The user's name gets whatever room is left in the top bar. */
 .account { flex: 1 1 0; min-width: 3.5rem; justify-content: end }

@@ -1,5 +1,8 @@
 // How a planner keeps the chart as it is today. Everyone sees these changes at once.
 import calls { Edit, Seen }
+import email { Email }
+import text_search
+import unicode
 import server/backend { Staff }
 import ./access
 import ./moves
@@ -22,6 +25,26 @@ export query details(_: Staff, db: State, id: EmployeeId) -> Details { Details(d
 // count as someone else's edit.
 export query sent_count(staff: Staff, db: State, id: EmployeeId) -> Int {
   access.moves_sent_to(db, staff, id).size
+}
+
+// What tells someone from the others who have their name. `boss` is a name.
+pub data Namesake { id: EmployeeId, boss: Text?, email: Email? }
+
+export query namesakes(_: Staff, db: State) -> List<Namesake> {
+  var by_name = Map<Text, List<EmployeeId>>()
+  for row in db.org.employees.all() {
+    by_name.get_or_insert(plain_name(row.value().profile.name), []).push(row.key())
+  }
+
+  by_name.values().filter(ids => ids.size > 1).flat_map(ids => ids.map(id => {
+    Employee { profile, boss } = db.org.get(id)
+    Namesake { id, boss: boss.map(it => db.org.name_of(it)), email: profile.email }
+  }))
+}
+
+// Leaves out case and accents, and spacing too, since a page doesn't show that.
+fn plain_name(name: Str) -> Text {
+  unicode.words(text_search.fold(unicode.name_key(name))).join(" ")
 }
 
 export mutation add(_: Staff, edit db: State, boss: EmployeeId?, profile: Profile) -> EmployeeId {

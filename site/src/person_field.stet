@@ -3,6 +3,7 @@
 import editing { Draft }
 import widgets/combobox
 import ../../src/chart { Card }
+import ../../src/employees { Namesake }
 import ../../src/org { EmployeeId }
 import ./explorer { search }
 
@@ -15,6 +16,12 @@ pub view PersonField(
 ) {
   live chosen = cards.first_where(card => card.id == @person.value())
 
+  // Nobody is offered until these have come, so that a namesake can't be chosen blind.
+  live namesakes = Server.employees.namesakes()
+  live query = if @chosen is none { @person.text() } else { "" }
+  live options = if @namesakes is none { [] } else { search(cards, @query) }
+  live about_chosen = @chosen.map(card => distinction(@namesakes, card)) else ""
+
   <div class="stack tight">
     <label for={id}>{label}</label>
     <combobox.Combobox
@@ -22,7 +29,8 @@ pub view PersonField(
       placeholder="Type a name"
       mode={:auto_highlight}
       text={@chosen?.name else @person.text()}
-      options={search(cards, if @chosen is none { @person.text() } else { "" })}
+      options={@options}
+      aria-describedby={if not @about_chosen.is_empty() { "{id}-namesake" }}
       form-part={edit @person}
       form-problem={if @chosen is none { "Choose someone from the list." }}
       on.input={editing.enter_invalid(edit @person, value)}
@@ -32,8 +40,25 @@ pub view PersonField(
       }
     >
       view row(card) {
-        <span>"{card.name} "<small class="muted">{card.title}</small></span>
+        about = distinction(@namesakes, card)
+        <div>
+          "{card.name} "<small class="muted">{card.title}</small>
+          if not about.is_empty() { <div><small>{about}</small></div> }
+        </div>
       }
     </combobox.Combobox>
+    if @chosen is some(card) and not @about_chosen.is_empty() {
+      <small id="{id}-namesake">
+        if not card.title.is_blank() { "{card.title} · " } {@about_chosen}
+      </small>
+    }
   </div>
+}
+
+// This is blank unless someone else on the chart has their name.
+fn distinction(namesakes: List<Namesake>?, card: Card) -> Text {
+  namesake = namesakes?.first_where(it => it.id == card.id) else return ""
+  [namesake.boss.map(name => "Reports to {name}"), namesake.email.map(address => "{address}")]
+    .filter_map(part => copy part)
+    .join(" · ")
 }
