@@ -2,7 +2,7 @@ import calls { Edit }
 import tasks
 import test_tabs { css }
 import server/scenarios { TestClient, becomes_true, checkpoint, last_as_reply, wait }
-import ./account { joined }
+import ./account { joined, signed_in }
 import ./company {
   ada, bo, board_counts, cy, di, draft, ed, flo, gus, hand_over, seen, set_address,
 }
@@ -12,6 +12,7 @@ import ./employees
 import ./main { play }
 import ./moves { Proposal }
 import ./org { Profile }
+import ./people { id_of, invite_for_code, invited }
 import ./plan
 
 with scenarios
@@ -212,6 +213,50 @@ test "a move isn't sent if it has changed, or if its manager can't sign in" {
     expect planner.send(Server.sending.send(Seen.of([stale.value]))) fails e
       and e.code == "changed_elsewhere"
     expect hand_over(planner, [gus]) fails e and e.message.starts_with("Hal has no email address")
+  })
+}
+
+const bo_is_disabled = "Bo's account is disabled, so they can't sign in."
+
+test "a move isn't sent to a disabled manager, and one that was sent gets a warning"
+    with test_tabs {
+  play(() => {
+    (planner, _) = (company.set_up(), joined("Bo"))
+    draft(planner, ed, cy, bo)
+    draft(planner, gus, bo, cy)
+    account = id_of(planner, "Bo")
+    planner.send(Server.people.set_disabled(account, true))
+    tab = planner.open_tab("/plan")
+    expect tab.texts(css(".move h3, .fact.warning")) == ["Ed", bo_is_disabled, "Gus"]
+    expect tab.is_visible("Send 1 to managers") and not tab.is_visible("Send Ed's move")
+    expect board_counts(tab) == ["2", "0", "0", "0 of 2"]
+    expect hand_over(planner, [gus, ed]) fails e and e.message == bo_is_disabled
+    expect [ed, gus].all(id => seen(planner, id).value.sent_at is none)
+
+    // Cy has no account yet.
+    planner.send(Server.people.set_disabled(account, false))
+    hand_over(planner, [ed, gus])
+    planner.send(Server.people.set_disabled(account, true))
+    wait(5s)
+    expect tab.texts(css(".move h3, .fact.warning")) == ["Ed", bo_is_disabled, "Gus"]
+    expect tab.is_visible("Take back Ed's move")
+
+    planner.send(Server.people.set_disabled(account, false))
+    wait(5s)
+    expect tab.texts(css(".move h3, .fact.warning")) == ["Ed", "Gus"]
+    expect names_to_tell(signed_in("Bo")) == ["Ed"]
+  })
+}
+
+test "a disabled manager is refused however their account was made" {
+  play(() => {
+    (_, (planner, _)) = (company.set_up(), invited("ann", :planner))
+    _ = (joined("Joiner"), invited("accepted"), invite_for_code(planner, "awaited"))
+    name = each("admin", "Joiner", "accepted", "awaited")
+    set_address(planner, bo, "{name}@example.com")
+    draft(planner, ed, cy, bo)
+    planner.send(Server.people.set_disabled(id_of(planner, name), true))
+    expect hand_over(planner, [ed]) fails e and e.message == bo_is_disabled
   })
 }
 
