@@ -1,8 +1,9 @@
 // Plays generated reorganizations on the server and on a plain model of NOTES.md, and compares what
 // each accepts and what everyone is shown. The proofs would pass a server that refused everything.
 import calls { Edit, Seen }
-import server/scenarios { TestClient, kill, start }
-import ./account { joined }
+import test_tabs { BrowserTab }
+import server/scenarios { TestClient, kill, start, wait }
+import ./account { joined, signed_in }
 import ./announcements
 import ./briefs { Brief }
 import ./chart
@@ -15,6 +16,8 @@ import ./moves { Proposal }
 import ./people { invited }
 import ./sending
 import ./teams { Place }
+
+with scenarios, test_tabs
 
 type Someone = Int where 1 <= it <= 7
 
@@ -39,6 +42,7 @@ type Action =
   | correct_line(Someone, Someone)
   | correct_title(Someone, Title)
   | correct_address(Someone, Login)
+  | set_disabled(Someone, Bool)  // the account that they started with
   | crash
 
 type Actions = List<Action> where it.size <= 24
@@ -54,6 +58,7 @@ data Model {
   bosses: List<Int> = [0, 0, ada, ada, bo, bo, di, cy],
   titles: List<Text> = ["", "", "", "", "", "", "", ""],
   logins: List<Int> = [0, 1, 2, 3, 4, 5, 6, 7],
+  disabled: Set<Int> = Set(),  // logins
   plan: List<Planned> = [],
   announced: List<Text> = [],
 }
@@ -99,6 +104,8 @@ fn Model.leads_into_loop(self, id: Int) -> Bool {
   current != 0
 }
 
+fn Model.can_sign_in(self, id: Int) -> Bool { @logins[id] != 0 and not @disabled.has(@logins[id]) }
+
 // Returns whether the action is accepted.
 fn Model.play(edit self, action: Action) -> Bool {
   match action {
@@ -125,6 +132,8 @@ fn Model.play(edit self, action: Action) -> Bool {
         if move.terms.manager == id { move.is_sent = false }
       }
     }
+    :set_disabled(login, true) => _ = @disabled.add(login)
+    :set_disabled(login, false) => _ = @disabled.swap_remove(login)
     :crash => {}
   }
 
@@ -137,7 +146,7 @@ fn Model.take_step(edit self, index: Int, step: Step) -> Bool {
   match step {
     :send => {
       if move.is_sent or would_loop or @leads_into_loop(move.id) { return false }
-      if @logins[move.terms.manager] == 0 { return false }
+      if not @can_sign_in(move.terms.manager) { return false }
       @plan[index].is_sent = true
     }
     :take_back => @plan[index].is_sent = false
@@ -150,7 +159,7 @@ fn Model.take_step(edit self, index: Int, step: Step) -> Bool {
       return caller == @logins[move.terms.manager] and @take_step(index, :confirm)
     }
     :confirm => {
-      if not move.is_sent or would_loop { return false }
+      if not move.is_sent or would_loop or not @can_sign_in(move.terms.manager) { return false }
       @announced.insert(0, @words(move))
       @bosses[move.id] = move.terms.new_boss
       if move.terms.title is :lead | :chief { @titles[move.id] = move.terms.title.text }
@@ -167,9 +176,18 @@ fn Terms.proposal(self) -> Proposal {
   Proposal { new_boss: @new_boss, manager: @manager, new_title: @title.text }
 }
 
+// The login that takes this action.
+fn Model.caller(self, action: Action) -> Int {
+  match action {
+    :planned(count, :confirm) => @logins[@plan[Int(count) % @plan.size].terms.manager]
+    :planned(_, :confirm_as(login)) => login
+    else => 0
+  }
+}
+
 // `clients` goes by login, and has the outside planner at 0.
-fn play_on_server(clients: [TestClient], model: Model, action: Action) {
-  planner = clients[0]
+fn play_on_server(edit clients: List<TestClient>, model: Model, action: Action) {
+  planner = copy clients[0]
   match action {
     :draft(id, terms) => planner.send(Server.drafts.add(NewMove { id, proposal: terms.proposal() }))
     :planned(count, step) => {
@@ -183,10 +201,8 @@ fn play_on_server(clients: [TestClient], model: Model, action: Action) {
           change = Edit.of(shown.value.proposal, terms.proposal())
           _ = planner.send(Server.drafts.revise(move.id, change))
         }
-        :confirm => {
-          clients[model.logins[move.terms.manager]].send(Server.conversations.confirm(shown))
-        }
-        :confirm_as(caller) => clients[caller].send(Server.conversations.confirm(shown))
+        :confirm | :confirm_as(_) =>
+          clients[model.caller(action)].send(Server.conversations.confirm(shown))
       }
     }
     :correct_line(id, boss) => {
@@ -203,6 +219,11 @@ fn play_on_server(clients: [TestClient], model: Model, action: Action) {
     :correct_address(id, login) => {
       set_address(planner, id, if login == 0 { "" } else { "{names[login]}@example.com" })
     }
+    :set_disabled(login, is_disabled) => {
+      account = copy planner.send(Server.people.list())[login].id  // in the order of joining
+      planner.send(Server.people.set_disabled(account, is_disabled))
+      if not is_disabled { clients[login] = signed_in(names[login]) }
+    }
     :crash => {
       kill()
       start([])
@@ -210,8 +231,17 @@ fn play_on_server(clients: [TestClient], model: Model, action: Action) {
   }
 }
 
+// The board offers to send just the moves that the model would let be sent.
+fn compare_board(board: BrowserTab, model: Model) {
+  wait(3s)
+  for index, move in model.plan {
+    var trial = copy model
+    expect board.is_visible("Send {names[move.id]}'s move") == trial.take_step(index, :send)
+  }
+}
+
 fn compare_screens(clients: [TestClient], model: Model) {
-  colleague = clients[model.logins[ed]]
+  colleague = clients[if model.can_sign_in(ed) { model.logins[ed] } else { 0 }]
   cards = colleague.send(Server.chart.show())
   expect cards.map(card => card.id) == [1, 2, 3, 4, 5, 6, 7]
   for card in cards {
@@ -225,6 +255,11 @@ fn compare_screens(clients: [TestClient], model: Model) {
   expect announced == model.announced
 
   for login in 1..=8 {
+    if model.disabled.has(login) {
+      expect clients[login].send(Server.conversations.mine()) fails e and e.kind is :signed_out
+      continue
+    }
+
     if not model.logins.has(login) and login != cy {
       expect clients[login].send(Server.conversations.mine()) fails e and e.kind is :forbidden
       continue
@@ -265,28 +300,30 @@ fn compare(actions: [Action]) {
       clients.push(if name == "Cy" { invited("cy", :planner).0 } else { joined(name) })
     }
 
+    board = clients[0].open_tab("/plan")
     for action in opening + actions {
       if action is :planned(_, _) and model.plan.is_empty() { continue }
       before = copy model
       if model.play(action) {
-        play_on_server(clients, before, action)
+        play_on_server(edit clients, before, action)
       } else {
-        expect play_on_server(clients, before, action) fails e
-          and e.kind is :invalid | :not_found | :forbidden
+        expect play_on_server(edit clients, before, action) fails e
+          and (e.kind is :invalid | :not_found | :forbidden
+            or (e.kind is :signed_out and before.disabled.has(before.caller(action))))
       }
 
       compare_screens(clients, model)
+      compare_board(board, model)
     }
   })
 }
 
-test "the server agrees with a plain model of a reorganization" (actions: Actions) with scenarios {
+test "the server agrees with a plain model of a reorganization" (actions: Actions) {
   set_time_limit(10m)
   compare(actions)
 }
 
-test "it agrees in every order of confirming the opening's moves, and then a second move"
-    with scenarios {
+test "it agrees in every order of confirming the opening's moves, and then a second move" {
   set_time_limit(2m)
   compare([
     :planned(each(0, 1, 2), :confirm),
