@@ -2,7 +2,6 @@
 
 ## Open questions
 - **May an employee tell when something has been saved?** With 10,000 people, a live update is answered in about 1 ms if nothing has been, and 10 ms after a draft. That doesn't say what was saved or whose move it is, but a script could notice a busy evening. The alternative is for employees' screens to stop updating by themselves, with the server's route for that shut.
-- **Should the board warn of a move that nobody can confirm?** Today one can be sent to a manager whose account is disabled, and it stays "With manager" if their address is taken off the chart.
 - **Should a sent move count as "Blocked" when a later draft puts it in a loop?** Today it does, and isn't counted under "With managers", though its manager can still confirm it. It could be counted there instead.
 
 ## Rules that always hold
@@ -43,6 +42,7 @@
 - A move must wait if confirming it today would make a loop. A plan that would end in a loop can be drafted, and is flagged.
 - A head count is a person and everyone below them.
 - A manager sees a move only once it's sent. A move that must wait, or that leads into a loop, can't be sent. Any other can be sent ahead of its wave.
+- A move can't be sent to a manager who has no address or whose account is disabled, and a wave's Send button leaves it out. One who has no account yet can be sent moves. Disabling an account leaves its moves sent. Any move's card warns for as long as its manager can't sign in.
 - A sent move has to be taken back before it's edited.
 - An import only adds people, and adds nobody if any row has a mistake. A row whose name someone else has needs an email address.
 - An import is refused if one of the five headings is repeated, or if a row has more or fewer cells than the first line. A filled cell past the last heading is reported as a column with a blank heading. With a column's number, the refusal gives the first line that has something there.

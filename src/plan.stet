@@ -3,9 +3,9 @@ import server/backend { Staff }
 import ./access
 import ./briefs { Brief }
 import ./chart { Card }
-import ./org { Org }
+import ./org { EmployeeId, Org }
 import ./sending
-import ./state { State }
+import ./state { database, State }
 import ./waves { NewBosses }
 
 // This has a waves.Timing, with names for its ids. A move that leads into a loop has no wave.
@@ -16,6 +16,7 @@ pub data PlannedMove {
   waits_for: List<Text> = [],
   looped: List<Text> = [],
   obstacle: Text?,  // why it can't be sent
+  lockout: Text?,   // why its manager can't sign in
   manager_moves_too: Bool,
 }
 
@@ -37,6 +38,7 @@ fn place_in_plan(org: Org, plan: NewBosses, brief: Brief) -> PlannedMove {
   var planned = PlannedMove {
     brief,
     obstacle: sending.obstacle(org, plan, brief.move),
+    lockout: sending.missing_address(org.get(brief.move.proposal.manager).profile),
     manager_moves_too: plan.has(brief.move.proposal.manager),
   }
 
@@ -50,6 +52,12 @@ fn place_in_plan(org: Org, plan: NewBosses, brief: Brief) -> PlannedMove {
   }
 
   planned
+}
+
+// The page adds these to the overview's obstacles and lockouts. A query that reads the accounts
+// can't take `db`, and so is run every 2 seconds, which would be too often for the overview.
+export query disabled_people(_: Staff) -> Map<EmployeeId, Text> {
+  sending.disabled_people(database.state(), database.members())
 }
 
 // `left_out` counts the moves that lead into a loop, and so can't be drawn.

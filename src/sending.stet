@@ -1,10 +1,11 @@
 // How a planner hands moves to their managers, and takes them back.
 import calls { Seen }
 import server/backend { Staff, Tx }
+import server/members { Members }
 import ./access
 import ./manager_mail
 import ./moves { Move, Moves, Pending }
-import ./org { EmployeeId, Org }
+import ./org { EmployeeId, Org, Profile }
 import ./rules
 import ./state { State }
 import ./waves { NewBosses }
@@ -15,10 +16,12 @@ export mutation send(staff: Staff, edit db: State, edit tx: Tx, seen: Seen<List<
   chosen = seen.value.map(move => access.move(db, viewer, move.id))
   seen.check_unchanged(chosen)
   plan = waves.new_bosses(access.all_moves(db, viewer))
+  disabled = disabled_people(db, tx.members)
   for move in chosen {
     invariant rules.stays_assigned_to_others(old db.moves, db.moves)
 
     if obstacle(db.org, plan, move) is some(reason) { fail calls.invalid(reason) }
+    if disabled.get(move.proposal.manager) is some(reason) { fail calls.invalid(reason) }
     db.moves.put(move.id, Move { proposal: move.proposal, sent_at: tx.now }.sealed())
   }
 
@@ -27,9 +30,10 @@ export mutation send(staff: Staff, edit db: State, edit tx: Tx, seen: Seen<List<
   }
 }
 
-// Says why a move can't be sent yet. The plan screen asks too, so it only offers what will work.
+// Says why the chart or the plan keeps a move from being sent yet. The plan screen asks this and
+// `disabled_people` too, so it only offers what will work.
 pub fn obstacle(org: Org, plan: NewBosses, move: Pending) -> Text? {
-  (name, manager) = (org.name_of(move.id), org.get(move.proposal.manager).profile)
+  name = org.name_of(move.id)
   if move.sent_at is not none { return "{name}'s move has already been sent." }
   :scheduled(turn) =
     waves.timing(org, plan, move.id) else return "{name}'s move leads into a reporting loop."
@@ -39,11 +43,24 @@ pub fn obstacle(org: Org, plan: NewBosses, move: Pending) -> Text? {
     return "{name}'s move must wait for {org.name_of(other)}'s."
   }
 
-  if manager.email is none {
-    return "{manager.name} has no email address on the chart, so can't sign in."
+  missing_address(org.get(move.proposal.manager).profile)
+}
+
+pub fn missing_address(manager: Profile) -> Text? {
+  if manager.email is not none { return none }
+  "{manager.name} has no email address on the chart, so can't sign in."
+}
+
+// Everyone on the chart whose account is disabled, with the words that say so.
+pub fn disabled_people(db: State, accounts: Members) -> Map<EmployeeId, Text> {
+  var found = Map<EmployeeId, Text>()
+  for member in accounts.list().items {
+    if member.disabled and db.employee_of(member.id) is some(id) {
+      found[id] = "{db.org.name_of(id)}'s account is disabled, so they can't sign in."
+    }
   }
 
-  none
+  found
 }
 
 export mutation take_back(staff: Staff, edit db: State, seen: Seen<Pending>) {

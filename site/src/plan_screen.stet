@@ -12,7 +12,9 @@ import ./planned_move { PlannedMoveCard, SendButton, stage_of }
 // `draft_for` opens the form for that person.
 view PlanScreen(draft_for: EmployeeId? = none) at "/plan" in Shell {
   live cards = await Server.chart.show()
-  live overview = await Server.plan.overview()
+  live saved = await Server.plan.overview()
+  live disabled = await Server.plan.disabled_people()
+  live overview = with_disabled(@saved, @disabled)
   live last_wave = @overview.moves.filter_map(planned => planned.wave).max() else 0
   live looped = @overview.moves.filter(planned => planned.wave is none)
   var is_drafting = false
@@ -73,6 +75,16 @@ view PlanScreen(draft_for: EmployeeId? = none) at "/plan" in Shell {
       @overview.moves.first_where(it => it.brief.move.id == opened.move.id)
     <ReviseMove brief={latest?.brief else opened} cards={@cards} on.close={@revising = none}/>
   }
+}
+
+fn with_disabled(take overview: Overview, disabled: Map<EmployeeId, Text>) -> Overview {
+  for edit planned in overview.moves {
+    reason = disabled.get(planned.brief.move.proposal.manager) else continue
+    planned.lockout = reason
+    planned.obstacle = planned.obstacle else reason
+  }
+
+  overview
 }
 
 view Progress(overview: Overview) {

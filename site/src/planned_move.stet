@@ -65,8 +65,8 @@ view Facts(planned: PlannedMove) {
   } else if planned.follows is some(leader) {
     <p class="fact"><Icon name={icons.corner_down_right}/>"Best after {leader} has heard"</p>
   }
-  if stage_of(planned) is :draft and planned.obstacle is some(obstacle) {
-    <p class="fact warning"><Icon name={icons.triangle_alert}/>{obstacle}</p>
+  if planned.lockout is some(reason) {
+    <p class="fact warning"><Icon name={icons.triangle_alert}/>{reason}</p>
   }
 }
 
