@@ -1,7 +1,7 @@
 import test_tabs { css }
 import server/scenarios { becomes_true }
 import ./account { joined }
-import ./company { ada, bo, choose, cy, di, draft, ed, flo, gus, seen }
+import ./company { ada, bo, board_counts, choose, cy, di, draft, ed, flo, gus, hand_over, seen }
 import ./conversations
 import ./main { play }
 
@@ -17,7 +17,7 @@ test "the board puts moves in waves, and they move up as people hear" with test_
     tab = planner.open_tab("/plan")
     expect tab.texts(css(".wave h2, .move h3"))
       == ["Wave 1", "Di", "Flo", "Wave 2", "Bo", "Wave 3", "Gus"]
-    expect tab.texts(css(".stats dd")) == ["3", "1", "0", "0 of 4"]
+    expect board_counts(tab) == ["3", "1", "0", "0 of 4"]
     expect tab.is_visible("Di hasn't heard about their own move yet")
     expect tab.texts(css("#wave-2 .fact")) == [
       "Leads 3 people today",
@@ -33,7 +33,7 @@ test "the board puts moves in waves, and they move up as people hear" with test_
     joined("Ada").send(Server.conversations.confirm(seen(planner, di)))
     expect becomes_true(5s, () => tab.is_visible("Send Bo's move"))
     expect tab.texts(css(".wave h2, .move h3")) == ["Wave 1", "Bo", "Flo", "Wave 2", "Gus"]
-    expect tab.texts(css(".stats dd")) == ["2", "0", "1", "1 of 4"]
+    expect board_counts(tab) == ["2", "0", "1", "1 of 4"]
   })
 }
 
@@ -41,17 +41,54 @@ test "a loop is flagged until one of its moves is taken back and discarded" with
   play(() => {
     planner = company.set_up()
     draft(planner, bo, gus, ada)
-    company.hand_over(planner, [bo])
+    hand_over(planner, [bo])
     draft(planner, cy, bo, ada)
     tab = planner.open_tab("/plan")
     expect tab.is_visible("Loop: Bo → Gus → Cy → Bo") and not tab.is_visible("Send Cy's move")
-    expect tab.texts(css(".stats dd")) == ["0", "2", "0", "0 of 2"]
+    expect board_counts(tab) == ["0", "1", "1", "0 of 2"]
 
     for button in ["Take back Bo's move", "Take it back", "Discard Bo's move", "Discard it"] {
       tab.click(button)
     }
 
     expect tab.texts(css(".wave h2, .move h3")) == ["Wave 1", "Cy"]
+  })
+}
+
+test "a sent move that a draft puts in a loop is still with its manager" with test_tabs {
+  play(() => {
+    planner = company.set_up()
+    draft(planner, ed, gus, bo)
+    hand_over(planner, [ed])
+    draft(planner, gus, ed, cy)
+    tab = planner.open_tab("/plan")
+    expect board_counts(tab) == ["0", "1", "1", "0 of 2"]
+    expect tab.texts(css(".move h3, .move .badge, .fact.danger"))
+      == ["Ed", "With manager", "Loop: Ed → Gus → Ed", "Gus", "Loop", "Loop: Gus → Ed → Gus"]
+
+    joined("Bo").send(Server.conversations.confirm(seen(planner, ed)))
+    expect becomes_true(5s, () => board_counts(tab) == ["0", "1", "0", "1 of 2"])
+  })
+}
+
+test "a sent move is blocked while confirming it would make a loop" with test_tabs {
+  play(() => {
+    planner = company.set_up()
+    for (id, new_boss, manager) in [(gus, ada, cy), (di, gus, cy), (cy, flo, bo)] {
+      draft(planner, id, new_boss, manager)
+    }
+
+    hand_over(planner, [di, cy])
+    tab = planner.open_tab("/plan")
+    expect board_counts(tab) == ["1", "0", "2", "0 of 3"]
+    joined("Cy").send(Server.conversations.confirm(seen(planner, di)))
+    expect becomes_true(5s, () => board_counts(tab) == ["1", "1", "0", "1 of 3"])
+    expect tab.texts(css(".move h3, .move .badge")) == ["Gus", "Draft", "Cy", "Must wait"]
+
+    tab.click("Discard Gus's move")
+    tab.click("Discard it")
+    expect board_counts(tab) == ["0", "1", "0", "1 of 2"]
+    expect tab.texts(css(".move h3, .move .badge")) == ["Cy", "Loop"]
   })
 }
 

@@ -240,10 +240,13 @@ test "a move isn't sent to a disabled manager, and one that was sent gets a warn
     wait(5s)
     expect tab.texts(css(".move h3, .fact.warning")) == ["Ed", bo_is_disabled, "Gus"]
     expect tab.is_visible("Take back Ed's move")
+    expect board_counts(tab) == ["0", "1", "1", "0 of 2"]
+    expect tab.texts(css(".move .badge")) == ["Blocked", "With manager"]
 
     planner.send(Server.people.set_disabled(account, false))
     wait(5s)
     expect tab.texts(css(".move h3, .fact.warning")) == ["Ed", "Gus"]
+    expect board_counts(tab) == ["0", "0", "2", "0 of 2"]
     expect names_to_tell(signed_in("Bo")) == ["Ed"]
   })
 }
