@@ -1,13 +1,13 @@
 // Plays generated reorganizations on the server and on a plain model of NOTES.md, and compares what
 // each accepts and what everyone is shown. The proofs would pass a server that refused everything.
 import calls { Edit, Seen }
-import test_tabs { BrowserTab }
+import test_tabs { BrowserTab, css }
 import server/scenarios { TestClient, kill, start, wait }
 import ./account { joined, signed_in }
 import ./announcements
 import ./briefs { Brief }
 import ./chart
-import ./company { ada, bo, cy, di, ed, hand_over, seen, set_address }
+import ./company { ada, bo, board_counts, cy, di, ed, hand_over, seen, set_address }
 import ./conversations
 import ./drafts { NewMove }
 import ./employees { Boss }
@@ -231,13 +231,37 @@ fn play_on_server(edit clients: List<TestClient>, model: Model, action: Action) 
   }
 }
 
-// The board offers to send just the moves that the model would let be sent.
+fn Model.would_accept(self, index: Int, step: Step) -> Bool {
+  var trial = copy self
+  trial.take_step(index, step)
+}
+
+// The board offers just the moves that can be sent, and says that just those that can be confirmed
+// are with their managers.
 fn compare_board(board: BrowserTab, model: Model) {
   wait(3s)
+  badges = Map.of(
+    board.texts(css(".move h3, .move .badge")).chunks(2).list(),
+    it => (copy it[0], copy it[1]),
+  )
+  var unsent = 0, blocked = 0, with_managers = 0
   for index, move in model.plan {
-    var trial = copy model
-    expect board.is_visible("Send {names[move.id]}'s move") == trial.take_step(index, :send)
+    (name, can_confirm) = (names[move.id], model.would_accept(index, :confirm))
+    expect board.is_visible("Send {name}'s move") == model.would_accept(index, :send)
+    expect (badges.get(name) == "With manager") == can_confirm
+
+    if can_confirm {
+      with_managers += 1
+    } else if move.is_sent
+        or model.leads_into_loop(move.id)
+        or model.is_within(move.terms.new_boss, move.id) {
+      blocked += 1
+    } else {
+      unsent += 1
+    }
   }
+
+  expect board_counts(board)[..3] == ["{unsent}", "{blocked}", "{with_managers}"]
 }
 
 fn compare_screens(clients: [TestClient], model: Model) {
