@@ -2,7 +2,6 @@
 
 ## Open questions
 - **May an employee tell when something has been saved?** With 10,000 people, a live update is answered in about 1 ms if nothing has been, and 10 ms after a draft. That doesn't say what was saved or whose move it is, but a script could notice a busy evening. The alternative is for employees' screens to stop updating by themselves, with the server's route for that shut.
-- **Should a sent move count as "Blocked" when a later draft puts it in a loop?** Today it does, and isn't counted under "With managers", though its manager can still confirm it. It could be counted there instead.
 
 ## Rules that always hold
 
@@ -24,6 +23,7 @@
 9. An import never drops something that was pasted without saying so.
 10. A move is only ever shown to planners, and at the address that its manager had when it was sent.
 11. A disabled or demoted planner's unaccepted invitations let nobody in.
+12. The board never calls a move Blocked that its manager could confirm now.
 
 ## Other rules
 - Anyone may create an account. It shows the chart only while its address belongs to someone on it.
@@ -40,6 +40,7 @@
 - A move is assigned to someone who has reports, or to the person's new manager.
 - A move's wave is one more than the number of unconfirmed moves above that person in the planned chart. So waves renumber as moves are confirmed, and wave 1 is always the one to brief now.
 - A move must wait if confirming it today would make a loop. A plan that would end in a loop can be drafted, and is flagged.
+- A sent move counts under "With managers", and has that badge, unless confirming it today would make a loop, or its manager is disabled or has no address. Then it's Blocked. A draft is Blocked if it must wait or leads into a loop. A card shows a planned loop in either case.
 - A head count is a person and everyone below them.
 - A manager sees a move only once it's sent. A move that must wait, or that leads into a loop, can't be sent. Any other can be sent ahead of its wave.
 - A move can't be sent to a manager who has no address or whose account is disabled, and a wave's Send button leaves it out. One who has no account yet can be sent moves. Disabling an account leaves its moves sent. Any move's card warns for as long as its manager can't sign in.

@@ -15,8 +15,9 @@ pub data PlannedMove {
   follows: Text? = none,
   waits_for: List<Text> = [],
   looped: List<Text> = [],
-  obstacle: Text?,  // why it can't be sent
-  lockout: Text?,   // why its manager can't sign in
+  is_on_hold: Bool,  // confirming it today would make a loop
+  obstacle: Text?,   // why it can't be sent
+  lockout: Text?,    // why its manager can't sign in
   manager_moves_too: Bool,
 }
 
@@ -37,6 +38,7 @@ export query overview(staff: Staff, db: State) -> Overview {
 fn place_in_plan(org: Org, plan: NewBosses, brief: Brief) -> PlannedMove {
   var planned = PlannedMove {
     brief,
+    is_on_hold: org.is_within(brief.move.proposal.new_boss, brief.move.id),
     obstacle: sending.obstacle(org, plan, brief.move),
     lockout: sending.missing_address(org.get(brief.move.proposal.manager).profile),
     manager_moves_too: plan.has(brief.move.proposal.manager),

@@ -4,6 +4,7 @@ import ./account { joined }
 import ./company { ada, bo, board_counts, choose, cy, di, draft, ed, flo, gus, hand_over, seen }
 import ./conversations
 import ./main { play }
+import ./moves
 
 with scenarios
 
@@ -168,4 +169,20 @@ test "a planner is warned before sending a move ahead of its wave" with test_tab
     tab.click("Send now")
     expect tab.texts(css(".move .badge")) == ["Draft", "With manager"]
   })
+}
+
+// An earlier release left a move sent when its manager's address was removed.
+test "a sent move's manager is locked out if they have no address" {
+  var today = Org()
+  top = today.add(org.Profile { name: "Ada" }, none)
+  mover = today.add(org.Profile { name: "Bo" }, top)
+  new_boss = today.add(org.Profile { name: "Cy" }, top)
+  move = moves.Pending {
+    id: mover,
+    proposal: moves.Proposal { new_boss, manager: top },
+    sent_at: Moment.epoch(),
+  }
+
+  planned = place_in_plan(today, waves.new_bosses([move]), briefs.describe(today, [move])[0])
+  expect planned.lockout == "Ada has no email address on the chart, so can't sign in."
 }

@@ -93,7 +93,10 @@ view Progress(overview: Overview) {
 
   <dl class="stats">
     <div><dt>"Drafts"</dt><dd>"{@stages.count(stage => stage is :draft)}"</dd></div>
-    <div><dt>"Blocked"</dt><dd>"{@stages.count(stage => stage is :waiting | :looped)}"</dd></div>
+    <div>
+      <dt>"Blocked"</dt>
+      <dd>"{@stages.count(stage => stage is :waiting | :looped | :locked_out)}"</dd>
+    </div>
     <div><dt>"With managers"</dt><dd>"{@stages.count(stage => stage is :sent)}"</dd></div>
     <div><dt>"Announced"</dt><dd>"{overview.announced} of {@total}"</dd></div>
   </dl>

@@ -12,13 +12,18 @@ pub table Stage | label: Str     | tone: Literal {
   draft         | "Draft"        | ""
   waiting       | "Must wait"    | "warning"
   looped        | "Loop"         | "danger"
+  locked_out    | "Blocked"      | "warning"
   sent          | "With manager" | "primary"
 }
 
 pub fn stage_of(planned: PlannedMove) -> Stage {
+  // A confirmation goes by today's chart, so a loop that's only planned doesn't stop one.
+  if planned.brief.move.sent_at is not none and not planned.is_on_hold {
+    return if planned.lockout is none { :sent } else { :locked_out }
+  }
+
   if planned.wave is none { return :looped }
-  if not planned.waits_for.is_empty() { return :waiting }
-  if planned.brief.move.sent_at is none { :draft } else { :sent }
+  if planned.is_on_hold { :waiting } else { :draft }
 }
 
 pub view PlannedMoveCard(planned: PlannedMove, on.revise) {
