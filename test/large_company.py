@@ -49,6 +49,21 @@ def check_stray_cell_is_found(rows):
     assert call("chart/show") == []
 
 
+def check_new_address_takes_all_back():
+    assert call("employees/sent_count", id=1) == MOVES
+    saved = call("employees/details", id=1)
+    wanted = saved | {"profile": saved["profile"] | {"email": "new@example.com"}}
+    call("employees/correct", id=1, change={"was": saved, "now": wanted})
+    moves = [move["brief"]["move"] for move in call("plan/overview")["moves"]]
+    assert len(moves) == MOVES and not any(move.get("sent_at") for move in moves)
+
+
+def check_namesakes_are_found():
+    assert call("employees/namesakes") == []
+    added = call("employees/add", boss=1, profile={"name": f"PERSÖN {PEOPLE - 1}"})
+    assert [person["id"] for person in call("employees/namesakes")] == [PEOPLE, added]
+
+
 def play():
     call("account/sign_in", email="admin@example.com", password="a-password")
     rows = [f"Person {n},Person {(n - 1) // TEAM_SIZE},p{n}@example.com" for n in range(1, PEOPLE)]
@@ -69,6 +84,8 @@ def play():
     check_head_counts(planned)
     assert all(planned[mover - 1]["boss"] == new_boss for mover, new_boss in new_bosses.items())
     assert call("chart/show") == today
+    check_new_address_takes_all_back()
+    check_namesakes_are_found()
 
 
 settings = {"ADMIN_EMAIL": "admin@example.com", "ADMIN_PASSWORD": "a-password"}
