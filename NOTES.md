@@ -1,7 +1,7 @@
 # Notes
 
 ## Open questions
-- **May an employee tell when something has been saved?** With 10,000 people, a live update is answered in about 1 ms if nothing has been, and 10 ms after a draft. That doesn't say what was saved or whose move it is, but a script could notice a busy evening. The alternative is for employees' screens to stop updating by themselves, with the server's route for that shut.
+None.
 
 ## Rules that always hold
 
@@ -12,7 +12,7 @@
 | A manager | The same, and the moves that were sent to them to deliver | Confirms those conversations |
 | A planner | Everything | Keeps the chart, drafts and sends moves, and looks after accounts |
 
-1. Until a move is confirmed, only planners and its assigned manager can tell that it exists. No head count, id or refusal gives it away.
+1. Until a move is confirmed, only planners and its assigned manager can tell that it exists. No head count, id or refusal gives it away. As a known limit, the timing of a live update can show that something was saved: with 10,000 people, it takes about 1 ms if nothing was, and 10 ms after a draft. It doesn't show what was saved, or whose move it is.
 2. The chart is always one tree: one person is at the top, and everyone else's line leads there with no loop. That's so even when two managers confirm at once.
 3. A move reaches the chart only when its assigned manager confirms it, and just as that manager saw it. No step of planning it changes the chart, not even a title. Apart from a confirmation and the sample, only the correction of an address changes both the chart and the plan.
 4. Nobody is assigned their own move to deliver.
@@ -35,7 +35,7 @@
 - The person at the top can't be moved.
 - A team goes with its manager. Their reports keep the same manager, so they get no conversation of their own.
 - A planner can't confirm for an absent manager. They take the move back and assign it to someone else.
-- Every planner sees the whole plan, including a move of their own.
+- Every planner sees the whole plan, including a move of their own, and is trusted with whom they send a move to.
 - A person has at most one unconfirmed move. While they do, their line can't be corrected, and nor can their title if the move has a new one. Nobody that it names can be removed.
 - A move is assigned to someone who has reports, or to the person's new manager.
 - A move's wave is one more than the number of unconfirmed moves above that person in the planned chart. So waves renumber as moves are confirmed, and wave 1 is always the one to brief now.

@@ -26,7 +26,8 @@ If any other column has something in it below the first line, the import is refu
 Proved of every change, taking the store's word that changes happen one at a time:
 - None leaves the chart with a loop, a second top or a missing manager.
 - Someone with a planned move gets a new manager only when the manager that it was sent to confirms it, and then gets just what the move said. If the move has a new title, theirs stays as it is until then too.
-- Drafting, revising, sending, taking back or discarding a move changes nothing on the chart, not even a title. The sample is let off only to go in an empty chart, or to be removed whole.
+- When someone's address is changed, removed or added, no move stays sent to them.
+- Drafting, revising, sending, taking back or discarding a move changes nothing on the chart, not even a title. A correction is let off only if it edits just people whose address changes, and does nothing to the plan but make drafts of the moves that they were to deliver, in the same words. The sample is let off only to go in an empty chart, or to be removed whole.
 - A chart that's emptied stops being the sample, so the next company can't be removed as one.
 - Apart from a confirmation, only a planner changes the chart or the plan. Only a planner changes the name or address that's saved for someone else's account.
 - Nobody is assigned their own move.
@@ -40,16 +41,18 @@ Proved of the replies and refusals:
 - An account's conversations have only moves that were sent to the person whom the chart now lists under its address. It can confirm only those, and only if the move is as its screen showed it. That leaves out the people's names and teams, which a planner may have corrected since. That addresses match whatever their case is only tested.
 - Queries and mutations can look inside a move through only one function, which gives it only to a planner or the manager that it was sent to. That doesn't cover the table's keys and indexes.
 
-Those proofs trust Stet to say who is signed in, and to keep others out of the planners' calls. They trust planners with the chart's addresses, since "the manager" is whichever account has the address on that row, even the moved person's or a planner's. They say nothing of what a planner gives away in a team's name or another move's talking points, of panics, or of how long a reply takes. That time can show that something was saved, as NOTES.md explains.
+Those proofs trust Stet to say who is signed in, and to keep others out of the planners' calls. They trust planners with whom they send a move to, since "the manager" is whichever account has the address on that row when it's sent, even the moved person's or a planner's. A move that an earlier release let follow a changed address stays there until it's taken back, since the old address wasn't saved. They say nothing of what a planner gives away in a team's name or another move's talking points, of panics, or of how long a reply takes. As a known limit, the timing of live updates can show that something was saved, as NOTES.md explains.
 
 Checked on every change, and tested: everyone in a move is on the chart, and an account keeps its own address.
 
 Only tested:
 - That no other reply, id or refusal shows that a move exists, such as those of the planners' calls and of signing in. Scenes are played with a move and without it, and outsiders' replies are compared. Another looks for a move's words in the log and the mail.
-- That fair changes are accepted, and that the head counts, announcements and conversations are shown right. Generated reorganizations of a seven-person company are compared with a plain model.
-- Invitations and withdrawing them, roles and passwords. The search for requests that break a rule can't read a mailed code, so only scenes set a password by one.
+- That fair changes are accepted, and that the head counts, announcements and conversations are shown right. Generated reorganizations of a seven-person company, with new addresses and disabled accounts, are compared with a plain model.
+- That nothing is sent to a manager who can't sign in, and that the board's counts and badges say just which moves can be confirmed. That's by the same model. An open board can take 2 seconds to notice that an account was disabled or enabled elsewhere.
+- Invitations and withdrawing them, roles and passwords. That a disabled or demoted planner's invitations let nobody in is compared with a model of its own, on generated changes to four accounts. The search for requests that break a rule can't read a mailed code, so only scenes set a password by one.
 - The waves and waits, on every plan for every shape of five-person company.
 - That a search lists first the person whose whole name was typed, on generated companies, and that a move's open form outlasts generated changes by another planner.
+- That each field for choosing a person tells namesakes apart, on generated names in a window of 360 pixels, and that an employee isn't sent their addresses.
 - That an import saves every cell that was pasted, or names the columns that it can't, on generated mixes of columns.
 - That the chart and the preview fit their panel. They're measured in Chromium, with generated companies, names of 100 letters and windows from 360 pixels up.
 - Two managers at once, stale screens, lost replies, crashes, mail, the rest of the import, and all of the page. The server is tried with 10,000 people, and the page only with small companies.
