@@ -27,7 +27,8 @@ Proved of every change, taking the store's word that changes happen one at a tim
 - None leaves the chart with a loop, a second top or a missing manager.
 - Someone with a planned move gets a new manager only when the manager that it was sent to confirms it, and then gets just what the move said. If the move has a new title, theirs stays as it is until then too.
 - When someone's address is changed, removed or added, no move stays sent to them.
-- Drafting, revising, sending, taking back or discarding a move changes nothing on the chart, not even a title. A correction is let off only if it edits just people whose address changes, and does nothing to the plan but make drafts of the moves that they were to deliver, in the same words. The sample is let off only to go in an empty chart, or to be removed whole.
+- Drafting, revising, sending, taking back or discarding a move changes nothing on the chart, not even a title.
+- Apart from a confirmation, only two things change both the chart and the plan. One is the sample, as it goes in an empty chart or is removed whole. The other edits just people whose address changes, and makes drafts of the moves that they were to deliver, in the same words.
 - A chart that's emptied stops being the sample, so the next company can't be removed as one.
 - Apart from a confirmation, only a planner changes the chart or the plan. Only a planner changes the name or address that's saved for someone else's account.
 - Nobody is assigned their own move.

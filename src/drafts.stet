@@ -9,6 +9,8 @@ import ./state { State }
 pub data NewMove { id: EmployeeId, proposal: Proposal }
 
 export mutation add(_: Staff, edit db: State, move: NewMove) {
+  claim identical(db.org, old db.org)
+
   NewMove { id, proposal } = move
   if db.moves.has(id) {
     fail calls.invalid("{db.org.name_of(id)} already has a move in the plan.")
@@ -24,6 +26,8 @@ export mutation revise(
   id: EmployeeId,
   change: Edit<Proposal>,
 ) -> Proposal {
+  claim identical(db.org, old db.org)
+
   saved = access.move(db, access.planner(staff), id)
   if saved.sent_at is not none {
     fail calls.invalid("That move has been sent to its manager. Take it back before you change it.")
@@ -36,6 +40,8 @@ export mutation revise(
 }
 
 export mutation discard(staff: Staff, edit db: State, seen: Seen<Pending>) {
+  claim identical(db.org, old db.org)
+
   _ = access.move_as_seen(db, access.planner(staff), seen)
   db.moves.remove(seen.value.id)
 }

@@ -12,6 +12,8 @@ import ./waves { NewBosses }
 
 // Sends all of these moves, or none of them.
 export mutation send(staff: Staff, edit db: State, edit tx: Tx, seen: Seen<List<Pending>>) {
+  claim identical(db.org, old db.org)
+
   viewer = access.planner(staff)
   chosen = seen.value.map(move => access.move(db, viewer, move.id))
   seen.check_unchanged(chosen)
@@ -64,6 +66,8 @@ pub fn disabled_people(db: State, accounts: Members) -> Map<EmployeeId, Text> {
 }
 
 export mutation take_back(staff: Staff, edit db: State, seen: Seen<Pending>) {
+  claim identical(db.org, old db.org)
+
   move = access.move_as_seen(db, access.planner(staff), seen)
   db.moves.put(move.id, Move { proposal: move.proposal }.sealed())
 }
