@@ -1,7 +1,7 @@
 # Notes
 
 ## Open questions
-None.
+- **Should an upgrade take back the moves that an earlier release sent?** Today they stay sent. That release didn't save where it sent them, so one whose manager's address had already changed is still shown at the new address, against rule 10, until a planner takes it back.
 
 ## Rules that always hold
 
