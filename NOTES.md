@@ -1,7 +1,7 @@
 # Notes
 
 ## Open questions
-- **Should an upgrade take back the moves that an earlier release sent?** Today they stay sent. That release didn't save where it sent them, so one whose manager's address had already changed is still shown at the new address, against rule 10, until a planner takes it back.
+None.
 
 ## Rules that always hold
 
@@ -9,21 +9,24 @@
 |-|-|-|
 | Someone whose address isn't on the chart | Nothing | Nothing |
 | An employee | The chart, its head counts, and the confirmed moves | Nothing |
-| A manager | The same, and the moves that were sent to them to deliver | Confirms those conversations |
-| A planner | Everything | Keeps the chart, drafts and sends moves, and looks after accounts |
+| A manager | The same, and the moves that were sent to them to deliver | Marks who has been told of those moves, and confirms them |
+| A planner | Everything | Keeps the chart, drafts and sends moves, excuses people from being told, and looks after accounts |
 
 1. Until a move is confirmed, only planners and its assigned manager can tell that it exists. No head count, id or refusal gives it away. As a known limit, the timing of a live update can show that something was saved: with 10,000 people, it takes about 1 ms if nothing was, and 10 ms after a draft. It doesn't show what was saved, or whose move it is.
 2. The chart is always one tree: one person is at the top, and everyone else's line leads there with no loop. That's so even when two managers confirm at once.
 3. A move reaches the chart only when its assigned manager confirms it, and just as that manager saw it. No step of planning it changes the chart, not even a title. Apart from a confirmation and the sample, only the correction of an address changes both the chart and the plan.
 4. Nobody is assigned their own move to deliver.
-5. Apart from confirming a move, only a planner changes the chart or the plan.
+5. Apart from confirming a move and marking who has been told of it, only a planner changes the chart or the plan.
 6. A confirmation adds exactly one announcement, in the words of its move. An announcement is never changed or taken back, unless the sample company is removed. To undo a move, draft another.
 7. An account has the address that its owner confirmed, and nobody can change it.
 8. Every card of the team that's shown can be read without scrolling sideways, on the chart and in the preview, in any window from 360 pixels up.
 9. An import never drops something that was pasted without saying so.
-10. A move is only ever shown to planners, and at the address that its manager had when it was sent.
+10. A move is only ever shown to planners, and at the address that its manager had when it was sent. README.md has the one limit, for moves that an earlier release sent.
 11. A disabled or demoted planner's unaccepted invitations let nobody in.
 12. The board never calls a move Blocked that its manager could confirm now.
+13. A move that tells its team first never goes public while anyone on that team is neither told nor excused. That goes by the chart at the instant of confirming, even when two managers confirm at once.
+14. Nobody on a team is marked as told before its leader, or of different news from what the move now says.
+15. Nothing about a team's briefing gives away its move, or any other, to someone who may not see it. Marks and excuses send no mail, change nothing on the chart, and aren't in the announcement.
 
 ## Other rules
 - Anyone may create an account. It shows the chart only while its address belongs to someone on it.
@@ -33,14 +36,14 @@
 - A planner's corrections to the chart show to everyone at once.
 - Someone can be removed from the chart only when nobody reports to them.
 - The person at the top can't be moved.
-- A team goes with its manager. Their reports keep the same manager, so they get no conversation of their own.
+- A team goes with its manager. Their reports keep the same manager, so they have no move of their own.
 - A planner can't confirm for an absent manager. They take the move back and assign it to someone else.
 - Every planner sees the whole plan, including a move of their own, and is trusted with whom they send a move to.
 - A person has at most one unconfirmed move. While they do, their line can't be corrected, and nor can their title if the move has a new one. Nobody that it names can be removed.
 - A move is assigned to someone who has reports, or to the person's new manager.
 - A move's wave is one more than the number of unconfirmed moves above that person in the planned chart. So waves renumber as moves are confirmed, and wave 1 is always the one to brief now.
 - A move must wait if confirming it today would make a loop. A plan that would end in a loop can be drafted, and is flagged.
-- A sent move counts under "With managers", and has that badge, unless confirming it today would make a loop, or its manager is disabled or has no address. Then it's Blocked. A draft is Blocked if it must wait or leads into a loop. A card shows a planned loop in either case.
+- A sent move counts under "With managers", and has that badge, unless confirming it today would make a loop, or its manager is disabled or has no address. Then it's Blocked. Waiting for its team doesn't block it. A draft is Blocked if it must wait or leads into a loop. A card shows a planned loop in either case.
 - A head count is a person and everyone below them.
 - A manager sees a move only once it's sent. A move that must wait, or that leads into a loop, can't be sent. Any other can be sent ahead of its wave.
 - A move can't be sent to a manager who has no address or whose account is disabled, and a wave's Send button leaves it out. One who has no account yet can be sent moves. Disabling an account leaves its moves sent. Any move's card warns for as long as its manager can't sign in.
@@ -56,3 +59,15 @@
 - Wherever a planner's form chooses a person, anyone who shares a name with someone on the chart, ignoring case, accents and spacing, is also shown with their present manager and their address, if they have them. That's in the list, and under the field once they're chosen. Only planners get other people's addresses.
 - The chart marks a confirmed move for two weeks.
 - Sending moves mails each of their managers once. The mail names nobody, and taking a move back sends none.
+
+## Telling a team first
+- "Tell their team first" is on for a new draft and in the sample, and off in moves that were saved before it existed. With it off, or with nobody on the team, a move is confirmed in one step.
+- The team is everyone below the mover on today's chart, at any depth, except the manager who delivers the move. Whoever joins it has to be told too. Whoever leaves drops off the list, and has their mark and their excuse again if they come back.
+- Only the manager that a move is sent to can mark or undo. They mark the mover first, and then one person, one person with everyone below them, or the whole team. Those last two include anyone who's excused.
+- Marking covers only people whom the screen listed, and is refused if the move has changed. It passes over anyone who has left the team since, and is refused if that leaves nobody. If people join or leave while the card is open, the next press that would mark several of them is stopped once, so that nobody is marked unseen.
+- Nobody can be marked while a move is on hold, but a mark can be undone. Undoing the mover's undoes them all, including those of people who have left the team, after a warning.
+- A planner can excuse anyone on the team, and withdraw that, in a draft or a sent move. Someone who's both told and excused counts as told, and is excused again if their mark is undone.
+- Confirming waits only for the team. If all of it is excused, the mover needn't be marked, since confirming says that they were told.
+- Marks and excuses outlast taking a move back, a new address, a different manager, sending it again, and turning the choice off and on. A different new manager or new title for the mover clears the marks, and excuses stay. Spaces around a title aren't different news.
+- Before that change or a discard, the planner is warned how many people have heard, counting the mover and any who have left the team. If that number has changed since the warning, nothing is saved.
+- A mark or an excuse never stops someone's correction or removal.
