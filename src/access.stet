@@ -3,7 +3,8 @@
 import calls { Seen }
 import server/backend { Staff, User }
 import server/private_rows
-import ./moves { Moves, Pending }
+import ./briefing { Briefing }
+import ./moves { Move, Moves, Pending }
 import ./org { EmployeeId }
 import ./roles { Role }
 import ./state { State }
@@ -39,7 +40,7 @@ pub spec fn belongs(db: State, user: User) -> Bool {
 pub fn planner(_: Staff) -> Viewer { Viewer { employee: none, is_planner: true } }
 
 // This is the only way to read a move. One that the viewer may not see is the same as none.
-pub fn find_move(db: State, viewer: Viewer, id: EmployeeId) -> Pending? {
+pub fn find_saved(db: State, viewer: Viewer, id: EmployeeId) -> Move? {
   claim if result is some(found) and not viewer.is_planner {
     found.sent_at is not none and viewer.employee == found.proposal.manager
   }
@@ -47,7 +48,17 @@ pub fn find_move(db: State, viewer: Viewer, id: EmployeeId) -> Pending? {
   stored = try db.moves.get(id)
   saved = try stored.read(private_rows.read_as(moves.owner))
   if not viewer.is_planner and not saved.is_sent_to(viewer.employee) { return none }
+  saved
+}
+
+pub fn find_move(db: State, viewer: Viewer, id: EmployeeId) -> Pending? {
+  saved = try find_saved(db, viewer, id)
   Pending { id, proposal: saved.proposal, sent_at: saved.sent_at }
+}
+
+// For a move that the viewer has already been given.
+pub fn briefing_of(db: State, viewer: Viewer, move: Pending) -> Briefing {
+  find_saved(db, viewer, move.id)?.briefing else panic("they may see that move")
 }
 
 pub fn move(db: State, viewer: Viewer, id: EmployeeId) -> Pending {

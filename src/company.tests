@@ -7,7 +7,7 @@ import calls { Edit, Seen }
 import email { Email }
 import test_tabs { BrowserTab, css }
 import server/scenarios { TestClient }
-import ./account { signed_in }
+import ./account { joined, signed_in }
 import ./chart
 import ./drafts
 import ./employees { Details }
@@ -54,6 +54,27 @@ pub fn set_address(planner: TestClient, id: EmployeeId, address: Str) {
 
 pub fn draft(planner: TestClient, id: EmployeeId, new_boss: EmployeeId, manager: EmployeeId) {
   planner.send(Server.drafts.add(drafts.NewMove { id, proposal: Proposal { new_boss, manager } }))
+}
+
+// The same, with "Tell their team first" on.
+pub fn draft_for_team(planner: TestClient, id: EmployeeId, new_boss: EmployeeId, manager: EmployeeId) {
+  proposal = Proposal { new_boss, manager, tells_team: true }
+  planner.send(Server.drafts.add(drafts.NewMove { id, proposal }))
+}
+
+// Enters the company, sends Ada a move of Bo to Cy that tells his team first, and returns the
+// planner and Ada.
+pub fn send_team_move() -> (TestClient, TestClient) {
+  planner = set_up()
+  draft_for_team(planner, bo, cy, ada)
+  hand_over(planner, [bo])
+  (planner, joined("Ada"))
+}
+
+pub fn correct_boss(planner: TestClient, id: EmployeeId, boss: EmployeeId) {
+  saved = planner.send(Server.employees.details(id))
+  wanted = Details { ..saved, boss: employees.Boss { id: boss } }
+  _ = planner.send(Server.employees.correct(id, Edit.of(saved, wanted)))
 }
 
 // Someone's move, as an up-to-date screen would pass it back.

@@ -2,6 +2,7 @@
 import calls { Seen }
 import server/backend { Now, User }
 import ./access
+import ./briefing { Member }
 import ./briefs { Brief }
 import ./moves { Pending, Proposal }
 import ./state { Announcement, State }
@@ -9,7 +10,7 @@ import ./teams
 
 // `is_on_hold` says that confirming would make a loop. It comes from the chart that everyone sees,
 // and a manager is never told a wave, since that would count other people's moves.
-pub data Conversation { brief: Brief, is_on_hold: Bool }
+pub data Conversation { brief: Brief, is_on_hold: Bool, team: List<Member> }
 
 // The move is in the plan just like this, and was sent to the person who has the user's address.
 spec fn is_theirs_to_deliver(db: State, user: User, move: Pending) -> Bool {
@@ -22,10 +23,12 @@ export query mine(user: User, db: State) -> List<Conversation> {
     every i in 0..result.size { is_theirs_to_deliver(db, user, result[i].brief.move) }
   }
 
-  sent = access.moves_to_deliver(db, access.viewer(db, user))
+  viewer = access.viewer(db, user)
+  sent = access.moves_to_deliver(db, viewer)
   briefs.describe(db.org, sent).map(brief => Conversation {
     brief,
     is_on_hold: db.org.is_within(brief.move.proposal.new_boss, brief.move.id),
+    team: access.briefing_of(db, viewer, brief.move).members(db.org, brief.move),
   })
 }
 

@@ -2,20 +2,23 @@
 // own, and only access.stet and the store's rules can look inside a row.
 import server/private_rows { Private }
 import server/store
+import ./briefing { Briefing }
 import ./org { EmployeeId, Label, Org, Profile }
 
 pub type TalkingPoints = Text where it.char_count() <= 2_000, "Keep this to 2,000 characters."
 
 // `manager` delivers the move in person. A blank `new_title` leaves their title as it is.
+// `tells_team` is off by default because moves that were saved without it are read that way.
 pub data Proposal {
   new_boss: EmployeeId,
   manager: EmployeeId,
   new_title: Label = "",
   talking_points: TalkingPoints = "",
+  tells_team: Bool = false,
 }
 
 // A move is a draft until a planner sends it to its manager.
-pub data Move { proposal: Proposal, sent_at: Moment? = none }
+pub data Move { proposal: Proposal, sent_at: Moment? = none, briefing: Briefing = Briefing {} }
 
 pub fn Move.is_sent_to(self, employee: EmployeeId?) -> Bool {
   @sent_at is not none and employee == @proposal.manager
@@ -27,6 +30,7 @@ pub const owner = "planners"
 pub fn Move.sealed(self) -> Private<Move> { Private(owner, self) }
 
 // A move and whose it is. The page passes this back to say which move a person saw when they acted.
+// It leaves out the briefing, so that one mark doesn't make every screen out of date.
 pub data Pending { key id: EmployeeId, proposal: Proposal, sent_at: Moment? }
 
 pub fn Pending.apply_to(self, edit org: Org) {

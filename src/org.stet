@@ -72,6 +72,22 @@ pub fn Org.is_within(self, id: EmployeeId, leader: EmployeeId) -> Bool {
   true
 }
 
+// Everyone below `leader` at any depth, a level at a time.
+pub fn Org.everyone_below(self, leader: EmployeeId) -> List<EmployeeId> {
+  var found = @reports_of(leader), next = 0
+  while next < found.size {
+    reports = @reports_of(found[next])
+    found.extend(reports)
+    next += 1
+  }
+
+  found
+}
+
+fn Org.reports_of(self, id: EmployeeId) -> List<EmployeeId> {
+  @employees.all_with_key(it => it.boss, id).keys()
+}
+
 pub fn Org.add(edit self, profile: Profile, boss: EmployeeId?) -> EmployeeId {
   claim if tree.is_tree(old @employees) { tree.is_tree(@employees) }
   claim @only_adds_to(old self)

@@ -1,0 +1,44 @@
+// Who has heard of a move that tells its team first.
+import ./moves { Pending }
+import ./org { EmployeeId, Org }
+
+// This keeps people who have left the team, since they have heard, and may come back. `told` has
+// the mover too.
+pub data Briefing { told: Set<EmployeeId> = Set(), excused: Set<EmployeeId> = Set() }
+
+pub type Standing = left | told | excused
+
+pub fn Briefing.standing_of(self, id: EmployeeId) -> Standing {
+  if @told.has(id) { :told } else if @excused.has(id) { :excused } else { :left }
+}
+
+// Everyone who should hear before this move goes public, each after their own boss. It goes by
+// today's chart alone, so no other move can show in it.
+pub fn team_of(org: Org, move: Pending) -> List<EmployeeId> {
+  if not move.proposal.tells_team { return [] }
+  org.everyone_below(move.id).filter(id => id != move.proposal.manager)
+}
+
+pub data Member {
+  key id: EmployeeId,
+  name: Text,
+  title: Text,
+  boss: EmployeeId,
+  boss_name: Text,
+  standing: Standing,
+}
+
+pub fn Briefing.members(self, org: Org, move: Pending) -> List<Member> {
+  team_of(org, move).map(id => {
+    employee = org.get(id)
+    boss = employee.boss else panic("they're below the mover")
+    Member {
+      id,
+      name: employee.profile.name,
+      title: employee.profile.title,
+      boss,
+      boss_name: org.name_of(boss),
+      standing: @standing_of(id),
+    }
+  })
+}
