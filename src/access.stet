@@ -127,10 +127,10 @@ pub fn moves_sent_to(db: State, _: Staff, manager: EmployeeId) -> List<Pending> 
   moves_to_deliver(db, Viewer { employee: manager, is_planner: true })
 }
 
-pub fn move_to_confirm(db: State, viewer: Viewer, seen: Seen<Pending>) -> Pending {
+pub fn move_to_deliver(db: State, viewer: Viewer, seen: Seen<Pending>) -> Pending {
   saved = move_as_seen(db, viewer, seen)
   if saved.sent_at is none or viewer.employee != saved.proposal.manager {
-    fail calls.forbidden("Only the manager that a move was sent to can confirm it.")
+    fail calls.forbidden("Only the manager that a move was sent to can deliver it.")
   }
 
   saved

@@ -1,9 +1,11 @@
+import calls { Seen }
 import server/access_test { Customer }
 import server/request_search
 import server/scenarios { TestClient, anonymous }
 import server/two_worlds
 import ./account { joined, signed_in }
 import ./company { ada, profile }
+import ./conversations
 import ./employees
 import ./main { play }
 import ./people { id_of, invite_for_code, invited }
@@ -88,7 +90,7 @@ fn set_up_users(name: Str) -> Customer {
   _ = (invite_for_code(admin, "awaited-{name}"), invite_for_code(admin, "unwanted-{name}"))
   admin.send(Server.people.set_role(id_of(admin, "awaited-{name}"), :planner))
   admin.send(Server.people.withdraw(id_of(admin, "unwanted-{name}")))
-  give_move_to_deliver(admin, name)
+  give_moves_to_deliver(admin, user, name)
   _ = admin.send(Server.employees.add_from_spreadsheet("Name,Manager\nimported-{name},{name}"))
   Customer {
     people: [user],
@@ -99,9 +101,18 @@ fn set_up_users(name: Str) -> Customer {
   }
 }
 
-fn give_move_to_deliver(planner: TestClient, name: Str) {
+// One is ready to confirm, and the other waits for its team.
+fn give_moves_to_deliver(planner: TestClient, user: TestClient, name: Str) {
   manager = planner.send(Server.employees.add(ada, profile(name)))
   mover = planner.send(Server.employees.add(manager, profile("report-of-{name}")))
+  leader = planner.send(Server.employees.add(manager, profile("leader-under-{name}")))
+  member = planner.send(Server.employees.add(leader, profile("member-under-{name}")))
   company.draft(planner, mover, ada, manager)
-  company.hand_over(planner, [mover])
+  company.draft_for_team(planner, leader, ada, manager)
+  company.hand_over(planner, [mover, leader])
+
+  shown = company.seen(planner, leader)
+  user.send(Server.conversations.mark(shown, Seen.of([leader])))
+  user.send(Server.conversations.mark(shown, Seen.of([member])))
+  user.send(Server.conversations.undo_mark(shown, leader))
 }

@@ -9,6 +9,7 @@ import test_tabs { BrowserTab, css }
 import server/scenarios { TestClient }
 import ./account { joined, signed_in }
 import ./chart
+import ./conversations
 import ./drafts
 import ./employees { Details }
 import ./moves { Pending, Proposal }
@@ -85,6 +86,12 @@ pub fn seen(planner: TestClient, id: EmployeeId) -> Seen<Pending> {
 
 pub fn hand_over(planner: TestClient, ids: [EmployeeId]) {
   planner.send(Server.sending.send(Seen.of(ids.map(id => seen(planner, id).value))))
+}
+
+// Marks these people from an up-to-date screen, in the manager's first move.
+pub fn mark(manager: TestClient, people: [EmployeeId]) {
+  move = copy manager.send(Server.conversations.mine())[0].brief.move
+  manager.send(Server.conversations.mark(Seen.of(move), Seen.of(people.map(id => id))))
 }
 
 // Picks someone in one of the page's fields.

@@ -4,13 +4,14 @@ import server/backend { Now, User }
 import ./access
 import ./briefing { Member }
 import ./briefs { Brief }
-import ./moves { Pending, Proposal }
+import ./moves { Pending }
+import ./org { EmployeeId }
 import ./state { Announcement, State }
 import ./teams
 
 // `is_on_hold` says that confirming would make a loop. It comes from the chart that everyone sees,
 // and a manager is never told a wave, since that would count other people's moves.
-pub data Conversation { brief: Brief, is_on_hold: Bool, team: List<Member> }
+pub data Conversation { brief: Brief, is_on_hold: Bool, is_mover_told: Bool, team: List<Member> }
 
 // The move is in the plan just like this, and was sent to the person who has the user's address.
 spec fn is_theirs_to_deliver(db: State, user: User, move: Pending) -> Bool {
@@ -25,11 +26,58 @@ export query mine(user: User, db: State) -> List<Conversation> {
 
   viewer = access.viewer(db, user)
   sent = access.moves_to_deliver(db, viewer)
-  briefs.describe(db.org, sent).map(brief => Conversation {
-    brief,
-    is_on_hold: db.org.is_within(brief.move.proposal.new_boss, brief.move.id),
-    team: access.briefing_of(db, viewer, brief.move).members(db.org, brief.move),
+  briefs.describe(db.org, sent).map(brief => {
+    so_far = access.briefing_of(db, viewer, brief.move)
+    Conversation {
+      brief,
+      is_on_hold: brief.move.is_on_hold(db.org),
+      is_mover_told: so_far.told.has(brief.move.id),
+      team: so_far.members(db.org, brief.move),
+    }
   })
+}
+
+// The manager says that they've told these people, who are either the mover alone or some of the
+// team. Their screen names each one, so nobody who has joined since is marked with the rest.
+export mutation mark(
+  user: User,
+  edit db: State,
+  seen: Seen<Pending>,
+  people: Seen<List<EmployeeId>>,
+) {
+  viewer = access.viewer(db, user)
+  move = access.move_to_deliver(db, viewer, seen)
+  name = db.org.name_of(move.id)
+  if not move.proposal.tells_team {
+    fail calls.invalid("{name}'s move doesn't tell their team first.")
+  }
+
+  if move.is_on_hold(db.org) {
+    fail calls.invalid("{name}'s move is on hold, so don't tell anyone yet.")
+  }
+
+  var so_far = access.briefing_of(db, viewer, move)
+  if people.value == [move.id] {
+    so_far.told.add(move.id)
+  } else {
+    if not so_far.told.has(move.id) { fail calls.invalid("Tell {name} before their team.") }
+    named = Set.of(people.value)
+    members = briefing.team_of(db.org, move).filter(id => named.has(id))
+    if members.is_empty() { fail calls.invalid("They aren't on {name}'s team.") }
+    so_far.told.extend(members)
+  }
+
+  db.moves.put(move.id, move.sealed(so_far))
+}
+
+// Undoing the mover's mark undoes them all.
+export mutation undo_mark(user: User, edit db: State, seen: Seen<Pending>, person: EmployeeId) {
+  viewer = access.viewer(db, user)
+  move = access.move_to_deliver(db, viewer, seen)
+  var so_far = access.briefing_of(db, viewer, move)
+  so_far.told.swap_remove(person)
+  if not so_far.told.has(move.id) { so_far.told.clear() }
+  db.moves.put(move.id, move.sealed(so_far))
 }
 
 // The manager says that they've told this person, and the move goes on the chart for all to see.
@@ -42,11 +90,10 @@ export mutation confirm(user: User, now: Now, edit db: State, seen: Seen<Pending
 
   claim if succeeds { db.announcements.size() == (old db).announcements.size() + 1 }
 
-  move = access.move_to_confirm(db, access.viewer(db, user), seen)
-  Proposal { new_boss, new_title, .. } = move.proposal
+  move = access.move_to_deliver(db, access.viewer(db, user), seen)
   Brief { name, from, to, manager, .. } =
     briefs.describe_one(db.org, teams.head_counts(db.org), move)
-  if db.org.is_within(new_boss, move.id) {
+  if move.is_on_hold(db.org) {
     fail calls.invalid(
       "{to.boss} is under {name} on the chart, so this move would make a reporting loop. It has to wait."
     )
@@ -59,7 +106,7 @@ export mutation confirm(user: User, now: Now, edit db: State, seen: Seen<Pending
     name,
     from,
     to,
-    new_title: new_title.trim(),
+    new_title: move.proposal.new_title.trim(),
     told_by: manager,
     at: now,
   }

@@ -33,6 +33,14 @@ pub fn Move.sealed(self) -> Private<Move> { Private(owner, self) }
 // It leaves out the briefing, so that one mark doesn't make every screen out of date.
 pub data Pending { key id: EmployeeId, proposal: Proposal, sent_at: Moment? }
 
+// The row to save, with this briefing.
+pub fn Pending.sealed(self, briefing: Briefing) -> Private<Move> {
+  Move { proposal: @proposal, sent_at: @sent_at, briefing }.sealed()
+}
+
+// Whether confirming it today would make a loop.
+pub fn Pending.is_on_hold(self, org: Org) -> Bool { org.is_within(@proposal.new_boss, @id) }
+
 pub fn Pending.apply_to(self, edit org: Org) {
   org.set_boss(@id, @proposal.new_boss)
   if not @proposal.new_title.is_blank() {

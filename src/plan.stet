@@ -38,7 +38,7 @@ export query overview(staff: Staff, db: State) -> Overview {
 fn place_in_plan(org: Org, plan: NewBosses, brief: Brief) -> PlannedMove {
   var planned = PlannedMove {
     brief,
-    is_on_hold: org.is_within(brief.move.proposal.new_boss, brief.move.id),
+    is_on_hold: brief.move.is_on_hold(org),
     obstacle: sending.obstacle(org, plan, brief.move),
     lockout: sending.missing_address(org.get(brief.move.proposal.manager).profile),
     manager_moves_too: plan.has(brief.move.proposal.manager),

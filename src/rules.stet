@@ -97,6 +97,27 @@ pub fn only_confirms(before: State, after: State, reader: Reader, caller: Employ
     )
 }
 
+// Whether all that this change does is to mark or unmark people in moves that were sent to `caller`.
+pub fn only_marks(before: State, after: State, reader: Reader, caller: EmployeeId?) -> Bool {
+  after.org.employees.all_changes(before.org.employees, (_, _, _) => false)
+    and after.moves.all_changes(before.moves, (_, was, now) => {
+      (some(earlier), some(later)) = (was?.read(reader), now?.read(reader)) else return false
+      earlier.is_sent_to(caller)
+        and later.proposal == earlier.proposal
+        and later.sent_at == earlier.sent_at
+        and later.briefing.excused == earlier.briefing.excused
+    })
+}
+
+// The mover's mark has to have been saved already, and has to stay for as long as any other does.
+pub fn leaders_hear_first(before: State, after: State, reader: Reader) -> Bool {
+  after.moves.all_changes(before.moves, (mover, was, now) => {
+    told = now?.read(reader)?.briefing.told else return true
+    earlier = was?.read(reader)?.briefing.told else return told.is_empty()
+    told == earlier or told.all(id => id == mover) or (earlier.has(mover) and told.has(mover))
+  })
+}
+
 // Whether these are the words for that person's planned move, by the chart as it stood. This
 // doesn't use briefs.stet, which words the real announcement.
 fn describes_move(announcement: Announcement, before: State, reader: Reader) -> Bool {

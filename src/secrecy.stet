@@ -91,9 +91,9 @@ pub fn hidden_moves_change_no_confirmation(
 
   // allow(lost-edit): this copy is only there to be compared.
   other_db.moves = other_plan
-  found = outcome(() => access.move_to_confirm(db, access.viewer(db, user), guess))
+  found = outcome(() => access.move_to_deliver(db, access.viewer(db, user), guess))
   other_found =
-    outcome(() => access.move_to_confirm(other_db, access.viewer(other_db, user), guess))
+    outcome(() => access.move_to_deliver(other_db, access.viewer(other_db, user), guess))
   prove identical(found, other_found)
 
   reply = outcome(() => conversations.confirm(user, now, edit db, guess))

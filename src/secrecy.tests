@@ -37,6 +37,7 @@ test "a draft makes no difference to anyone but a planner" {
     hidden = Pending { id: ed, proposal, sent_at: none }
     for (outsider, refusal) in [(mover, 403), (manager, 403), (anonymous(), 401)] {
       try_planners_calls(outsider, hidden, refusal)
+      try_managers_calls(outsider, hidden)
       try_remaining_calls(planner, outsider, refusal)
     }
   })
@@ -61,6 +62,7 @@ test "a sent move makes no difference to the person, their new boss or another m
     for outsider in outsiders {
       expect outsider.post_call(Server.conversations.confirm(Seen.of(hidden))).status() == 404
       try_planners_calls(outsider, hidden)
+      try_managers_calls(outsider, hidden)
       try_remaining_calls(planner, outsider)
     }
   })
@@ -74,6 +76,14 @@ fn try_planners_calls(outsider: TestClient, guess: Pending, refusal: Int = 403) 
     outsider.post_call(Server.sending.take_back(Seen.of(guess))),
   ]
   expect replies.all(reply => reply.status() == refusal)
+}
+
+fn try_managers_calls(outsider: TestClient, guess: Pending) {
+  replies = [
+    outsider.post_call(Server.conversations.mark(Seen.of(guess), Seen.of([guess.id]))),
+    outsider.post_call(Server.conversations.undo_mark(Seen.of(guess), guess.id)),
+  ]
+  expect replies.all(reply => reply.status() != 200)
 }
 
 // two_worlds can't make up arguments for these by itself.
@@ -130,7 +140,7 @@ test "secrecy.stet covers every call that isn't for planners or for signing in" 
     // "live" is Stet's own, and only runs a page's queries again.
     expect names.filter(name => name != "live" and not for_signing_in.has(name)).sorted() == [
       "account/me", "announcements/newest_first", "chart/show", "conversations/confirm",
-      "conversations/mine",
+      "conversations/mark", "conversations/mine", "conversations/undo_mark",
     ]
   })
 }

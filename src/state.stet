@@ -86,10 +86,18 @@ pub State is saved_state.Stored {
     proved require kept_waiting
 
     kept_roles = tx.keeps_rule(
-      "apart from a confirmation, only a planner changes the chart or the plan",
-      is_planner or rules.only_confirms(before, after, reader, caller),
+      "apart from a confirmation or a mark, only a planner changes the chart or the plan",
+      is_planner
+        or rules.only_confirms(before, after, reader, caller)
+        or rules.only_marks(before, after, reader, caller),
     )
     proved require kept_roles
+
+    kept_order = tx.keeps_rule(
+      "nobody is marked as told before their leader",
+      rules.leaders_hear_first(before, after, reader),
+    )
+    proved require kept_order
 
     kept_addresses = tx.keeps_rule(
       "a move doesn't stay sent once its manager's address has changed",

@@ -1,6 +1,7 @@
 // These tests break each rule on purpose. The mutations never do, so nothing else would notice if
 // one were weakened.
 import email { Email }
+import ./briefing { Briefing }
 import ./company { ada, bo, cy, di, profile }
 import ./moves { Move, Proposal }
 import ./org { force_boss, Profile }
@@ -277,4 +278,54 @@ test "an emptied chart can't stay marked as the sample" {
   before.moves.clear()
   expect broken_by("planner", before, db => db.org.remove(di)) == ""
   expect broken_by("planner", before, db => db.org.clear()).contains("last person")
+}
+
+// ## Telling a team first
+
+// Bo's move to Cy has been sent to Ada, and his team is Di.
+fn team_move(told: [EmployeeId], excused: [EmployeeId] = []) -> Move {
+  Move {
+    proposal: Proposal { new_boss: cy, manager: ada, tells_team: true },
+    sent_at: Moment.epoch(),
+    briefing: Briefing { told: Set.of(told), excused: Set.of(excused) },
+  }
+}
+
+fn state_with(move: Move) -> State {
+  var db = sample_state()
+  db.moves.put(bo, move.sealed())
+  db
+}
+
+fn broken_by_saving(user: Str, was: Move, now: Move) -> Text {
+  broken_by(user, state_with(was), db => db.moves.put(bo, now.sealed()))
+}
+
+test "a manager may change the marks of a move that was sent to them, and nothing else" {
+  (was, marked) = (team_move([]), team_move([bo]))
+  expect broken_by_saving("ada", was, marked) == ""
+  expect broken_by_saving(each("bo", "cy", "di", ""), was, marked).contains("only a planner")
+  for slip in [
+    team_move([bo], excused: [di]),
+    Move { ..marked, sent_at: none },
+    Move { ..marked, proposal: Proposal { ..was.proposal, tells_team: false } },
+  ] {
+    expect broken_by_saving("ada", was, slip).contains("only a planner")
+  }
+
+  expect broken_by_saving("ada", Move { ..was, sent_at: none }, Move { ..marked, sent_at: none })
+    .contains("only a planner")
+  expect broken_by("ada", state_with(was), db => {
+    db.moves.put(bo, marked.sealed())
+    make_lead(edit db, cy)
+  }).contains("only a planner")
+}
+
+test "nobody is marked before their leader, along with them, or once their mark has gone" {
+  expect broken_by_saving("ada", team_move([bo]), team_move([bo, di])) == ""
+  expect broken_by_saving("ada", team_move([bo, di]), team_move([])) == ""
+  expect broken_by_saving("ada", team_move([]), team_move([di])).contains("before their leader")
+  expect broken_by_saving("ada", team_move([]), team_move([bo, di])).contains("before their leader")
+  expect broken_by_saving("ada", team_move([bo, di]), team_move([di]))
+    .contains("before their leader")
 }
