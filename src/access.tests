@@ -7,6 +7,7 @@ import ./account { joined, signed_in }
 import ./company { ada, profile }
 import ./conversations
 import ./employees
+import ./excuses
 import ./main { play }
 import ./people { id_of, invite_for_code, invited }
 import ./sample
@@ -14,7 +15,7 @@ import ./secrecy { try_remaining_calls }
 
 pub const planner_routes: List<Text> = [
   "/_calls/people/*", "/_calls/employees/*", "/_calls/drafts/*", "/_calls/plan/*",
-  "/_calls/sample/*", "/_calls/sending/*",
+  "/_calls/excuses/*", "/_calls/sample/*", "/_calls/sending/*",
 ]
 
 // This fails if a manager can see or confirm another's moves, or use what's only for planners. It
@@ -115,4 +116,6 @@ fn give_moves_to_deliver(planner: TestClient, user: TestClient, name: Str) {
   user.send(Server.conversations.mark(shown, Seen.of([leader])))
   user.send(Server.conversations.mark(shown, Seen.of([member])))
   user.send(Server.conversations.undo_mark(shown, leader))
+  planner.send(Server.excuses.add(shown, member))
+  planner.send(Server.excuses.withdraw(shown, member))
 }

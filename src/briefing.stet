@@ -19,6 +19,20 @@ pub fn team_of(org: Org, move: Pending) -> List<EmployeeId> {
   org.everyone_below(move.id).filter(id => id != move.proposal.manager)
 }
 
+// `told` and `excused` count the team, and nobody twice. `heard` counts everyone who has a mark.
+pub data Progress { size: Int, told: Int, excused: Int, heard: Int, is_mover_told: Bool }
+
+pub fn Briefing.progress(self, org: Org, move: Pending) -> Progress {
+  team = team_of(org, move)
+  Progress {
+    size: team.size,
+    told: team.count(id => @standing_of(id) is :told),
+    excused: team.count(id => @standing_of(id) is :excused),
+    heard: @told.size,
+    is_mover_told: @told.has(move.id),
+  }
+}
+
 pub data Member {
   key id: EmployeeId,
   name: Text,

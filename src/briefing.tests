@@ -1,5 +1,6 @@
 // Telling a team first, through the server's calls.
 import calls { Seen }
+import tasks
 import server/scenarios { TestClient, checkpoint, kill, start, wait }
 import ./account { joined }
 import ./announcements
@@ -10,8 +11,10 @@ import ./company {
 }
 import ./conversations
 import ./employees
+import ./excuses
 import ./main { play }
 import ./moves
+import ./plan
 import ./sending
 
 with scenarios
@@ -162,5 +165,168 @@ test "while a move is on hold, nobody can be marked, but a mark can be undone" {
     expect mark(manager, [di]) fails e and e.message.contains("on hold")
     manager.send(Server.conversations.undo_mark(seen(planner, bo), bo))
     expect not is_mover_told(manager)
+  })
+}
+
+// ## Excusing and confirming
+
+// What the board is sent for Bo's move: how many are told, on the team, and excused.
+fn counted(planner: TestClient) -> (Int, Int, Int) {
+  planned = planner.send(Server.plan.overview()).moves
+  Progress { told, size, excused, .. } =
+    planned.first_where(it => it.brief.move.id == bo)?.progress else panic("Bo has a move")
+  (told, size, excused)
+}
+
+const one_left = "Bo's team has to hear first, and 1 person is left to tell."
+
+// The ticket's case 1.
+test "confirming waits for the whole team, and marking publishes nothing" {
+  play(() => {
+    (planner, manager) = send_team_move()
+    confirming = Server.conversations.confirm(seen(planner, bo))
+    expect manager.send(confirming) fails e and e.message.contains("3 people are left")
+    mark(manager, [bo])
+    mark(manager, [di, flo])
+    expect counted(planner) == (2, 3, 0)
+    expect manager.send(confirming) fails e and e.message == one_left
+
+    mark(manager, [ed])
+    cards = manager.send(Server.chart.show())
+    expect cards[bo - 1].boss == ada and cards[cy - 1].head_count == 2
+    manager.send(confirming)
+    expect manager.send(Server.chart.show())[cy - 1].head_count == 6
+    expect manager.send(Server.announcements.newest_first()).size == 1
+  })
+}
+
+// Bo's team has been told, and Gus's move into it has been sent to Cy.
+fn send_gus_to_join() -> (TestClient, List<TestClient>) {
+  (planner, manager) = send_team_move()
+  mark(manager, [bo])
+  mark(manager, [di, ed, flo])
+  draft_for_team(planner, gus, di, cy)
+  hand_over(planner, [gus])
+  (planner, [manager, joined("Cy")])
+}
+
+// The ticket's case 2.
+test "someone whose own move brings them into the team has to be told too" {
+  play(() => {
+    (planner, managers) = send_gus_to_join()
+    managers[1].send(Server.conversations.confirm(seen(planner, gus)))
+    expect counted(planner) == (3, 4, 0)
+    confirming = Server.conversations.confirm(seen(planner, bo))
+    expect managers[0].send(confirming) fails e and e.message == one_left
+    mark(managers[0], [gus])
+    managers[0].send(confirming)
+  })
+}
+
+test "if both managers confirm at once, Bo's move goes before Gus's or is refused" {
+  play(() => {
+    (planner, managers) = send_gus_to_join()
+    confirmations = [bo, gus].map(id => Server.conversations.confirm(seen(planner, id)))
+    order = each([0, 1], [1, 0])
+    simulate(only: [], () => {
+      replies = tasks.map(order, i => managers[i].post_call(confirmations[i]))
+      announced = planner.send(Server.announcements.newest_first()).map(it => it.name)
+      expect announced
+        == if replies.any(it => it.contains(one_left)) { ["Gus"] } else { ["Gus", "Bo"] }
+    })
+  })
+}
+
+// The ticket's case 3.
+test "a team member's own move doesn't show in the list until it's confirmed" {
+  play(() => {
+    (planner, manager) = send_team_move()
+    without_move = all_received(manager)
+    draft_for_team(planner, ed, gus, bo)
+    expect all_received(manager) == without_move
+    hand_over(planner, [ed])
+    expect all_received(manager) == without_move and listed(manager).has("Ed left")
+
+    mark(manager, [bo])
+    mark(manager, [di, flo])
+    joined("Bo").send(Server.conversations.confirm(seen(planner, ed)))
+    expect listed(manager) == ["Di told", "Flo told"] and counted(planner) == (2, 2, 0)
+    manager.send(Server.conversations.confirm(seen(planner, bo)))
+  })
+}
+
+// The ticket's case 4.
+test "only a planner excuses someone, and can withdraw that, and no announcement says so" {
+  play(() => {
+    (planner, manager) = send_team_move()
+    shown = seen(planner, bo)
+    mark(manager, [bo])
+    mark(manager, [di, ed])
+    expect manager.send(Server.excuses.add(shown, flo)) fails e and e.kind is :forbidden
+    expect planner.send(Server.conversations.mark(shown, Seen.of([flo]))) fails e
+      and e.kind is :forbidden
+    expect planner.send(Server.excuses.add(shown, bo)) fails e
+      and e.message.contains("can't be excused")
+    expect planner.send(Server.excuses.add(shown, gus)) fails e and e.message.contains("aren't on")
+
+    planner.send(Server.excuses.add(shown, flo))
+    expect counted(planner) == (2, 3, 1) and listed(manager).has("Flo excused")
+    planner.send(Server.excuses.withdraw(shown, flo))
+    expect manager.send(Server.conversations.confirm(shown)) fails e and e.message == one_left
+    planner.send(Server.excuses.add(shown, flo))
+    manager.send(Server.conversations.confirm(shown))
+    expect not all_received(joined("Gus")).any(reply => reply.lower_ascii().contains("excus"))
+  })
+}
+
+test "someone who's excused can still be marked, and then counts as told until that's undone" {
+  play(() => {
+    (planner, manager) = send_team_move()
+    planner.send(Server.excuses.add(seen(planner, bo), flo))
+    mark(manager, [bo])
+    mark(manager, [flo])
+    expect counted(planner) == (1, 3, 0)
+    manager.send(Server.conversations.undo_mark(seen(planner, bo), each(flo, bo)))
+    expect counted(planner) == (0, 3, 1)
+  })
+}
+
+test "a confirmation that races a withdrawn excuse or an undo either comes first or is refused" {
+  play(() => {
+    (planner, manager) = send_team_move()
+    shown = seen(planner, bo)
+    mark(manager, [bo])
+    mark(manager, [di, ed])
+    planner.send(Server.excuses.add(shown, flo))
+    rival = each(0, 1)
+    racers = [
+      manager.new_call(Server.conversations.confirm(shown)),
+      [
+        planner.new_call(Server.excuses.withdraw(shown, flo)),
+        manager.new_call(Server.conversations.undo_mark(shown, di)),
+      ][rival],
+    ]
+    order = each([0, 1], [1, 0])
+    simulate(only: [], () => {
+      replies = tasks.map(order, i => racers[i].send())
+      expect replies.count(reply => reply.status() == 200) == 1
+    })
+  })
+}
+
+// The ticket's case 7.
+test "a new hire isn't marked from a screen that didn't list them, and no mark stops a removal" {
+  play(() => {
+    (planner, manager) = send_team_move()
+    mark(manager, [bo])
+    hal = planner.send(Server.employees.add(di, profile("Hal")))
+    mark(manager, [di, ed, flo])
+    expect counted(planner) == (3, 4, 0)
+
+    planner.send(Server.excuses.add(seen(planner, bo), hal))
+    planner.send(Server.employees.remove(flo, Seen.of("Flo")))
+    planner.send(Server.employees.remove(hal, Seen.of("Hal")))
+    expect counted(planner) == (2, 2, 0)
+    manager.send(Server.conversations.confirm(seen(planner, bo)))
   })
 }

@@ -58,7 +58,12 @@ pub fn draft(planner: TestClient, id: EmployeeId, new_boss: EmployeeId, manager:
 }
 
 // The same, with "Tell their team first" on.
-pub fn draft_for_team(planner: TestClient, id: EmployeeId, new_boss: EmployeeId, manager: EmployeeId) {
+pub fn draft_for_team(
+  planner: TestClient,
+  id: EmployeeId,
+  new_boss: EmployeeId,
+  manager: EmployeeId,
+) {
   proposal = Proposal { new_boss, manager, tells_team: true }
   planner.send(Server.drafts.add(drafts.NewMove { id, proposal }))
 }

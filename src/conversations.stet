@@ -90,12 +90,21 @@ export mutation confirm(user: User, now: Now, edit db: State, seen: Seen<Pending
 
   claim if succeeds { db.announcements.size() == (old db).announcements.size() + 1 }
 
-  move = access.move_to_deliver(db, access.viewer(db, user), seen)
+  viewer = access.viewer(db, user)
+  move = access.move_to_deliver(db, viewer, seen)
   Brief { name, from, to, manager, .. } =
     briefs.describe_one(db.org, teams.head_counts(db.org), move)
   if move.is_on_hold(db.org) {
     fail calls.invalid(
       "{to.boss} is under {name} on the chart, so this move would make a reporting loop. It has to wait."
+    )
+  }
+
+  so_far = access.briefing_of(db, viewer, move)
+  left = briefing.team_of(db.org, move).count(id => so_far.standing_of(id) is :left)
+  if left > 0 {
+    fail calls.invalid(
+      "{name}'s team has to hear first, and {left.with_noun("person is", "people are")} left to tell."
     )
   }
 

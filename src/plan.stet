@@ -1,6 +1,7 @@
 // The whole plan, as a planner sees it.
 import server/backend { Staff }
 import ./access
+import ./briefing { Briefing, Member, Progress }
 import ./briefs { Brief }
 import ./chart { Card }
 import ./org { EmployeeId, Org }
@@ -19,29 +20,34 @@ pub data PlannedMove {
   obstacle: Text?,   // why it can't be sent
   lockout: Text?,    // why its manager can't sign in
   manager_moves_too: Bool,
+  progress: Progress,
 }
 
 pub data Overview { moves: List<PlannedMove>, announced: Int }
 
 // Within a wave, the people with the largest teams come first.
 export query overview(staff: Staff, db: State) -> Overview {
-  pending = access.all_moves(db, access.planner(staff))
+  viewer = access.planner(staff)
+  pending = access.all_moves(db, viewer)
   plan = waves.new_bosses(pending)
   described =
     briefs.describe(db.org, pending).sorted_by(brief => (-brief.followers, brief.name[..]))
   Overview {
-    moves: described.map(brief => place_in_plan(db.org, plan, brief)),
+    moves: described.map(brief => {
+      place_in_plan(db.org, plan, brief, access.briefing_of(db, viewer, brief.move))
+    }),
     announced: db.announcements.size(),
   }
 }
 
-fn place_in_plan(org: Org, plan: NewBosses, brief: Brief) -> PlannedMove {
+fn place_in_plan(org: Org, plan: NewBosses, brief: Brief, so_far: Briefing) -> PlannedMove {
   var planned = PlannedMove {
     brief,
     is_on_hold: brief.move.is_on_hold(org),
     obstacle: sending.obstacle(org, plan, brief.move),
     lockout: sending.missing_address(org.get(brief.move.proposal.manager).profile),
     manager_moves_too: plan.has(brief.move.proposal.manager),
+    progress: so_far.progress(org, brief.move),
   }
 
   match waves.timing(org, plan, brief.move.id) {
@@ -54,6 +60,15 @@ fn place_in_plan(org: Org, plan: NewBosses, brief: Brief) -> PlannedMove {
   }
 
   planned
+}
+
+// Who's who on one move's team. The overview leaves this out, since teams can be large and overlap.
+export query team(staff: Staff, db: State, id: EmployeeId) -> List<Member> {
+  viewer = access.planner(staff)
+
+  // A card can still be asking as its move is confirmed.
+  move = access.find_move(db, viewer, id) else return []
+  access.briefing_of(db, viewer, move).members(db.org, move)
 }
 
 // The page adds these to the overview's obstacles and lockouts. A query that reads the accounts

@@ -183,6 +183,7 @@ test "a sent move's manager is locked out if they have no address" {
     sent_at: Moment.epoch(),
   }
 
-  planned = place_in_plan(today, waves.new_bosses([move]), briefs.describe(today, [move])[0])
+  planned =
+    place_in_plan(today, waves.new_bosses([move]), briefs.describe(today, [move])[0], Briefing {})
   expect planned.lockout == "Ada has no email address on the chart, so can't sign in."
 }

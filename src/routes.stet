@@ -8,6 +8,7 @@ import ./chart
 import ./conversations
 import ./drafts
 import ./employees
+import ./excuses
 import ./manager_mail
 import ./people
 import ./plan
@@ -27,6 +28,7 @@ pub fn add(edit router: backend.Router) {
   conversations.add_routes(edit router)
   drafts.add_routes(edit router)
   employees.add_routes(edit router)
+  excuses.add_routes(edit router)
   people.add_routes(edit router)
   plan.add_routes(edit router)
   reset.add_routes(edit router)

@@ -97,7 +97,8 @@ pub fn only_confirms(before: State, after: State, reader: Reader, caller: Employ
     )
 }
 
-// Whether all that this change does is to mark or unmark people in moves that were sent to `caller`.
+// Whether all that this change does is to mark or unmark people in moves that were sent to
+// `caller`.
 pub fn only_marks(before: State, after: State, reader: Reader, caller: EmployeeId?) -> Bool {
   after.org.employees.all_changes(before.org.employees, (_, _, _) => false)
     and after.moves.all_changes(before.moves, (_, was, now) => {
@@ -107,6 +108,24 @@ pub fn only_marks(before: State, after: State, reader: Reader, caller: EmployeeI
         and later.sent_at == earlier.sent_at
         and later.briefing.excused == earlier.briefing.excused
     })
+}
+
+// This looks up the line from every person, and so shares no code with the list that a manager is
+// given, which is found from the top down.
+pub fn teams_hear_first(before: State, after: State, reader: Reader) -> Bool {
+  after.org.employees.all_changes(before.org.employees, (mover, was, now) => {
+    (some(earlier), some(later)) = (was, now) else return true
+    stored = before.moves.get(mover) else return true
+    Move { proposal, briefing, .. } = stored.read(reader) else return true
+    if earlier.boss == later.boss or not proposal.tells_team { return true }
+    before.org.employees.all().keys().all(id => {
+      id == mover
+        or id == proposal.manager
+        or briefing.told.has(id)
+        or briefing.excused.has(id)
+        or not before.org.is_within(id, mover)
+    })
+  })
 }
 
 // The mover's mark has to have been saved already, and has to stay for as long as any other does.

@@ -9,6 +9,7 @@ import ./company { ada, bo, cy, di, draft, ed, flo, gus, hand_over, profile, see
 import ./conversations
 import ./drafts
 import ./employees
+import ./excuses
 import ./main { play }
 import ./moves { Pending, Proposal }
 import ./people { invite_for_code }
@@ -72,6 +73,8 @@ fn try_planners_calls(outsider: TestClient, guess: Pending, refusal: Int = 403) 
   replies = [
     outsider.post_call(Server.drafts.revise(guess.id, Edit.of(guess.proposal, guess.proposal))),
     outsider.post_call(Server.drafts.discard(Seen.of(guess))),
+    outsider.post_call(Server.excuses.add(Seen.of(guess), gus)),
+    outsider.post_call(Server.excuses.withdraw(Seen.of(guess), gus)),
     outsider.post_call(Server.sending.send(Seen.of([guess]))),
     outsider.post_call(Server.sending.take_back(Seen.of(guess))),
   ]

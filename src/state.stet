@@ -93,6 +93,12 @@ pub State is saved_state.Stored {
     )
     proved require kept_roles
 
+    kept_teams = tx.keeps_rule(
+      "a move that tells its team first waits until each of them is told or excused",
+      rules.teams_hear_first(before, after, reader),
+    )
+    proved require kept_teams
+
     kept_order = tx.keeps_rule(
       "nobody is marked as told before their leader",
       rules.leaders_hear_first(before, after, reader),

@@ -329,3 +329,25 @@ test "nobody is marked before their leader, along with them, or once their mark 
   expect broken_by_saving("ada", team_move([bo, di]), team_move([di]))
     .contains("before their leader")
 }
+
+test "a move can't go public while anyone below its mover is neither told nor excused" {
+  deep = 5  // Ed, who reports to Di
+  (told, excused) = (each(di, deep, cy), each(di, deep, cy))
+  var before = state_with(team_move([bo, told], excused: [excused]))
+  _ = before.org.add(profile("ed"), di)
+  broken = broken_by("ada", before, db => {
+    db.org.set_boss(bo, cy)
+    db.moves.remove(bo)
+    from = Place { boss: "ada", team: "Team ada" }
+    db.announcements.put(1, Announcement {
+      ..announcement_of_di(),
+      employee: bo,
+      name: "bo",
+      from,
+      told_by: "ada",
+    })
+  })
+
+  is_everyone = told != excused and told != cy and excused != cy
+  expect if is_everyone { broken == "" } else { broken.contains("told or excused") }
+}
