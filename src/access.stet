@@ -77,10 +77,16 @@ pub fn all_moves(db: State, viewer: Viewer) -> List<Pending> {
 }
 
 // The move of person `id`, if it has been sent to this manager.
-pub spec fn sent_to(plan: Moves, manager: EmployeeId?, id: EmployeeId) -> Pending? {
+pub spec fn saved_for(plan: Moves, manager: EmployeeId?, id: EmployeeId) -> Move? {
   stored = try plan.row(id)
   saved = try stored.read(private_rows.read_as(moves.owner))
   if saved.sent_at is none or manager != saved.proposal.manager { return none }
+  saved
+}
+
+// The same, without its briefing.
+pub spec fn sent_to(plan: Moves, manager: EmployeeId?, id: EmployeeId) -> Pending? {
+  saved = try saved_for(plan, manager, id)
   Pending { id, proposal: saved.proposal, sent_at: saved.sent_at }
 }
 

@@ -1,19 +1,20 @@
 // Telling a team first, through the server's calls.
-import calls { Seen }
+import calls { Edit, Seen }
 import tasks
 import server/scenarios { TestClient, checkpoint, kill, start, wait }
 import ./account { joined }
 import ./announcements
 import ./chart
 import ./company {
-  ada, bo, correct_boss, cy, di, draft, draft_for_team, ed, flo, gus, hand_over, mark, profile,
-  seen, send_team_move,
+  ada, bo, correct_boss, cy, di, draft, draft_for_team, ed, flo, gus, hand_over, mark, set_address,
+  profile, seen, send_team_move,
 }
 import ./conversations
+import ./drafts
 import ./employees
 import ./excuses
 import ./main { play }
-import ./moves
+import ./moves { Proposal }
 import ./plan
 import ./sending
 
@@ -328,5 +329,65 @@ test "a new hire isn't marked from a screen that didn't list them, and no mark s
     planner.send(Server.employees.remove(hal, Seen.of("Hal")))
     expect counted(planner) == (2, 2, 0)
     manager.send(Server.conversations.confirm(seen(planner, bo)))
+  })
+}
+
+// ## When the plan changes
+
+// Bo and Di have been told, Flo is excused, and the move has been taken back.
+fn take_back_half_told() -> (TestClient, TestClient) {
+  (planner, manager) = send_team_move()
+  mark(manager, [bo])
+  mark(manager, [di])
+  planner.send(Server.excuses.add(seen(planner, bo), flo))
+  planner.send(Server.sending.take_back(seen(planner, bo)))
+  (planner, manager)
+}
+
+fn revise(planner: TestClient, warned_of: Int = 0, change: fn(Proposal) -> Proposal) {
+  saved = seen(planner, bo).value.proposal
+  _ = planner.send(Server.drafts.revise(bo, Edit.of(saved, change(saved)), warned_of: warned_of))
+}
+
+// The ticket's case 5.
+test "marks and excuses outlast every change but new news, which clears the marks" {
+  play(() => {
+    (planner, first_manager) = take_back_half_told()
+    revise(planner, it => Proposal { ..it, manager: cy, talking_points: "Same desks." })
+    hand_over(planner, [bo])
+    manager = joined("Cy")
+    expect first_manager.send(Server.conversations.mine()).is_empty()
+    expect is_mover_told(manager) and listed(manager) == ["Di told", "Ed left", "Flo excused"]
+
+    set_address(planner, cy, "new@example.com")
+    expect seen(planner, bo).value.sent_at is none and counted(planner) == (1, 3, 1)
+    revise(planner, it => Proposal { ..it, tells_team: false, new_title: "  " })
+    revise(planner, it => Proposal { ..it, tells_team: true })
+    expect counted(planner) == (1, 3, 1)
+
+    (new_boss, new_title) = each((gus, ""), (cy, "Chief"))
+    revise(planner, warned_of: 2, it => Proposal { ..it, new_boss, new_title })
+    expect counted(planner) == (0, 3, 1)
+    expect not planner.send(Server.plan.overview()).moves[0].progress.is_mover_told
+  })
+}
+
+test "marks are only lost once the planner is warned of everyone who heard, even if they've left" {
+  play(() => {
+    (planner, _) = take_back_half_told()
+    correct_boss(planner, flo, bo)
+    planner.send(Server.employees.remove(di, Seen.of("Di")))
+    revise(planner, it => Proposal { ..it, tells_team: each(true, false) })
+    expect planner.send(Server.plan.overview()).moves[0].progress.heard == 2
+    for warned_of in [0, 1] {
+      expect revise(planner, warned_of: warned_of, it => Proposal { ..it, new_boss: gus }) fails e
+        and e.message.starts_with("By now, 2 people have heard")
+      expect planner.send(Server.drafts.discard(seen(planner, bo), warned_of: warned_of)) fails e
+        and e.message.starts_with("By now, 2 people have heard")
+    }
+
+    planner.send(Server.drafts.discard(seen(planner, bo), warned_of: 2))
+    draft_for_team(planner, bo, cy, ada)
+    expect counted(planner) == (0, 2, 0)
   })
 }

@@ -1,7 +1,9 @@
 // How a planner drafts moves.
 import calls { Edit, Seen }
 import server/backend { Staff }
+import ../share/news { News }
 import ./access
+import ./briefing { Briefing }
 import ./moves { Move, Pending, Proposal }
 import ./org { EmployeeId, Org }
 import ./state { State }
@@ -20,30 +22,52 @@ export mutation add(_: Staff, edit db: State, move: NewMove) {
   db.moves.insert(id, Move { proposal }.sealed())
 }
 
+// Here and in `discard`, `warned_of` is how many people the planner was told have heard.
 export mutation revise(
   staff: Staff,
   edit db: State,
   id: EmployeeId,
   change: Edit<Proposal>,
+  warned_of: Int = 0,
 ) -> Proposal {
   claim identical(db.org, old db.org)
 
-  saved = access.move(db, access.planner(staff), id)
+  viewer = access.planner(staff)
+  saved = access.move(db, viewer, id)
   if saved.sent_at is not none {
     fail calls.invalid("That move has been sent to its manager. Take it back before you change it.")
   }
 
   proposal = change.over(saved.proposal)
   check_proposal(db.org, id, proposal)
-  db.moves.put(id, Move { proposal }.sealed())
+  var so_far = access.briefing_of(db, viewer, saved)
+  if News(proposal.new_boss, proposal.new_title)
+      != News(saved.proposal.new_boss, saved.proposal.new_title) {
+    check_warned(so_far, warned_of)
+    so_far.told.clear()
+  }
+
+  db.moves.put(id, Move { proposal, briefing: so_far }.sealed())
   proposal
 }
 
-export mutation discard(staff: Staff, edit db: State, seen: Seen<Pending>) {
+export mutation discard(staff: Staff, edit db: State, seen: Seen<Pending>, warned_of: Int = 0) {
   claim identical(db.org, old db.org)
 
-  _ = access.move_as_seen(db, access.planner(staff), seen)
-  db.moves.remove(seen.value.id)
+  viewer = access.planner(staff)
+  move = access.move_as_seen(db, viewer, seen)
+  check_warned(access.briefing_of(db, viewer, move), warned_of)
+  db.moves.remove(move.id)
+}
+
+// A draft that was sent, marked and taken back looks just as it did, so a Seen would miss this.
+fn check_warned(so_far: Briefing, warned_of: Int) {
+  heard = so_far.told.size
+  if heard != warned_of {
+    fail calls.invalid(
+      "By now, {heard.with_noun("person has", "people have")} heard of this move. Please check it and try again."
+    )
+  }
 }
 
 // A move that would make a loop is allowed here, since the planner's next one may undo the loop.

@@ -58,14 +58,14 @@ pub fn sent_moves_keep_their_address(before: State, after: State, reader: Reader
 }
 
 // Whether this change corrects only people who get a new address, and all that it does to the plan
-// is to take back moves that were sent to them, with their words intact.
+// is to take back moves that were sent to them, with their words and briefings intact.
 pub fn only_corrects_addresses(before: State, after: State, reader: Reader) -> Bool {
   (was_chart, chart) = (before.org.employees, after.org.employees)
   chart.all_changes(was_chart, (_, was, now) => changes_address(was, now))
     and after.moves.all_changes(before.moves, (_, was, now) => {
       (some(earlier), some(later)) = (was, now) else return false
-      Move { proposal, .. } = earlier.read(reader) else return false
-      later == Move { proposal }.sealed()
+      Move { proposal, briefing, .. } = earlier.read(reader) else return false
+      later == Move { proposal, briefing }.sealed()
         and changes_address(was_chart.get(proposal.manager), chart.get(proposal.manager))
     })
 }
@@ -125,6 +125,21 @@ pub fn teams_hear_first(before: State, after: State, reader: Reader) -> Bool {
         or briefing.excused.has(id)
         or not before.org.is_within(id, mover)
     })
+  })
+}
+
+// New news leaves no marks, and otherwise only the manager that a move is sent to changes them. This
+// doesn't use share/news.stet, which decides it for a real revision.
+pub fn marks_follow_the_news(before: State, after: State, reader: Reader, caller: EmployeeId?) -> Bool {
+  after.moves.all_changes(before.moves, (_, was, now) => {
+    later = now?.read(reader) else return true
+    earlier = was?.read(reader) else return later.briefing.told.is_empty()
+    if earlier.proposal.new_boss != later.proposal.new_boss
+        or earlier.proposal.new_title.trim() != later.proposal.new_title.trim() {
+      return later.briefing.told.is_empty()
+    }
+
+    later.briefing.told == earlier.briefing.told or earlier.is_sent_to(caller)
   })
 }
 

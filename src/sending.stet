@@ -24,7 +24,7 @@ export mutation send(staff: Staff, edit db: State, edit tx: Tx, seen: Seen<List<
 
     if obstacle(db.org, plan, move) is some(reason) { fail calls.invalid(reason) }
     if disabled.get(move.proposal.manager) is some(reason) { fail calls.invalid(reason) }
-    db.moves.put(move.id, Move { proposal: move.proposal, sent_at: tx.now }.sealed())
+    set_sent_at(staff, edit db, move, tx.now)
   }
 
   for manager in Set.of(chosen.map(move => move.proposal.manager)) {
@@ -69,7 +69,13 @@ export mutation take_back(staff: Staff, edit db: State, seen: Seen<Pending>) {
   claim identical(db.org, old db.org)
 
   move = access.move_as_seen(db, access.planner(staff), seen)
-  db.moves.put(move.id, Move { proposal: move.proposal }.sealed())
+  set_sent_at(staff, edit db, move, none)
+}
+
+// Its marks and excuses stay.
+fn set_sent_at(staff: Staff, edit db: State, move: Pending, sent_at: Moment?) {
+  briefing = access.briefing_of(db, access.planner(staff), move)
+  db.moves.put(move.id, Move { proposal: move.proposal, sent_at, briefing }.sealed())
 }
 
 // Makes a draft of each move that was sent to this manager.
@@ -84,13 +90,13 @@ pub fn take_back_all(staff: Staff, edit db: State, manager: EmployeeId) {
         or identical(db.moves.row(id), (old db.moves).row(id))
     }
 
-    db.moves.put(move.id, Move { proposal: move.proposal }.sealed())
+    set_sent_at(staff, edit db, move, none)
   }
 }
 
-// Person `id`'s move is a draft with the same words if it was sent to that manager, and is
-// otherwise as it was.
+// Person `id`'s move is a draft with the same words and briefing if it was sent to that manager,
+// and is otherwise as it was.
 spec fn is_taken_back(before: Moves, after: Moves, manager: EmployeeId, id: EmployeeId) -> Bool {
-  sent = access.sent_to(before, manager, id) else return identical(after.row(id), before.row(id))
-  identical(after.row(id), some(Move { proposal: sent.proposal }.sealed()))
+  sent = access.saved_for(before, manager, id) else return identical(after.row(id), before.row(id))
+  identical(after.row(id), some(Move { ..sent, sent_at: none }.sealed()))
 }

@@ -105,6 +105,12 @@ pub State is saved_state.Stored {
     )
     proved require kept_order
 
+    kept_marks = tx.keeps_rule(
+      "new news clears a move's marks, and otherwise only its manager changes them",
+      rules.marks_follow_the_news(before, after, reader, caller),
+    )
+    proved require kept_marks
+
     kept_addresses = tx.keeps_rule(
       "a move doesn't stay sent once its manager's address has changed",
       rules.sent_moves_keep_their_address(before, after, reader),

@@ -351,3 +351,23 @@ test "a move can't go public while anyone below its mover is neither told nor ex
   is_everyone = told != excused and told != cy and excused != cy
   expect if is_everyone { broken == "" } else { broken.contains("told or excused") }
 }
+
+test "a planner's change clears the marks if it changes the news, and otherwise leaves them" {
+  was = team_move([bo, di])
+  (proposal, is_new_news) = each(
+    (Proposal { ..was.proposal, new_boss: di }, true),
+    (Proposal { ..was.proposal, new_title: "Lead" }, true),
+    (Proposal { ..was.proposal, new_title: " " }, false),
+    (Proposal { ..was.proposal, manager: cy, talking_points: "Soon", tells_team: false }, false),
+  )
+  (kept, cleared) = (Move { ..was, proposal }, Move { proposal })
+  (right, wrong) = if is_new_news { (cleared, kept) } else { (kept, cleared) }
+  expect broken_by_saving("planner", was, right) == ""
+  expect broken_by_saving("planner", was, wrong).contains("clears a move's marks")
+}
+
+test "a planner can't mark anyone, even in a new move" {
+  marked = team_move([bo])
+  expect broken_by_saving("planner", team_move([]), marked).contains("only its manager changes")
+  expect broken_by("planner", db => db.moves.put(bo, marked.sealed())) != ""
+}
