@@ -5,15 +5,18 @@ import test_tabs { BrowserTab, css }
 import server/scenarios { TestClient, kill, start, wait }
 import ./account { joined, signed_in }
 import ./announcements
+import ./briefing { Member, Progress }
 import ./briefs { Brief }
 import ./chart
-import ./company { ada, bo, board_counts, cy, di, ed, hand_over, seen, set_address }
+import ./company { ada, bo, board_counts, cy, di, ed, flo, gus, hand_over, seen, set_address }
 import ./conversations
 import ./drafts { NewMove }
 import ./employees { Boss }
+import ./excuses
 import ./main { play }
 import ./moves { Proposal }
 import ./people { invited }
+import ./plan
 import ./sending
 import ./teams { Place }
 
@@ -31,9 +34,26 @@ table Title | text: Str {
   chief     | "Chief"
 }
 
-data Terms { new_boss: Someone, manager: Someone, title: Title = :unchanged }
+data Terms {
+  new_boss: Someone,
+  manager: Someone,
+  title: Title = :unchanged,
+  tells_team: Bool = false,
+}
 
-type Step = send | take_back | discard | revise(Terms) | confirm | confirm_as(Login)
+// `everyone` is the whole company but the mover, as from a screen that's far behind.
+type Whom = mover | one(Someone) | everyone
+
+type Step =
+  | send
+  | take_back
+  | discard
+  | revise(Terms)
+  | confirm
+  | confirm_as(Login)
+  | mark(Whom)
+  | undo(Someone)
+  | set_excused(Someone, Bool)
 
 // `planned` picks one of the plan's moves by counting round them, so that it seldom misses.
 type Action =
@@ -51,7 +71,25 @@ type Actions = List<Action> where it.size <= 24
 
 const names: [Str] = ["", "Ada", "Bo", "Cy", "Di", "Ed", "Flo", "Gus", "Other"]
 
-data Planned { id: Int, terms: Terms, is_sent: Bool = false }
+data Planned {
+  id: Int,
+  terms: Terms,
+  is_sent: Bool = false,
+  told: List<Int> = [],
+  excused: List<Int> = [],
+}
+
+fn Whom.ids(self, mover: Int) -> List<Int> {
+  match self {
+    :mover => [mover]
+    :one(id) => [id]
+    :everyone => [1, 2, 3, 4, 5, 6, 7].filter(id => id != mover)
+  }
+}
+
+fn Planned.standing(self, id: Int) -> Text {
+  if @told.has(id) { "told" } else if @excused.has(id) { "excused" } else { "left" }
+}
 
 // The lists of people go by id, and 0 stands for nobody.
 data Model {
@@ -77,6 +115,12 @@ fn Model.team(self, id: Int) -> Text {
   } else {
     @team(@bosses[id])
   }
+}
+
+fn Model.to_tell(self, move: Planned) -> List<Int> {
+  [1, 2, 3, 4, 5, 6, 7].filter(id => {
+    move.terms.tells_team and @is_within(@bosses[id], move.id) and id != move.terms.manager
+  })
 }
 
 fn Model.words(self, move: Planned) -> Text {
@@ -143,6 +187,8 @@ fn Model.play(edit self, action: Action) -> Bool {
 fn Model.take_step(edit self, index: Int, step: Step) -> Bool {
   move = @plan[index]
   would_loop = @is_within(move.terms.new_boss, move.id)
+  can_deliver = move.is_sent and @can_sign_in(move.terms.manager)
+  team = @to_tell(move)
   match step {
     :send => {
       if move.is_sent or would_loop or @leads_into_loop(move.id) { return false }
@@ -154,12 +200,35 @@ fn Model.take_step(edit self, index: Int, step: Step) -> Bool {
     :revise(terms) => {
       if move.is_sent or not @makes_sense(move.id, terms) { return false }
       @plan[index].terms = terms
+      if terms.new_boss != move.terms.new_boss
+          or terms.title.text.trim() != move.terms.title.text.trim() {
+        @plan[index].told = []
+      }
     }
+    :mark(whom) => {
+      if not can_deliver or would_loop or not move.terms.tells_team { return false }
+      marked =
+        whom.ids(move.id).filter(id => id == move.id or (team.has(id) and move.told.has(move.id)))
+      if marked.is_empty() { return false }
+      @plan[index].told += marked.filter(id => not move.told.has(id))
+    }
+    :undo(id) => {
+      if not can_deliver { return false }
+      @plan[index].told.retain(other => other != id and id != move.id)
+    }
+    :set_excused(id, true) => {
+      if not team.has(id) { return false }
+      @plan[index].excused.push(id)
+    }
+    :set_excused(id, false) => @plan[index].excused.retain(other => other != id)
     :confirm_as(caller) => {
       return caller == @logins[move.terms.manager] and @take_step(index, :confirm)
     }
     :confirm => {
-      if not move.is_sent or would_loop or not @can_sign_in(move.terms.manager) { return false }
+      if not can_deliver or would_loop or team.any(id => move.standing(id) == "left") {
+        return false
+      }
+
       @announced.insert(0, @words(move))
       @bosses[move.id] = move.terms.new_boss
       if move.terms.title is :lead | :chief { @titles[move.id] = move.terms.title.text }
@@ -173,13 +242,19 @@ fn Model.take_step(edit self, index: Int, step: Step) -> Bool {
 // ## The server
 
 fn Terms.proposal(self) -> Proposal {
-  Proposal { new_boss: @new_boss, manager: @manager, new_title: @title.text }
+  Proposal {
+    new_boss: @new_boss,
+    manager: @manager,
+    new_title: @title.text,
+    tells_team: @tells_team,
+  }
 }
 
 // The login that takes this action.
 fn Model.caller(self, action: Action) -> Int {
   match action {
-    :planned(count, :confirm) => @logins[@plan[Int(count) % @plan.size].terms.manager]
+    :planned(count, :confirm | :mark(_) | :undo(_)) =>
+      @logins[@plan[Int(count) % @plan.size].terms.manager]
     :planned(_, :confirm_as(login)) => login
     else => 0
   }
@@ -192,17 +267,20 @@ fn play_on_server(edit clients: List<TestClient>, model: Model, action: Action) 
     :draft(id, terms) => planner.send(Server.drafts.add(NewMove { id, proposal: terms.proposal() }))
     :planned(count, step) => {
       move = model.plan[Int(count) % model.plan.size]
-      shown = seen(planner, move.id)
+      (shown, caller) = (seen(planner, move.id), clients[model.caller(action)])
       match step {
         :send => hand_over(planner, [move.id])
         :take_back => planner.send(Server.sending.take_back(shown))
-        :discard => planner.send(Server.drafts.discard(shown))
+        :discard => planner.send(Server.drafts.discard(shown, warned_of: move.told.size))
         :revise(terms) => {
           change = Edit.of(shown.value.proposal, terms.proposal())
-          _ = planner.send(Server.drafts.revise(move.id, change))
+          _ = planner.send(Server.drafts.revise(move.id, change, warned_of: move.told.size))
         }
-        :confirm | :confirm_as(_) =>
-          clients[model.caller(action)].send(Server.conversations.confirm(shown))
+        :confirm | :confirm_as(_) => caller.send(Server.conversations.confirm(shown))
+        :mark(whom) => caller.send(Server.conversations.mark(shown, Seen.of(whom.ids(move.id))))
+        :undo(id) => caller.send(Server.conversations.undo_mark(shown, id))
+        :set_excused(id, true) => planner.send(Server.excuses.add(shown, id))
+        :set_excused(id, false) => planner.send(Server.excuses.withdraw(shown, id))
       }
     }
     :correct_line(id, boss) => {
@@ -231,8 +309,10 @@ fn play_on_server(edit clients: List<TestClient>, model: Model, action: Action) 
   }
 }
 
+// A move that only waits for its team counts as one that can be confirmed.
 fn Model.would_accept(self, index: Int, step: Step) -> Bool {
   var trial = copy self
+  trial.plan[index].told += @to_tell(@plan[index])
   trial.take_step(index, step)
 }
 
@@ -298,7 +378,31 @@ fn compare_screens(clients: [TestClient], model: Model) {
       .filter(it => it.is_sent and model.logins[it.terms.manager] == login)
       .sorted_by(it => it.id)
     expect listed == sent.map(it => (model.words(it), model.is_within(it.terms.new_boss, it.id)))
+    expect clients[login].send(Server.conversations.mine())
+        .map(it => (it.is_mover_told, in_rows(it.team)))
+      == sent.map(it => (it.told.has(it.id), model.rows(it)))
   }
+
+  for planned in clients[0].send(Server.plan.overview()).moves {
+    move = model.plan.first_where(it => it.id == planned.brief.move.id) else panic("it's planned")
+    standings = model.to_tell(move).map(id => move.standing(id))
+    expect in_rows(clients[0].send(Server.plan.team(move.id))) == model.rows(move)
+    expect planned.progress == Progress {
+      size: standings.size,
+      told: standings.count(it => it == "told"),
+      excused: standings.count(it => it == "excused"),
+      heard: move.told.size,
+      is_mover_told: move.told.has(move.id),
+    }
+  }
+}
+
+fn Model.rows(self, move: Planned) -> List<Text> {
+  @to_tell(move).map(id => "{names[id]} under {names[@bosses[id]]}: {move.standing(id)}")
+}
+
+fn in_rows(team: [Member]) -> List<Text> {
+  team.sorted_by(it => it.id).map(it => "{it.name} under {it.boss_name}: {it.standing.name}")
 }
 
 fn in_words(name: Str, from: Place, to: Place, title: Str, teller: Str) -> Text {
@@ -315,7 +419,21 @@ const opening: List<Action> = [
   :planned(2, :send),
 ]
 
-fn compare(actions: [Action]) {
+// Or else with two teams partly told, one inside the other, and a move that would add to both.
+const team_opening: List<Action> = [
+  :draft(bo, Terms { new_boss: cy, manager: ada, tells_team: true }),
+  :draft(di, Terms { new_boss: ed, manager: bo, tells_team: true }),
+  :draft(gus, Terms { new_boss: di, manager: cy, tells_team: true }),
+  :planned(0, :send),
+  :planned(1, :send),
+  :planned(2, :send),
+  :planned(0, :mark(:mover)),
+  :planned(0, :mark(:everyone)),
+  :planned(1, :mark(:mover)),
+  :planned(1, :set_excused(flo, true)),
+]
+
+fn compare(actions: [Action], first: [Action] = opening) {
   play(() => {
     var clients: List<TestClient> = [company.set_up()], model = Model {}
 
@@ -325,7 +443,7 @@ fn compare(actions: [Action]) {
     }
 
     board = clients[0].open_tab("/plan")
-    for action in opening + actions {
+    for action in first + actions {
       if action is :planned(_, _) and model.plan.is_empty() { continue }
       before = copy model
       if model.play(action) {
@@ -345,6 +463,31 @@ fn compare(actions: [Action]) {
 test "the server agrees with a plain model of a reorganization" (actions: Actions) {
   set_time_limit(10m)
   compare(actions)
+}
+
+// Most steps here are about the briefings, which few of the last test's reach.
+type TeamAction = step(u8, Step) | mark(u8, Whom) | confirm(u8) | replan(u8, Terms) | other(Action)
+type TeamActions = List<TeamAction> where it.size <= 10
+
+test "it agrees about who has been told, and when a team's move can go public" (
+  actions: TeamActions,
+) {
+  set_time_limit(10m)
+  compare(actions.flat_map(action => action.in_full()), first: team_opening)
+}
+
+fn TeamAction.in_full(self) -> List<Action> {
+  match self {
+    :step(count, step) => [:planned(count, step)]
+    :mark(count, whom) => [:planned(count, :mark(whom))]
+    :confirm(count) => [:planned(count, :confirm)]
+    :replan(count, terms) => [
+      :planned(count, :take_back),
+      :planned(count, :revise(terms)),
+      :planned(count, :send),
+    ]
+    :other(action) => [action]
+  }
 }
 
 test "it agrees in every order of confirming the opening's moves, and then a second move" {
