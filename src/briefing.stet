@@ -1,4 +1,5 @@
 // Who has heard of a move that tells its team first.
+import fields
 import ./moves { Pending }
 import ./org { EmployeeId, Org }
 
@@ -33,26 +34,36 @@ pub fn Briefing.progress(self, org: Org, move: Pending) -> Progress {
   }
 }
 
+// `leader` is their boss, unless that's the delivering manager, who isn't listed. Then it's the
+// manager's boss.
 pub data Member {
   key id: EmployeeId,
   name: Text,
   title: Text,
   boss: EmployeeId,
   boss_name: Text,
+  leader: EmployeeId,
   standing: Standing,
 }
+
+pub Member is fields.Fields
 
 pub fn Briefing.members(self, org: Org, move: Pending) -> List<Member> {
   team_of(org, move).map(id => {
     employee = org.get(id)
-    boss = employee.boss else panic("they're below the mover")
+    boss = boss_of(org, id)
     Member {
       id,
       name: employee.profile.name,
       title: employee.profile.title,
       boss,
       boss_name: org.name_of(boss),
+      leader: if boss == move.proposal.manager { boss_of(org, boss) } else { boss },
       standing: @standing_of(id),
     }
   })
+}
+
+fn boss_of(org: Org, id: EmployeeId) -> EmployeeId {
+  org.get(id).boss else panic("they're below the mover")
 }

@@ -128,9 +128,14 @@ pub fn teams_hear_first(before: State, after: State, reader: Reader) -> Bool {
   })
 }
 
-// New news leaves no marks, and otherwise only the manager that a move is sent to changes them. This
-// doesn't use share/news.stet, which decides it for a real revision.
-pub fn marks_follow_the_news(before: State, after: State, reader: Reader, caller: EmployeeId?) -> Bool {
+// New news leaves no marks, and otherwise only the manager that a move is sent to changes them.
+// This doesn't use share/news.stet, which decides it for a real revision.
+pub fn marks_follow_the_news(
+  before: State,
+  after: State,
+  reader: Reader,
+  caller: EmployeeId?,
+) -> Bool {
   after.moves.all_changes(before.moves, (_, was, now) => {
     later = now?.read(reader) else return true
     earlier = was?.read(reader) else return later.briefing.told.is_empty()

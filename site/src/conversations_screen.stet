@@ -7,6 +7,7 @@ import widgets/toasts
 import ../../src/conversations { Conversation }
 import ./layout { Shell }
 import ./move_summary { MoveSummary }
+import ./telling { Telling }
 
 view ConversationsScreen() at "/conversations" in Shell {
   live mine = await Server.conversations.mine()
@@ -39,13 +40,15 @@ view ConversationsScreen() at "/conversations" in Shell {
 view ConversationCard(conversation: Conversation) {
   live brief = conversation.brief
   live talking_points = @brief.move.proposal.talking_points
+  live has_team = not conversation.team.is_empty()
+  live left = conversation.team.count(member => member.standing is :left)
   live decision = calls.deciding_on(@brief.move)
 
   fn confirm() {
     name = copy @brief.name
     detail = "Everyone will then see that {name} reports to {@brief.to.boss}. This can't be undone."
     if await dialog.confirm(
-      "Have you told {name}?",
+      if @has_team { "Have {name} and their team heard?" } else { "Have you told {name}?" },
       detail: detail,
       accept: "Yes, announce it",
       decline: "Not yet",
@@ -59,6 +62,8 @@ view ConversationCard(conversation: Conversation) {
     <MoveSummary brief={@brief}>
       if conversation.is_on_hold {
         <span class="badge warning">"On hold"</span>
+      } else if @left > 0 {
+        <span class="badge primary">"{@left.with_commas()} left"</span>
       } else {
         <span class="badge success">"Ready"</span>
       }
@@ -74,10 +79,14 @@ view ConversationCard(conversation: Conversation) {
         "Wait for now. {@brief.to.boss} is under {@brief.name} on the chart, so this would make a reporting loop."
       </p>
     }
+
+    // The mover's mark can still be undone once their team has gone.
+    if @has_team or conversation.is_mover_told { <Telling conversation={conversation}/> }
     <footer class="row">
       if not conversation.is_on_hold {
-        <button class="primary" on.click={await confirm()}>
-          <Icon name={icons.check}/>"I've told {@brief.name}"
+        <button class="primary" disabled={@left > 0} on.click={await confirm()}>
+          <Icon name={icons.check}/>
+          if @has_team { "Confirm {@brief.name}'s move" } else { "I've told {@brief.name}" }
         </button>
       }
       if @brief.move.sent_at is some(at) {

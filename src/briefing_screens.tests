@@ -1,0 +1,124 @@
+// Telling a team first, through the page.
+import test_tabs { BrowserTab, css, wait }
+import server/scenarios { TestClient }
+import ./account { joined }
+import ./company {
+  ada, bo, boss_shown, correct_boss, cy, di, draft_for_team, ed, flo, hand_over, mark, profile,
+  seen, send_team_move,
+}
+import ./employees
+import ./excuses
+import ./main { play }
+
+with scenarios, test_tabs
+
+fn rows(tab: BrowserTab) -> List<Text> {
+  tab.texts(css(".member .name, .member .standing")).chunks(2).list().map(it => it.join(": "))
+}
+
+fn progress(tab: BrowserTab) -> List<Text> { tab.texts(css(".progress")) }
+
+// The ticket's case 1.
+test "a manager marks the mover, a branch and one person, and then confirms" {
+  play(() => {
+    (planner, manager) = send_team_move()
+    tab = manager.open_tab("/conversations")
+    expect rows(tab) == ["Di: To tell", "Ed: To tell", "Flo: To tell"]
+    expect tab.has_text(css("table"), "Reports to Bo")
+      and tab.has_text(css("table"), "Reports to Di")
+    expect tab.is_disabled("Mark Di as told") and tab.is_disabled("Mark Bo's whole team as told")
+
+    tab.click("Mark Bo as told")
+    tab.click("Mark Di and everyone below as told")
+    expect rows(tab) == ["Di: Told", "Ed: To tell", "Flo: Told"]
+      and progress(tab) == ["2 of 3 told"]
+    expect tab.is_visible("Left to tell: Ed") and tab.is_visible("1 left")
+    expect tab.is_disabled("Confirm Bo's move")
+
+    tab.click("Mark Ed as told")
+    expect tab.is_visible("Ready") and boss_shown(planner, bo) == ada
+    tab.click("Confirm Bo's move")
+    tab.click("Yes, announce it")
+    expect boss_shown(planner, bo) == cy
+  })
+}
+
+test "a manager sees who's excused, and is warned that undoing the mover's mark undoes them all" {
+  play(() => {
+    (planner, manager) = send_team_move()
+    planner.send(Server.excuses.add(seen(planner, bo), flo))
+    tab = manager.open_tab("/conversations")
+    expect rows(tab).has("Flo: Excused") and progress(tab) == ["0 of 3 told, 1 excused"]
+    for button in ["Mark Bo as told", "Mark Bo's whole team as told", "Undo Ed's mark"] {
+      tab.click(button)
+    }
+
+    expect rows(tab) == ["Di: Told", "Ed: To tell", "Flo: Told"]
+
+    tab.click("Undo Bo's mark")
+    expect tab.has_text(css("dialog"), "this undoes every mark")
+    tab.click("Cancel")
+    expect progress(tab) == ["2 of 3 told"]
+    tab.click("Undo Bo's mark")
+    tab.click("Undo all marks")
+    expect rows(tab) == ["Di: To tell", "Ed: To tell", "Flo: Excused"]
+
+    correct_boss(planner, cy, ed)
+    wait(3s)
+    expect tab.is_visible("On hold") and tab.is_disabled("Mark Bo as told")
+  })
+}
+
+test "someone's branch reaches past the manager who delivers the move" {
+  play(() => {
+    planner = company.set_up()
+    _ = planner.send(Server.employees.add(flo, profile("Hal")))
+    draft_for_team(planner, bo, cy, flo)
+    hand_over(planner, [bo])
+    tab = joined("Flo").open_tab("/conversations")
+    tab.click("Mark Bo as told")
+    tab.click("Mark Di and everyone below as told")
+    expect rows(tab) == ["Di: Told", "Ed: To tell", "Hal: Told"]
+  })
+}
+
+// The ticket's case 7.
+test "marking the whole team leaves out someone who was hired as the request travelled" {
+  play(() => {
+    (planner, manager) = send_team_move()
+    mark(manager, [bo])
+    tab = manager.open_tab("/conversations")
+    tab.set_network(:late_request(2s))
+    tab.click("Mark Bo's whole team as told")
+    _ = planner.send(Server.employees.add(di, profile("Hal")))
+    tab.set_network(:ok)
+    wait(10s)
+    expect progress(tab) == ["3 of 4 told"] and tab.is_visible("Left to tell: Hal")
+  })
+}
+
+test "a hire who appears on an open card isn't marked with the rest until that's been pointed out" {
+  play(() => {
+    (planner, manager) = send_team_move()
+    mark(manager, [bo])
+    tab = manager.open_tab("/conversations")
+    _ = planner.send(Server.employees.add(di, profile("Hal")))
+    wait(3s)
+    (button, marked) =
+      each(("Mark Bo's whole team as told", 4), ("Mark Di and everyone below as told", 3))
+    tab.click(button)
+    expect progress(tab) == ["0 of 4 told"] and tab.has_text(css("body"), "changed")
+    tab.click(button)
+    expect progress(tab) == ["{marked} of 4 told"]
+  })
+}
+
+test "a double click on Mark doesn't land on Undo" {
+  play(() => {
+    (_, manager) = send_team_move()
+    mark(manager, [bo])
+    tab = manager.open_tab("/conversations")
+    tab.double_click("Mark Ed as told")
+    expect rows(tab).has("Ed: Told")
+  })
+}
