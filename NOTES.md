@@ -71,3 +71,5 @@ None.
 - Marks and excuses outlast taking a move back, a new address, a different manager, sending it again, and turning the choice off and on. A different new manager or new title for the mover clears the marks, and excuses stay. Spaces around a title aren't different news.
 - Before that change or a discard, the planner is warned how many people have heard, counting the mover and any who have left the team. If that number has changed since the warning, nothing is saved.
 - A mark or an excuse never stops someone's correction or removal.
+- A card warns that its manager hasn't heard about their own move only until they're marked as told of it.
+- A planner's list of a team shows the address of anyone who shares a name. A manager's doesn't.

@@ -44,6 +44,7 @@ pub data Member {
   boss_name: Text,
   leader: EmployeeId,
   standing: Standing,
+  is_excused: Bool,  // even if they've been told anyway
 }
 
 pub Member is fields.Fields
@@ -60,6 +61,7 @@ pub fn Briefing.members(self, org: Org, move: Pending) -> List<Member> {
       boss_name: org.name_of(boss),
       leader: if boss == move.proposal.manager { boss_of(org, boss) } else { boss },
       standing: @standing_of(id),
+      is_excused: @excused.has(id),
     }
   })
 }

@@ -3,12 +3,13 @@ import test_tabs { BrowserTab, css, wait }
 import server/scenarios { TestClient }
 import ./account { joined }
 import ./company {
-  ada, bo, boss_shown, correct_boss, cy, di, draft_for_team, ed, flo, hand_over, mark, profile,
-  seen, send_team_move,
+  ada, bo, board_counts, boss_shown, gus, correct_boss, cy, di, draft_for_team, ed, flo, hand_over,
+  mark, profile, seen, send_team_move,
 }
 import ./employees
 import ./excuses
 import ./main { play }
+import ./org { Profile }
 
 with scenarios, test_tabs
 
@@ -120,5 +121,55 @@ test "a double click on Mark doesn't land on Undo" {
     tab = manager.open_tab("/conversations")
     tab.double_click("Mark Ed as told")
     expect rows(tab).has("Ed: Told")
+  })
+}
+
+// ## The board
+
+// The ticket's cases 1 and 4.
+test "the board shows a team's progress and who's who, and a planner excuses someone there" {
+  play(() => {
+    (planner, manager) = send_team_move()
+    tab = planner.open_tab("/plan")
+    tab.click("Who's who in Bo's team")
+    expect progress(tab) == ["0 of 3 told"] and tab.is_visible("Bo hasn't been told yet")
+    mark(manager, [bo])
+    mark(manager, [di, ed])
+    wait(3s)
+    expect progress(tab) == ["2 of 3 told"] and tab.is_visible("Bo has been told")
+    expect board_counts(tab) == ["0", "0", "1", "0 of 1"] and tab.is_visible("With manager")
+
+    tab.click("Excuse Flo")
+    expect progress(tab) == ["2 of 3 told, 1 excused"]
+    expect rows(tab) == ["Di: Told", "Ed: Told", "Flo: Excused"]
+    tab.click("Withdraw Flo's excuse")
+    expect progress(tab) == ["2 of 3 told"] and tab.is_visible("Left to tell: Flo")
+  })
+}
+
+test "in a draft's list, namesakes have their addresses, and bosses of one name have a group each" {
+  play(() => {
+    planner = company.set_up()
+    other_di = planner.send(Server.employees.add(bo, Profile { ..profile("di2"), name: "Di" }))
+    _ = planner.send(Server.employees.add(other_di, profile("Hal")))
+    draft_for_team(planner, bo, cy, ada)
+    tab = planner.open_tab("/plan")
+    tab.click("Who's who in Bo's team")
+    expect tab.texts(css(".member small")) == ["di@example.com", "di2@example.com"]
+    expect tab.count(css("td"), showing: "Reports to Di") == 2
+    tab.click("Excuse Hal")
+    expect progress(tab) == ["0 of 5 told, 1 excused"]
+  })
+}
+
+test "the board stops saying that a manager hasn't heard of their own move once they're marked" {
+  play(() => {
+    (planner, manager) = send_team_move()
+    draft_for_team(planner, ed, gus, bo)
+    tab = planner.open_tab("/plan")
+    expect tab.is_visible("Bo hasn't heard about their own move yet")
+    mark(manager, [bo])
+    wait(3s)
+    expect not tab.is_visible("Bo hasn't heard about their own move yet")
   })
 }

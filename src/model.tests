@@ -324,11 +324,16 @@ fn compare_board(board: BrowserTab, model: Model) {
     board.texts(css(".move h3, .move .badge")).chunks(2).list(),
     it => (copy it[0], copy it[1]),
   )
-  var unsent = 0, blocked = 0, with_managers = 0
+  var unsent = 0, blocked = 0, with_managers = 0, progress = List<Text>()
   for index, move in model.plan {
     (name, can_confirm) = (names[move.id], model.would_accept(index, :confirm))
     expect board.is_visible("Send {name}'s move") == model.would_accept(index, :send)
     expect (badges.get(name) == "With manager") == can_confirm
+
+    standings = model.to_tell(move).map(id => move.standing(id))
+    (told, excused) = (standings.count(it => it == "told"), standings.count(it => it == "excused"))
+    words = "{told} of {standings.size} told{if excused > 0 { ", {excused} excused" } else { "" }}"
+    if not standings.is_empty() { progress.push(words) }
 
     if can_confirm {
       with_managers += 1
@@ -342,6 +347,7 @@ fn compare_board(board: BrowserTab, model: Model) {
   }
 
   expect board_counts(board)[..3] == ["{unsent}", "{blocked}", "{with_managers}"]
+  expect board.texts(css(".progress")).sorted() == progress.sorted()
 }
 
 fn compare_screens(clients: [TestClient], model: Model) {

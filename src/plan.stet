@@ -16,10 +16,10 @@ pub data PlannedMove {
   follows: Text? = none,
   waits_for: List<Text> = [],
   looped: List<Text> = [],
-  is_on_hold: Bool,  // confirming it today would make a loop
-  obstacle: Text?,   // why it can't be sent
-  lockout: Text?,    // why its manager can't sign in
-  manager_moves_too: Bool,
+  is_on_hold: Bool,                 // confirming it today would make a loop
+  obstacle: Text?,                  // why it can't be sent
+  lockout: Text?,                   // why its manager can't sign in
+  manager_is_untold: Bool = false,  // of a move of their own
   progress: Progress,
 }
 
@@ -34,7 +34,12 @@ export query overview(staff: Staff, db: State) -> Overview {
     briefs.describe(db.org, pending).sorted_by(brief => (-brief.followers, brief.name[..]))
   Overview {
     moves: described.map(brief => {
-      place_in_plan(db.org, plan, brief, access.briefing_of(db, viewer, brief.move))
+      manager = brief.move.proposal.manager
+      PlannedMove {
+        ..place_in_plan(db.org, plan, brief, access.briefing_of(db, viewer, brief.move)),
+        manager_is_untold: access.find_saved(db, viewer, manager) is some(own)
+          and not own.briefing.told.has(manager),
+      }
     }),
     announced: db.announcements.size(),
   }
@@ -46,7 +51,6 @@ fn place_in_plan(org: Org, plan: NewBosses, brief: Brief, so_far: Briefing) -> P
     is_on_hold: brief.move.is_on_hold(org),
     obstacle: sending.obstacle(org, plan, brief.move),
     lockout: sending.missing_address(org.get(brief.move.proposal.manager).profile),
-    manager_moves_too: plan.has(brief.move.proposal.manager),
     progress: so_far.progress(org, brief.move),
   }
 

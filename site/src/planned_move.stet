@@ -6,6 +6,7 @@ import widgets/relative_time { RelativeTime }
 import ../../src/drafts
 import ../../src/plan { PlannedMove }
 import ../../src/sending
+import ./excusing { TeamProgress }
 import ./move_summary { MoveSummary }
 
 pub table Stage | label: Str     | tone: Literal {
@@ -34,6 +35,7 @@ pub view PlannedMoveCard(planned: PlannedMove, on.revise) {
       <span class="badge {@stage.tone}">{@stage.label}</span>
     </MoveSummary>
     <Facts planned={planned}/>
+    if planned.progress.size > 0 { <TeamProgress brief={planned.brief} progress={planned.progress}/> }
     talking_points = planned.brief.move.proposal.talking_points
     if not talking_points.is_blank() {
       <details><summary>"Talking points"</summary><p>{talking_points}</p></details>
@@ -53,7 +55,7 @@ view Facts(planned: PlannedMove) {
       "Sent to {manager} to tell them"
     }
   </p>
-  if planned.manager_moves_too {
+  if planned.manager_is_untold {
     <p class="fact warning">
       <Icon name={icons.ear}/>"{manager} hasn't heard about their own move yet"
     </p>
