@@ -3,13 +3,14 @@ import test_tabs { BrowserTab, css, wait }
 import server/scenarios { TestClient }
 import ./account { joined }
 import ./company {
-  ada, bo, board_counts, boss_shown, gus, correct_boss, cy, di, draft_for_team, ed, flo, hand_over,
-  mark, profile, seen, send_team_move,
+  ada, bo, board_counts, boss_shown, choose, gus, correct_boss, cy, di, draft_for_team, ed, flo,
+  hand_over, mark, profile, seen, send_team_move,
 }
 import ./employees
 import ./excuses
 import ./main { play }
 import ./org { Profile }
+import ./sending
 
 with scenarios, test_tabs
 
@@ -171,5 +172,68 @@ test "the board stops saying that a manager hasn't heard of their own move once 
     mark(manager, [bo])
     wait(3s)
     expect not tab.is_visible("Bo hasn't heard about their own move yet")
+  })
+}
+
+// ## The form
+
+test "a new draft tells its team first, unless the planner turns that off" {
+  play(() => {
+    tab = company.set_up().open_tab("/plan?draft_for={bo}")
+    choose(tab, "Will report to", "Cy")
+    expect tab.is_checked("Tell their team first")
+    tab.click("Save draft")
+    expect progress(tab) == ["0 of 3 told"]
+
+    for button in ["Edit Bo's move", "Tell their team first", "Save draft", "Edit Bo's move"] {
+      tab.click(button)
+    }
+
+    expect progress(tab).is_empty() and not tab.is_checked("Tell their team first")
+  })
+}
+
+const two_heard = "2 people have already heard"
+
+// The ticket's case 5.
+test "a planner is warned of who has heard before a discard or new news, and not otherwise" {
+  play(() => {
+    (planner, manager) = send_team_move()
+    mark(manager, [bo])
+    mark(manager, [di])
+    planner.send(Server.excuses.add(seen(planner, bo), flo))
+    planner.send(Server.sending.take_back(seen(planner, bo)))
+    tab = planner.open_tab("/plan")
+    tab.click("Edit Bo's move")
+    tab.type("Talking points", "Same desks.")
+    choose(tab, "Manager who tells them", "Cy")
+    tab.click("Save draft")
+    expect progress(tab) == ["1 of 3 told, 1 excused"] and not tab.is_visible(css("dialog"))
+
+    tab.click("Discard Bo's move")
+    expect tab.has_text(css("dialog"), two_heard)
+    tab.click("Cancel")
+
+    (field, typed) = each(("Will report to", "Gus"), ("New title", "Chief"))
+    tab.click("Edit Bo's move")
+    if field == "New title" { tab.type(field, typed) } else { choose(tab, field, typed) }
+    tab.click("Save draft")
+    expect tab.has_text(css("dialog.confirm"), two_heard)
+    tab.click("Go back")
+    expect tab.value(field) == typed and progress(tab) == ["1 of 3 told, 1 excused"]
+    for button in ["Save draft", "Change it", "Who's who in Bo's team"] { tab.click(button) }
+    expect progress(tab) == ["0 of 3 told, 1 excused"] and tab.is_visible("Bo hasn't been told yet")
+  })
+}
+
+test "a move that people have heard of can be discarded, after the warning" {
+  play(() => {
+    (planner, manager) = send_team_move()
+    mark(manager, [bo])
+    tab = planner.open_tab("/plan")
+    for button in ["Take back Bo's move", "Take it back", "Discard Bo's move"] { tab.click(button) }
+    expect tab.has_text(css("dialog"), "1 person has already heard")
+    tab.click("Discard it")
+    expect tab.is_visible("No moves yet")
   })
 }

@@ -51,6 +51,7 @@ export mutation load(_: Staff, edit db: State) {
       manager: id_of(db.org, manager),
       new_title,
       talking_points,
+      tells_team: true,
     }
 
     id = id_of(db.org, mover)

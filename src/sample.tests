@@ -1,16 +1,42 @@
 import calls { Seen }
 import test_tabs { css }
-import server/scenarios
+import server/scenarios { TestClient }
 import ./account { joined, signed_in }
 import ./announcements
 import ./chart
-import ./company { hand_over, seen }
+import ./company { hand_over, mark, seen }
 import ./conversations
 import ./employees
 import ./main { play }
 import ./plan
 
 with scenarios
+
+fn announce_kenji(planner: TestClient, kenji: EmployeeId) {
+  hand_over(planner, [kenji])
+  daniel = joined("daniel")
+  mark(daniel, [kenji])
+  mark(daniel, daniel.send(Server.conversations.mine())[0].team.map(member => member.id))
+  daniel.send(Server.conversations.confirm(seen(planner, kenji)))
+}
+
+// The ticket's case 8.
+test "the sample's moves tell their teams first, so Daniel's card lists Noor and Felix"
+    with test_tabs {
+  play(() => {
+    planner = signed_in("admin")
+    planner.send(Server.sample.load())
+    planned = planner.send(Server.plan.overview()).moves
+    expect planned.all(it => it.brief.move.proposal.tells_team)
+    hand_over(
+      planner,
+      planned.filter(it => it.brief.manager == "Daniel Reyes").map(it => it.brief.move.id),
+    )
+    tab = joined("daniel").open_tab("/conversations")
+    expect tab.texts(css(".move h3, .member .name"))
+      == ["Kenji Watanabe", "Noor Rahman", "Felix Andersen"]
+  })
+}
 
 test "removing the sample leaves nothing of it" {
   play(() => {
@@ -20,8 +46,7 @@ test "removing the sample leaves nothing of it" {
     kenji =
       cards.first_where(it => it.name == "Kenji Watanabe")?.id else panic("he's in the sample")
     expect cards[0].head_count == 32
-    hand_over(planner, [kenji])
-    joined("daniel").send(Server.conversations.confirm(seen(planner, kenji)))
+    announce_kenji(planner, kenji)
 
     planner.send(Server.sample.remove())
     expect planner.send(Server.chart.show()).is_empty()
@@ -46,8 +71,7 @@ test "a company that's entered after the sample's people were removed by hand ca
     for planned in planner.send(Server.plan.overview()).moves {
       id = planned.brief.move.id
       if planned.brief.name == "Kenji Watanabe" {
-        hand_over(planner, [id])
-        joined("daniel").send(Server.conversations.confirm(seen(planner, id)))
+        announce_kenji(planner, id)
       } else {
         planner.send(Server.drafts.discard(seen(planner, id)))
       }

@@ -1,7 +1,9 @@
 // The forms that draft a move and revise one. What's typed in them is secret, so it isn't kept on
 // the device.
+import calls { Edit }
 import editing { Draft }
 import widgets/dialog
+import ../../share/news { News }
 import ../../src/briefs { Brief }
 import ../../src/chart { Card }
 import ../../src/drafts { NewMove }
@@ -9,11 +11,15 @@ import ../../src/moves { Proposal }
 import ../../src/org { EmployeeId }
 import ./layout { Field }
 import ./person_field { PersonField }
+import ./team_list { heard_warning }
 
 // `person` is who moves, if the planner came from their place on the chart.
 pub view DraftMove(cards: List<Card>, person: Card?, on.close) {
   var draft = Draft<NewMove>.blank()
-    .preset((edit new) => if person is some(card) { choose_mover(edit new, card) })
+    .preset((edit new) => {
+      new.proposal.tells_team.set(true)
+      if person is some(card) { choose_mover(edit new, card) }
+    })
 
   <dialog.AlertDialog aria-label="New move" on.close={on.close()}>
     <form
@@ -48,18 +54,28 @@ fn choose_mover(edit new: Draft<NewMove>, card: Card) {
   if card.boss is some(boss) { new.proposal.manager.set(boss) }
 }
 
-pub view ReviseMove(brief: Brief, cards: List<Card>, on.close) {
+// `heard` is how many people are marked as told.
+pub view ReviseMove(brief: Brief, heard: Int, cards: List<Card>, on.close) {
   var draft = Draft.of(brief.move.proposal)
+
+  fn save(change: Edit<Proposal>) {
+    (saved, warned_of) = (brief.move.proposal, heard)
+    is_new_news = @draft.value() is some(typed) and News(typed.new_boss, typed.new_title) != News(saved.new_boss, saved.new_title)
+    if is_new_news and warned_of > 0 {
+      detail = "{heard_warning(warned_of)} Saving clears their marks, and excuses stay."
+      if not await dialog.confirm("Change {brief.name}'s move?", detail: detail, accept: "Change it", decline: "Go back", is_destructive: true) { return }
+    }
+
+    await Server.drafts.revise(brief.move.id, change, warned_of: if is_new_news { warned_of } else { 0 })
+    on.close()
+  }
 
   <dialog.AlertDialog aria-label="{brief.name}'s move" on.close={on.close()}>
     <form
       data-never-store=""
       edits={edit @draft}
       key={brief.move.id}
-      on.submit={
-        await Server.drafts.revise(brief.move.id, form)
-        on.close()
-      }
+      on.submit={await save(form)}
     >
       <h2>"{brief.name}'s move"</h2>
       <ProposalFields cards={cards} mover={brief.move.id} proposal={edit @draft}/>
@@ -91,6 +107,10 @@ view ProposalFields(cards: List<Card>, mover: EmployeeId?, edit proposal: Draft<
     person={edit @proposal.manager}
   />
   <Field label="New title" placeholder="No change" value={edit @proposal.new_title}/>
+  <div>
+    <label><input type="checkbox" checked={edit @proposal.tells_team}/> "Tell their team first"</label>
+    <small class="muted">"It can't be confirmed until everyone below them is told or excused."</small>
+  </div>
   <div>
     <label>"Talking points" <textarea value={edit @proposal.talking_points}></textarea></label>
     <small class="muted">"For that manager only. Don't mention anyone else's move."</small>

@@ -8,6 +8,7 @@ import ../../src/plan { PlannedMove }
 import ../../src/sending
 import ./excusing { TeamProgress }
 import ./move_summary { MoveSummary }
+import ./team_list { heard_warning }
 
 pub table Stage | label: Str     | tone: Literal {
   draft         | "Draft"        | ""
@@ -89,8 +90,9 @@ view Buttons(planned: PlannedMove, on.revise) {
   }
 
   fn discard() {
-    if await dialog.confirm("Discard {@name}'s move?", accept: "Discard it", is_destructive: true) {
-      await Server.drafts.discard(@decision.seen)
+    heard = planned.progress.heard
+    if await dialog.confirm("Discard {@name}'s move?", detail: heard_warning(heard), accept: "Discard it", is_destructive: true) {
+      await Server.drafts.discard(@decision.seen, warned_of: heard)
     }
   }
 
