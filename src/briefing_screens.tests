@@ -237,3 +237,78 @@ test "a move that people have heard of can be discarded, after the warning" {
     expect tab.is_visible("No moves yet")
   })
 }
+
+// ## Large teams and narrow windows
+
+fn expect_card_fits(tab: BrowserTab) {
+  expect not tab.overflows_horizontally(css("html, .move, .team-list, .member, .team-list td"))
+  card = tab.bounding_box(css(".move"))
+  expect tab.bounding_boxes(css(".move button"))
+    .all(it => card.x <= it.x and it.x + it.width <= card.x + card.width)
+}
+
+// The ticket's case 8.
+test "a team of 1,003 is marked in one action, and the one who's left is named, on a phone" {
+  set_time_limit(3m)
+  play(() => {
+    (planner, manager) = send_team_move()
+    people = List.filled_by(
+      1_000,
+      n => "Person {n},{if n % 10 == 0 { "Bo" } else { "Person {n - n % 10}" }}",
+    )
+    _ = planner.send(Server.employees.add_from_spreadsheet("Name,Manager\n{people.join("\n")}"))
+    tab = manager.open_tab("/conversations")
+    tab.resize(360, 800)
+    expect tab.is_visible("Left to tell: Di, Ed, Person 0, Person 10, Person 20 and 998 more")
+    tab.click("Mark Bo as told")
+    tab.click("Mark Bo's whole team as told")
+    expect progress(tab) == ["1,003 of 1,003 told"]
+
+    tab.type("Find in Bo's team", "Person 777")
+    tab.click("Undo Person 777's mark")
+    tab.reload()
+    expect tab.is_visible("Left to tell: Person 777") and tab.is_disabled("Confirm Bo's move")
+    expect_card_fits(tab)
+
+    board = planner.open_tab("/plan")
+    board.resize(360, 800)
+    board.click("Who's who in Bo's team")
+    expect progress(board) == ["1,002 of 1,003 told"]
+      and board.is_visible("Left to tell: Person 777")
+    expect_card_fits(board)
+
+    tab.click("Only who's left")
+    expect rows(tab) == ["Person 777: To tell"]
+    for button in ["Mark Person 777 as told", "Confirm Bo's move", "Yes, announce it"] {
+      tab.click(button)
+    }
+
+    expect boss_shown(planner, bo) == cy
+  })
+}
+
+test "a team with the longest names fits both cards in any window" {
+  play(() => {
+    (planner, manager) = (company.set_up(), joined("Ada"))
+    long = "W".repeat(100)
+    var line: List<Int> = [ada]
+    for count in 0..10 {
+      person = Profile { ..profile("{"w".repeat(60)}{count}"), name: long, title: long }
+      line.push(planner.send(Server.employees.add(line[count], person)))
+    }
+
+    draft_for_team(planner, line[1], cy, ada)
+    hand_over(planner, [line[1]])
+    planner.send(Server.excuses.add(seen(planner, line[1]), line[2]))
+    mark(manager, [line[1]])
+    mark(manager, [line[2]])
+    (tab, board) = (manager.open_tab("/conversations"), planner.open_tab("/plan"))
+    board.click("Who's who in {long}'s team")
+    for width in [1280, 769, 360] {
+      for screen in [tab, board] {
+        screen.resize(width, 800)
+        expect_card_fits(screen)
+      }
+    }
+  })
+}

@@ -1,5 +1,5 @@
 #!/usr/bin/env python3
-"""Puts 10,000 people and 500 moves through the built server, and checks the head counts."""
+"""Puts 10,000 people and 500 moves through the built server, and checks the head counts and teams."""
 import json, os, subprocess, time, urllib.request, uuid
 
 PEOPLE, MOVES, TEAM_SIZE = 10_000, 500, 6
@@ -64,6 +64,37 @@ def check_namesakes_are_found():
     assert [person["id"] for person in call("employees/namesakes")] == [PEOPLE, added]
 
 
+def check_teams_are_told():
+    """The planner takes the top person's address, and so delivers every move."""
+    saved = call("employees/details", id=1)
+    wanted = saved | {"profile": saved["profile"] | {"email": "admin@example.com"}}
+    call("employees/correct", id=1, change={"was": saved, "now": wanted})
+
+    # Nearly everyone goes under one person, who is to report to the namesake.
+    for other in range(3, 2 + TEAM_SIZE):
+        saved = call("employees/details", id=other)
+        call("employees/correct", id=other, change={"was": saved, "now": saved | {"boss": {"id": 2}}})
+    call("drafts/add", move={"id": 2, "proposal": {"new_boss": PEOPLE + 1, "manager": 1, "tells_team": True}})
+    call("sending/send", seen=[move["brief"]["move"] for move in call("plan/overview")["moves"]])
+    conversations = call("conversations/mine")
+    assert len(conversations) == MOVES + 1
+    assert all(len(it["team"]) == it["brief"]["followers"] for it in conversations)
+
+    largest = max(conversations, key=lambda it: len(it["team"]))
+    move, team = largest["brief"]["move"], [member["id"] for member in largest["team"]]
+    assert len(call("plan/team", id=move["id"])) == len(team) == PEOPLE - 2
+    call("conversations/mark", seen=move, people=[move["id"]])
+    call("conversations/mark", seen=move, people=team)
+    call("conversations/undo_mark", seen=move, person=team[-1])
+    try:
+        call("conversations/confirm", seen=move)
+        raise AssertionError("the move went public with someone left to tell")
+    except Refused as refusal:
+        assert "1 person is left" in str(refusal), refusal
+    call("excuses/add", seen=move, person=team[-1])
+    call("conversations/confirm", seen=move)
+
+
 def play():
     call("account/sign_in", email="admin@example.com", password="a-password")
     rows = [f"Person {n},Person {(n - 1) // TEAM_SIZE},p{n}@example.com" for n in range(1, PEOPLE)]
@@ -75,7 +106,7 @@ def play():
     # Each of these managers goes under an earlier one, so the plan has several waves and no loop.
     new_bosses = {n: n // 2 for n in range(10, 10 + MOVES)}
     for mover, new_boss in new_bosses.items():
-        call("drafts/add", move={"id": mover, "proposal": {"new_boss": new_boss, "manager": 1}})
+        call("drafts/add", move={"id": mover, "proposal": {"new_boss": new_boss, "manager": 1, "tells_team": True}})
     ready = [move["brief"]["move"] for move in call("plan/overview")["moves"] if not move.get("obstacle")]
     assert len(ready) == MOVES
     call("sending/send", seen=ready)
@@ -86,6 +117,7 @@ def play():
     assert call("chart/show") == today
     check_new_address_takes_all_back()
     check_namesakes_are_found()
+    check_teams_are_told()
 
 
 settings = {"ADMIN_EMAIL": "admin@example.com", "ADMIN_PASSWORD": "a-password"}

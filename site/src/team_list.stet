@@ -32,8 +32,7 @@ const short_list = 8
 // `about` goes under a person's name, and `buttons` beside it.
 pub view TeamList(mover: Str, team: List<Member>, about: view(Member), buttons: view(Member)) {
   var only_left = false
-  live is_long = team.size > short_list
-  live shown = team.filter(member => member.standing is :left or not (@only_left and @is_long))
+  live shown = team.filter(member => member.standing is :left or not @only_left)
   live columns = [
     data_table.column("name", "Name", sortable: false, also_shows: ["title"]),
     data_table.column("boss", "Reports to", hidden: true, searchable: false),
@@ -45,10 +44,10 @@ pub view TeamList(mover: Str, team: List<Member>, about: view(Member), buttons: 
   live headings = Map.of(team, member => ("{member.boss}", "Reports to {member.boss_name}"))
 
   <WhoIsLeft left={team.filter(member => member.standing is :left)}/>
-  if @is_long {
+  if team.size > short_list or @only_left or @table.shown_query.search != "" {
     <div class="row tight">
-      <data_table.Search table={@table} label="Find in {mover}'s team"/>
-      <label><input type="checkbox" checked={edit @only_left}/> "Only who's left"</label>
+      <data_table.Search table={@table} label="Find in {mover}'s team" data-never-store=""/>
+      <label><input type="checkbox" checked={edit @only_left} data-never-store=""/> "Only who's left"</label>
     </div>
   }
   <data_table.Table
