@@ -16,14 +16,23 @@ pub view TeamProgress(brief: Brief, progress: Progress) {
       <Icon name={icons.list_checks}/>
       <span class="progress">{progress_words(progress.told, progress.size, progress.excused)}</span>
     </p>
-    <button class="small ghost end" aria-label="Who's who in {brief.name}'s team" aria-expanded={@is_open} on.click={@is_open = not @is_open}>
+    <button
+      class="small ghost end"
+      aria-label="Who's who in {brief.name}'s team"
+      aria-expanded={@is_open}
+      on.click={@is_open = not @is_open}
+    >
       "Who's who"<Icon name={if @is_open { icons.chevron_up } else { icons.chevron_down }}/>
     </button>
   </div>
   if @is_open {
     <p class="fact">
       <Icon name={icons.user}/>
-      if progress.is_mover_told { "{brief.name} has been told" } else { "{brief.name} hasn't been told yet" }
+      if progress.is_mover_told {
+        "{brief.name} has been told"
+      } else {
+        "{brief.name} hasn't been told yet"
+      }
     </p>
     <Excusing brief={brief}/>
   }
@@ -37,15 +46,25 @@ view Excusing(brief: Brief) {
   if @team is some(team) and @namesakes is some(namesakes) {
     <TeamList mover={brief.name} team={team}>
       view about(member) {
-        if namesakes.first_where(it => it.id == member.id)?.email is some(address) { <small>"{address}"</small> }
+        if namesakes.first_where(it => it.id == member.id)?.email is some(address) {
+          <small>"{address}"</small>
+        }
       }
       view buttons(member) {
         if member.is_excused {
-          <button class="small ghost" aria-label="Withdraw {member.name}'s excuse" on.click={await Server.excuses.withdraw(@decision.seen, member.id)}>
+          <button
+            class="small ghost"
+            aria-label="Withdraw {member.name}'s excuse"
+            on.click={await Server.excuses.withdraw(@decision.seen, member.id)}
+          >
             if member.standing is :told { "Withdraw excuse" } else { "Withdraw" }
           </button>
         } else if member.standing is :left {
-          <button class="small" aria-label="Excuse {member.name}" on.click={await Server.excuses.add(@decision.seen, member.id)}>
+          <button
+            class="small"
+            aria-label="Excuse {member.name}"
+            on.click={await Server.excuses.add(@decision.seen, member.id)}
+          >
             "Excuse"
           </button>
         }

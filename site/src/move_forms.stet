@@ -15,11 +15,10 @@ import ./team_list { heard_warning }
 
 // `person` is who moves, if the planner came from their place on the chart.
 pub view DraftMove(cards: List<Card>, person: Card?, on.close) {
-  var draft = Draft<NewMove>.blank()
-    .preset((edit new) => {
-      new.proposal.tells_team.set(true)
-      if person is some(card) { choose_mover(edit new, card) }
-    })
+  var draft = Draft<NewMove>.blank().preset((edit new) => {
+    new.proposal.tells_team.set(true)
+    if person is some(card) { choose_mover(edit new, card) }
+  })
 
   <dialog.AlertDialog aria-label="New move" on.close={on.close()}>
     <form
@@ -60,23 +59,31 @@ pub view ReviseMove(brief: Brief, heard: Int, cards: List<Card>, on.close) {
 
   fn save(change: Edit<Proposal>) {
     (saved, warned_of) = (brief.move.proposal, heard)
-    is_new_news = @draft.value() is some(typed) and News(typed.new_boss, typed.new_title) != News(saved.new_boss, saved.new_title)
+    is_new_news = @draft.value() is some(typed)
+      and News(typed.new_boss, typed.new_title) != News(saved.new_boss, saved.new_title)
     if is_new_news and warned_of > 0 {
       detail = "{heard_warning(warned_of)} Saving clears their marks, and excuses stay."
-      if not await dialog.confirm("Change {brief.name}'s move?", detail: detail, accept: "Change it", decline: "Go back", is_destructive: true) { return }
+      if not await dialog.confirm(
+        "Change {brief.name}'s move?",
+        detail: detail,
+        accept: "Change it",
+        decline: "Go back",
+        is_destructive: true,
+      ) {
+        return
+      }
     }
 
-    await Server.drafts.revise(brief.move.id, change, warned_of: if is_new_news { warned_of } else { 0 })
+    await Server.drafts.revise(
+      brief.move.id,
+      change,
+      warned_of: if is_new_news { warned_of } else { 0 },
+    )
     on.close()
   }
 
   <dialog.AlertDialog aria-label="{brief.name}'s move" on.close={on.close()}>
-    <form
-      data-never-store=""
-      edits={edit @draft}
-      key={brief.move.id}
-      on.submit={await save(form)}
-    >
+    <form data-never-store="" edits={edit @draft} key={brief.move.id} on.submit={await save(form)}>
       <h2>"{brief.name}'s move"</h2>
       <ProposalFields cards={cards} mover={brief.move.id} proposal={edit @draft}/>
       <footer>
@@ -108,8 +115,12 @@ view ProposalFields(cards: List<Card>, mover: EmployeeId?, edit proposal: Draft<
   />
   <Field label="New title" placeholder="No change" value={edit @proposal.new_title}/>
   <div>
-    <label><input type="checkbox" checked={edit @proposal.tells_team}/> "Tell their team first"</label>
-    <small class="muted">"It can't be confirmed until everyone below them is told or excused."</small>
+    <label>
+      <input type="checkbox" checked={edit @proposal.tells_team}/> "Tell their team first"
+    </label>
+    <small class="muted">
+      "It can't be confirmed until everyone below them is told or excused."
+    </small>
   </div>
   <div>
     <label>"Talking points" <textarea value={edit @proposal.talking_points}></textarea></label>

@@ -73,7 +73,12 @@ view PlanScreen(draft_for: EmployeeId? = none) at "/plan" in Shell {
     // If the move leaves the plan, its form stays open, and saving says what happened.
     latest: read PlannedMove? =
       @overview.moves.first_where(it => it.brief.move.id == opened.move.id)
-    <ReviseMove brief={latest?.brief else opened} heard={latest?.progress.heard else 0} cards={@cards} on.close={@revising = none}/>
+    <ReviseMove
+      brief={latest?.brief else opened}
+      heard={latest?.progress.heard else 0}
+      cards={@cards}
+      on.close={@revising = none}
+    />
   }
 }
 

@@ -36,7 +36,9 @@ pub view PlannedMoveCard(planned: PlannedMove, on.revise) {
       <span class="badge {@stage.tone}">{@stage.label}</span>
     </MoveSummary>
     <Facts planned={planned}/>
-    if planned.progress.size > 0 { <TeamProgress brief={planned.brief} progress={planned.progress}/> }
+    if planned.progress.size > 0 {
+      <TeamProgress brief={planned.brief} progress={planned.progress}/>
+    }
     talking_points = planned.brief.move.proposal.talking_points
     if not talking_points.is_blank() {
       <details><summary>"Talking points"</summary><p>{talking_points}</p></details>
@@ -91,7 +93,12 @@ view Buttons(planned: PlannedMove, on.revise) {
 
   fn discard() {
     heard = planned.progress.heard
-    if await dialog.confirm("Discard {@name}'s move?", detail: heard_warning(heard), accept: "Discard it", is_destructive: true) {
+    if await dialog.confirm(
+      "Discard {@name}'s move?",
+      detail: heard_warning(heard),
+      accept: "Discard it",
+      is_destructive: true,
+    ) {
       await Server.drafts.discard(@decision.seen, warned_of: heard)
     }
   }

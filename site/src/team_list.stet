@@ -47,7 +47,9 @@ pub view TeamList(mover: Str, team: List<Member>, about: view(Member), buttons: 
   if team.size > short_list or @only_left or @table.shown_query.search != "" {
     <div class="row tight">
       <data_table.Search table={@table} label="Find in {mover}'s team" data-never-store=""/>
-      <label><input type="checkbox" checked={edit @only_left} data-never-store=""/> "Only who's left"</label>
+      <label>
+        <input type="checkbox" checked={edit @only_left} data-never-store=""/> "Only who's left"
+      </label>
     </div>
   }
   <data_table.Table
