@@ -1,13 +1,16 @@
 // The moves that a manager has been sent to deliver.
 import calls { Seen }
 import server/backend { Now, User }
+import server/private_rows
 import ./access
 import ./briefing { Member }
 import ./briefs { Brief }
 import ./moves { Pending }
 import ./org { EmployeeId }
+import ./rules
 import ./state { Announcement, State }
 import ./teams
+import ./tree
 
 // `is_on_hold` says that confirming would make a loop. It comes from the chart that everyone sees,
 // and a manager is never told a wave, since that would count other people's moves.
@@ -17,6 +20,16 @@ pub data Conversation { brief: Brief, is_on_hold: Bool, is_mover_told: Bool, tea
 spec fn is_theirs_to_deliver(db: State, user: User, move: Pending) -> Bool {
   access.has_address_of(db, user, move.proposal.manager)
     and access.sent_to(db.moves, move.proposal.manager, move.id) == move
+}
+
+// Everyone below the mover, at any depth, is the manager who delivers it, or is told or excused.
+spec fn has_team_heard(db: State, move: Pending) -> Bool {
+  saved = access.saved_for(db.moves, move.proposal.manager, move.id) else return false
+  every id: EmployeeId {
+    if id != move.id and tree.is_within(db.org.employees, id, move.id) {
+      id == move.proposal.manager or saved.briefing.told.has(id) or saved.briefing.excused.has(id)
+    }
+  }
 }
 
 export query mine(user: User, db: State) -> List<Conversation> {
@@ -37,6 +50,15 @@ export query mine(user: User, db: State) -> List<Conversation> {
   })
 }
 
+spec fn changes_only_marks(before: State, after: State, user: User) -> Bool {
+  rules.only_marks(before, after, private_rows.read_as(moves.owner), before.employee_of(user.id))
+}
+
+spec fn is_marked(db: State, move: Pending, id: EmployeeId) -> Bool {
+  access.saved_for(db.moves, move.proposal.manager, move.id) is some(saved)
+    and saved.briefing.told.has(id)
+}
+
 // The manager says that they've told these people, who are either the mover alone or some of the
 // team. Their screen names each one, so nobody who has joined since is marked with the rest.
 export mutation mark(
@@ -45,6 +67,17 @@ export mutation mark(
   seen: Seen<Pending>,
   people: Seen<List<EmployeeId>>,
 ) {
+  claim identical(db.org, old db.org)
+  claim if succeeds { is_theirs_to_deliver(old db, user, seen.value) }
+  claim if succeeds { changes_only_marks(old db, db, user) }
+  claim if succeeds {
+    not tree.is_within(db.org.employees, seen.value.proposal.new_boss, seen.value.id)
+  }
+
+  claim every id: EmployeeId {
+    if is_marked(db, seen.value, id) { is_marked(old db, seen.value, id) or people.value.has(id) }
+  }
+
   viewer = access.viewer(db, user)
   move = access.move_to_deliver(db, viewer, seen)
   name = db.org.name_of(move.id)
@@ -61,8 +94,8 @@ export mutation mark(
     so_far.told.add(move.id)
   } else {
     if not so_far.told.has(move.id) { fail calls.invalid("Tell {name} before their team.") }
-    named = Set.of(people.value)
-    members = briefing.team_of(db.org, move).filter(id => named.has(id))
+    team = Set.of(briefing.team_of(db.org, move))
+    members = people.value.filter(id => team.has(id))
     if members.is_empty() { fail calls.invalid("They aren't on {name}'s team.") }
     so_far.told.extend(members)
   }
@@ -72,6 +105,10 @@ export mutation mark(
 
 // Undoing the mover's mark undoes them all.
 export mutation undo_mark(user: User, edit db: State, seen: Seen<Pending>, person: EmployeeId) {
+  claim identical(db.org, old db.org)
+  claim if succeeds { is_theirs_to_deliver(old db, user, seen.value) }
+  claim if succeeds { changes_only_marks(old db, db, user) }
+
   viewer = access.viewer(db, user)
   move = access.move_to_deliver(db, viewer, seen)
   var so_far = access.briefing_of(db, viewer, move)
@@ -88,6 +125,7 @@ export mutation confirm(user: User, now: Now, edit db: State, seen: Seen<Pending
     db.org.employees.row(seen.value.id)?.boss == seen.value.proposal.new_boss
   }
 
+  claim if succeeds and seen.value.proposal.tells_team { has_team_heard(old db, seen.value) }
   claim if succeeds { db.announcements.size() == (old db).announcements.size() + 1 }
 
   viewer = access.viewer(db, user)

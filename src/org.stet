@@ -59,13 +59,18 @@ pub fn Org.has_reports(self, id: EmployeeId) -> Bool { @employees.count_by(it =>
 // Whether `id` is `leader`, or is anywhere below them.
 pub fn Org.is_within(self, id: EmployeeId, leader: EmployeeId) -> Bool {
   claim if not result { not tree.is_within(@employees, id, leader) }
+  claim if result { tree.is_within(@employees, id, leader) }
 
   var current = id
+  proof tree.meets_by(@employees, id, id, tree.Walk { steps: 0 })
   while current != leader {
     invariant if tree.is_within(@employees, id, leader) {
       tree.is_within(@employees, current, leader)
     }
 
+    invariant tree.is_within(@employees, id, current)
+
+    proof tree.is_within_their_boss(@employees, id, current)
     current = @employees.get(current)?.boss else return false
   }
 
@@ -74,17 +79,28 @@ pub fn Org.is_within(self, id: EmployeeId, leader: EmployeeId) -> Bool {
 
 // Everyone below `leader` at any depth, a level at a time.
 pub fn Org.everyone_below(self, leader: EmployeeId) -> List<EmployeeId> {
+  claim every id: EmployeeId {
+    if id != leader and tree.is_within(@employees, id, leader) { result.has(id) }
+  }
+
   var found = @reports_of(leader), next = 0
   while next < found.size {
+    invariant 0 <= next <= found.size
+    invariant tree.lists_reports_of(@employees, leader, found)
+    invariant every i in 0..next { tree.lists_reports_of(@employees, found[i], found) }
+
     reports = @reports_of(found[next])
     found.extend(reports)
     next += 1
   }
 
+  proof tree.misses_nobody_below(@employees, leader, found)
   found
 }
 
 fn Org.reports_of(self, id: EmployeeId) -> List<EmployeeId> {
+  claim tree.lists_reports_of(@employees, id, result)
+
   @employees.all_with_key(it => it.boss, id).keys()
 }
 

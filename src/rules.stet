@@ -153,7 +153,8 @@ pub fn leaders_hear_first(before: State, after: State, reader: Reader) -> Bool {
   after.moves.all_changes(before.moves, (mover, was, now) => {
     told = now?.read(reader)?.briefing.told else return true
     earlier = was?.read(reader)?.briefing.told else return told.is_empty()
-    told == earlier or told.all(id => id == mover) or (earlier.has(mover) and told.has(mover))
+    if told == earlier or told.is_empty() { return true }
+    told.has(mover) and (earlier.has(mover) or told.all(id => id == mover or earlier.has(id)))
   })
 }
 
@@ -212,6 +213,20 @@ pub fn nobody_delivers_their_own(before: State, after: State, reader: Reader) ->
     stored = now else return true
     stored.read(reader) is some(move) and move.proposal.manager != id
   })
+}
+
+// For loops that plan several moves. Each has the marks that it had, or is new and has none.
+pub spec fn keeps_marks(before: Moves, after: Moves) -> Bool {
+  every id: EmployeeId {
+    identical(after.row(id), before.row(id)) or has_same_marks(before, after, id)
+  }
+}
+
+pub spec fn has_same_marks(before: Moves, after: Moves, id: EmployeeId) -> Bool {
+  reader = private_rows.read_as(moves.owner)
+  later = after.row(id)?.read(reader) else return false
+  earlier = before.row(id)?.read(reader) else return later.briefing.told.is_empty()
+  identical(later.proposal, earlier.proposal) and identical(later.briefing, earlier.briefing)
 }
 
 pub spec fn stays_assigned_to_others(before: Moves, after: Moves) -> Bool {

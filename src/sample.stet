@@ -45,6 +45,7 @@ export mutation load(_: Staff, edit db: State) {
   _ = roster.add_all(edit db.org, people)
   for (mover, new_boss, manager, new_title, talking_points) in plan {
     invariant rules.stays_assigned_to_others(old db.moves, db.moves)
+    invariant rules.keeps_marks(old db.moves, db.moves)
 
     proposal = Proposal {
       new_boss: id_of(db.org, new_boss),

@@ -3,7 +3,7 @@
 import calls { CallError, Seen }
 import error
 import server/backend { Now, User }
-import ./access { sent_to }
+import ./access { saved_for }
 import ./account
 import ./announcements
 import ./chart
@@ -46,12 +46,12 @@ pub fn plan_makes_no_difference(
   )
 }
 
-// The user isn't a planner, and has been sent the same moves in both plans. Anything else may
-// differ.
+// The user isn't a planner, and has been sent the same moves in both plans, with the same marks and
+// excuses. Anything else may differ.
 spec fn is_hidden_from(user: User, db: State, other_plan: Moves) -> Bool {
   manager = db.employee_of(user.id)
   not roles.is_planner(user.role) and every id: EmployeeId {
-    identical(sent_to(db.moves, manager, id), sent_to(other_plan, manager, id))
+    identical(saved_for(db.moves, manager, id), saved_for(other_plan, manager, id))
   }
 }
 
@@ -95,6 +95,10 @@ pub fn hidden_moves_change_no_confirmation(
   other_found =
     outcome(() => access.move_to_deliver(other_db, access.viewer(other_db, user), guess))
   prove identical(found, other_found)
+  prove identical(
+    saved_for(db.moves, db.employee_of(user.id), guess.value.id),
+    saved_for(other_db.moves, db.employee_of(user.id), guess.value.id),
+  )
 
   reply = outcome(() => conversations.confirm(user, now, edit db, guess))
   other_reply = outcome(() => conversations.confirm(user, now, edit other_db, guess))
@@ -103,4 +107,43 @@ pub fn hidden_moves_change_no_confirmation(
       and identical(db.org, other_db.org)
       and identical(db.announcements, other_db.announcements)
   )
+}
+
+spec fn differ_only_in_hidden_moves(user: User, db: State, other_db: State) -> Bool {
+  identical(db.accounts, other_db.accounts)
+    and identical(db.org, other_db.org)
+    and is_hidden_from(user, db, other_db.moves)
+}
+
+// A mark gets the same answer whatever else is planned, and leaves the caller the same marks.
+pub fn hidden_moves_change_no_mark(
+  user: User,
+  edit db: State,
+  edit other_db: State,
+  guess: Seen<Pending>,
+  people: Seen<List<EmployeeId>>,
+) -> ProofOnly<Bool> fails nothing {
+  proved require differ_only_in_hidden_moves(user, db, other_db)
+  claim result and differ_only_in_hidden_moves(user, db, other_db)
+
+  proof maps_go_by_entries()
+  reply = outcome(() => conversations.mark(user, edit db, guess, people))
+  other_reply = outcome(() => conversations.mark(user, edit other_db, guess, people))
+  proof_only(identical(reply, other_reply))
+}
+
+pub fn hidden_moves_change_no_undo(
+  user: User,
+  edit db: State,
+  edit other_db: State,
+  guess: Seen<Pending>,
+  person: EmployeeId,
+) -> ProofOnly<Bool> fails nothing {
+  proved require differ_only_in_hidden_moves(user, db, other_db)
+  claim result and differ_only_in_hidden_moves(user, db, other_db)
+
+  proof maps_go_by_entries()
+  reply = outcome(() => conversations.undo_mark(user, edit db, guess, person))
+  other_reply = outcome(() => conversations.undo_mark(user, edit other_db, guess, person))
+  proof_only(identical(reply, other_reply))
 }

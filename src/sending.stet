@@ -21,10 +21,11 @@ export mutation send(staff: Staff, edit db: State, edit tx: Tx, seen: Seen<List<
   disabled = disabled_people(db, tx.members)
   for move in chosen {
     invariant rules.stays_assigned_to_others(old db.moves, db.moves)
+    invariant rules.keeps_marks(old db.moves, db.moves)
 
     if obstacle(db.org, plan, move) is some(reason) { fail calls.invalid(reason) }
     if disabled.get(move.proposal.manager) is some(reason) { fail calls.invalid(reason) }
-    set_sent_at(staff, edit db, move, tx.now)
+    set_sent_at(staff, edit db, move.id, tx.now)
   }
 
   for manager in Set.of(chosen.map(move => move.proposal.manager)) {
@@ -69,13 +70,16 @@ export mutation take_back(staff: Staff, edit db: State, seen: Seen<Pending>) {
   claim identical(db.org, old db.org)
 
   move = access.move_as_seen(db, access.planner(staff), seen)
-  set_sent_at(staff, edit db, move, none)
+  set_sent_at(staff, edit db, move.id, none)
 }
 
-// Its marks and excuses stay.
-fn set_sent_at(staff: Staff, edit db: State, move: Pending, sent_at: Moment?) {
-  briefing = access.briefing_of(db, access.planner(staff), move)
-  db.moves.put(move.id, Move { proposal: move.proposal, sent_at, briefing }.sealed())
+// Its words, marks and excuses stay.
+fn set_sent_at(staff: Staff, edit db: State, id: EmployeeId, sent_at: Moment?) {
+  claim db.moves.differs_only_at(old db.moves, id)
+    and rules.has_same_marks(old db.moves, db.moves, id)
+
+  saved = access.find_saved(db, access.planner(staff), id) else panic("it's in the plan")
+  db.moves.put(id, Move { ..saved, sent_at }.sealed())
 }
 
 // Makes a draft of each move that was sent to this manager.
@@ -90,7 +94,7 @@ pub fn take_back_all(staff: Staff, edit db: State, manager: EmployeeId) {
         or identical(db.moves.row(id), (old db.moves).row(id))
     }
 
-    set_sent_at(staff, edit db, move, none)
+    set_sent_at(staff, edit db, move.id, none)
   }
 }
 

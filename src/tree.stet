@@ -19,7 +19,7 @@ spec fn is_top(chart: Employees, id: EmployeeId) -> Bool {
 }
 
 // A number of steps that, unlike a plain Int, has no limit.
-spec data Walk { steps: Int }
+pub spec data Walk { steps: Int }
 
 spec fn is_connected(chart: Employees, id: EmployeeId) -> Bool {
   any walk: Walk { reaches_top(chart, id, walk.steps) }
@@ -40,6 +40,39 @@ spec fn meets(chart: Employees, id: EmployeeId, leader: EmployeeId, steps: Int) 
 
 pub spec fn is_within(chart: Employees, id: EmployeeId, leader: EmployeeId) -> Bool {
   any walk: Walk { meets(chart, id, leader, walk.steps) }
+}
+
+pub proof fn meets_by(chart: Employees, id: EmployeeId, leader: EmployeeId, walk: Walk) {
+  require meets(chart, id, leader, walk.steps)
+  claim is_within(chart, id, leader)
+}
+
+pub proof fn is_within_their_boss(chart: Employees, id: EmployeeId, leader: EmployeeId) {
+  require is_within(chart, id, leader)
+  claim if chart.row(leader)?.boss is some(boss) { is_within(chart, id, boss) }
+
+  boss = chart.row(leader)?.boss else return
+  prove every walk: Walk {
+    if meets(chart, id, leader, walk.steps) { is_within(chart, id, boss) }
+  } by {
+    line_goes_on(chart, id, leader, boss, max(walk.steps, 0))
+    meets_by(chart, id, boss, Walk { steps: max(walk.steps, 0) + 1 })
+  }
+}
+
+proof fn line_goes_on(
+  chart: Employees,
+  id: EmployeeId,
+  leader: EmployeeId,
+  boss: EmployeeId,
+  steps: Int,
+) {
+  require steps >= 0 and meets(chart, id, leader, steps) and chart.row(leader)?.boss == boss
+  claim meets(chart, id, boss, steps + 1)
+
+  if id != leader and chart.row(id)?.boss is some(next) {
+    line_goes_on(chart, next, leader, boss, steps - 1)
+  }
 }
 
 pub spec fn has_no_reports(chart: Employees, leader: EmployeeId) -> Bool {
@@ -166,3 +199,43 @@ pub proof fn one_person_is_a_tree(chart: Employees, top: EmployeeId) {
 }
 
 pub proof fn new_chart_is_a_tree() { claim is_tree(Org().employees) }
+
+pub spec fn lists_reports_of(chart: Employees, boss: EmployeeId, listed: [EmployeeId]) -> Bool {
+  every id: EmployeeId {
+    if chart.row(id)?.boss == boss { listed.has(id) }
+  }
+}
+
+// A list that has a leader's reports, and those of everyone on it, has everyone below that leader.
+pub proof fn misses_nobody_below(chart: Employees, leader: EmployeeId, listed: [EmployeeId]) {
+  require lists_reports_of(chart, leader, listed)
+  require every boss in listed { lists_reports_of(chart, boss, listed) }
+  claim every id: EmployeeId {
+    if id != leader and is_within(chart, id, leader) { listed.has(id) }
+  }
+
+  prove every id: EmployeeId {
+    every walk: Walk {
+      if id != leader and meets(chart, id, leader, walk.steps) { listed.has(id) }
+    }
+  } by {
+    line_is_listed(chart, leader, listed, id, walk.steps)
+  }
+}
+
+proof fn line_is_listed(
+  chart: Employees,
+  leader: EmployeeId,
+  listed: [EmployeeId],
+  id: EmployeeId,
+  steps: Int,
+) {
+  require lists_reports_of(chart, leader, listed)
+  require every boss in listed { lists_reports_of(chart, boss, listed) }
+  require meets(chart, id, leader, steps)
+  claim id == leader or listed.has(id)
+
+  if id != leader and chart.row(id)?.boss is some(boss) {
+    line_is_listed(chart, leader, listed, boss, steps - 1)
+  }
+}
