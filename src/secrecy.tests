@@ -1,11 +1,13 @@
-// The first two play a scene with a secret and without it, and fail if any call gives an outsider a
-// different reply.
+// The first three play a scene with a secret and without it, and fail if any call gives an outsider
+// a different reply.
 import calls { Edit, Seen }
 import server/scenarios { TestClient, anonymous, checkpoint, served_routes, wait }
 import server/two_worlds
 import ./access { planner_routes }
 import ./account { joined }
-import ./company { ada, bo, cy, di, draft, ed, flo, gus, hand_over, profile, seen }
+import ./company {
+  ada, bo, cy, di, draft, draft_for_team, ed, flo, gus, hand_over, mark, profile, seen,
+}
 import ./conversations
 import ./drafts
 import ./employees
@@ -64,6 +66,34 @@ test "a sent move makes no difference to the person, their new boss or another m
       expect outsider.post_call(Server.conversations.confirm(Seen.of(hidden))).status() == 404
       try_planners_calls(outsider, hidden)
       try_managers_calls(outsider, hidden)
+      try_remaining_calls(planner, outsider)
+    }
+  })
+}
+
+// Di is on the hidden move's team, and Bo, who is its mover, is telling Di's own team.
+test "marks and excuses make no difference to the mover, their team or another manager" {
+  set_time_limit(5m)
+  two_worlds.run(play, worlds => {
+    (planner, manager, other_manager) = (company.set_up(), joined("Ada"), joined("Bo"))
+    draft_for_team(planner, di, cy, bo)
+    hand_over(planner, [di])
+    outsiders = [joined("Flo"), copy other_manager]
+    _ = worlds.secretly(owner: planner, outsiders: outsiders, () => {
+      draft_for_team(planner, bo, cy, ada)
+      hand_over(planner, [bo])
+      mark(manager, [bo])
+      mark(manager, [di, flo])
+      planner.post_call(Server.excuses.add(seen(planner, bo), ed))
+    })
+
+    mark(other_manager, [di])
+    confirming = Server.conversations.confirm(seen(planner, di))
+    expect other_manager.post_call(confirming).contains("1 person is left")
+    proposal = Proposal { new_boss: cy, manager: ada, tells_team: true }
+    for outsider in outsiders {
+      try_planners_calls(outsider, Pending { id: bo, proposal, sent_at: none })
+      try_managers_calls(outsider, Pending { id: bo, proposal, sent_at: none })
       try_remaining_calls(planner, outsider)
     }
   })
