@@ -3,7 +3,7 @@
 A company chart that reveals a reorganization gradually, so that each person hears about their own move before their colleagues can see it.
 
 - **A planner** enters or imports who reports to whom, drafts the moves, and previews the result. The app puts the moves in waves, shows which must wait for others, and flags a plan that would end in a loop. The planner sends each wave to its managers.
-- **A manager** gets a mail, reads the move and its talking points, tells the person, and confirms.
+- **A manager** gets a mail, reads the move and its talking points, tells the person and then their team, and confirms.
 - **Employees** see the chart, its head counts and the announcements, with only the confirmed moves in them.
 
 ## Starting it
@@ -17,6 +17,11 @@ Demoting or disabling a planner withdraws the invitations that they sent and nob
 
 When two people have the same name, a planner's forms also show each one's manager and address. People who are alike in name, title and manager need an address to be told apart.
 
+## Telling a team first
+A team goes with its leader, so a new draft has "Tell their team first" on. The manager's card then lists everyone below the mover. The manager marks the mover as told, and then a person, a branch or the whole team at a time. The move can't be confirmed until each of them is told, or a planner has excused them under "Who's who" on the board.
+
+Moves that were saved before this choice existed have it off. Back up before upgrading, since an earlier release may refuse data that this one has saved.
+
 ## Importing people
 Paste a spreadsheet's cells or a CSV into "Import people". The first line's headings can be **Name, Manager, Title, Team and Email**, in any order and case, and with spaces around them. Name and Manager are required.
 
@@ -26,11 +31,14 @@ If any other column has something in it below the first line, the import is refu
 Proved of every change, taking the store's word that changes happen one at a time:
 - None leaves the chart with a loop, a second top or a missing manager.
 - Someone with a planned move gets a new manager only when the manager that it was sent to confirms it, and then gets just what the move said. If the move has a new title, theirs stays as it is until then too.
+- A move that tells its team first doesn't reach the chart while anyone below its mover, at any depth, is neither told nor excused. That leaves out only the manager who delivers it.
+- Nobody is marked as told unless the mover's mark was saved first, and no mark outlasts the mover's.
+- Changing a move's new manager or new title leaves it with no marks, and a new move has none. Otherwise its marks are changed only by the manager that it's sent to.
 - When someone's address is changed, removed or added, no move stays sent to them.
-- Drafting, revising, sending, taking back or discarding a move changes nothing on the chart, not even a title.
-- Apart from a confirmation, only two things change both the chart and the plan. One is the sample, as it goes in an empty chart or is removed whole. The other edits just people whose address changes, and makes drafts of the moves that they were to deliver, in the same words.
+- Drafting, revising, sending, taking back or discarding a move changes nothing on the chart, not even a title. Nor does marking, excusing or undoing either.
+- Apart from a confirmation, only two things change both the chart and the plan. One is the sample, as it goes in an empty chart or is removed whole. The other edits just people whose address changes, and makes drafts of the moves that they were to deliver, in the same words and with the same marks and excuses.
 - A chart that's emptied stops being the sample, so the next company can't be removed as one.
-- Apart from a confirmation, only a planner changes the chart or the plan. Only a planner changes the name or address that's saved for someone else's account.
+- Apart from a confirmation and a manager's marks, only a planner changes the chart or the plan, which includes its excuses. Only a planner changes the name or address that's saved for someone else's account.
 - Nobody is assigned their own move.
 - A confirmation adds exactly one announcement, and nothing else adds any. It stays as it is unless the sample is removed.
 - That announcement is saved with the person's name, their old and new manager, the move's title, who told them, and the time. Its teams are those that were found for the two managers. Finding them is only tested.
@@ -38,8 +46,9 @@ Proved of every change, taking the store's word that changes happen one at a tim
 Proved of the replies and refusals:
 - The chart and the announcements go only to a planner, or to an account whose address is on the chart.
 - The chart, its head counts, the announcements and what an account is told about itself are the same whatever unconfirmed moves there are.
-- For anyone but a planner, moves that weren't sent to them make no difference to their list of conversations, to the answer to a confirmation, or to what that publishes. So a right guess is refused just as a wrong one is.
-- An account's conversations have only moves that were sent to the person whom the chart now lists under its address. It can confirm only those, and only if the move is as its screen showed it. That leaves out the people's names and teams, which a planner may have corrected since. That addresses match whatever their case is only tested.
+- For anyone but a planner, moves that weren't sent to them make no difference to their list of conversations, with its teams and marks, to the answer to a mark, an undo or a confirmation, or to what that publishes. So a right guess is refused just as a wrong one is.
+- An account's conversations have only moves that were sent to the person whom the chart now lists under its address. It can mark, undo and confirm only in those, and only if the move is as its screen showed it. That leaves out the people's names and teams, which a planner may have corrected since. That addresses match whatever their case is only tested.
+- Marking is refused while a move is on hold, and marks nobody whom the request didn't name.
 - Queries and mutations can look inside a move through only one function, which gives it only to a planner or the manager that it was sent to. That doesn't cover the table's keys and indexes.
 
 Those proofs trust Stet to say who is signed in, and to keep others out of the planners' calls. They trust planners with whom they send a move to, since "the manager" is whichever account has the address on that row when it's sent, even the moved person's or a planner's. A move that an earlier release let follow a changed address stays there until it's taken back, since the old address wasn't saved. They say nothing of what a planner gives away in a team's name or another move's talking points, of panics, or of how long a reply takes. As a known limit, the timing of live updates can show that something was saved, as NOTES.md explains.
@@ -49,6 +58,7 @@ Checked on every change, and tested: everyone in a move is on the chart, and an 
 Only tested:
 - That no other reply, id or refusal shows that a move exists, such as those of the planners' calls and of signing in. Scenes are played with a move and without it, and outsiders' replies are compared. Another looks for a move's words in the log and the mail.
 - That fair changes are accepted, and that the head counts, announcements and conversations are shown right. Generated reorganizations of a seven-person company, with new addresses and disabled accounts, are compared with a plain model.
+- That a team's list has the right people and its progress the right counts, that only people on it can be marked or excused, that excuses outlast changes to the plan, and that a team that has heard can be confirmed. That's by the same model. Scenes test the warnings, that marks send no mail, and that a branch or the whole team means just the people whom the screen listed.
 - That nothing is sent to a manager who can't sign in, and that the board's counts and badges say just which moves can be confirmed. That's by the same model. An open board can take 2 seconds to notice that an account was disabled or enabled elsewhere.
 - Invitations and withdrawing them, roles and passwords. That a disabled or demoted planner's invitations let nobody in is compared with a model of its own, on generated changes to four accounts. The search for requests that break a rule can't read a mailed code, so only scenes set a password by one.
 - The waves and waits, on every plan for every shape of five-person company.
@@ -56,17 +66,18 @@ Only tested:
 - That each field for choosing a person tells namesakes apart, on generated names in a window of 360 pixels, and that an employee isn't sent their addresses.
 - That an import saves every cell that was pasted, or names the columns that it can't, on generated mixes of columns.
 - That the chart and the preview fit their panel. They're measured in Chromium, with generated companies, names of 100 letters and windows from 360 pixels up.
-- Two managers at once, stale screens, lost replies, crashes, mail, the rest of the import, and all of the page. The server is tried with 10,000 people, and the page only with small companies.
+- Two managers at once, stale screens, lost replies, crashes, mail, the rest of the import, and all of the page. The server is tried with 10,000 people and a team of 9,998. The page is tried with small companies, and with a team of 1,003 in a window of 360 pixels.
 
 `stet prove --thorough` and `stet test --thorough --scripts` run all of that.
 
 ## Reading the code
-Start at src/state.stet, which has the data and its rules. org.stet keeps the tree, access.stet says who may see a move, secrecy.stet proves that no one else can tell, and waves.stet works out the order. The screens are in site/src/.
+Start at src/state.stet, which has the data and its rules. org.stet keeps the tree, briefing.stet finds a move's team and who has heard, access.stet says who may see a move, secrecy.stet proves that no one else can tell, and waves.stet works out the order. The screens are in site/src/.
 
 The page uses Stet's look, tree_view, data_table, combobox, dialog, menus and toasts. It leaves these:
 - zoomable, since the chart shows one team at a time at a readable size, and panes, since the outline gives way to the search on a phone.
 - sortable and tree_view's movable, since the order is worked out, and a stray drag would publish a change.
 - combobox's SelectField, which holds text where an id is a number. The person field is built on Combobox.
+- tree_view for a team's list, since its buttons only show under the pointer and its rows keep to one line. That list is a grouped data_table.
 - uploads, since a spreadsheet's cells are pasted.
 
 ## Putting it online
