@@ -52,6 +52,10 @@ pub fn find_saved(db: State, viewer: Viewer, id: EmployeeId) -> Move? {
 }
 
 pub fn find_move(db: State, viewer: Viewer, id: EmployeeId) -> Pending? {
+  claim if result is some(found) and not viewer.is_planner {
+    found.sent_at is not none and viewer.employee == found.proposal.manager
+  }
+
   saved = try find_saved(db, viewer, id)
   Pending { id, proposal: saved.proposal, sent_at: saved.sent_at }
 }

@@ -115,6 +115,7 @@ fn try_managers_calls(outsider: TestClient, guess: Pending) {
   replies = [
     outsider.post_call(Server.conversations.mark(Seen.of(guess), Seen.of([guess.id]))),
     outsider.post_call(Server.conversations.undo_mark(Seen.of(guess), guess.id)),
+    outsider.post_call(Server.conversations.confirm(Seen.of(guess))),
   ]
   expect replies.all(reply => reply.status() != 200)
 }
