@@ -2,6 +2,7 @@
 import fields
 import ./moves { Pending }
 import ./org { EmployeeId, Org }
+import ./tree
 
 // This keeps people who have left the team, since they have heard, and may come back. `told` has
 // the mover too.
@@ -16,6 +17,12 @@ pub fn Briefing.standing_of(self, id: EmployeeId) -> Standing {
 // Everyone who should hear before this move goes public, each after their own boss. It goes by
 // today's chart alone, so no other move can show in it.
 pub fn team_of(org: Org, move: Pending) -> List<EmployeeId> {
+  claim every id: EmployeeId {
+    if move.proposal.tells_team and tree.is_within(org.employees, id, move.id) {
+      id == move.id or id == move.proposal.manager or result.has(id)
+    }
+  }
+
   if not move.proposal.tells_team { return [] }
   org.everyone_below(move.id).filter(id => id != move.proposal.manager)
 }

@@ -146,6 +146,7 @@ export mutation confirm(user: User, now: Now, edit db: State, seen: Seen<Pending
     )
   }
 
+  prove if move.proposal.tells_team { has_team_heard(db, move) }
   move.apply_to(edit db.org)
   db.moves.remove(move.id)
   announcement = Announcement {
