@@ -1,7 +1,7 @@
 # Notes
 
 ## Open questions
-None.
+- **Should a manager be shown notes about moves that weren't sent to them?** The ticket for notes on a team's list asks for one on anyone with an unconfirmed move. For a draft, or another manager's move, that would break SPEC.md and rules 1, 10 and 15, so those rules win, and the manager's card reads as if that move didn't exist. So a manager can still tell someone "you're staying with Victor", or "you go with Di", when a move that they can't see says otherwise. "Who's who" has every note, so a planner can catch that, and send both moves to one manager.
 
 ## Rules that always hold
 
@@ -27,6 +27,9 @@ None.
 13. A move that tells its team first never goes public while anyone on that team is neither told nor excused. That goes by the chart at the instant of confirming, even when two managers confirm at once.
 14. Nobody on a team is marked as told before its leader, or of different news from what the move now says.
 15. Nothing about a team's briefing gives away its move, or any other, to someone who may not see it. Marks and excuses send no mail, change nothing on the chart, and aren't in the announcement.
+16. A note on a team's list never describes a move that has been confirmed or discarded, or says something different from what that move now says.
+17. The line above a team's list counts just the people on that list who have a note.
+18. A note never changes who has to be told, or whether a move can be confirmed.
 
 ## Other rules
 - Anyone may create an account. It shows the chart only while its address belongs to someone on it.
@@ -73,3 +76,9 @@ None.
 - A mark or an excuse never stops someone's correction or removal.
 - A card warns that its manager hasn't heard about their own move only until they're marked as told of it.
 - A planner's list of a team shows the address of anyone who shares a name. A manager's doesn't.
+
+## Notes on a team's list
+- Someone with an unconfirmed move has "Own move: to Gus", whether or not that move tells its team first, or could be confirmed today. Anyone else who's below such a person has "Goes with Di", which names the nearest on today's chart. Only people below the card's own mover count.
+- Notes and their line go by the moves that the reader may see. For a manager, those are the ones that are sent to them now, so taking a move back takes its notes off their cards. A planner gets every note, even on a card that they deliver themselves.
+- The manager who delivers a move isn't on its list, and isn't counted. If they're below its mover and have a move of their own, a planner sees that their reports go with them.
+- The line counts the whole list, whatever is searched for, filtered or folded, and whoever is told or excused. With no notes, there's no line. A search doesn't look in the notes.
