@@ -132,6 +132,11 @@ pub fn moves_to_deliver(db: State, viewer: Viewer) -> List<Pending> {
   sent
 }
 
+// Every move that the viewer may see.
+pub fn visible_moves(db: State, viewer: Viewer) -> List<Pending> {
+  if viewer.is_planner { all_moves(db, viewer) } else { moves_to_deliver(db, viewer) }
+}
+
 // What that manager has been sent, for a planner to see.
 pub fn moves_sent_to(db: State, _: Staff, manager: EmployeeId) -> List<Pending> {
   moves_to_deliver(db, Viewer { employee: manager, is_planner: true })

@@ -2,7 +2,9 @@
 import fields
 import ./moves { Pending }
 import ./org { EmployeeId, Org }
+import ./other_news { Note }
 import ./tree
+import ./waves { NewBosses }
 
 // This keeps people who have left the team, since they have heard, and may come back. `told` has
 // the mover too.
@@ -52,12 +54,17 @@ pub data Member {
   leader: EmployeeId,
   standing: Standing,
   is_excused: Bool,  // even if they've been told anyway
+  note: Note?,
 }
 
 pub Member is fields.Fields
 
-pub fn Briefing.members(self, org: Org, move: Pending) -> List<Member> {
-  team_of(org, move).map(id => {
+// `plan` is for the notes, and has only the moves that the list's reader may see.
+pub fn Briefing.members(self, org: Org, move: Pending, plan: NewBosses) -> List<Member> {
+  team = team_of(org, move)
+  if team.is_empty() { return [] }  // This spares a move that doesn't tell its team the notes.
+  notes = other_news.notes_below(org, plan, move.id)
+  team.map(id => {
     employee = org.get(id)
     boss = boss_of(org, id)
     Member {
@@ -69,6 +76,7 @@ pub fn Briefing.members(self, org: Org, move: Pending) -> List<Member> {
       leader: if boss == move.proposal.manager { boss_of(org, boss) } else { boss },
       standing: @standing_of(id),
       is_excused: @excused.has(id),
+      note: notes.get(id),
     }
   })
 }

@@ -11,6 +11,7 @@ import ./rules
 import ./state { Announcement, State }
 import ./teams
 import ./tree
+import ./waves
 
 // `is_on_hold` says that confirming would make a loop. It comes from the chart that everyone sees,
 // and a manager is never told a wave, since that would count other people's moves.
@@ -39,13 +40,15 @@ export query mine(user: User, db: State) -> List<Conversation> {
 
   viewer = access.viewer(db, user)
   sent = access.moves_to_deliver(db, viewer)
+  if sent.is_empty() { return [] }  // Every screen asks, so this spares a planner the whole plan.
+  plan = waves.new_bosses(access.visible_moves(db, viewer))
   briefs.describe(db.org, sent).map(brief => {
     so_far = access.briefing_of(db, viewer, brief.move)
     Conversation {
       brief,
       is_on_hold: brief.move.is_on_hold(db.org),
       is_mover_told: so_far.told.has(brief.move.id),
-      team: so_far.members(db.org, brief.move),
+      team: so_far.members(db.org, brief.move, plan),
     }
   })
 }

@@ -15,6 +15,7 @@ import ./employees { Boss }
 import ./excuses
 import ./main { play }
 import ./moves { Proposal }
+import ./other_news { Note }
 import ./people { invited }
 import ./plan
 import ./sending
@@ -386,13 +387,13 @@ fn compare_screens(clients: [TestClient], model: Model) {
     expect listed == sent.map(it => (model.words(it), model.is_within(it.terms.new_boss, it.id)))
     expect clients[login].send(Server.conversations.mine())
         .map(it => (it.is_mover_told, in_rows(it.team)))
-      == sent.map(it => (it.told.has(it.id), model.rows(it)))
+      == sent.map(it => (it.told.has(it.id), model.rows(it, login)))
   }
 
   for planned in clients[0].send(Server.plan.overview()).moves {
     move = model.plan.first_where(it => it.id == planned.brief.move.id) else panic("it's planned")
     standings = model.to_tell(move).map(id => move.standing(id))
-    expect in_rows(clients[0].send(Server.plan.team(move.id))) == model.rows(move)
+    expect in_rows(clients[0].send(Server.plan.team(move.id))) == model.rows(move, 0)
     expect planned.progress == Progress {
       size: standings.size,
       told: standings.count(it => it == "told"),
@@ -403,12 +404,35 @@ fn compare_screens(clients: [TestClient], model: Model) {
   }
 }
 
-fn Model.rows(self, move: Planned) -> List<Text> {
-  @to_tell(move).map(id => "{names[id]} under {names[@bosses[id]]}: {move.standing(id)}")
+// The outside planner's login is 0, and Cy's is a planner's too.
+fn Model.may_see(self, login: Int, move: Planned) -> Bool {
+  login == 0 or login == cy or (move.is_sent and @logins[move.terms.manager] == login)
 }
 
-fn in_rows(team: [Member]) -> List<Text> {
-  team.sorted_by(it => it.id).map(it => "{it.name} under {it.boss_name}: {it.standing.name}")
+fn Model.note(self, card: Planned, id: Int, login: Int) -> Note? {
+  var current = id
+  while current != card.id {
+    if @plan.first_where(it => it.id == current and @may_see(login, it)) is some(move) {
+      if current == id { return :own_move(names[move.terms.new_boss]) }
+      return :goes_with(names[current])
+    }
+
+    current = @bosses[current]
+  }
+
+  none
+}
+
+fn Model.rows(self, move: Planned, login: Int) -> List<(Text, Note?)> {
+  @to_tell(move).map(id => {
+    ("{names[id]} under {names[@bosses[id]]}: {move.standing(id)}", @note(move, id, login))
+  })
+}
+
+fn in_rows(team: [Member]) -> List<(Text, Note?)> {
+  team
+    .sorted_by(it => it.id)
+    .map(it => ("{it.name} under {it.boss_name}: {it.standing.name}", it.note))
 }
 
 fn in_words(name: Str, from: Place, to: Place, title: Str, teller: Str) -> Text {
@@ -494,6 +518,22 @@ fn TeamAction.in_full(self) -> List<Action> {
     ]
     :other(action) => [action]
   }
+}
+
+// Bo's team has two moves, one below the other. Cy is a planner, and Di is on the team.
+test "it agrees about the notes, whoever delivers each of three moves in one line" {
+  set_time_limit(5m)
+  compare([], first: [
+    :draft(bo, Terms { new_boss: cy, manager: each(ada, cy, di), tells_team: true }),
+    :correct_line(ed, flo),
+    :draft(di, Terms { new_boss: gus, manager: each(ada, cy) }),
+    :draft(flo, Terms { new_boss: ada, manager: each(ada, di), tells_team: true }),
+    :planned(0, :send),
+    :planned(1, :send),
+    :planned(2, :send),
+    :planned(2, :take_back),
+    :planned(1, :confirm),
+  ])
 }
 
 test "it agrees in every order of confirming the opening's moves, and then a second move" {

@@ -72,7 +72,8 @@ export query team(staff: Staff, db: State, id: EmployeeId) -> List<Member> {
 
   // A card can still be asking as its move is confirmed.
   move = access.find_move(db, viewer, id) else return []
-  access.briefing_of(db, viewer, move).members(db.org, move)
+  plan = waves.new_bosses(access.visible_moves(db, viewer))
+  access.briefing_of(db, viewer, move).members(db.org, move, plan)
 }
 
 // The page adds these to the overview's obstacles and lockouts. A query that reads the accounts

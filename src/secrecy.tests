@@ -1,4 +1,4 @@
-// The first three play a scene with a secret and without it, and fail if any call gives an outsider
+// The first four play a scene with a secret and without it, and fail if any call gives an outsider
 // a different reply.
 import calls { Edit, Seen }
 import server/scenarios { TestClient, anonymous, checkpoint, served_routes, wait }
@@ -15,6 +15,7 @@ import ./excuses
 import ./main { play }
 import ./moves { Pending, Proposal }
 import ./people { invite_for_code }
+import ./plan
 import ./reset
 import ./sample
 import ./sending
@@ -96,6 +97,31 @@ test "marks and excuses make no difference to the mover, their team or another m
       try_managers_calls(outsider, Pending { id: bo, proposal, sent_at: none })
       try_remaining_calls(planner, outsider)
     }
+  })
+}
+
+// Ada and Di each have a list that Flo is on. Di's own move is above Flo, and Di isn't on her list.
+test "a move of someone on a team makes no difference to the manager who tells that team" {
+  set_time_limit(5m)
+  (teller, name, mover, is_sent) =
+    each((ada, "Ada", di, false), (ada, "Ada", flo, true), (di, "Di", di, true))
+
+  two_worlds.run(play, worlds => {
+    (planner, manager) = (company.set_up(), joined(name))
+    draft_for_team(planner, bo, cy, teller)
+    hand_over(planner, [bo])
+    _ = worlds.secretly(owner: planner, outsiders: [copy manager], () => {
+      // A draft is assigned to Ada herself, and a sent move goes to Cy.
+      draft_for_team(planner, mover, gus, if is_sent { cy } else { ada })
+      if is_sent { hand_over(planner, [mover]) }
+      planner.post_call(Server.plan.team(bo))
+    })
+
+    expect manager.send(Server.conversations.mine())[0].team.all(member => member.note is none)
+    hidden = Pending { id: mover, proposal: Proposal { new_boss: gus, manager: cy }, sent_at: none }
+    try_planners_calls(manager, hidden)
+    try_managers_calls(manager, hidden)
+    try_remaining_calls(planner, manager)
   })
 }
 
