@@ -9,4 +9,5 @@
 .member { display: flex; align-items: center; gap: 0.5rem }
 .person { display: flex; flex: 1; flex-wrap: wrap; align-items: center; gap: 0 0.5rem; min-width: 0 }
 .person :global(small) { flex-basis: 100% }
+.note { color: var(--primary-text); font-weight: 500 }
 .buttons { display: grid; flex: none; gap: 0.25rem }

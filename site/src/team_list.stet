@@ -2,6 +2,7 @@
 import icons { Icon }
 import extra/data_table { Group }
 import ../../src/briefing { Member, Standing }
+import ../../src/other_news { Note }
 
 pub fn progress_words(told: Int, size: Int, excused: Int) -> Text {
   words = "{told.with_commas()} of {size.with_commas()} told"
@@ -26,6 +27,13 @@ pub view StandingBadge(standing: Standing) {
   <span class="badge standing {tone}">{label}</span>
 }
 
+fn note_words(note: Note) -> Text {
+  match note {
+    :own_move(new_boss) => "Own move: to {new_boss}"
+    :goes_with(leader) => "Goes with {leader}"
+  }
+}
+
 // A list that's longer than this gets a search and a filter.
 const short_list = 8
 
@@ -33,6 +41,7 @@ const short_list = 8
 pub view TeamList(mover: Str, team: List<Member>, about: view(Member), buttons: view(Member)) {
   var only_left = false
   live shown = team.filter(member => member.standing is :left or not @only_left)
+  live noted = team.count(member => member.note is not none)
   live columns = [
     data_table.column("name", "Name", sortable: false, also_shows: ["title"]),
     data_table.column("boss", "Reports to", hidden: true, searchable: false),
@@ -44,6 +53,12 @@ pub view TeamList(mover: Str, team: List<Member>, about: view(Member), buttons: 
   live headings = Map.of(team, member => ("{member.boss}", "Reports to {member.boss_name}"))
 
   <WhoIsLeft left={team.filter(member => member.standing is :left)}/>
+  if @noted > 0 {
+    <p class="fact other-news">
+      <Icon name={icons.split}/>
+      "{@noted.with_noun("person here has", "people here have")} other news"
+    </p>
+  }
   if team.size > short_list or @only_left or @table.shown_query.search != "" {
     <div class="row tight">
       <data_table.Search table={@table} label="Find in {mover}'s team" data-never-store=""/>
@@ -82,6 +97,7 @@ pub view TeamList(mover: Str, team: List<Member>, about: view(Member), buttons: 
                     <StandingBadge standing={member.standing}/>
                     if not member.title.is_blank() { <small class="muted">{member.title}</small> }
                     about(member)
+                    if member.note is some(note) { <small class="note">{note_words(note)}</small> }
                   </div>
                   <div class="buttons">buttons(member)</div>
                 </div>

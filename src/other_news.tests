@@ -1,0 +1,202 @@
+// The notes on a team's list, through the page. The numbered cases are those of their ticket.
+import calls { Edit, Seen }
+import test_tabs { BrowserTab, css, wait }
+import server/scenarios { TestClient }
+import ./account { joined, signed_in }
+import ./company {
+  ada, bo, boss_shown, cy, di, draft_for_team, ed, flo, gus, hand_over, mark, profile, seen,
+  send_team_move,
+}
+import ./conversations
+import ./drafts
+import ./employees
+import ./main { play }
+import ./moves { Proposal }
+import ./plan
+import ./sample
+import ./sending
+
+with scenarios, test_tabs
+
+// One card's line, and then its people, each followed by their note.
+fn listed(tab: BrowserTab, mover: EmployeeId) -> List<Text> {
+  tab.texts(css(".move:has(h3 a[href='/?person={mover}']) :is(.other-news, .name, .note)"))
+}
+
+fn whos_who(planner: TestClient, name: Str) -> BrowserTab {
+  board = planner.open_tab("/plan")
+  board.click("Who's who in {name}'s team")
+  board
+}
+
+fn send_move(planner: TestClient, id: EmployeeId, new_boss: EmployeeId, manager: EmployeeId) {
+  draft_for_team(planner, id, new_boss, manager)
+  hand_over(planner, [id])
+}
+
+fn rename(planner: TestClient, id: EmployeeId, name: Str) {
+  saved = planner.send(Server.employees.details(id))
+  var wanted = copy saved
+  wanted.profile.name = name
+  _ = planner.send(Server.employees.correct(id, Edit.of(saved, wanted)))
+}
+
+const one_has_news = "1 person here has other news"
+const two_have_news = "2 people here have other news"
+const three_have_news = "3 people here have other news"
+const no_notes: List<Text> = ["Di", "Ed", "Flo"]
+const di_moves: List<Text> = [two_have_news, "Di", "Own move: to Gus", "Ed", "Flo", "Goes with Di"]
+
+// Case 1.
+test "a team has no notes and no line while nobody on it moves, even if someone is to join it" {
+  play(() => {
+    (planner, manager) = send_team_move()
+    (tab, board) = (manager.open_tab("/conversations"), whos_who(planner, "Bo"))
+    expect listed(tab, bo) == no_notes and listed(board, bo) == no_notes
+    send_move(planner, gus, di, ada)
+    wait(3s)
+    expect tab.is_visible("I've told Gus")
+    expect listed(tab, bo) == no_notes and listed(board, bo) == no_notes
+  })
+}
+
+// Case 2.
+test "someone with a move of their own has a note, and still has to be told" {
+  play(() => {
+    (planner, manager) = send_team_move()
+    send_move(planner, ed, gus, ada)
+    (tab, board) = (manager.open_tab("/conversations"), whos_who(planner, "Bo"))
+    for screen in [tab, board] {
+      expect listed(screen, bo) == [one_has_news, "Di", "Ed", "Own move: to Gus", "Flo"]
+    }
+
+    mark(manager, [bo])
+    mark(manager, [di, flo])
+    expect manager.send(Server.conversations.confirm(seen(planner, bo))) fails e
+      and e.message.contains("1 person is left")
+    wait(3s)
+    tab.click("Mark Ed as told")
+    expect tab.is_visible(one_has_news)
+    for button in ["Confirm Bo's move", "Yes, announce it"] { tab.click(button) }
+    expect tab.texts(css(".move h3")) == ["Ed"]
+    expect boss_shown(planner, bo) == cy and boss_shown(planner, ed) == bo
+  })
+}
+
+// Case 3.
+test "someone below a mover goes with them, and both notes go when that move is confirmed" {
+  play(() => {
+    (planner, manager) = send_team_move()
+    send_move(planner, di, gus, ada)
+    (tab, board) = (manager.open_tab("/conversations"), whos_who(planner, "Bo"))
+    board.click("Who's who in Di's team")
+    for screen in [tab, board] {
+      expect listed(screen, bo) == di_moves and listed(screen, di) == ["Flo"]
+    }
+
+    for person in [di, flo] {
+      manager.send(Server.conversations.mark(seen(planner, di), Seen.of([person])))
+    }
+
+    wait(3s)
+    expect tab.texts(css(".progress")) == ["0 of 3 told", "1 of 1 told"]
+    for button in ["Confirm Di's move", "Yes, announce it"] { tab.click(button) }
+    wait(3s)
+    expect listed(tab, bo) == ["Ed"] and listed(board, bo) == ["Ed"]
+  })
+}
+
+// Case 4.
+test "a note names the nearest mover, and keeps up with a discard, a change and a new name" {
+  play(() => {
+    planner = company.set_up()
+    _ = planner.send(Server.employees.add(flo, profile("Hal")))
+    for (id, new_boss) in [(bo, cy), (di, gus), (flo, ed)] {
+      draft_for_team(planner, id, new_boss, ada)
+    }
+
+    board = whos_who(planner, "Bo")
+    expect listed(board, bo) == [
+      three_have_news,
+      "Di",
+      "Own move: to Gus",
+      "Ed",
+      "Flo",
+      "Own move: to Ed",
+      "Hal",
+      "Goes with Flo",
+    ]
+
+    planner.send(Server.drafts.discard(seen(planner, flo)))
+    wait(3s)
+    expect listed(board, bo) == [
+      three_have_news,
+      "Di",
+      "Own move: to Gus",
+      "Ed",
+      "Flo",
+      "Goes with Di",
+      "Hal",
+      "Goes with Di",
+    ]
+
+    saved = seen(planner, di).value.proposal
+    _ = planner.send(Server.drafts.revise(di, Edit.of(saved, Proposal { ..saved, new_boss: cy })))
+    wait(3s)
+    expect board.texts(css(".note")) == ["Own move: to Cy", "Goes with Di", "Goes with Di"]
+    rename(planner, cy, "Cyd")
+    rename(planner, di, "Dee")
+    wait(3s)
+    expect board.texts(css(".note")) == ["Own move: to Cyd", "Goes with Dee", "Goes with Dee"]
+  })
+}
+
+// Case 5.
+test "in the sample, Victor's team has two notes, and Kenji's has none" {
+  play(() => {
+    planner = signed_in("admin")
+    planner.send(Server.sample.load())
+    shown = css(".other-news, .member .name, .note")
+    expect whos_who(planner, "Victor Osei").texts(shown) == [
+      two_have_news,
+      "Carmen Ortiz",
+      "Own move: to Ingrid Solberg",
+      "Liam Gallagher",
+      "Aisha Bello",
+      "Goes with Carmen Ortiz",
+    ]
+
+    expect whos_who(planner, "Kenji Watanabe").texts(shown) == ["Noor Rahman", "Felix Andersen"]
+  })
+}
+
+test "a manager has notes about a move only while it's sent to them" {
+  play(() => {
+    (planner, manager) = send_team_move()
+    (tab, board) = (manager.open_tab("/conversations"), whos_who(planner, "Bo"))
+    draft_for_team(planner, di, gus, ada)
+    wait(3s)
+    expect listed(tab, bo) == no_notes and listed(board, bo) == di_moves
+    hand_over(planner, [di])
+    wait(3s)
+    expect listed(tab, bo) == di_moves
+
+    // Flo's move is Cy's to deliver, so Ada can't tell that Flo won't go with Di.
+    send_move(planner, flo, ed, cy)
+    wait(3s)
+    expect listed(tab, bo) == di_moves and listed(board, bo).last() == "Own move: to Ed"
+    planner.send(Server.sending.take_back(seen(planner, di)))
+    wait(3s)
+    expect listed(tab, bo) == no_notes and board.is_visible("Own move: to Gus")
+  })
+}
+
+test "the manager who delivers a move isn't counted, and their reports don't give their own away" {
+  play(() => {
+    planner = company.set_up()
+    send_move(planner, bo, cy, di)
+    send_move(planner, di, gus, ada)
+    expect listed(joined("Di").open_tab("/conversations"), bo) == ["Ed", "Flo"]
+    expect listed(whos_who(planner, "Bo"), bo) == [one_has_news, "Ed", "Flo", "Goes with Di"]
+  })
+}
