@@ -1,6 +1,6 @@
 // The notes on a team's list, through the page. The numbered cases are those of their ticket.
 import calls { Edit, Seen }
-import test_tabs { BrowserTab, css, wait }
+import test_tabs { BrowserTab, becomes_true, css, wait }
 import server/scenarios { TestClient }
 import ./account { joined, signed_in }
 import ./company {
@@ -18,9 +18,11 @@ import ./sending
 
 with scenarios, test_tabs
 
+fn card_of(mover: EmployeeId) -> Text { ".move:has(h3 a[href='/?person={mover}'])" }
+
 // One card's line, and then its people, each followed by their note.
 fn listed(tab: BrowserTab, mover: EmployeeId) -> List<Text> {
-  tab.texts(css(".move:has(h3 a[href='/?person={mover}']) :is(.other-news, .name, .note)"))
+  tab.texts(css("{card_of(mover)} :is(.other-news, .name, .note)"))
 }
 
 fn whos_who(planner: TestClient, name: Str) -> BrowserTab {
@@ -198,5 +200,49 @@ test "the manager who delivers a move isn't counted, and their reports don't giv
     send_move(planner, di, gus, ada)
     expect listed(joined("Di").open_tab("/conversations"), bo) == ["Ed", "Flo"]
     expect listed(whos_who(planner, "Bo"), bo) == [one_has_news, "Ed", "Flo", "Goes with Di"]
+  })
+}
+
+// Case 6.
+test "the line counts all of a long list, and notes with the longest names wrap on a phone" {
+  set_time_limit(3m)
+  play(() => {
+    (planner, manager) = send_team_move()
+    people = List.filled_by(
+      1_000,
+      n => "Person {n},{if n % 10 == 0 { "Di" } else { "Person {n - n % 10}" }}",
+    )
+
+    _ = planner.send(Server.employees.add_from_spreadsheet("Name,Manager\n{people.join("\n")}"))
+    send_move(planner, di, gus, ada)
+    (long_di, long_gus) = ("W".repeat(100), "M".repeat(100))
+    rename(planner, di, long_di)
+    rename(planner, gus, long_gus)
+    mark(manager, [bo])
+    mark(manager, [flo])
+
+    line = "1,002 people here have other news"
+    for screen in [manager.open_tab("/conversations"), whos_who(planner, "Bo")] {
+      screen.resize(360, 800)
+      expect listed(screen, bo)[..6]
+        == [line, long_di, "Own move: to {long_gus}", "Ed", "Flo", "Goes with {long_di}"]
+      expect not screen.overflows_horizontally(css("html, .move, .team-list, .member, .person"))
+      counts = screen.bounding_boxes(css(".team-list .table-count"))
+      expect counts.all(count => count.height < 30)  // A long heading leaves its count on one line.
+
+      // Rows with notes are far taller than the list guesses, and its end still has to be in reach.
+      expect becomes_true(10s, () => {
+        screen.scroll_by(css("{card_of(bo)} .team-list"), 0, 100_000)
+        listed(screen, bo).has("Person 999")
+      })
+
+      screen.type("Find in Bo's team", "Ed")
+      wait(1s)
+      expect listed(screen, bo) == [line, "Ed"]
+      screen.click(css("{card_of(bo)} .team-list td button", showing: "Reports to Bo"))
+      expect listed(screen, bo) == [line]
+      screen.click(css("{card_of(bo)} label", text: "Only who's left"))
+      expect listed(screen, bo) == [line]
+    }
   })
 }

@@ -6,6 +6,7 @@
 .team-list :global(td *) { white-space: normal }
 .team-list :global(td button) { max-width: 100%; height: auto; text-align: start }
 .team-list :global(td button svg) { flex: none; opacity: 1; visibility: visible }
+.team-list :global(.table-count) { flex: none }
 .member { display: flex; align-items: center; gap: 0.5rem }
 .person { display: flex; flex: 1; flex-wrap: wrap; align-items: center; gap: 0 0.5rem; min-width: 0 }
 .person :global(small) { flex-basis: 100% }
