@@ -1,5 +1,5 @@
 #!/usr/bin/env python3
-"""Puts 10,000 people and 500 moves through the built server, and checks the head counts and teams."""
+"""Puts 10,000 people and 500 moves through the built server, and checks the head counts, teams and notes."""
 import json, os, subprocess, time, urllib.request, uuid
 
 PEOPLE, MOVES, TEAM_SIZE = 10_000, 500, 6
@@ -64,6 +64,23 @@ def check_namesakes_are_found():
     assert [person["id"] for person in call("employees/namesakes")] == [PEOPLE, added]
 
 
+def check_notes(conversations):
+    """These are all the moves that there are."""
+    cards = {card["id"]: card for card in call("chart/show")}
+    plan = {it["brief"]["move"]["id"]: it["brief"]["move"]["proposal"]["new_boss"] for it in conversations}
+
+    def note(person, mover):
+        if person in plan:
+            return {"own_move": cards[plan[person]]["name"]}
+        while person not in plan:
+            person = cards[person]["boss"]
+        return None if person == mover else {"goes_with": cards[person]["name"]}
+
+    for it in conversations:
+        for member in it["team"]:
+            assert member.get("note") == note(member["id"], it["brief"]["move"]["id"]), member
+
+
 def check_teams_are_told():
     """The planner takes the top person's address, and so delivers every move."""
     saved = call("employees/details", id=1)
@@ -79,10 +96,11 @@ def check_teams_are_told():
     conversations = call("conversations/mine")
     assert len(conversations) == MOVES + 1
     assert all(len(it["team"]) == it["brief"]["followers"] for it in conversations)
+    check_notes(conversations)
 
     largest = max(conversations, key=lambda it: len(it["team"]))
     move, team = largest["brief"]["move"], [member["id"] for member in largest["team"]]
-    assert len(call("plan/team", id=move["id"])) == len(team) == PEOPLE - 2
+    assert call("plan/team", id=move["id"]) == largest["team"] and len(team) == PEOPLE - 2
     call("conversations/mark", seen=move, people=[move["id"]])
     call("conversations/mark", seen=move, people=team)
     call("conversations/undo_mark", seen=move, person=team[-1])
