@@ -61,10 +61,7 @@ pub Member is fields.Fields
 
 // `plan` is for the notes, and has only the moves that the list's reader may see.
 pub fn Briefing.members(self, org: Org, move: Pending, plan: NewBosses) -> List<Member> {
-  team = team_of(org, move)
-  if team.is_empty() { return [] }  // This spares a move that doesn't tell its team the notes.
-  notes = other_news.notes_below(org, plan, move.id)
-  team.map(id => {
+  var team = team_of(org, move).map(id => {
     employee = org.get(id)
     boss = boss_of(org, id)
     Member {
@@ -76,9 +73,12 @@ pub fn Briefing.members(self, org: Org, move: Pending, plan: NewBosses) -> List<
       leader: if boss == move.proposal.manager { boss_of(org, boss) } else { boss },
       standing: @standing_of(id),
       is_excused: @excused.has(id),
-      note: notes.get(id),
+      note: none,
     }
   })
+
+  other_news.add_notes(edit team, org, plan, move.id)
+  team
 }
 
 fn boss_of(org: Org, id: EmployeeId) -> EmployeeId {
