@@ -8,6 +8,7 @@ import ./moves { Move, Moves, Pending }
 import ./org { EmployeeId }
 import ./roles { Role }
 import ./state { State }
+import ./waves { NewBosses }
 
 // Someone who belongs here. A planner may come from outside the company, and have no place on the
 // chart.
@@ -132,9 +133,19 @@ pub fn moves_to_deliver(db: State, viewer: Viewer) -> List<Pending> {
   sent
 }
 
-// Every move that the viewer may see.
-pub fn visible_moves(db: State, viewer: Viewer) -> List<Pending> {
-  if viewer.is_planner { all_moves(db, viewer) } else { moves_to_deliver(db, viewer) }
+// Whom this person is to report to, if they have an unconfirmed move.
+pub spec fn new_boss_of(plan: Moves, id: EmployeeId) -> EmployeeId? {
+  stored = try plan.row(id)
+  stored.read(private_rows.read_as(moves.owner))?.proposal.new_boss
+}
+
+// The new boss in each move that the viewer may see.
+pub fn visible_plan(db: State, viewer: Viewer) -> NewBosses {
+  claim every id, boss in result { new_boss_of(db.moves, id) == boss }
+
+  waves.new_bosses(
+    if viewer.is_planner { all_moves(db, viewer) } else { moves_to_deliver(db, viewer) }
+  )
 }
 
 // What that manager has been sent, for a planner to see.

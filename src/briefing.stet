@@ -61,6 +61,10 @@ pub Member is fields.Fields
 
 // `plan` is for the notes, and has only the moves that the list's reader may see.
 pub fn Briefing.members(self, org: Org, move: Pending, plan: NewBosses) -> List<Member> {
+  claim if succeeds {
+    every member in result { other_news.has_true_note(member, org, id => plan.get(id)) }
+  }
+
   var team = team_of(org, move).map(id => {
     employee = org.get(id)
     boss = boss_of(org, id)

@@ -7,11 +7,11 @@ import ./briefing { Member }
 import ./briefs { Brief }
 import ./moves { Pending }
 import ./org { EmployeeId }
+import ./other_news
 import ./rules
 import ./state { Announcement, State }
 import ./teams
 import ./tree
-import ./waves
 
 // `is_on_hold` says that confirming would make a loop. It comes from the chart that everyone sees,
 // and a manager is never told a wave, since that would count other people's moves.
@@ -38,10 +38,18 @@ export query mine(user: User, db: State) -> List<Conversation> {
     every i in 0..result.size { is_theirs_to_deliver(db, user, result[i].brief.move) }
   }
 
+  claim if succeeds {
+    every card in result {
+      every member in card.team {
+        other_news.has_true_note(member, db.org, id => access.new_boss_of(db.moves, id))
+      }
+    }
+  }
+
   viewer = access.viewer(db, user)
   sent = access.moves_to_deliver(db, viewer)
   if sent.is_empty() { return [] }  // Every screen asks, so this spares a planner the whole plan.
-  plan = waves.new_bosses(access.visible_moves(db, viewer))
+  plan = access.visible_plan(db, viewer)
   briefs.describe(db.org, sent).map(brief => {
     so_far = access.briefing_of(db, viewer, brief.move)
     Conversation {

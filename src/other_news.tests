@@ -12,7 +12,6 @@ import ./drafts
 import ./employees
 import ./main { play }
 import ./moves { Proposal }
-import ./plan
 import ./sample
 import ./sending
 

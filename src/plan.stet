@@ -5,6 +5,7 @@ import ./briefing { Briefing, Member, Progress }
 import ./briefs { Brief }
 import ./chart { Card }
 import ./org { EmployeeId, Org }
+import ./other_news
 import ./sending
 import ./state { database, State }
 import ./waves { NewBosses }
@@ -68,12 +69,17 @@ fn place_in_plan(org: Org, plan: NewBosses, brief: Brief, so_far: Briefing) -> P
 
 // Who's who on one move's team. The overview leaves this out, since teams can be large and overlap.
 export query team(staff: Staff, db: State, id: EmployeeId) -> List<Member> {
+  claim if succeeds {
+    every member in result {
+      other_news.has_true_note(member, db.org, person => access.new_boss_of(db.moves, person))
+    }
+  }
+
   viewer = access.planner(staff)
 
   // A card can still be asking as its move is confirmed.
   move = access.find_move(db, viewer, id) else return []
-  plan = waves.new_bosses(access.visible_moves(db, viewer))
-  access.briefing_of(db, viewer, move).members(db.org, move, plan)
+  access.briefing_of(db, viewer, move).members(db.org, move, access.visible_plan(db, viewer))
 }
 
 // The page adds these to the overview's obstacles and lockouts. A query that reads the accounts
