@@ -20,6 +20,8 @@ When two people have the same name, a planner's forms also show each one's manag
 ## Telling a team first
 A team goes with its leader, so a new draft has "Tell their team first" on. The manager's card then lists everyone below the mover. The manager marks the mover as told, and then a person, a branch or the whole team at a time. The move can't be confirmed until each of them is told, or a planner has excused them under "Who's who" on the board.
 
+Not everyone on a list goes with its leader. Someone who has a move of their own has a note such as "Own move: to Gus", anyone below them has "Goes with Di", and a line above the list counts the notes. They still have to be told or excused. **A manager only gets notes about moves that are sent to them,** since any other move is a secret from them. So check "Who's who", which has every note, before a team is briefed.
+
 Moves that were saved before this choice existed have it off. Back up before upgrading, since an earlier release may refuse data that this one has saved.
 
 ## Importing people
@@ -46,8 +48,10 @@ Proved of every change, taking the store's word that changes happen one at a tim
 Proved of the replies and refusals:
 - The chart and the announcements go only to a planner, or to an account whose address is on the chart.
 - The chart, its head counts, the announcements and what an account is told about itself are the same whatever unconfirmed moves there are.
-- For anyone but a planner, moves that weren't sent to them make no difference to their list of conversations, with its teams and marks, to the answer to a mark, an undo or a confirmation, or to what that publishes. So a right guess is refused just as a wrong one is.
+- For anyone but a planner, moves that weren't sent to them make no difference to their list of conversations, with its teams, marks and notes, to the answer to a mark, an undo or a confirmation, or to what that publishes. So a right guess is refused just as a wrong one is.
 - An account's conversations have only moves that were sent to the person whom the chart now lists under its address. It can mark, undo and confirm only in those, and only if the move is as its screen showed it. That leaves out the people's names and teams, which a planner may have corrected since. That addresses match whatever their case is only tested.
+- On a manager's card and under "Who's who", an "Own move" note has the present name of the new manager in that person's unconfirmed move. A "Goes with" note has the present name of someone who has an unconfirmed move. That it's the right person is only tested.
+- Adding the notes to a list changes nothing else in it.
 - Marking is refused while a move is on hold, and marks nobody whom the request didn't name.
 - Queries and mutations can look inside a move through only one function, which gives it only to a planner or the manager that it was sent to. That doesn't cover the table's keys and indexes.
 
@@ -59,6 +63,7 @@ Only tested:
 - That no other reply, id or refusal shows that a move exists, such as those of the planners' calls and of signing in. Scenes are played with a move and without it, and outsiders' replies are compared. Another looks for a move's words in the log and the mail.
 - That fair changes are accepted, and that the head counts, announcements and conversations are shown right. Generated reorganizations of a seven-person company, with new addresses and disabled accounts, are compared with a plain model.
 - That a team's list has the right people and its progress the right counts, that only people on it can be marked or excused, that excuses outlast changes to the plan, and that a team that has heard can be confirmed. That's by the same model. Scenes test the warnings, that marks send no mail, and that a branch or the whole team means just the people whom the screen listed.
+- That just the right people have notes, that "Goes with" names the nearest mover above them and below the card's own, and that notes make no difference to confirming. That's by the same model. Scenes test the line's count, that notes keep up without a reload, and that 1,002 of them with names of 100 letters fit a window of 360 pixels.
 - That nothing is sent to a manager who can't sign in, and that the board's counts and badges say just which moves can be confirmed. That's by the same model. An open board can take 2 seconds to notice that an account was disabled or enabled elsewhere.
 - Invitations and withdrawing them, roles and passwords. That a disabled or demoted planner's invitations let nobody in is compared with a model of its own, on generated changes to four accounts. The search for requests that break a rule can't read a mailed code, so only scenes set a password by one.
 - The waves and waits, on every plan for every shape of five-person company.
@@ -71,7 +76,7 @@ Only tested:
 `stet prove --thorough` and `stet test --thorough --scripts` run all of that.
 
 ## Reading the code
-Start at src/state.stet, which has the data and its rules. org.stet keeps the tree, briefing.stet finds a move's team and who has heard, access.stet says who may see a move, secrecy.stet proves that no one else can tell, and waves.stet works out the order. The screens are in site/src/.
+Start at src/state.stet, which has the data and its rules. org.stet keeps the tree, briefing.stet finds a move's team and who has heard, other_news.stet adds the notes, access.stet says who may see a move, secrecy.stet proves that no one else can tell, and waves.stet works out the order. The screens are in site/src/.
 
 The page uses Stet's look, tree_view, data_table, combobox, dialog, menus and toasts. It leaves these:
 - zoomable, since the chart shows one team at a time at a readable size, and panes, since the outline gives way to the search on a phone.
