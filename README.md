@@ -30,32 +30,45 @@ Paste a spreadsheet's cells or a CSV into "Import people". The first line's head
 If any other column has something in it below the first line, the import is refused and nobody is added. The refusal names each such heading, or the column's number from 1 if its heading is blank, and what was pasted stays in the box. Any other column with only blank cells is ignored.
 
 ## What's proved, and what's tested
-Proved of every change, taking the store's word that changes happen one at a time:
-- None leaves the chart with a loop, a second top or a missing manager.
-- Someone with a planned move gets a new manager only when the manager that it was sent to confirms it, and then gets just what the move said. If the move has a new title, theirs stays as it is until then too.
-- A move that tells its team first doesn't reach the chart while anyone below its mover, at any depth, is neither told nor excused. That leaves out only the manager who delivers it.
-- Nobody is marked as told unless the mover's mark was saved first, and no mark outlasts the mover's.
-- Changing a move's new manager or new title leaves it with no marks, and a new move has none. Otherwise its marks are changed only by the manager that it's sent to.
-- When someone's address is changed, removed or added, no move stays sent to them.
-- Drafting, revising, sending, taking back or discarding a move changes nothing on the chart, not even a title. Nor does marking, excusing or undoing either.
-- Apart from a confirmation, only two things change both the chart and the plan. One is the sample, as it goes in an empty chart or is removed whole. The other edits just people whose address changes, and makes drafts of the moves that they were to deliver, in the same words and with the same marks and excuses.
-- A chart that's emptied stops being the sample, so the next company can't be removed as one.
-- Apart from a confirmation and a manager's marks, only a planner changes the chart or the plan, which includes its excuses. Only a planner changes the name or address that's saved for someone else's account.
+The proofs are about the server, and say what it never does. That it accepts fair changes, and that the page shows and sends the right things, is only tested. Below, a move's "manager" is the one who delivers it, and its "new boss" is whom the person will report to.
+
+Proved about the chart and the plan:
+- The chart never has a loop, a second top or a missing boss.
+- While someone has a planned move, their boss changes only when the manager that it was sent to confirms it. So does their title, if the move has a new one. They then get just what the move said.
+- Drafting, revising, sending, taking back or discarding a move changes nothing on the chart. Nor does marking, excusing or undoing either.
+- Only a planner changes the chart or the plan, or excuses anyone. The exceptions are a manager's marks and confirmations.
 - Nobody is assigned their own move.
-- A confirmation adds exactly one announcement, and nothing else adds any. It stays as it is unless the sample is removed.
-- That announcement is saved with the person's name, their old and new manager, the move's title, who told them, and the time. Its teams are those that were found for the two managers. Finding them is only tested.
+- When someone's address is changed, removed or added, the moves that were sent to them become drafts, with the same words, marks and excuses.
+- Nothing changes both the chart and the plan, except a confirmation, a change of address, and loading or removing the sample.
+- The sample only goes in an empty chart, and a chart that's emptied stops being the sample. Until then, **real people who are added to the sample are removed with it.**
+- Only a planner changes the name or address that's saved for someone else's account.
 
-Proved of the replies and refusals:
-- The chart and the announcements go only to a planner, or to an account whose address is on the chart.
-- The chart, its head counts, the announcements and what an account is told about itself are the same whatever unconfirmed moves there are.
-- For anyone but a planner, moves that weren't sent to them make no difference to their list of conversations, with its teams, marks and notes, to the answer to a mark, an undo or a confirmation, or to what that publishes. So a right guess is refused just as a wrong one is.
-- An account's conversations have only moves that were sent to the person whom the chart now lists under its address. It can mark, undo and confirm only in those, and only if the move is as its screen showed it. That leaves out the people's names and teams, which a planner may have corrected since. That addresses match whatever their case is only tested.
-- On a manager's card and under "Who's who", an "Own move" note has the present name of the new manager in that person's unconfirmed move. A "Goes with" note has the present name of someone who has an unconfirmed move. That it's the right person is only tested.
+Proved about telling a team first:
+- A move that tells its team first can't be confirmed until everyone below its mover, at any depth, is marked as told or is excused. That leaves out only its manager.
+- Nobody on the team is marked before the mover, or stays marked once the mover's mark is undone.
+- A new move has no marks, and changing its new boss or new title clears them. Otherwise only its manager changes them.
+- Nobody can be marked while a move is on hold, which is when confirming it would make a loop.
+- Marking covers only the people whom the page asked to mark.
+- An "Own move" note names the new boss in that person's unconfirmed move. A "Goes with" note names someone who has an unconfirmed move. Both use today's names. Who gets a note, and that "Goes with" names the right mover, are only tested.
 - Adding the notes to a list changes nothing else in it.
-- Marking is refused while a move is on hold, and marks nobody whom the request didn't name.
-- Queries and mutations can look inside a move through only one function, which gives it only to a planner or the manager that it was sent to. That doesn't cover the table's keys and indexes.
 
-Those proofs trust Stet to say who is signed in, and to keep others out of the planners' calls. They trust planners with whom they send a move to, since "the manager" is whichever account has the address on that row when it's sent, even the moved person's or a planner's. A move that an earlier release let follow a changed address stays there until it's taken back, since the old address wasn't saved. They say nothing of what a planner gives away in a team's name or another move's talking points, of panics, or of how long a reply takes. As a known limit, the timing of live updates can show that something was saved, as NOTES.md explains.
+Proved about announcements:
+- A confirmation adds exactly one announcement, and nothing else adds any. It never changes, and goes only if the sample is removed.
+- It's saved with the person's name, their old and new boss, any new title, who told them, and the time. That it names the right teams is only tested.
+
+Proved about who sees what:
+- The chart and the announcements go only to a planner, or to an account whose address is on the chart.
+- Unconfirmed moves make no difference to the chart, its head counts, the announcements, or what an account is told about itself.
+- An account's conversations have only moves that were sent to the person who now has its address. It can mark, undo and confirm only those. That addresses match whatever their case is only tested.
+- Marking, undoing and confirming are refused unless the page's copy of the move is up to date. Renaming a person or a team doesn't count as changing the move.
+- Unless you're a planner, a move that wasn't sent to you makes no difference to your conversations, with their teams, marks and notes. Nor does it affect the answer when you mark, undo or confirm, or what your confirmation publishes. So a right guess at a move is refused just as a wrong one is.
+- Every request reads a move's contents through one function, which gives them only to a planner or the manager that it was sent to. That alone doesn't hide that a move exists, or whom it involves, so see the first item under "Only tested".
+
+Where those proofs stop:
+- **They trust planners.** A planner can turn off "Tell their team first", or discard a move and correct the chart by hand. A move goes to whichever account has its manager's address, even if that's the moved person's. A team's name or another move's talking points can give a move away. Who gets to be a planner is only tested.
+- **They trust Stet** to make changes one at a time, to say who is signed in, and to keep others out of the planners' calls.
+- **They say nothing of crashes or timing.** The timing of live updates can show that something was saved, as NOTES.md explains.
+- **They don't repair old data.** An earlier release let a sent move follow its manager's changed address. Such a move stays at the new address until it's taken back.
 
 Checked on every change, and tested: everyone in a move is on the chart, and an account keeps its own address.
 
@@ -73,7 +86,7 @@ Only tested:
 - That the chart and the preview fit their panel. They're measured in Chromium, with generated companies, names of 100 letters and windows from 360 pixels up.
 - Two managers at once, stale screens, lost replies, crashes, mail, the rest of the import, and all of the page. The server is tried with 10,000 people and a team of 9,998. The page is tried with small companies, and with a team of 1,003 in a window of 360 pixels.
 
-`stet prove --thorough` and `stet test --thorough --scripts` run all of that.
+`stet prove --thorough` and `stet test --thorough --scripts` run all of that. REVIEWS.md has the bugs that reviews have found in spite of those tests.
 
 ## Reading the code
 Start at src/state.stet, which has the data and its rules. org.stet keeps the tree, briefing.stet finds a move's team and who has heard, other_news.stet adds the notes, access.stet says who may see a move, secrecy.stet proves that no one else can tell, and waves.stet works out the order. The screens are in site/src/.
