@@ -47,3 +47,50 @@ Each was seen, and may be deliberate.
 - **Chromium with 10,000 people and 301 sent moves.** The chart, plan and preview opened in under half a second, and the conversations in 2 seconds. Scrolling a team of 258 at 360 pixels reached everyone.
 
 I didn't try data that an earlier release had saved.
+
+## 2027-01-08, a second review, at 700f806
+
+I looked where the first review didn't, and found four more bugs. The code hasn't changed since then, and I didn't try its three again. Unless an input says otherwise, it starts with the company of src/company.tests.
+
+### Bugs, worst first
+
+**4. Removing a planner from the chart says that their access ends, and they keep the whole plan.**
+- Input: Ed creates an account and is made a planner. He leaves the company, so another planner presses "Remove Ed" on the chart, and then drafts Flo's move to Cy.
+- Right: either Ed loses his access, or the dialog says that he keeps it until his account is disabled or demoted. A planner needn't be on the chart, but whoever removes one relies on what the dialog says.
+- Seen: the dialog says "they'll no longer be able to see the chart", and nothing follows it. Ed signs in again, sees the chart, reads Flo's draft with its talking points, and disables the planner who removed him. Accounts also says that an account shows "nothing unless their address is on the chart".
+
+**5. Someone who joins a team while its card is open can be marked as told, unseen.**
+- Input: add 300 people under Bo. Send Ada Bo's move to Cy, with "Tell their team first" on. She marks Bo, and scrolls down the list until Di is far out of view. The planner adds Hal under Flo. Ada scrolls back to Di, and presses "With 2 below".
+- Right: that press is stopped once. NOTES.md says so of people who join while the card is open, "so that nobody is marked unseen". It is stopped if Di's row stayed in view.
+- Seen: Di, Flo and Hal are marked, with no notice. Hal's name wasn't on Ada's screen, and he no longer holds up the move. It's the same on a list of 11, if a search hid Di when Hal joined.
+- Also seen, with no extra people: Hal is added under Di while the card is open. 11 minutes later, Ada marks Bo and presses "Mark whole team", which gives "4 of 4 told" with no stop. Hal was listed that time. After 1 minute, the same press is stopped.
+
+**6. Clicking in a filled person field and pressing Enter swaps in someone else.**
+- Input: open "Edit Flo" on the chart. Click in "Reports to", which has Di. Type nothing, and press Enter to save. The form stays open, so press Enter again.
+- Right: Flo still reports to Di, as she does if the field is reached by Tab. The field has Di's whole name, and the planner chose nobody else.
+- Seen: the click lists the others with Ada highlighted, since she's first in the alphabet. The first Enter changes the field to Ada, and the second puts Flo under Ada on everyone's chart. In "Edit Ed's move", a click and Enter likewise changed "Will report to" from Gus to Ada.
+
+**7. An employee can tell whose move is hidden by timing a refusal, once thousands are marked.**
+- Input: Gus and eight leaders report to Ada, and one leader has 9,000 reports. That leader's move is sent to Ada, who marks the leader and the whole team. Gus posts `{"seen": {"id": ID, "proposal": {"new_boss": 1, "manager": 1}}, "person": 1}` to /_calls/conversations/undo_mark 1,000 times for each leader, in random order, which takes 9 seconds.
+- Right: no leader stands out, by rules 1 and 15. The limit that rule 1 allows is for live updates, and doesn't show whose move it is.
+- Seen: every reply is the same 404, but the mover's median is 100 µs slower, in about 1 ms. The rest are within 11 µs. Nobody stood out before the move or before the marks. With 3,000 marks it was 25 µs, and with 1,000 I couldn't tell. This was on loopback, so a real network would need more tries.
+
+### Gaps for the owner to decide
+Each was seen, and may be deliberate.
+- **Choosing who moves replaces a manager who was already chosen.** In a new move, choose Cy as "Manager who tells them", and then Ed as "Who moves". Cy becomes Bo with no notice, so the move can go to the boss whom the planner meant to avoid.
+- **Pasting people again with their addresses adds them twice.** After importing Hal under Bo and Ivy under Cy with no addresses, the same rows with an Email column gave "Added 2 people.", and head counts that include both copies. They're taken for namesakes, though each has the same manager.
+- **Nobody can take the top person's place.** They can't be moved or removed, nobody can be added above them, and nobody's manager can be cleared. So a new chief executive can't be announced, and has to take over the old one's row.
+- **A browser's history shows whose move was being drafted.** "Draft a move" on Ed's place in the chart opens /plan?draft_for=5, and any employee can open /?person=5. That matters on a shared computer.
+- **An upgrade leaves the two holes that README.md names.** In data from 89b6ddb, a move that had followed its manager's changed address was still shown there. An old invitation outlived its disabled sender, and its new planner read the plan.
+- **A chart that's left open keeps its "Moved" marks** past two weeks, until it's reloaded.
+
+### What I tried, and found right
+- **Data from earlier releases,** 89b6ddb and cefddae, one stopped and one killed. The chart, plan, announcements, accounts and sessions all came through. Old pages were told to reload, and going back to the old release was refused.
+- **The store:** a journal cut short at three places, and a second server on one folder. Each refused to start, and said why.
+- **Accounts:** restarting doesn't bring back a demoted or disabled first planner, and ADMIN_EMAIL doesn't promote an invited address. An invitation outlasts a restart. Eight odd addresses that the chart takes could all join.
+- **Sessions in Chromium:** one that ends over an open move's form hides it, and gives it back after signing in. Signing out clears the other tab, Back and the browser's storage. An employee who's removed loses the open chart.
+- **The board:** Send, Discard and Take back, with their dialog open as the card changes wave or the wave grows. Each says that nothing was done.
+- **Text:** searches for names with ø, ł, ß, İ, curly apostrophes, Greek, Chinese and emoji, and an announcement of 100-letter names at 360 pixels. No call's address has a person's id, and a mail's headers show no counter.
+- **Size:** 5,000 direct reports, a line 2,000 deep, and 2,000 moves among 10,000 people. No screen took over 4 seconds to open.
+
+I didn't try backups, a real proxy, many open pages at once, or any browser but Chromium.
