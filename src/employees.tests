@@ -2,8 +2,10 @@ import test_tabs { css, role }
 import server/scenarios { TestClient }
 import ./account { joined, signed_in }
 import ./chart
-import ./company { ada, bo, boss_shown, cy, di, ed, flo, profile }
+import ./company { ada, bo, boss_shown, cy, di, ed, flo, gus, profile }
 import ./main { play }
+import ./people { id_of, invite_for_code }
+import ./plan
 
 with scenarios
 
@@ -57,6 +59,45 @@ test "only someone with no reports can be removed, and then they can't see the c
       and e.message == "People still report to Di. Move them first."
     planner.send(Server.employees.remove(flo, Seen.of("Flo")))
     expect leaver.send(Server.chart.show()) fails e and e.kind is :forbidden
+  })
+}
+
+fn planner_refusal(name: Str) -> Text {
+  "{name} is a planner, and would still see the chart and the plan. Demote or disable them under Accounts first."
+}
+
+test "a planner can't be removed until they're demoted, and then sees nothing" with test_tabs {
+  play(() => {
+    (planner, leaver) = (company.set_up(), joined("Ed"))
+    planner.send(Server.people.set_role(id_of(planner, "Ed"), :planner))
+    tab = planner.open_tab("/?person={ed}")
+    for button in ["Remove Ed", "Remove"] { tab.click(button) }
+    expect tab.has_text(role(:alert), planner_refusal("Ed"))
+    expect planner.send(Server.chart.show())[0].head_count == 7
+
+    planner.send(Server.people.set_role(id_of(planner, "Ed"), :employee))
+    for button in ["Remove Ed", "Remove"] { tab.click(button) }
+    expect planner.send(Server.chart.show())[0].head_count == 6
+    expect leaver.send(Server.chart.show()) fails e and e.kind is :forbidden
+    expect leaver.send(Server.plan.overview()) fails e and e.kind is :forbidden
+
+    tab.click("Accounts")
+    expect tab.has_text(
+      css("hgroup"),
+      "A planner sees everything, even if they aren't on the chart.",
+    )
+  })
+}
+
+test "someone who's invited as a planner can't be removed until that's disabled or withdrawn" {
+  play(() => {
+    planner = company.set_up()
+    _ = invite_for_code(planner, "gus", :planner)
+    (account, removing) = (id_of(planner, "gus"), Server.employees.remove(gus, Seen.of("Gus")))
+    expect planner.send(removing) fails e and e.message == planner_refusal("Gus")
+    planner.send(each(Server.people.set_disabled(account, true), Server.people.withdraw(account)))
+    planner.send(removing)
+    expect planner.send(Server.chart.show())[0].head_count == 6
   })
 }
 
