@@ -1,9 +1,14 @@
 // Plays generated changes to accounts on the server and on a plain model of NOTES.md, and compares
-// who is listed, and whose links let them in.
+// who is listed, whose links let them in, and who can be taken off the chart.
+import calls { Seen }
 import server/scenarios { anonymous }
 import ./account { signed_in }
+import ./chart
+import ./company { ada, profile }
+import ./employees
 import ./main { play }
 import ./people { id_of, invite_for_code, invited }
+import ./plan
 import ./reset
 import ./roles { Role }
 
@@ -86,24 +91,62 @@ const opening: List<(Someone, Step)> = [
   (:zed, :invite(:ann, :planner)), (:yan, :invite(:bo, :employee)),
 ]
 
+fn play_all(steps: Steps) -> Model {
+  var model = Model {}
+  for who in [Someone.ann, Someone.bo] {
+    _ = invited(who.name, :planner)
+    model.accounts[who] = Standing { role: :planner }
+  }
+
+  for (who, step) in opening + steps {
+    model.play(who, step)
+    model.compare_list()
+  }
+
+  model
+}
+
 test "a link lets someone in only if its sender has been a planner ever since" (steps: Steps)
     with scenarios {
   set_time_limit(5m)
   play(() => {
-    var model = Model {}
-    for who in [Someone.ann, Someone.bo] {
-      _ = invited(who.name, :planner)
-      model.accounts[who] = Standing { role: :planner }
-    }
-
-    for (who, step) in opening + steps {
-      model.play(who, step)
-      model.compare_list()
-    }
-
+    model = play_all(steps)
     for link in model.links {
       reply = anonymous().post_call(Server.reset.set_password(link, "a-password"))
       expect (reply.status() == 200) == model.accounts.any((_, it) => it.link == link)
+    }
+  })
+}
+
+// The first planner is on the chart too, and tries to remove themselves.
+test "whoever is taken off the chart sees neither it nor the plan, and only planners are kept" (
+  steps: Steps,
+) with scenarios {
+  set_time_limit(5m)
+  play(() => {
+    (model, admin) = (play_all(steps), signed_in("admin"))
+    _ = admin.send(Server.employees.add(none, profile("Ada")))
+    var removed = List<Text>()
+    for name in Someone.all.map(who => Text(who.name)) + ["admin"] {
+      id = admin.send(Server.employees.add(ada, profile(name)))
+      reply = admin.post_call(Server.employees.remove(id, Seen.of(name)))
+      if reply.status() == 200 { removed.push(name) }
+    }
+
+    for link in model.links {
+      _ = anonymous().post_call(Server.reset.set_password(link, "a-password"))
+    }
+
+    for name in removed {
+      signing_in = Server.account.sign_in("{name}@example.com", "a-password")
+      if anonymous().post_call(signing_in).status() != 200 { continue }
+      expect signed_in(name).send(Server.chart.show()) fails e and e.kind is :forbidden
+      expect signed_in(name).send(Server.plan.overview()) fails e and e.kind is :forbidden
+    }
+
+    for who in Someone.all {
+      is_kept = model.accounts.get(who) is some(it) and it.role is :planner and not it.is_disabled
+      expect removed.has(who.name) == not is_kept
     }
   })
 }
