@@ -7,10 +7,10 @@
 
 | Who | Sees | Does |
 |-|-|-|
-| Someone whose address isn't on the chart | Nothing | Nothing |
+| Someone who isn't a planner, and whose address isn't on the chart | Nothing | Nothing |
 | An employee | The chart, its head counts, and the confirmed moves | Nothing |
 | A manager | The same, and the moves that were sent to them to deliver | Marks who has been told of those moves, and confirms them |
-| A planner | Everything | Keeps the chart, drafts and sends moves, excuses people from being told, and looks after accounts |
+| A planner, on the chart or not | Everything | Keeps the chart, drafts and sends moves, excuses people from being told, and looks after accounts |
 
 1. Until a move is confirmed, only planners and its assigned manager can tell that it exists. No head count, id or refusal gives it away. As a known limit, the timing of a live update can show that something was saved: with 10,000 people, it takes about 1 ms if nothing was, and 10 ms after a draft. It doesn't show what was saved, or whose move it is.
 2. The chart is always one tree: one person is at the top, and everyone else's line leads there with no loop. That's so even when two managers confirm at once.
@@ -30,14 +30,16 @@
 16. A note on a team's list never describes a move that has been confirmed or discarded, or says something different from what that move now says.
 17. The line above a team's list counts just the people on that list who have a note.
 18. A note never changes who has to be told, or whether a move can be confirmed.
+19. Someone whom "Remove" has just taken off the chart sees neither it nor the plan.
 
 ## Other rules
-- Anyone may create an account. It shows the chart only while its address belongs to someone on it.
+- Anyone may create an account. Unless it's a planner's, it shows the chart only while its address belongs to someone on it.
 - Changing, removing or adding someone's address takes back every move that was sent to them, in the same change. Each becomes a draft with its words intact, and no mail goes out. If there are any, the form says how many. A change of case alone, any other correction and a refused one take back nothing.
 - An invitation can be withdrawn until it's accepted. That ends its link and its role, and frees the address.
 - Disabling or demoting a planner withdraws every unaccepted invitation that they sent, whatever its role, and enabling or promoting them brings none back. An invitation belongs to its latest sender, even if another planner has changed its role.
 - A planner's corrections to the chart show to everyone at once.
 - Someone can be removed from the chart only when nobody reports to them.
+- Someone can't be removed while their address is a planner's, or is invited as a planner, unless that account is disabled. The refusal says to demote or disable them first. Removing the whole sample isn't refused for that, and its planners stay planners.
 - The person at the top can't be moved.
 - A team goes with its manager. Their reports keep the same manager, so they have no move of their own.
 - A planner can't confirm for an absent manager. They take the move back and assign it to someone else.

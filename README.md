@@ -11,7 +11,7 @@ It's written in Stet, and needs Node 22.15 or later.
 
     ADMIN_EMAIL=you@example.com ADMIN_PASSWORD=choose-a-long-one stet run --watch
 
-Open http://127.0.0.1:8081 and sign in with those, as the first planner. The empty chart offers a sample company. Everyone else creates an account with the address that the chart has for them, such as the sample's walter@example.com. With no mail settings, their code is printed in the terminal. Planners can appoint more planners, and can demote or disable each other.
+Open http://127.0.0.1:8081 and sign in with those, as the first planner. The empty chart offers a sample company. Everyone else creates an account with the address that the chart has for them, such as the sample's walter@example.com. With no mail settings, their code is printed in the terminal. Planners can appoint more planners, and can demote or disable each other. A planner needn't be on the chart, so one has to be demoted or disabled before they can be removed from it.
 
 Demoting or disabling a planner withdraws the invitations that they sent and nobody has accepted. Invitations from before the app saved their senders stay, whoever sent them. Withdraw those by hand under Accounts, or send them again.
 
@@ -79,6 +79,7 @@ Only tested:
 - That just the right people have notes, that "Goes with" names the nearest mover above them and below the card's own, and that notes make no difference to confirming. That's by the same model. Scenes test the line's count, that notes keep up without a reload, and that 1,002 of them with names of 100 letters fit a window of 360 pixels.
 - That nothing is sent to a manager who can't sign in, and that the board's counts and badges say just which moves can be confirmed. That's by the same model. An open board can take 2 seconds to notice that an account was disabled or enabled elsewhere.
 - Invitations and withdrawing them, roles and passwords. That a disabled or demoted planner's invitations let nobody in is compared with a model of its own, on generated changes to four accounts. The search for requests that break a rule can't read a mailed code, so only scenes set a password by one.
+- That someone who has just been removed sees neither the chart nor the plan. That's tried after the same generated changes to accounts.
 - The waves and waits, on every plan for every shape of five-person company.
 - That a search lists first the person whose whole name was typed, on generated companies, and that a move's open form outlasts generated changes by another planner.
 - That each field for choosing a person tells namesakes apart, on generated names in a window of 360 pixels, and that an employee isn't sent their addresses.

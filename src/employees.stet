@@ -3,10 +3,11 @@ import calls { Edit, Seen }
 import email { Email }
 import text_search
 import unicode
-import server/backend { Staff }
+import server/backend { Staff, Tx }
 import ./access
 import ./moves
 import ./org { Employee, EmployeeId, Profile }
+import ./roles
 import ./roster
 import ./sample
 import ./sending
@@ -85,10 +86,20 @@ export mutation correct(
   wanted
 }
 
-export mutation remove(_: Staff, edit db: State, id: EmployeeId, name: Seen<Text>) {
+export mutation remove(_: Staff, edit db: State, edit tx: Tx, id: EmployeeId, name: Seen<Text>) {
   name.check_unchanged(db.org.name_of(id))
   if moves.involve(db.moves, id) {
     fail calls.invalid("{name.value} is part of a planned move. Change the plan first.")
+  }
+
+  // A planner needn't be on the chart, so taking one off it wouldn't end their access.
+  if db.org.get(id).profile.email is some(address)
+      and tx.members.by_name("{address}") is some(member)
+      and roles.is_planner(member.role)
+      and not member.disabled {
+    fail calls.invalid(
+      "{name.value} is a planner, and would still see the chart and the plan. Demote or disable them under Accounts first."
+    )
   }
 
   db.org.remove(id)

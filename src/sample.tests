@@ -8,6 +8,7 @@ import ./company { hand_over, mark, seen }
 import ./conversations
 import ./employees
 import ./main { play }
+import ./people { invited }
 import ./plan
 
 with scenarios
@@ -61,6 +62,16 @@ test "the sample can't replace a real chart, or be used to wipe one" {
     expect planner.send(Server.sample.remove()) fails e
       and e.message.contains("already been removed")
     expect planner.send(Server.chart.show()).size == 7
+  })
+}
+
+test "the sample can be removed while one of its people is a planner" {
+  play(() => {
+    (planner, (walter, _)) = (signed_in("admin"), invited("walter", :planner))
+    planner.send(Server.sample.load())
+    expect walter.send(Server.account.me()).employee is not none
+    planner.send(Server.sample.remove())
+    expect walter.send(Server.chart.show()).is_empty()
   })
 }
 

@@ -22,7 +22,7 @@ view PeopleScreen() at "/people" in Shell {
     <hgroup>
       <h1>"Accounts"</h1>
       <p>
-        "Anyone can create an account, but it shows them nothing unless their address is on the chart."
+        "Anyone can create an account, but an employee's only works while their address is on the chart. A planner sees everything, even if they aren't on the chart."
       </p>
     </hgroup>
     <DataTable table={@table} label="Accounts">
