@@ -166,3 +166,16 @@ test "rows with an unknown heading are refused, and stay to be corrected" with t
     expect joined("Bo").open_tab("/").texts(css(".drawing .name")) == ["Ada", "Bo"]
   })
 }
+
+test "cells with ditto marks are refused by their line, and stay to be corrected" with test_tabs {
+  play(() => {
+    rows = "Name\tTitle\tManager\nAda\tCEO\t\nBo\tEngineer\tAda\nCy\t\"\tAda\nDi\t\"\tBo"
+    planner = signed_in("admin")
+    tab = planner.open_tab("/")
+    tab.click("Import people")
+    tab.paste("Rows", rows)
+    tab.click("Import")
+    expect planner.send(Server.chart.show()).is_empty()
+    expect tab.has_text(role(:alert), "Line 4: A quotation mark") and tab.value("Rows") == rows
+  })
+}

@@ -30,6 +30,32 @@ test "a cell may have quotation marks in it, as a spreadsheet copies them" {
   expect org.get(2).profile.title == `Buyer of 12" pipe`
 }
 
+const unclosed = "A quotation mark opens a cell and isn't closed on that line."
+
+test "quotation marks on two lines don't make one cell of two people" {
+  (cy, di) = each((`"`, `"`), (`"Fixer`, `Buyer, vinyl 12"`))
+  text = "Name→Title→Manager\nAda→CEO→\nBo→Engineer→Ada\nCy→{cy}→Ada\nDi→{di}→Bo"
+  var org = Org()
+  expect add_all(edit org, text.replace("→", each("\t", ",", ";"))) fails e
+    and e.message.starts_with("Line 4: {unclosed}")
+  expect org.employees.size() == 0
+}
+
+test "a quoted cell may have a separator or a quotation mark in it, but not a line break" {
+  text = [
+    "Name,Title,Manager",
+    `Ada,"Chief, Global",`,
+    `Bo,Buyer of 12" vinyl,Ada`,
+    `Cy,"The ""Fixer""",Ada`,
+  ].join("\n")
+  var org = Org()
+  expect add_all(edit org, text.replace("Chief, ", "Chief,\n")) fails e
+    and e.message.starts_with("Line 2: {unclosed}")
+  expect add_all(edit org, text) == 3
+  expect org.employees.all().values().map(it => Text(it.profile.title))
+    == ["Chief, Global", `Buyer of 12" vinyl`, `The "Fixer"`]
+}
+
 test "a manager or an address of nothing but invisible spaces is blank" {
   var org = Org()
   expect add_all(edit org, "Name,Manager,Email\nAda,_,_".replace("_", each("\u{a0}", "\u{200b}")))
