@@ -193,3 +193,55 @@ test "an import saves every cell that was pasted, or names each column that it c
     expect org.employees.size() == 0
   }
 }
+
+// ## Any quotation marks
+
+// `_` stands for the cell's text. `is_open` says that its mark isn't closed.
+table Quoting | pattern: Str | is_open: Bool {
+  plain       | `_`          | false
+  quoted      | `"_"`        | false
+  inches      | `_"`         | false
+  spaced      | ` "_"`       | false
+  ditto       | `"`          | true
+  opened      | `"_`         | true
+  doubled     | `"_""`       | true
+}
+
+// One cell of a line is written in that way, and a blank line may follow.
+data Written { column: u8, quoting: Quoting, has_gap: Bool }
+
+test "an import adds one person for each filled line, or names the first with an open cell" (
+  first: Written?,
+  rest: List<Written>,
+) {
+  (separator, ending) = (each(",", "\t", ";", "|"), each("\n", "\r\n", "\r"))
+  all = [first else Written { column: 0, quoting: :plain, has_gap: false }] + rest
+  var lines = List<Text>(), open_lines = List<Int>()
+  for index, it in all {
+    var cells: List<Text> = if index == 0 {
+      ["Name", "Title", "Manager", "Notes"]
+    } else {
+      ["Person {index}", "Buyer", "P1", ""]
+    }
+
+    column = Int(it.column) % cells.size
+    cells[column] = it.quoting.pattern.replace("_", cells[column])
+    lines.push(cells.join(separator))
+    if it.quoting.is_open { open_lines.push(lines.size) }
+    if it.has_gap { lines.push("") }
+  }
+
+  var org = org_of([])
+  added = add_all(edit org, lines.join(ending)) catch refusal {
+    if open_lines.first() is some(line) {
+      expect refusal.message.starts_with("Line {line}: ") and refusal.message.contains("closed")
+    } else {
+      expect all.any(it => it.quoting is :inches | :spaced)
+    }
+
+    return
+  }
+
+  expect added == rest.size and org.employees.size() == 1 + rest.size
+  expect open_lines.is_empty()
+}
