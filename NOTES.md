@@ -31,6 +31,7 @@
 17. The line above a team's list counts just the people on that list who have a note.
 18. A note never changes who has to be told, or whether a move can be confirmed.
 19. Someone whom "Remove" has just taken off the chart sees neither it nor the plan.
+20. An import that succeeds adds one person for each filled line below the headings.
 
 ## Other rules
 - Anyone may create an account. Unless it's a planner's, it shows the chart only while its address belongs to someone on it.
@@ -55,7 +56,7 @@
 - A sent move has to be taken back before it's edited.
 - An import only adds people, and adds nobody if any row has a mistake. A row whose name someone else has needs an email address.
 - An import is refused if one of the five headings is repeated, or if a row has more or fewer cells than the first line. A filled cell past the last heading is reported as a column with a blank heading. With a column's number, the refusal gives the first line that has something there.
-- In an import, quotation marks around a whole cell are CSV's quoting. Any others are kept as they're written, unless one opens a cell and is never closed, which is refused.
+- In an import, quotation marks around a whole cell are CSV's quoting. Any others are kept as they're written, unless one opens a cell and isn't closed on that line. That's refused ahead of any other mistake, even in the headings or in a column that's ignored.
 - The sample company can only be loaded into an empty chart. Removing it, or the last person in it, empties the chart, the plan and the announcements. Until then, whatever is added to it counts as part of it.
 - The leader's card is centered. Reports that don't fit in one row go on to further rows, in the same order, inside one frame under the leader.
 - Long names, titles and team names wrap, and never hide a head count. The outline and the top bar keep a name to one line, and shorten it to fit.

@@ -29,6 +29,8 @@ Paste a spreadsheet's cells or a CSV into "Import people". The first line's head
 
 If any other column has something in it below the first line, the import is refused and nobody is added. The refusal names each such heading, or the column's number from 1 if its heading is blank, and what was pasted stays in the box. Any other column with only blank cells is ignored.
 
+**A cell can't span lines,** even in quotation marks. If a quotation mark opens a cell and isn't closed on that line, as a ditto mark isn't, the import is refused and names the first such line. So take the line breaks out of a spreadsheet's cells before copying them.
+
 ## What's proved, and what's tested
 The proofs are about the server, and say what it never does. That it accepts fair changes, and that the page shows and sends the right things, is only tested. Below, a move's "manager" is the one who delivers it, and its "new boss" is whom the person will report to.
 
@@ -83,7 +85,7 @@ Only tested:
 - The waves and waits, on every plan for every shape of five-person company.
 - That a search lists first the person whose whole name was typed, on generated companies, and that a move's open form outlasts generated changes by another planner.
 - That each field for choosing a person tells namesakes apart, on generated names in a window of 360 pixels, and that an employee isn't sent their addresses.
-- That an import saves every cell that was pasted, or names the columns that it can't, on generated mixes of columns.
+- That an import saves every cell that was pasted, or names the columns that it can't, on generated mixes of columns. That it adds one person for each filled line, or names the first that leaves a cell open, on generated quotation marks with each separator.
 - That the chart and the preview fit their panel. They're measured in Chromium, with generated companies, names of 100 letters and windows from 360 pixels up.
 - Two managers at once, stale screens, lost replies, crashes, mail, the rest of the import, and all of the page. The server is tried with 10,000 people and a team of 9,998. The page is tried with small companies, and with a team of 1,003 in a window of 360 pixels.
 

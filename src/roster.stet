@@ -59,10 +59,14 @@ pub fn add_all(edit org: Org, text: Str) -> Int {
 
 fn mistake(line: Int, message: Str) -> CallError { calls.invalid("Line {line}: {message}") }
 
+// Pasted cells aren't quoted, even if they have quotation marks in them.
+const leniency = csv.Leniency { quotes: :allow_stray }
+
 fn read_rows(text: Str) -> List<Row> {
-  // Pasted cells aren't quoted, even if they have quotation marks in them.
-  separator = csv.guess_separator(text)
-  quoted = csv.repair(text, separator, csv.Leniency { quotes: :allow_stray })
+  plain = text.replace("\r\r\n", "\n").replace("\r\n", "\n").replace("\r", "\n")
+  separator = separator_of(plain)
+  check_no_cell_spans_lines(plain, separator)
+  quoted = csv.repair(text, separator, leniency)
 
   // A named_reader would refuse two blank columns that have the same heading.
   var reader = csv.reader(quoted, separator)
@@ -72,7 +76,7 @@ fn read_rows(text: Str) -> List<Row> {
     []
   }
 
-  columns = headings.map(it => Heading.from_name(it.lower_ascii()))
+  columns = headings.map(heading_of)
   check_nothing_is_dropped(copy reader, headings, columns)
   if Heading.all.any(heading => columns.count(it => it == heading) > 1) {
     fail csv.ParseError { line: reader.line, kind: :duplicate_column }
@@ -92,6 +96,34 @@ fn read_rows(text: Str) -> List<Row> {
   }
 
   rows
+}
+
+fn heading_of(text: Str) -> Heading? { Heading.from_name(unicode.trim(text).lower_ascii()) }
+
+const separators: List<csv.Separator> = [',', '\t', ';', '|']
+
+// An open quotation mark hides the separators after it from csv's guess, so the headings decide.
+fn separator_of(text: Str) -> csv.Separator {
+  unquoted = text.replace("\"", "")
+  first_line = unquoted.lines().first_where(line => not line.is_empty()) else ""
+  separators.first_where(separator => {
+    columns = first_line.split(separator).list().map(heading_of)
+    columns.has(:name) and columns.has(:manager)
+  }) else csv.guess_separator(unquoted)
+}
+
+// CSV would run such a cell on to the next quotation mark, and lose the people in between.
+fn check_no_cell_spans_lines(text: Str, separator: csv.Separator) {
+  var repairer = csv.Repairer.new(separator, leniency, text.size), repaired = List<u8>()
+  for index, line in text.lines() {
+    repairer.add("{line}\n", edit repaired)
+    if repairer.is_in_quotes() {
+      fail mistake(
+        index + 1,
+        "A quotation mark opens a cell and isn't closed on that line. A cell can't span lines.",
+      )
+    }
+  }
 }
 
 // This reads ahead in a copy of the reader, so that a wrong heading is reported before any mistake

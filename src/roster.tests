@@ -227,7 +227,7 @@ test "an import adds one person for each filled line, or names the first with an
     column = Int(it.column) % cells.size
     cells[column] = it.quoting.pattern.replace("_", cells[column])
     lines.push(cells.join(separator))
-    if it.quoting.is_open { open_lines.push(lines.size) }
+    if it.quoting.is_open or cells[column] == `"` { open_lines.push(lines.size) }
     if it.has_gap { lines.push("") }
   }
 

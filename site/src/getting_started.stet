@@ -63,7 +63,7 @@ pub view ImportButton() {
           ></textarea>
         </label>
         <small class="muted">
-          "If any other column has something in it below the first line, nobody is added. One with only blank cells is ignored."
+          "If any other column has something in it below the first line, nobody is added. One with only blank cells is ignored. A cell can't span lines."
         </small>
         <footer>
           <button class="primary">"Import"</button>
