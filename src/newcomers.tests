@@ -2,13 +2,17 @@
 import calls { Seen }
 import test_tabs { BrowserTab, css, role, wait }
 import server/scenarios { TestClient }
-import ./company { bo, di, flo, mark, profile, send_team_move }
+import ./company {
+  bo, correct_boss, cy, di, ed, flo, gus, hand_over, mark, profile, seen, send_team_move,
+}
 import ./employees
 import ./main { play }
 import ./org { EmployeeId }
+import ./sending
 
 with scenarios, test_tabs
 
+const find = "Find in Bo's team"
 const whole_team = "Mark Bo's whole team as told"
 const dis_branch = "Mark Di and everyone below as told"
 
@@ -34,9 +38,9 @@ test "someone who joins while a search hides their branch stops its first press"
     add_people(planner, "Bo", 8)
     tab = manager.open_tab("/conversations")
     tab.click("Mark Bo as told")
-    tab.type("Find in Bo's team", "Ed")
+    tab.type(find, "Ed")
     _ = hire(planner, flo, "Hal")
-    tab.type("Find in Bo's team", "Di")
+    tab.type(find, "Di")
     tab.click(dis_branch)
     expect progress(tab) == "0 of 12 told" and notice(tab).contains("Hal")
     tab.click(dis_branch)
@@ -95,4 +99,139 @@ test "a departure stops nothing" {
     tab.click(whole_team)
     expect progress(tab) == "2 of 2 told"
   })
+}
+
+// ## Any comings and goings
+
+// What keeps Ada from seeing a change as it happens.
+type Cover = nothing | search | filter | fold | other_screen | taken_back
+
+fn Cover.during(self, tab: BrowserTab, planner: TestClient, change: fn()) {
+  match self {
+    :nothing => {}
+    :search => tab.type(find, "Nobody")
+    :filter => tab.click("Only who's left")
+    :fold => tab.click(css("td button", showing: "Reports to Bo"))
+    :other_screen => tab.click("Announced")
+    :taken_back => planner.send(Server.sending.take_back(seen(planner, bo)))
+  }
+
+  wait(3s)
+  change()
+  wait(3s)
+  match self {
+    :nothing | :search => {}
+    :filter => tab.click("Only who's left")
+    :fold => tab.click(css("td button", showing: "Reports to Bo"))
+    :other_screen => tab.click(css("a[href='/conversations']"))
+    :taken_back => hand_over(planner, [bo])
+  }
+
+  wait(3s)
+  tab.type(find, "")
+}
+
+type Count = Int where 1 <= it <= 7
+type Change = hire(Count, is_in_branch: Bool) | gus_comes_or_goes
+type Step = change(Change, Cover) | pause | reload | mark_team | mark_branch | toggle_latest
+type Steps = List<Step> where it.size <= 8
+
+// `is_new` is for someone who has joined since the page opened, and whom no notice has pointed out.
+data Person { name: Text, is_in_branch: Bool, is_new: Bool = false }
+data Model { team: List<Person>, told: Set<Text> = Set() }
+
+fn Model.make(edit self, planner: TestClient, change: Change) {
+  match change {
+    :hire(count, is_in_branch) => for _ in 0..count {
+      name: Text = "Hire{@team.count(it => it.name != "Gus").zero_pad(2)}"
+      _ = planner.send(Server.employees.add(if is_in_branch { flo } else { ed }, profile(name)))
+      @team.push(Person { name, is_in_branch, is_new: true })
+    }
+    :gus_comes_or_goes => if @team.any(it => it.name == "Gus") {
+      correct_boss(planner, gus, cy)
+      @team.retain(it => it.name != "Gus")
+    } else {
+      correct_boss(planner, gus, di)
+      @team.push(Person { name: "Gus", is_in_branch: true, is_new: true })
+    }
+  }
+}
+
+fn Model.press(edit self, tab: BrowserTab, is_whole_team: Bool) {
+  covered = @team.filter(it => (is_whole_team or it.is_in_branch) and not @told.has(it.name))
+  if covered.is_empty() { return }
+  tab.type(find, if is_whole_team { "" } else { "Di" })
+  tab.click(if is_whole_team { whole_team } else { dis_branch })
+
+  (new, said) = (covered.filter(it => it.is_new), notice(tab))
+  named = @team.filter(it => said.contains(it.name))
+  expect named.size == min(new.size, 5) and named.all(it => new.has(it))
+  expect said.contains(" more") == (new.size > 5)
+  if new.size > 5 { expect said.contains(" and {new.size - 5} more") }
+  if new.is_empty() { @told.extend(covered.map(it => it.name)) }
+  for edit person in @team {
+    if new.has(person) { person.is_new = false }
+  }
+}
+
+fn Model.play(edit self, tab: BrowserTab, planner: TestClient, step: Step) {
+  match step {
+    :change(change, cover) => {
+      tab.type(find, "")
+      cover.during(tab, planner, () => @make(planner, change))
+    }
+    :pause => wait(11m)
+    :reload => {
+      tab.reload()
+      for edit person in @team { person.is_new = false }
+    }
+    :mark_team => @press(tab, true)
+    :mark_branch => @press(tab, false)
+    :toggle_latest => {
+      name = copy @team[@team.size - 1].name
+      tab.type(find, name)
+      tab.click(if @told.has(name) { "Undo {name}'s mark" } else { "Mark {name} as told" })
+      if not @told.swap_remove(name) { @told.add(name) }
+    }
+  }
+
+  wait(1s)
+  expect progress(tab) == "{@team.count(it => @told.has(it.name))} of {@team.size} told"
+}
+
+// Each run ends by marking everyone, so a stop that's missing or left over shows.
+fn compare(steps: [Step]) {
+  play(() => {
+    (planner, manager) = send_team_move()
+    add_people(planner, "Bo", 6)
+    mark(manager, [bo])
+    names = List.filled_by(6, n => "Person {n}") + ["Ed", "Di", "Flo"]
+    var model = Model {
+      team: names.map(name => Person { name, is_in_branch: name is "Di" | "Flo" }),
+    }
+
+    tab = manager.open_tab("/conversations")
+    for step in steps + [:mark_branch, :mark_team, :mark_team] { model.play(tab, planner, step) }
+    expect tab.is_visible("Ready")
+  })
+}
+
+test "a press is stopped just when it would mark a newcomer who hasn't been named" (steps: Steps) {
+  set_time_limit(10m)
+  compare(steps)
+}
+
+test "that's so whatever hid them as they joined, and for someone who comes back" {
+  set_time_limit(5m)
+  cover = each(Cover.all)
+  compare([
+    :change(:gus_comes_or_goes, cover),
+    :toggle_latest,
+    :toggle_latest,
+    :mark_branch,
+    :change(:gus_comes_or_goes, :nothing),
+    :change(:gus_comes_or_goes, cover),
+    :change(:hire(6, true), cover),
+    :change(:hire(1, false), :nothing),
+  ])
 }
