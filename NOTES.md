@@ -1,7 +1,7 @@
 # Notes
 
 ## Open questions
-- **Should a manager be shown notes about moves that weren't sent to them?** The ticket for notes on a team's list asks for one on anyone with an unconfirmed move. For a draft, or another manager's move, that would break SPEC.md and rules 1, 10 and 15, so those rules win, and the manager's card reads as if that move didn't exist. So a manager can still tell someone "you're staying with Victor", or "you go with Di", when a move that they can't see says otherwise. "Who's who" has every note, so a planner can catch that, and send both moves to one manager.
+- **Is "Mark whole team" or "With 2 below" stopped when a newcomer is the only one that it has left to mark?** The ticket stops a press that marks a newcomer "along with others", and never one that marks one person. Here the others are told already. It's stopped, since the button doesn't name the newcomer, and they could be marked unseen.
 
 ## Rules that always hold
 
@@ -32,6 +32,7 @@
 18. A note never changes who has to be told, or whether a move can be confirmed.
 19. Someone whom "Remove" has just taken off the chart sees neither it nor the plan.
 20. An import that succeeds adds one person for each filled line below the headings.
+21. A press never marks a newcomer along with others before a notice has pointed them out.
 
 ## Other rules
 - Anyone may create an account. Unless it's a planner's, it shows the chart only while its address belongs to someone on it.
@@ -70,7 +71,9 @@
 - "Tell their team first" is on for a new draft and in the sample, and off in moves that were saved before it existed. With it off, or with nobody on the team, a move is confirmed in one step.
 - The team is everyone below the mover on today's chart, at any depth, except the manager who delivers the move. Whoever joins it has to be told too. Whoever leaves drops off the list, and has their mark and their excuse again if they come back.
 - Only the manager that a move is sent to can mark or undo. They mark the mover first, and then one person, one person with everyone below them, or the whole team. Those last two include anyone who's excused.
-- Marking covers only people whom the screen listed, and is refused if the move has changed. It passes over anyone who has left the team since, and is refused if that leaves nobody. If people join or leave while the card is open, the next press that would mark several of them is stopped once, so that nobody is marked unseen.
+- Marking covers only people whom the screen listed, and is refused if the move has changed. It passes over anyone who has left the team since, and is refused if that leaves nobody.
+- A newcomer is someone who joins a team, or comes back to it, after its manager's page has first shown that team. Visiting the app's other screens or taking the move back doesn't start that afresh, and a reload does. Changing branch within a team isn't joining it.
+- The first press for a branch or a whole team of several people marks nobody if it would mark a newcomer, however long ago they joined and whatever was hidden. A notice names up to five of the newcomers that it would have marked, and says how many more. None of those stops a later press on that card. A double click counts as one press. Marking one person is never stopped for a newcomer, and a departure stops nothing.
 - Nobody can be marked while a move is on hold, but a mark can be undone. Undoing the mover's undoes them all, including those of people who have left the team, after a warning.
 - A planner can excuse anyone on the team, and withdraw that, in a draft or a sent move. Someone who's both told and excused counts as told, and is excused again if their mark is undone.
 - Confirming waits only for the team. If all of it is excused, the mover needn't be marked, since confirming says that they were told.
@@ -82,6 +85,6 @@
 
 ## Notes on a team's list
 - Someone with an unconfirmed move has "Own move: to Gus", whether or not that move tells its team first, or could be confirmed today. Anyone else who's below such a person has "Goes with Di", which names the nearest on today's chart. Only people below the card's own mover count.
-- Notes and their line go by the moves that the reader may see. For a manager, those are the ones that are sent to them now, so taking a move back takes its notes off their cards. A planner gets every note, even on a card that they deliver themselves.
+- Notes and their line go by the moves that the reader may see. For a manager, those are only the ones that are sent to them now, so taking a move back takes its notes off their cards. A planner gets every note, even on a card that they deliver themselves.
 - The manager who delivers a move isn't on its list, and isn't counted. If they're below its mover and have a move of their own, a planner sees that their reports go with them.
 - The line counts the whole list, whatever is searched for, filtered or folded, and whoever is told or excused. With no notes, there's no line. A search doesn't look in the notes.

@@ -18,7 +18,7 @@ Demoting or disabling a planner withdraws the invitations that they sent and nob
 When two people have the same name, a planner's forms also show each one's manager and address. People who are alike in name, title and manager need an address to be told apart.
 
 ## Telling a team first
-A team goes with its leader, so a new draft has "Tell their team first" on. The manager's card then lists everyone below the mover. The manager marks the mover as told, and then a person, a branch or the whole team at a time. The move can't be confirmed until each of them is told, or a planner has excused them under "Who's who" on the board.
+A team goes with its leader, so a new draft has "Tell their team first" on. The manager's card then lists everyone below the mover. The manager marks the mover as told, and then a person, a branch or the whole team at a time. The move can't be confirmed until each of them is told, or a planner has excused them under "Who's who" on the board. If someone joins the team while the manager's page is open, the first press that would mark them along with others marks nobody, and names them.
 
 Not everyone on a list goes with its leader. Someone who has a move of their own has a note such as "Own move: to Gus", anyone below them has "Goes with Di", and a line above the list counts the notes. They still have to be told or excused. **A manager only gets notes about moves that are sent to them,** since any other move is a secret from them. So check "Who's who", which has every note, before a team is briefed.
 
@@ -78,6 +78,7 @@ Only tested:
 - That no other reply, id or refusal shows that a move exists, such as those of the planners' calls and of signing in. Scenes are played with a move and without it, and outsiders' replies are compared. Another looks for a move's words in the log and the mail.
 - That fair changes are accepted, and that the head counts, announcements and conversations are shown right. Generated reorganizations of a seven-person company, with new addresses and disabled accounts, are compared with a plain model.
 - That a team's list has the right people and its progress the right counts, that only people on it can be marked or excused, that excuses outlast changes to the plan, and that a team that has heard can be confirmed. That's by the same model. Scenes test the warnings, that marks send no mail, and that a branch or the whole team means just the people whom the screen listed.
+- That a press for a branch or a team is stopped just when it would mark a newcomer who hasn't been pointed out. The page does that by itself, and is compared with a model of its own, on generated hires and departures that are hidden from the manager.
 - That just the right people have notes, that "Goes with" names the nearest mover above them and below the card's own, and that notes make no difference to confirming. That's by the same model. Scenes test the line's count, that notes keep up without a reload, and that 1,002 of them with names of 100 letters fit a window of 360 pixels.
 - That nothing is sent to a manager who can't sign in, and that the board's counts and badges say just which moves can be confirmed. That's by the same model. An open board can take 2 seconds to notice that an account was disabled or enabled elsewhere.
 - Invitations and withdrawing them, roles and passwords. That a disabled or demoted planner's invitations let nobody in is compared with a model of its own, on generated changes to four accounts. The search for requests that break a rule can't read a mailed code, so only scenes set a password by one.

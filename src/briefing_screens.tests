@@ -1,5 +1,5 @@
 // Telling a team first, through the page.
-import test_tabs { BrowserTab, css, wait }
+import test_tabs { BrowserTab, css, role, wait }
 import server/scenarios { TestClient }
 import ./account { joined }
 import ./company {
@@ -109,7 +109,7 @@ test "a hire who appears on an open card isn't marked with the rest until that's
     (button, marked) =
       each(("Mark Bo's whole team as told", 4), ("Mark Di and everyone below as told", 3))
     tab.click(button)
-    expect progress(tab) == ["0 of 4 told"] and tab.has_text(css("body"), "changed")
+    expect progress(tab) == ["0 of 4 told"] and tab.has_text(role(:alert), "Hal joined")
     tab.click(button)
     expect progress(tab) == ["{marked} of 4 told"]
   })

@@ -2,9 +2,13 @@
 import calls { Seen }
 import test_tabs { BrowserTab, css, role, wait }
 import server/scenarios { TestClient }
+import ./account { joined }
 import ./company {
-  bo, correct_boss, cy, di, ed, flo, gus, hand_over, mark, profile, seen, send_team_move,
+  ada, bo, correct_boss, cy, di, draft, draft_for_team, ed, flo, gus, hand_over, mark, profile,
+  seen, send_team_move,
 }
+import ./conversations
+import ./drafts
 import ./employees
 import ./main { play }
 import ./org { EmployeeId }
@@ -18,7 +22,7 @@ const dis_branch = "Mark Di and everyone below as told"
 
 fn progress(tab: BrowserTab) -> Text { tab.texts(css(".progress")).join(" / ") }
 
-fn notice(tab: BrowserTab) -> Text { tab.texts(role(:alert)).join(" ") }
+fn notice(tab: BrowserTab) -> Text { tab.texts(role(:alert)).join(" ").replace("Dismiss", "") }
 
 // This waits until an open page has heard.
 fn hire(planner: TestClient, boss: EmployeeId, name: Str) -> EmployeeId {
@@ -71,6 +75,7 @@ test "so does someone who joins while their branch is scrolled out of view" {
 }
 
 test "the stop doesn't wear off, and is only for a page that was open" {
+  set_time_limit(2m)
   play(() => {
     (planner, manager) = send_team_move()
     early = manager.open_tab("/conversations")
@@ -98,6 +103,77 @@ test "a departure stops nothing" {
     wait(3s)
     tab.click(whole_team)
     expect progress(tab) == "2 of 2 told"
+  })
+}
+
+test "a double click doesn't get past the notice" {
+  play(() => {
+    (planner, manager) = send_team_move()
+    mark(manager, [bo])
+    tab = manager.open_tab("/conversations")
+    _ = hire(planner, di, "Hal")
+    tab.double_click(each(whole_team, dis_branch))
+    wait(1m)
+    expect progress(tab) == "0 of 4 told" and notice(tab).contains("Hal")
+  })
+}
+
+test "people who join an empty team are newcomers, and the last one left to mark is too" {
+  play(() => {
+    (planner, manager) = (company.set_up(), joined("Ada"))
+    draft_for_team(planner, ed, cy, ada)
+    hand_over(planner, [ed])
+    tab = manager.open_tab("/conversations")
+    _ = hire(planner, ed, "Hal")
+    for button in ["Mark Ed as told", "Mark Ed's whole team as told"] { tab.click(button) }
+    expect progress(tab) == "1 of 1 told"
+
+    _ = hire(planner, ed, "Ivy")
+    tab.click("Mark Ed's whole team as told")
+    expect progress(tab) == "1 of 2 told" and notice(tab).contains("since Ivy joined")
+    tab.click("Undo Hal's mark")
+    wait(1s)
+    tab.click("Mark Ed's whole team as told")
+    expect progress(tab) == "0 of 2 told" and notice(tab).contains("since Hal joined")
+  })
+}
+
+test "someone who joins two teams at once is pointed out on each card" {
+  play(() => {
+    (planner, manager) = send_team_move()
+    draft_for_team(planner, di, cy, ada)
+    hand_over(planner, [di])
+    for mover in [bo, di] {
+      manager.send(Server.conversations.mark(seen(planner, mover), Seen.of([mover])))
+    }
+
+    tab = manager.open_tab("/conversations")
+    _ = hire(planner, flo, "Hal")
+    for button in [whole_team, "Mark Di's whole team as told"] {
+      tab.click(button)
+      expect notice(tab).contains("Hal")
+    }
+
+    expect progress(tab) == "0 of 4 told / 0 of 2 told"
+  })
+}
+
+test "nobody is new for changing branch, or because their move has begun to tell its team" {
+  play(() => {
+    (planner, manager) = (company.set_up(), joined("Ada"))
+    draft(planner, bo, cy, ada)
+    hand_over(planner, [bo])
+    tab = manager.open_tab("/conversations")
+    planner.send(Server.sending.take_back(seen(planner, bo)))
+    planner.send(Server.drafts.discard(seen(planner, bo)))
+    wait(3s)
+    draft_for_team(planner, bo, cy, ada)
+    hand_over(planner, [bo])
+    wait(3s)
+    correct_boss(planner, ed, di)
+    wait(3s)
+    for button in ["Mark Bo as told", dis_branch] { tab.click(button) }
+    expect progress(tab) == "3 of 3 told"
   })
 }
 

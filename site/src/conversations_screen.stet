@@ -7,6 +7,7 @@ import widgets/toasts
 import ../../src/conversations { Conversation }
 import ./layout { Shell }
 import ./move_summary { MoveSummary }
+import ./newcomers
 import ./telling { Telling }
 
 view ConversationsScreen() at "/conversations" in Shell {
@@ -43,6 +44,13 @@ view ConversationCard(conversation: Conversation) {
   live has_team = not conversation.team.is_empty()
   live left = conversation.team.count(member => member.standing is :left)
   live decision = calls.deciding_on(@brief.move)
+
+  task follow_team {
+    run while @brief.move.proposal.tells_team
+    restart on conversation.team
+
+    newcomers.follow(@brief.move.id, conversation.team)
+  }
 
   fn confirm() {
     name = copy @brief.name

@@ -112,19 +112,19 @@ pub view TeamList(mover: Str, team: List<Member>, about: view(Member), buttons: 
 
 const most_named = 5
 
-view WhoIsLeft(left: List<Member>) {
-  named = left[..min(left.size, most_named)].map(member => member.name).join(", ")
-  rest = if left.size > most_named {
-    " and {(left.size - most_named).with_commas()} more"
-  } else {
-    ""
-  }
+// Names the first few, and says how many more there are.
+pub fn some_names(people: [Member]) -> Text {
+  named = people[..min(people.size, most_named)].map(member => member.name).join(", ")
+  if people.size <= most_named { return named }
+  "{named} and {(people.size - most_named).with_commas()} more"
+}
 
+view WhoIsLeft(left: List<Member>) {
   if left.is_empty() {
     <p class="fact success who-is-left">
       <Icon name={icons.check}/>"Nobody on the team is left to tell"
     </p>
   } else {
-    <p class="fact warning who-is-left"><Icon name={icons.ear}/>"Left to tell: {named}{rest}"</p>
+    <p class="fact warning who-is-left"><Icon name={icons.ear}/>"Left to tell: {some_names(left)}"</p>
   }
 }

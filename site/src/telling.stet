@@ -3,9 +3,9 @@ import calls { Seen }
 import widgets/dialog
 import ../../src/briefing { Member }
 import ../../src/conversations { Conversation }
-import ../../src/moves { Pending }
 import ../../src/org { EmployeeId }
-import ./team_list { progress_words, StandingBadge, TeamList }
+import ./newcomers
+import ./team_list { progress_words, some_names, StandingBadge, TeamList }
 
 pub view Telling(conversation: Conversation) {
   live team = conversation.team
@@ -15,6 +15,28 @@ pub view Telling(conversation: Conversation) {
   live reports = reports_by_leader(@team)
   live told = @team.count(member => member.standing is :told)
   live decision = calls.deciding_on(@move)
+  var stopped_by: List<Member> = []
+
+  fn mark(people: List<EmployeeId>) {
+    await Server.conversations.mark(@decision.seen, Seen.of(people))
+  }
+
+  fn mark_together(people: List<Member>, click: PointerEvent) {
+    untold = people.filter(member => member.standing is not :told)
+
+    // The second half of a double click repeats the notice, which nobody has read yet.
+    if click.click_count <= 1 or @stopped_by.is_empty() {
+      @stopped_by = if people.size > 1 { newcomers.point_out(@move.id, untold) } else { [] }
+    }
+
+    if not @stopped_by.is_empty() {
+      fail calls.invalid(
+        "Nobody was marked, since {some_names(@stopped_by)} joined the team while this page was open. Once they've heard too, press again."
+      )
+    }
+
+    await mark(untold.map(member => member.id))
+  }
 
   fn undo_all() {
     if await dialog.confirm(
@@ -35,15 +57,14 @@ pub view Telling(conversation: Conversation) {
         "Undo"
       </button>
     } else {
-      <MarkButton
-        move={@move}
-        people={[@move.id]}
+      <button
         class="small end"
         aria-label="Mark {@name} as told"
         disabled={conversation.is_on_hold}
+        on.click={await mark([@move.id])}
       >
         "Mark told"
-      </MarkButton>
+      </button>
     }
   </div>
   if not @team.is_empty() {
@@ -54,15 +75,14 @@ pub view Telling(conversation: Conversation) {
           {progress_words(@told, @team.size, @team.count(member => member.standing is :excused))}
         </small>
       </div>
-      <MarkButton
-        move={@move}
-        people={@team.map(member => member.id)}
+      <button
         class="small end"
         aria-label="Mark {@name}'s whole team as told"
         disabled={not @may_mark or @told == @team.size}
+        on.click={await mark_together(@team, event)}
       >
         "Mark whole team"
-      </MarkButton>
+      </button>
     </div>
     <TeamList mover={@name} team={@team}>
       view buttons(member) {
@@ -75,42 +95,29 @@ pub view Telling(conversation: Conversation) {
             "Undo"
           </button>
         } else {
-          <MarkButton
-            move={@move}
-            people={[member.id]}
+          <button
             class="small"
             aria-label="Mark {member.name} as told"
             disabled={not @may_mark}
+            on.click={await mark([member.id])}
           >
             "Mark told"
-          </MarkButton>
+          </button>
         }
         branch = with_everyone_below(member, @reports)
         if branch.size > 1 and branch.any(it => it.standing is not :told) {
-          <MarkButton
-            move={@move}
-            people={branch.map(it => it.id)}
+          <button
             class="small"
             aria-label="Mark {member.name} and everyone below as told"
             disabled={not @may_mark}
+            on.click={await mark_together(branch, event)}
           >
             "With {(branch.size - 1).with_commas()} below"
-          </MarkButton>
+          </button>
         }
       }
     </TeamList>
   }
-}
-
-// If someone has joined `people` while it was on the screen, the first press says so and marks
-// nobody.
-view MarkButton(move: Pending, people: List<EmployeeId>, children: view(), ...button) {
-  live decision = calls.deciding_on(move)
-  live listed = calls.deciding_on(people)
-
-  <button on.click={await Server.conversations.mark(@decision.seen, @listed.seen)} ...>
-    children()
-  </button>
 }
 
 fn reports_by_leader(team: [Member]) -> Map<EmployeeId, List<Member>> {
