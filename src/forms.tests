@@ -5,11 +5,14 @@ import random
 import test_tabs { css, wait }
 import server/scenarios { TestClient }
 import ./account { joined }
-import ./company { ada, bo, choose, cy, draft, ed, gus, hand_over, seen }
+import ./company {
+  ada, bo, boss_shown, choose, correct_boss, cy, di, draft, ed, flo, gus, hand_over, seen,
+}
 import ./conversations
 import ./drafts
 import ./employees { Boss, Details }
 import ./main { play }
+import ./moves { Proposal }
 import ./org { EmployeeId, Profile }
 import ./plan
 import ./sending
@@ -73,6 +76,52 @@ test "a move's form still names a manager whose last report has moved" {
     tab.type("New title", "Chemist")
     tab.click("Save draft")
     expect tab.is_visible("Cy isn't a manager.")
+  })
+}
+
+// ## Enter in a person field
+
+test "a click and Enter keep someone's manager, even one who has a namesake" {
+  play(() => {
+    planner = company.set_up()
+    boss = if each(false, true) {
+      planner.send(Server.employees.add(cy, Profile { name: "Di" }))
+    } else {
+      di
+    }
+
+    correct_boss(planner, flo, boss)
+    tab = planner.open_tab("/?person={flo}")
+    tab.click("Edit Flo")
+    tab.type("Job title", "Buyer")
+    tab.click("Reports to")
+    for _ in 0..2 {
+      if tab.is_visible("Save") { tab.press("enter") }
+    }
+
+    expect planner.send(Server.employees.details(flo)).profile.title == "Buyer"
+    expect boss_shown(planner, flo) == boss
+  })
+}
+
+test "a click and Enter keep a move's people, and typing still chooses another" {
+  play(() => {
+    planner = company.set_up()
+    draft(planner, ed, gus, cy)
+    tab = planner.open_tab("/plan")
+    for field in ["Will report to", "Manager who tells them"] {
+      tab.click("Edit Ed's move")
+      tab.click(field)
+      tab.press("enter")
+      if tab.is_visible("Save draft") { tab.click("Save draft") }
+      expect seen(planner, ed).value.proposal == Proposal { new_boss: gus, manager: cy }
+      wait(1s)
+    }
+
+    tab.click("Edit Ed's move")
+    choose(tab, "Will report to", "Ada")
+    tab.click("Save draft")
+    expect seen(planner, ed).value.proposal == Proposal { new_boss: ada, manager: cy }
   })
 }
 
