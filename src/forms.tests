@@ -2,7 +2,7 @@
 import calls { Edit, Seen }
 import email { Email }
 import random
-import test_tabs { css, wait }
+import test_tabs { BrowserTab, css, wait }
 import server/scenarios { TestClient }
 import ./account { joined }
 import ./company {
@@ -122,6 +122,70 @@ test "a click and Enter keep a move's people, and typing still chooses another" 
     choose(tab, "Will report to", "Ada")
     tab.click("Save draft")
     expect seen(planner, ed).value.proposal == Proposal { new_boss: ada, manager: cy }
+  })
+}
+
+// What a planner may have done in a field before. Leaving it or picking someone ends a choice.
+type Earlier = nothing | opened | escaped | picked | moved_and_left | typed_and_left
+
+fn Earlier.do(self, tab: BrowserTab, field: Str) {
+  match self {
+    :nothing => {}
+    :opened => tab.click(field)
+    :escaped | :moved_and_left => {
+      tab.click(field)
+      tab.press(if self is :escaped { "escape" } else { "arrowdown" })
+    }
+    :picked => choose(tab, field, "Cy")
+    :typed_and_left => tab.type(field, "y")
+  }
+
+  if self is :moved_and_left | :typed_and_left { tab.press("tab") }
+}
+
+test "in every person field, Enter chooses only after typing or moving through the list" {
+  set_time_limit(5m)
+  (address, button, field) = each(
+    ("/plan", "Draft a move", "Who moves"),
+    ("/?person={flo}", "Draft a move", "Who moves"),
+    ("/plan", "Edit Ed's move", "Will report to"),
+    ("/plan", "Edit Ed's move", "Manager who tells them"),
+    ("/?person={flo}", "Edit Flo", "Reports to"),
+  )
+
+  play(() => {
+    planner = company.set_up()
+    draft(planner, ed, gus, cy)
+    tab = planner.open_tab(address)
+    for earlier in Earlier.all {
+      for is_by_click in [true, false] {
+        tab.visit(address)
+        tab.click(button)
+        earlier.do(tab, field)
+        there = tab.value(field)
+        if is_by_click { tab.click(field) } else { tab.focus(field) }
+        tab.press("enter")
+        wait(1s)
+        if not tab.is_visible(field) { tab.click(button) }  // Enter has saved the form.
+        expect (earlier, tab.value(field)) == (earlier, there)
+        tab.click("Cancel")
+      }
+    }
+
+    tab.visit(address)
+    tab.click(button)
+    tab.click(field)
+    for key in ["arrowdown", "enter"] { tab.press(key) }
+    expect tab.value(field) == if field == "Who moves" { "Bo" } else { "Ada" }
+  })
+}
+
+test "a click and Enter in the chart's search go nowhere" {
+  play(() => {
+    tab = company.set_up().open_tab("/?person={cy}")
+    tab.click("Find someone")
+    tab.press("enter")
+    expect tab.texts(css(".leader .name")) == ["Cy"]
   })
 }
 
