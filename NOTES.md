@@ -63,6 +63,7 @@
 - Long names, titles and team names wrap, and never hide a head count. The outline and the top bar keep a name to one line, and shorten it to fit.
 - A click outside a form's dialog does nothing. Cancel and Escape close it, and discard what was typed.
 - A search for a person matches names, titles and teams, whatever their case or accents. It lists up to 30, starting with anyone whose whole name was typed.
+- In a field that chooses a person, Enter keeps whoever is there, or nobody, and sends the form. It only picks from the list if the planner has typed or moved through it since entering the field or last picking. In the chart's empty search, Enter likewise goes nowhere.
 - Wherever a planner's form chooses a person, anyone who shares a name with someone on the chart, ignoring case, accents and spacing, is also shown with their present manager and their address, if they have them. That's in the list, and under the field once they're chosen. Only planners get other people's addresses.
 - The chart marks a confirmed move for two weeks.
 - Sending moves mails each of their managers once. The mail names nobody, and taking a move back sends none.

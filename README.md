@@ -85,6 +85,7 @@ Only tested:
 - That someone who has just been removed sees neither the chart nor the plan. That's tried after the same generated changes to accounts.
 - The waves and waits, on every plan for every shape of five-person company.
 - That a search lists first the person whose whole name was typed, on generated companies, and that a move's open form outlasts generated changes by another planner.
+- That Enter keeps whoever is in a person field, in each such field and however it was entered.
 - That each field for choosing a person tells namesakes apart, on generated names in a window of 360 pixels, and that an employee isn't sent their addresses.
 - That an import saves every cell that was pasted, or names the columns that it can't, on generated mixes of columns. That it adds one person for each filled line, or names the first that leaves a cell open, on generated quotation marks with each separator.
 - That the chart and the preview fit their panel. They're measured in Chromium, with generated companies, names of 100 letters and windows from 360 pixels up.

@@ -64,7 +64,7 @@ view PersonSearch(cards: List<Card>, on.select: EmployeeId) {
   <combobox.Combobox
     aria-label="Find someone"
     placeholder="Find a person, title or team"
-    mode={:auto_highlight}
+    mode={if @typed.is_empty() { :suggest } else { :auto_highlight }}
     text={@typed}
     options={search(cards, @typed)}
     on.input={@typed = value}

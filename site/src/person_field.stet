@@ -14,6 +14,8 @@ pub view PersonField(
   edit person: Draft<EmployeeId>,
   on.choose: Card,
 ) {
+  // Enter picks the first match of what's being typed. Otherwise it keeps whoever is there.
+  var is_typing = false
   live chosen = cards.first_where(card => card.id == @person.value())
 
   // Nobody is offered until these have come, so that a namesake can't be chosen blind.
@@ -27,14 +29,19 @@ pub view PersonField(
     <combobox.Combobox
       id={id}
       placeholder="Type a name"
-      mode={:auto_highlight}
+      mode={if @is_typing { :auto_highlight } else { :suggest }}
       text={@chosen?.name else @person.text()}
       options={@options}
       aria-describedby={if not @about_chosen.is_empty() { "{id}-namesake" }}
       form-part={edit @person}
       form-problem={if @chosen is none { "Choose someone from the list." }}
-      on.input={editing.enter_invalid(edit @person, value)}
+      on.focus={@is_typing = false}
+      on.input={
+        @is_typing = true
+        editing.enter_invalid(edit @person, value)
+      }
       on.pick={
+        @is_typing = false
         editing.enter(edit @person, "{value.id}", shown: value.name)
         on.choose(value)
       }
