@@ -1,7 +1,9 @@
 import calls { Edit }
 import tasks
 import test_tabs { css }
-import server/scenarios { TestClient, becomes_true, checkpoint, last_as_reply, wait }
+import server/scenarios {
+  TestClient, anonymous, becomes_true, checkpoint, day, last_as_reply, move_clock, wait,
+}
 import ./account { joined, signed_in }
 import ./company {
   ada, bo, board_counts, cy, di, draft, ed, flo, gus, hand_over, seen, set_address,
@@ -14,6 +16,7 @@ import ./moves { Proposal }
 import ./org { Profile }
 import ./people { id_of, invite_for_code, invited }
 import ./plan
+import ./reset
 
 with scenarios
 
@@ -260,6 +263,58 @@ test "a disabled manager is refused however their account was made" {
     draft(planner, ed, cy, bo)
     planner.send(Server.people.set_disabled(id_of(planner, name), true))
     expect hand_over(planner, [ed]) fails e and e.message == bo_is_disabled
+  })
+}
+
+const bo_has_expired = "Bo's invitation has expired, so they can't sign in. Invite them again or withdraw it under Accounts."
+
+test "a sent move is Blocked once its manager's invitation expires, until they're invited again"
+    with test_tabs {
+  play(() => {
+    planner = company.set_up()
+    _ = invite_for_code(planner, "bo")
+    move_clock(day * 6)
+    draft(planner, ed, cy, bo)
+    hand_over(planner, [ed])
+    sent = seen(planner, ed).value
+    (tab, office) = (planner.open_tab("/plan"), planner.open_tab("/people"))
+    expect tab.texts(css(".move .badge, .fact.warning")) == ["With manager"]
+    expect office.is_visible("invited") and not office.screen().contains("expired")
+
+    move_clock(day * 2)
+    wait(5s)
+    expect tab.texts(css(".move .badge, .fact.warning")) == ["Blocked", bo_has_expired]
+    expect board_counts(tab) == ["0", "1", "0", "0 of 1"]
+    expect office.is_visible("invitation expired")
+
+    code = invite_for_code(planner, "bo")
+    wait(5s)
+    expect tab.texts(css(".move .badge, .fact.warning")) == ["With manager"]
+    expect office.is_visible("invited") and not office.screen().contains("expired")
+    anonymous().send(Server.reset.set_password(code, "a-password"))
+    expect names_to_tell(signed_in("bo")) == ["Ed"] and seen(planner, ed).value == sent
+  })
+}
+
+test "nothing is sent to a manager whose invitation has expired, until it's withdrawn"
+    with test_tabs {
+  play(() => {
+    planner = company.set_up()
+    _ = invite_for_code(planner, "bo")
+    move_clock(day * 8)
+    draft(planner, ed, cy, bo)
+    draft(planner, gus, bo, cy)
+    tab = planner.open_tab("/plan")
+    expect tab.texts(css(".move h3, .fact.warning")) == ["Ed", bo_has_expired, "Gus"]
+    expect hand_over(planner, [ed]) fails e and e.message == bo_has_expired
+    for button in ["Send 1 to managers", "Send now"] { tab.click(button) }
+    expect tab.texts(css(".move .badge")) == ["Draft", "With manager"]
+
+    planner.send(Server.people.withdraw(id_of(planner, "bo")))
+    wait(5s)
+    expect tab.texts(css(".move h3, .fact.warning")) == ["Ed", "Gus"]
+    for button in ["Send Ed's move", "Send now"] { tab.click(button) }
+    expect names_to_tell(joined("Bo")) == ["Ed"]
   })
 }
 
