@@ -1,18 +1,21 @@
 // Plays generated changes to accounts on the server and on a plain model of NOTES.md, and compares
-// who is listed, whose links let them in, and who can be taken off the chart.
+// who is listed, whose links let them in, who can be taken off the chart, and who is sent moves.
 import calls { Seen }
-import server/scenarios { anonymous }
-import ./account { signed_in }
+import server/scenarios { anonymous, day, move_clock }
+import ./account { joined, signed_in }
 import ./chart
-import ./company { ada, profile }
+import ./company { ada, bo, draft, ed, profile, seen, set_address }
 import ./employees
 import ./main { play }
 import ./people { id_of, invite_for_code, invited }
 import ./plan
 import ./reset
 import ./roles { Role }
+import ./sending
 
 type Someone = ann | bo | yan | zed
+
+type Days = Int where 1 <= it <= 8
 
 // The first planner takes each step that doesn't say who does.
 type Step =
@@ -21,11 +24,18 @@ type Step =
   | withdraw
   | set_role(Role)
   | set_disabled(Bool)
+  | pass_days(Days)
 
 type Steps = List<(Someone, Step)> where it.size <= 12
 
 // Only someone who hasn't accepted has a `sender`. `link` is the one that should work.
-data Standing { role: Role, is_disabled: Bool = false, sender: Someone? = none, link: Text? = none }
+data Standing {
+  role: Role,
+  is_disabled: Bool = false,
+  sender: Someone? = none,
+  link: Text? = none,
+  days_old: Int = 0,
+}
 
 // `links` has every one that was mailed.
 data Model { accounts: Map<Someone, Standing> = Map(), links: List<Text> = [] }
@@ -70,6 +80,13 @@ fn Model.play(edit self, who: Someone, step: Step) {
       }
 
       admin.send(Server.people.set_disabled(id_of(admin, who.name), is_disabled))
+    }
+    :pass_days(days) => {
+      move_clock(day * days)
+      for _, edit it in @accounts {
+        it.days_old += days
+        if it.days_old >= 7 { it.link = none }
+      }
     }
   }
 
@@ -118,6 +135,16 @@ test "a link lets someone in only if its sender has been a planner ever since" (
   })
 }
 
+fn Model.use_links(self) {
+  for link in @links {
+    _ = anonymous().post_call(Server.reset.set_password(link, "a-password"))
+  }
+}
+
+fn can_sign_in(name: Str) -> Bool {
+  anonymous().post_call(Server.account.sign_in("{name}@example.com", "a-password")).status() == 200
+}
+
 // The first planner is on the chart too, and tries to remove themselves.
 test "whoever is taken off the chart sees neither it nor the plan, and only planners are kept" (
   steps: Steps,
@@ -133,13 +160,8 @@ test "whoever is taken off the chart sees neither it nor the plan, and only plan
       if reply.status() == 200 { removed.push(name) }
     }
 
-    for link in model.links {
-      _ = anonymous().post_call(Server.reset.set_password(link, "a-password"))
-    }
-
-    for name in removed {
-      signing_in = Server.account.sign_in("{name}@example.com", "a-password")
-      if anonymous().post_call(signing_in).status() != 200 { continue }
+    model.use_links()
+    for name in removed.filter(it => can_sign_in(it)) {
       expect signed_in(name).send(Server.chart.show()) fails e and e.kind is :forbidden
       expect signed_in(name).send(Server.plan.overview()) fails e and e.kind is :forbidden
     }
@@ -149,4 +171,43 @@ test "whoever is taken off the chart sees neither it nor the plan, and only plan
       expect removed.has(who.name) == not is_kept
     }
   })
+}
+
+// Each in turn has Bo's place and is offered Ed's move. Then they try every way of getting in.
+fn compare_sending(steps: Steps) {
+  play(() => {
+    (model, planner) = (play_all(steps), company.set_up())
+    draft(planner, ed, ada, bo)
+    were_sent = Someone.all.map(who => {
+      set_address(planner, bo, "{who.name}@example.com")
+      planner.post_call(Server.sending.send(Seen.of([seen(planner, ed).value]))).status() == 200
+    })
+
+    model.use_links()
+    for who in Someone.all {
+      if not model.accounts.has(who) { _ = joined(who.name) }
+    }
+
+    expect were_sent == Someone.all.map(who => can_sign_in(who.name))
+  })
+}
+
+test "a move can be sent to just the managers who can get in" (steps: Steps) with scenarios {
+  set_time_limit(5m)
+  compare_sending(steps)
+}
+
+test "that's so on a link's last day, after it, and once disabling has ended it" with scenarios {
+  set_time_limit(2m)
+  steps: Steps = each(
+    [(:zed, :pass_days(6))],
+    [(:zed, :pass_days(7))],
+    [(:zed, :accept), (:zed, :pass_days(8))],
+    [(:zed, :pass_days(4)), (:zed, :invite(:bo, :employee)), (:zed, :pass_days(4))],
+    [(:zed, :pass_days(4)), (:zed, :set_role(:employee)), (:zed, :pass_days(4))],
+    [(:zed, :set_disabled(true)), (:zed, :set_disabled(false))],
+    [(:zed, :set_disabled(true)), (:zed, :set_disabled(false)), (:zed, :invite(:bo, :planner))],
+  )
+
+  compare_sending(steps)
 }
