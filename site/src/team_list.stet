@@ -125,6 +125,8 @@ view WhoIsLeft(left: List<Member>) {
       <Icon name={icons.check}/>"Nobody on the team is left to tell"
     </p>
   } else {
-    <p class="fact warning who-is-left"><Icon name={icons.ear}/>"Left to tell: {some_names(left)}"</p>
+    <p class="fact warning who-is-left">
+      <Icon name={icons.ear}/>"Left to tell: {some_names(left)}"
+    </p>
   }
 }

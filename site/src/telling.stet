@@ -18,6 +18,7 @@ pub view Telling(conversation: Conversation) {
   var stopped_by: List<Member> = []
 
   fn mark(people: List<EmployeeId>) {
+    // allow(unchecked-edit): a team may change as they watch, and only a newcomer stops a press.
     await Server.conversations.mark(@decision.seen, Seen.of(people))
   }
 
