@@ -37,6 +37,7 @@
 ## Other rules
 - Anyone may create an account. Unless it's a planner's, it shows the chart only while its address belongs to someone on it.
 - Changing, removing or adding someone's address takes back every move that was sent to them, in the same change. Each becomes a draft with its words intact, and no mail goes out. If there are any, the form says how many. A change of case alone, any other correction and a refused one take back nothing.
+- An invitation expires a week after it was last sent. Disabling an invitee ends their link too, so theirs has expired even once they're enabled. Accounts marks an expired one until it's sent again or withdrawn, and an open board notices within a minute.
 - An invitation can be withdrawn until it's accepted. That ends its link and its role, and frees the address.
 - Disabling or demoting a planner withdraws every unaccepted invitation that they sent, whatever its role, and enabling or promoting them brings none back. An invitation belongs to its latest sender, even if another planner has changed its role.
 - A planner's corrections to the chart show to everyone at once.
@@ -50,10 +51,10 @@
 - A move is assigned to someone who has reports, or to the person's new manager.
 - A move's wave is one more than the number of unconfirmed moves above that person in the planned chart. So waves renumber as moves are confirmed, and wave 1 is always the one to brief now.
 - A move must wait if confirming it today would make a loop. A plan that would end in a loop can be drafted, and is flagged.
-- A sent move counts under "With managers", and has that badge, unless confirming it today would make a loop, or its manager is disabled or has no address. Then it's Blocked. Waiting for its team doesn't block it. A draft is Blocked if it must wait or leads into a loop. A card shows a planned loop in either case.
+- A sent move counts under "With managers", and has that badge, unless confirming it today would make a loop, or its manager is disabled, has an expired invitation or has no address. Then it's Blocked. Waiting for its team doesn't block it. A draft is Blocked if it must wait or leads into a loop. A card shows a planned loop in either case.
 - A head count is a person and everyone below them.
 - A manager sees a move only once it's sent. A move that must wait, or that leads into a loop, can't be sent. Any other can be sent ahead of its wave.
-- A move can't be sent to a manager who has no address or whose account is disabled, and a wave's Send button leaves it out. One who has no account yet can be sent moves. Disabling an account leaves its moves sent. Any move's card warns for as long as its manager can't sign in.
+- A move can't be sent to a manager who has no address, whose account is disabled or whose invitation has expired, and a wave's Send button leaves it out. One who has no account yet can be sent moves. Disabling an account leaves its moves sent, and so does an invitation's expiry. Any move's card warns for as long as its manager can't sign in.
 - A sent move has to be taken back before it's edited.
 - An import only adds people, and adds nobody if any row has a mistake. A row whose name someone else has needs an email address.
 - An import is refused if one of the five headings is repeated, or if a row has more or fewer cells than the first line. A filled cell past the last heading is reported as a column with a blank heading. With a column's number, the refusal gives the first line that has something there.

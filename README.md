@@ -15,6 +15,8 @@ Open http://127.0.0.1:8081 and sign in with those, as the first planner. The emp
 
 Demoting or disabling a planner withdraws the invitations that they sent and nobody has accepted. Invitations from before the app saved their senders stay, whoever sent them. Withdraw those by hand under Accounts, or send them again.
 
+An invitation's link lasts a week. Once it has expired, that person can't get in, so no move can be sent to them, and any that they have is Blocked. Invite them again under Accounts, or withdraw the invitation so that they can create an account. **An invitation from before the app saved their ages counts as working,** however old it is, so send those again or withdraw them.
+
 When two people have the same name, a planner's forms also show each one's manager and address. People who are alike in name, title and manager need an address to be told apart.
 
 ## Telling a team first
@@ -80,7 +82,7 @@ Only tested:
 - That a team's list has the right people and its progress the right counts, that only people on it can be marked or excused, that excuses outlast changes to the plan, and that a team that has heard can be confirmed. That's by the same model. Scenes test the warnings, that marks send no mail, and that a branch or the whole team means just the people whom the screen listed.
 - That a press for a branch or a team is stopped just when it would mark a newcomer who hasn't been pointed out. The page does that by itself, and is compared with a model of its own, on generated hires and departures that are hidden from the manager.
 - That just the right people have notes, that "Goes with" names the nearest mover above them and below the card's own, and that notes make no difference to confirming. That's by the same model. Scenes test the line's count, that notes keep up without a reload, and that 1,002 of them with names of 100 letters fit a window of 360 pixels.
-- That nothing is sent to a manager who can't sign in, and that the board's counts and badges say just which moves can be confirmed. That's by the same model. An open board can take 2 seconds to notice that an account was disabled or enabled elsewhere.
+- That nothing is sent to a manager who can't sign in, and that the board's counts and badges say just which moves can be confirmed. That's by the same model, apart from expired invitations. For those, whether a move can be sent is compared with whether its manager can really get in, after generated changes to accounts, and scenes test the board and Accounts. An open board can take 2 seconds to notice that an account was disabled or enabled elsewhere, or that an invitation has expired.
 - Invitations and withdrawing them, roles and passwords. That a disabled or demoted planner's invitations let nobody in is compared with a model of its own, on generated changes to four accounts. The search for requests that break a rule can't read a mailed code, so only scenes set a password by one.
 - That someone who has just been removed sees neither the chart nor the plan. That's tried after the same generated changes to accounts.
 - The waves and waits, on every plan for every shape of five-person company.

@@ -98,9 +98,12 @@ fn Model.play(edit self, who: Someone, step: Step) {
 fn Model.compare_list(self) {
   listed = signed_in("admin")
     .send(Server.people.list())[1..]
-    .map(it => (it.name, it.role, it.is_disabled, it.is_invited))
-  expected =
-    @accounts.map((who, it) => (Text(who.name), it.role, it.is_disabled, it.sender is not none))
+    .map(it => (it.name, it.role, it.is_disabled, it.is_invited, it.is_expired))
+  expected = @accounts.map((who, it) => {
+    is_invited = it.sender is not none
+    (Text(who.name), it.role, it.is_disabled, is_invited, is_invited and it.link is none)
+  })
+
   expect listed.sorted_by(it => it.0) == expected.sorted_by(it => it.0)
 }
 

@@ -4,7 +4,7 @@
 // Nothing here sets a password or an address, since whoever can do that can sign in as anyone, and
 // read what's private to them. People choose their own passwords, by a link that's mailed to them.
 import fields
-import server/backend { After, Staff, Tx }
+import server/backend { After, Now, Staff, Tx }
 import server/members
 import server/password_reset
 import ./account { UserName }
@@ -33,22 +33,30 @@ pub data Person {
   email: Text,
   role: Role,
   is_invited: Bool,
+  is_expired: Bool,
   is_disabled: Bool,
   may_change: Bool,
 }
 
 pub Person is fields.Fields
 
-export query list(staff: Staff) -> List<Person> {
+export query list(staff: Staff, now: Now) -> List<Person> {
   database.members().list().items.map(member => Person {
     id: member.id,
     name: database.state().accounts.get(member.id)?.name else "",
     email: member.name,
     role: roles.with_rank(member.role),
     is_invited: member.invited,
+    is_expired: invitation_has_expired(database.state(), member, now),
     is_disabled: member.disabled,
     may_change: member.id != staff.id,
   })
+}
+
+// Such an invitation still holds its address, so they can't get in until a planner acts. One whose
+// age wasn't saved counts as working.
+pub fn invitation_has_expired(db: State, member: members.Member, now: Moment) -> Bool {
+  member.invited and db.accounts.get(member.id)?.invited_until is some(end) and end <= now
 }
 
 // Adds a member, and mails them a link. Until they've used it, inviting them again sends a new one.
@@ -65,7 +73,11 @@ Invitation is backend.Change {
   fn save(self, staff: Staff, edit db: State, edit tx: Tx) {
     member = password_reset.invite(edit tx, @email, members.as_staff(staff), database)
     members.set_role(edit tx, member.id, @role.rank(), members.as_staff(staff), database)
-    db.accounts.put(member.id, Account { ..Account(@name, member.name), invited_by: staff.id })
+    db.accounts.put(member.id, Account {
+      ..Account(@name, member.name),
+      invited_by: staff.id,
+      invited_until: tx.now + account_mail.invitation_lifetime,
+    })
   }
 }
 
@@ -104,6 +116,11 @@ export mutation set_disabled(
   if is_disabled {
     members.disable(edit tx, id, members.as_staff(staff), database)
     withdraw_all_from(staff, edit db, edit tx, id)
+
+    // That has ended an invitee's link, and enabling them won't bring it back.
+    if tx.members.get(id)?.invited == true and db.accounts.get(id) is some(account) {
+      db.accounts.put(id, Account { ..account, invited_until: tx.now })
+    }
   } else {
     members.enable(edit tx, id, members.as_staff(staff), database)
   }

@@ -89,6 +89,16 @@ test "when two planners demote each other at once, one of them is left" with sce
   })
 }
 
+test "an invitation that was saved without its age counts as working" {
+  member = members.Member { id: "bo", name: "bo@example.com", role: 0, invited: true }
+  (account, now) = (Account("Bo", member.name), Moment.epoch() + 24h * 20_000)
+  var db = State {}
+  db.accounts.put(member.id, account)
+  expect not invitation_has_expired(db, member, now)
+  db.accounts.put(member.id, Account { ..account, invited_until: now })
+  expect invitation_has_expired(db, member, now)
+}
+
 // ## Withdrawing an invitation
 
 test "withdrawing an invitation ends its link and its role, and frees the address"

@@ -1,5 +1,5 @@
 // The whole plan, as a planner sees it.
-import server/backend { Staff }
+import server/backend { Now, Staff }
 import ./access
 import ./briefing { Briefing, Member, Progress }
 import ./briefs { Brief }
@@ -84,8 +84,8 @@ export query team(staff: Staff, db: State, id: EmployeeId) -> List<Member> {
 
 // The page adds these to the overview's obstacles and lockouts. A query that reads the accounts
 // can't take `db`, and so is run every 2 seconds, which would be too often for the overview.
-export query disabled_people(_: Staff) -> Map<EmployeeId, Text> {
-  sending.disabled_people(database.state(), database.members())
+export query locked_out_people(_: Staff, now: Now) -> Map<EmployeeId, Text> {
+  sending.locked_out_people(database.state(), database.members(), now)
 }
 
 // `left_out` counts the moves that lead into a loop, and so can't be drawn.

@@ -6,6 +6,7 @@ import ./access
 import ./manager_mail
 import ./moves { Move, Moves, Pending }
 import ./org { EmployeeId, Org, Profile }
+import ./people
 import ./rules
 import ./state { State }
 import ./waves { NewBosses }
@@ -18,13 +19,13 @@ export mutation send(staff: Staff, edit db: State, edit tx: Tx, seen: Seen<List<
   chosen = seen.value.map(move => access.move(db, viewer, move.id))
   seen.check_unchanged(chosen)
   plan = waves.new_bosses(access.all_moves(db, viewer))
-  disabled = disabled_people(db, tx.members)
+  locked_out = locked_out_people(db, tx.members, tx.now)
   for move in chosen {
     invariant rules.stays_assigned_to_others(old db.moves, db.moves)
     invariant rules.keeps_marks(old db.moves, db.moves)
 
     if obstacle(db.org, plan, move) is some(reason) { fail calls.invalid(reason) }
-    if disabled.get(move.proposal.manager) is some(reason) { fail calls.invalid(reason) }
+    if locked_out.get(move.proposal.manager) is some(reason) { fail calls.invalid(reason) }
     set_sent_at(staff, edit db, move.id, tx.now)
   }
 
@@ -34,7 +35,7 @@ export mutation send(staff: Staff, edit db: State, edit tx: Tx, seen: Seen<List<
 }
 
 // Says why the chart or the plan keeps a move from being sent yet. The plan screen asks this and
-// `disabled_people` too, so it only offers what will work.
+// `locked_out_people` too, so it only offers what will work.
 pub fn obstacle(org: Org, plan: NewBosses, move: Pending) -> Text? {
   name = org.name_of(move.id)
   if move.sent_at is not none { return "{name}'s move has already been sent." }
@@ -54,12 +55,17 @@ pub fn missing_address(manager: Profile) -> Text? {
   "{manager.name} has no email address on the chart, so can't sign in."
 }
 
-// Everyone on the chart whose account is disabled, with the words that say so.
-pub fn disabled_people(db: State, accounts: Members) -> Map<EmployeeId, Text> {
+// Everyone on the chart whose account keeps them out, with the words that say why.
+pub fn locked_out_people(db: State, accounts: Members, now: Moment) -> Map<EmployeeId, Text> {
   var found = Map<EmployeeId, Text>()
   for member in accounts.list().items {
-    if member.disabled and db.employee_of(member.id) is some(id) {
-      found[id] = "{db.org.name_of(id)}'s account is disabled, so they can't sign in."
+    if not member.disabled and not people.invitation_has_expired(db, member, now) { continue }
+    id = db.employee_of(member.id) else continue
+    name = db.org.name_of(id)
+    found[id] = if member.disabled {
+      "{name}'s account is disabled, so they can't sign in."
+    } else {
+      "{name}'s invitation has expired, so they can't sign in. Invite them again or withdraw it under Accounts."
     }
   }
 

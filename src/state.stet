@@ -11,8 +11,14 @@ import ./teams { Place }
 import ./tree
 
 // `email` is the address that they sign in with, in lower case. `invited_by` is the account that
-// sent their latest invitation, if that's known, and it stays after they accept.
-pub data Account { name: Name, email: Text, invited_by: Text? = none }
+// sent their latest invitation, if that's known, and it stays after they accept. So does
+// `invited_until`, which is when that invitation's link stops working.
+pub data Account {
+  name: Name,
+  email: Text,
+  invited_by: Text? = none,
+  invited_until: Moment? = none,
+}
 
 pub fn Account.new(name: Name, email: Str) -> Account {
   Account { name, email: email.lower_ascii() }

@@ -41,7 +41,11 @@ view PeopleScreen() at "/people" in Shell {
 view Standing(person: Person) {
   <span class="row">
     <span class="badge" class.primary={person.role is :planner}>{person.role.name}</span>
-    if person.is_invited { <span class="badge warning">"invited"</span> }
+    if person.is_expired {
+      <span class="badge danger">"invitation expired"</span>
+    } else if person.is_invited {
+      <span class="badge warning">"invited"</span>
+    }
     if person.is_disabled { <span class="badge danger">"disabled"</span> }
   </span>
 }

@@ -13,8 +13,8 @@ import ./planned_move { PlannedMoveCard, SendButton, stage_of }
 view PlanScreen(draft_for: EmployeeId? = none) at "/plan" in Shell {
   live cards = await Server.chart.show()
   live saved = await Server.plan.overview()
-  live disabled = await Server.plan.disabled_people()
-  live overview = with_disabled(@saved, @disabled)
+  live locked_out = await Server.plan.locked_out_people()
+  live overview = with_lockouts(@saved, @locked_out)
   live last_wave = @overview.moves.filter_map(planned => planned.wave).max() else 0
   live looped = @overview.moves.filter(planned => planned.wave is none)
   var is_drafting = false
@@ -82,9 +82,9 @@ view PlanScreen(draft_for: EmployeeId? = none) at "/plan" in Shell {
   }
 }
 
-fn with_disabled(take overview: Overview, disabled: Map<EmployeeId, Text>) -> Overview {
+fn with_lockouts(take overview: Overview, locked_out: Map<EmployeeId, Text>) -> Overview {
   for edit planned in overview.moves {
-    reason = disabled.get(planned.brief.move.proposal.manager) else continue
+    reason = locked_out.get(planned.brief.move.proposal.manager) else continue
     planned.lockout = reason
     planned.obstacle = planned.obstacle else reason
   }
