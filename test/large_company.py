@@ -49,6 +49,15 @@ def check_stray_cell_is_found(rows):
     assert call("chart/show") == []
 
 
+def check_open_cell_is_found(rows):
+    lines = ["Name,Manager,Email", *rows, 'Person 0,,"', 'Other,Person 0,"']
+    try:
+        call("employees/add_from_spreadsheet", rows="\n".join(lines))
+        raise AssertionError("a cell spanned two lines")
+    except Refused as refusal:
+        assert f"Line {len(lines) - 1}: A quotation mark" in str(refusal), refusal
+
+
 def check_new_address_takes_all_back():
     assert call("employees/sent_count", id=1) == MOVES
     saved = call("employees/details", id=1)
@@ -117,6 +126,7 @@ def play():
     call("account/sign_in", email="admin@example.com", password="a-password")
     rows = [f"Person {n},Person {(n - 1) // TEAM_SIZE},p{n}@example.com" for n in range(1, PEOPLE)]
     check_stray_cell_is_found(rows)
+    check_open_cell_is_found(rows)
     call("employees/add_from_spreadsheet", rows="\n".join(["Name,Manager,Email", *rows, "Person 0,,p0@example.com"]))
     today = call("chart/show")
     check_head_counts(today)
