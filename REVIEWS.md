@@ -1,5 +1,7 @@
 # Reviews
 
+Bugs 1, 2, 4, 5 and 6 have since been fixed, and the owner has settled that a manager gets notes only about moves that are sent to them. Bugs 3 and 7 are open.
+
 ## 2027-01-08, at 6152830
 
 I found three bugs. None shows a hidden move to the wrong person, or breaks the tree.
