@@ -24,7 +24,7 @@ textarea.rows { height: 14rem; field-sizing: fixed; font-family: ui-monospace, m
 .tight { --gap: 0.375rem }
 
 /* These may hold a name, which can be one word of 100 letters. */
-.alert, hgroup, dialog, .floating-panel { overflow-wrap: anywhere }
+.alert, [role=alert], hgroup, dialog, .floating-panel { overflow-wrap: anywhere }
 [role=option] { white-space: normal; padding-block: 0.25rem }
 
 /* The user's name gets whatever room is left in the top bar. */

@@ -11,7 +11,7 @@ import ./conversations
 import ./drafts
 import ./employees
 import ./main { play }
-import ./org { EmployeeId }
+import ./org { EmployeeId, Profile }
 import ./sending
 
 with scenarios, test_tabs
@@ -115,6 +115,24 @@ test "a double click doesn't get past the notice" {
     tab.double_click(each(whole_team, dis_branch))
     wait(1m)
     expect progress(tab) == "0 of 4 told" and notice(tab).contains("Hal")
+  })
+}
+
+test "a notice of the longest names fits a phone" {
+  play(() => {
+    (planner, manager) = send_team_move()
+    mark(manager, [bo])
+    tab = manager.open_tab("/conversations")
+    tab.resize(360, 800)
+    for _ in 0..6 {
+      _ = planner.send(Server.employees.add(di, Profile { name: "W".repeat(100) }))
+    }
+
+    wait(3s)
+    tab.click(whole_team)
+    box = tab.bounding_box(role(:alert))
+    expect notice(tab).contains(" and 1 more") and box.x + box.width <= 360.0
+    expect not tab.overflows_horizontally(role(:alert))
   })
 }
 
