@@ -1,8 +1,5 @@
 # Notes
 
-## Open questions
-- **Is "Mark whole team" or "With 2 below" stopped when a newcomer is the only one that it has left to mark?** The ticket stops a press that marks a newcomer "along with others", and never one that marks one person. Here the others are told already. It's stopped, since the button doesn't name the newcomer, and they could be marked unseen.
-
 ## Rules that always hold
 
 | Who | Sees | Does |
@@ -58,7 +55,7 @@
 - A sent move has to be taken back before it's edited.
 - An import only adds people, and adds nobody if any row has a mistake. A row whose name someone else has needs an email address.
 - An import is refused if one of the five headings is repeated, or if a row has more or fewer cells than the first line. A filled cell past the last heading is reported as a column with a blank heading. With a column's number, the refusal gives the first line that has something there.
-- In an import, quotation marks around a whole cell are CSV's quoting. Any others are kept as they're written, unless one opens a cell and isn't closed on that line. That's refused ahead of any other mistake, even in the headings or in a column that's ignored.
+- In an import, quotation marks around a whole cell are CSV's quoting. A cell is refused if it has only spaces or tabs before its first mark, or if text follows a quoted part that has a doubled mark in it or ends in a separator. Any other marks are kept as they're written, unless one opens a cell and isn't closed on that line. That's refused ahead of any other mistake, even in the headings or in a column that's ignored.
 - The sample company can only be loaded into an empty chart. Removing it, or the last person in it, empties the chart, the plan and the announcements. Until then, whatever is added to it counts as part of it.
 - The leader's card is centered. Reports that don't fit in one row go on to further rows, in the same order, inside one frame under the leader.
 - Long names, titles and team names wrap, and never hide a head count. The outline and the top bar keep a name to one line, and shorten it to fit.
@@ -75,7 +72,7 @@
 - Only the manager that a move is sent to can mark or undo. They mark the mover first, and then one person, one person with everyone below them, or the whole team. Those last two include anyone who's excused.
 - Marking covers only people whom the screen listed, and is refused if the move has changed. It passes over anyone who has left the team since, and is refused if that leaves nobody.
 - A newcomer is someone who joins a team, or comes back to it, after its manager's page has first shown that team. Visiting the app's other screens or taking the move back doesn't start that afresh, and a reload does. Changing branch within a team isn't joining it.
-- The first press for a branch or a whole team of several people marks nobody if it would mark a newcomer, however long ago they joined and whatever was hidden. A notice names up to five of the newcomers that it would have marked, and says how many more. None of those stops a later press on that card. A double click counts as one press. Marking one person is never stopped for a newcomer, and a departure stops nothing.
+- The first press for a branch or a whole team of several people marks nobody if it would mark a newcomer, however long ago they joined and whatever was hidden, and even if they're the only one left for it to mark. A notice names up to five of the newcomers that it would have marked, and says how many more. None of those stops a later press on that card. A double click counts as one press. Marking one person is never stopped for a newcomer, and a departure stops nothing.
 - Nobody can be marked while a move is on hold, but a mark can be undone. Undoing the mover's undoes them all, including those of people who have left the team, after a warning.
 - A planner can excuse anyone on the team, and withdraw that, in a draft or a sent move. Someone who's both told and excused counts as told, and is excused again if their mark is undone.
 - Confirming waits only for the team. If all of it is excused, the mover needn't be marked, since confirming says that they were told.
