@@ -1,12 +1,12 @@
 import calls { Edit }
 import tasks
-import test_tabs { css }
+import test_tabs { BrowserTab, css }
 import server/scenarios {
   TestClient, anonymous, becomes_true, checkpoint, day, last_as_reply, move_clock, wait,
 }
 import ./account { joined, signed_in }
 import ./company {
-  ada, bo, board_counts, cy, di, draft, ed, flo, gus, hand_over, seen, set_address,
+  ada, bo, board_counts, cy, di, draft, draft_for_team, ed, flo, gus, hand_over, seen, set_address,
 }
 import ./conversations
 import ./drafts
@@ -219,7 +219,11 @@ test "a move isn't sent if it has changed, or if its manager can't sign in" {
   })
 }
 
+// Each card's name, followed by its warnings.
+fn warnings(board: BrowserTab) -> List<Text> { board.texts(css(".move h3, .fact.warning")) }
+
 const bo_is_disabled = "Bo's account is disabled, so they can't sign in."
+const cy_is_disabled = "Cy's account is disabled, so they can't sign in."
 
 test "a move isn't sent to a disabled manager, and one that was sent gets a warning"
     with test_tabs {
@@ -230,7 +234,7 @@ test "a move isn't sent to a disabled manager, and one that was sent gets a warn
     account = id_of(planner, "Bo")
     planner.send(Server.people.set_disabled(account, true))
     tab = planner.open_tab("/plan")
-    expect tab.texts(css(".move h3, .fact.warning")) == ["Ed", bo_is_disabled, "Gus"]
+    expect warnings(tab) == ["Ed", bo_is_disabled, "Gus"]
     expect tab.is_visible("Send 1 to managers") and not tab.is_visible("Send Ed's move")
     expect board_counts(tab) == ["2", "0", "0", "0 of 2"]
     expect hand_over(planner, [gus, ed]) fails e and e.message == bo_is_disabled
@@ -241,14 +245,14 @@ test "a move isn't sent to a disabled manager, and one that was sent gets a warn
     hand_over(planner, [ed, gus])
     planner.send(Server.people.set_disabled(account, true))
     wait(5s)
-    expect tab.texts(css(".move h3, .fact.warning")) == ["Ed", bo_is_disabled, "Gus"]
+    expect warnings(tab) == ["Ed", bo_is_disabled, "Gus"]
     expect tab.is_visible("Take back Ed's move")
     expect board_counts(tab) == ["0", "1", "1", "0 of 2"]
     expect tab.texts(css(".move .badge")) == ["Blocked", "With manager"]
 
     planner.send(Server.people.set_disabled(account, false))
     wait(5s)
-    expect tab.texts(css(".move h3, .fact.warning")) == ["Ed", "Gus"]
+    expect warnings(tab) == ["Ed", "Gus"]
     expect board_counts(tab) == ["0", "0", "2", "0 of 2"]
     expect names_to_tell(signed_in("Bo")) == ["Ed"]
   })
@@ -305,16 +309,64 @@ test "nothing is sent to a manager whose invitation has expired, until it's with
     draft(planner, ed, cy, bo)
     draft(planner, gus, bo, cy)
     tab = planner.open_tab("/plan")
-    expect tab.texts(css(".move h3, .fact.warning")) == ["Ed", bo_has_expired, "Gus"]
+    expect warnings(tab) == ["Ed", bo_has_expired, "Gus"]
     expect hand_over(planner, [ed]) fails e and e.message == bo_has_expired
     for button in ["Send 1 to managers", "Send now"] { tab.click(button) }
     expect tab.texts(css(".move .badge")) == ["Draft", "With manager"]
 
     planner.send(Server.people.withdraw(id_of(planner, "bo")))
     wait(5s)
-    expect tab.texts(css(".move h3, .fact.warning")) == ["Ed", "Gus"]
+    expect warnings(tab) == ["Ed", "Gus"]
     for button in ["Send Ed's move", "Send now"] { tab.click(button) }
     expect names_to_tell(joined("Bo")) == ["Ed"]
+  })
+}
+
+test "each card says why its manager can't sign in, and a disabled account is the first reason"
+    with test_tabs {
+  play(() => {
+    (planner, _) = (company.set_up(), joined("Cy"))
+    _ = invite_for_code(planner, "bo")
+    move_clock(day * 8)
+    planner.send(Server.people.set_disabled(id_of(planner, "Cy"), true))
+    set_address(planner, di, "")
+    for (id, new_boss, manager) in [(ed, cy, bo), (gus, bo, cy), (flo, bo, di), (di, cy, ada)] {
+      draft_for_team(planner, id, new_boss, manager)
+    }
+
+    tab = planner.open_tab("/plan")
+    expect board_counts(tab) == ["4", "0", "0", "0 of 4"] and tab.is_visible("Send 1 to managers")
+    others: List<Text> = [
+      "Flo",
+      "Di hasn't heard about their own move yet",
+      "Di has no email address on the chart, so can't sign in.",
+      "Gus",
+      cy_is_disabled,
+    ]
+    expect warnings(tab) == ["Di", "Ed", bo_has_expired] + others
+
+    planner.send(Server.people.set_disabled(id_of(planner, "bo"), true))
+    wait(5s)
+    expect warnings(tab) == ["Di", "Ed", bo_is_disabled] + others
+  })
+}
+
+test "a move that must wait also warns of its disabled manager, and is refused for the wait"
+    with test_tabs {
+  play(() => {
+    (planner, _) = (company.set_up(), joined("Cy"))
+    planner.send(Server.people.set_disabled(id_of(planner, "Cy"), true))
+    draft_for_team(planner, bo, di, cy)
+    draft_for_team(planner, di, ada, ada)
+    tab = planner.open_tab("/plan")
+    must_wait = "Must wait for Di to move, since Di is under Bo today"
+    expect tab.texts(css(".move .badge")) == ["Draft", "Must wait"]
+    expect warnings(tab) == ["Di", "Bo", must_wait, cy_is_disabled]
+    expect hand_over(planner, [bo]) fails e and e.message == "Bo's move must wait for Di's."
+
+    for button in ["Accounts", "Change Cy@example.com", "Enable", "Plan"] { tab.click(button) }
+    expect tab.texts(css(".move .badge")) == ["Draft", "Must wait"]
+    expect warnings(tab) == ["Di", "Bo", must_wait]
   })
 }
 
