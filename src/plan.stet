@@ -1,5 +1,6 @@
 // The whole plan, as a planner sees it.
 import server/backend { Now, Staff }
+import ../share/lockouts { AccountProblem }
 import ./access
 import ./briefing { Briefing, Member, Progress }
 import ./briefs { Brief }
@@ -17,9 +18,9 @@ pub data PlannedMove {
   follows: Text? = none,
   waits_for: List<Text> = [],
   looped: List<Text> = [],
-  is_on_hold: Bool,                 // confirming it today would make a loop
-  obstacle: Text?,                  // why it can't be sent
-  lockout: Text?,                   // why its manager can't sign in
+  is_on_hold: Bool,  // confirming it today would make a loop
+  obstacle: Text?,   // why the plan keeps it from being sent
+  manager_has_address: Bool,
   manager_is_untold: Bool = false,  // of a move of their own
   progress: Progress,
 }
@@ -51,7 +52,7 @@ fn place_in_plan(org: Org, plan: NewBosses, brief: Brief, so_far: Briefing) -> P
     brief,
     is_on_hold: brief.move.is_on_hold(org),
     obstacle: sending.obstacle(org, plan, brief.move),
-    lockout: sending.missing_address(org.get(brief.move.proposal.manager).profile),
+    manager_has_address: org.get(brief.move.proposal.manager).profile.email is not none,
     progress: so_far.progress(org, brief.move),
   }
 
@@ -82,10 +83,10 @@ export query team(staff: Staff, db: State, id: EmployeeId) -> List<Member> {
   access.briefing_of(db, viewer, move).members(db.org, move, access.visible_plan(db, viewer))
 }
 
-// The page adds these to the overview's obstacles and lockouts. A query that reads the accounts
-// can't take `db`, and so is run every 2 seconds, which would be too often for the overview.
-export query locked_out_people(_: Staff, now: Now) -> Map<EmployeeId, Text> {
-  sending.locked_out_people(database.state(), database.members(), now)
+// A query that reads the accounts can't take `db`, and so is run every 2 seconds. That's why these
+// aren't in the overview.
+export query account_problems(_: Staff, now: Now) -> Map<EmployeeId, AccountProblem> {
+  sending.account_problems(database.state(), database.members(), now)
 }
 
 // `left_out` counts the moves that lead into a loop, and so can't be drawn.

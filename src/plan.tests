@@ -185,5 +185,6 @@ test "a sent move's manager is locked out if they have no address" {
 
   planned =
     place_in_plan(today, waves.new_bosses([move]), briefs.describe(today, [move])[0], Briefing {})
-  expect planned.lockout == "Ada has no email address on the chart, so can't sign in."
+  expect lockouts.reason(planned.brief.manager, planned.manager_has_address, none)
+    == "Ada has no email address on the chart, so can't sign in."
 }

@@ -2,10 +2,11 @@
 import calls { Seen }
 import server/backend { Staff, Tx }
 import server/members { Members }
+import ../share/lockouts { AccountProblem }
 import ./access
 import ./manager_mail
 import ./moves { Move, Moves, Pending }
-import ./org { EmployeeId, Org, Profile }
+import ./org { EmployeeId, Org }
 import ./people
 import ./rules
 import ./state { State }
@@ -19,13 +20,13 @@ export mutation send(staff: Staff, edit db: State, edit tx: Tx, seen: Seen<List<
   chosen = seen.value.map(move => access.move(db, viewer, move.id))
   seen.check_unchanged(chosen)
   plan = waves.new_bosses(access.all_moves(db, viewer))
-  locked_out = locked_out_people(db, tx.members, tx.now)
+  problems = account_problems(db, tx.members, tx.now)
   for move in chosen {
     invariant rules.stays_assigned_to_others(old db.moves, db.moves)
     invariant rules.keeps_marks(old db.moves, db.moves)
 
     if obstacle(db.org, plan, move) is some(reason) { fail calls.invalid(reason) }
-    if locked_out.get(move.proposal.manager) is some(reason) { fail calls.invalid(reason) }
+    if lockout(db.org, problems, move) is some(reason) { fail calls.invalid(reason) }
     set_sent_at(staff, edit db, move.id, tx.now)
   }
 
@@ -34,8 +35,9 @@ export mutation send(staff: Staff, edit db: State, edit tx: Tx, seen: Seen<List<
   }
 }
 
-// Says why the chart or the plan keeps a move from being sent yet. The plan screen asks this and
-// `locked_out_people` too, so it only offers what will work.
+// Two things can keep a move from being sent: an obstacle, which is about its place in the plan,
+// and a lockout, which is about its manager. The board asks about both, so it only offers what will
+// work.
 pub fn obstacle(org: Org, plan: NewBosses, move: Pending) -> Text? {
   name = org.name_of(move.id)
   if move.sent_at is not none { return "{name}'s move has already been sent." }
@@ -43,33 +45,33 @@ pub fn obstacle(org: Org, plan: NewBosses, move: Pending) -> Text? {
     waves.timing(org, plan, move.id) else return "{name}'s move leads into a reporting loop."
 
   // Its manager couldn't confirm it, and could guess from it that the new boss is moving too.
-  if turn.waits_for.first() is some(other) {
-    return "{name}'s move must wait for {org.name_of(other)}'s."
-  }
-
-  missing_address(org.get(move.proposal.manager).profile)
+  other = try turn.waits_for.first()
+  "{name}'s move must wait for {org.name_of(other)}'s."
 }
 
-pub fn missing_address(manager: Profile) -> Text? {
-  if manager.email is not none { return none }
-  "{manager.name} has no email address on the chart, so can't sign in."
+fn lockout(org: Org, problems: Map<EmployeeId, AccountProblem>, move: Pending) -> Text? {
+  manager = org.get(move.proposal.manager).profile
+  lockouts.reason(manager.name, manager.email is not none, problems.get(move.proposal.manager))
 }
 
-// Everyone on the chart whose account keeps them out, with the words that say why.
-pub fn locked_out_people(db: State, accounts: Members, now: Moment) -> Map<EmployeeId, Text> {
-  var found = Map<EmployeeId, Text>()
+// Everyone on the chart whose account keeps them out.
+pub fn account_problems(
+  db: State,
+  accounts: Members,
+  now: Moment,
+) -> Map<EmployeeId, AccountProblem> {
+  var found = Map<EmployeeId, AccountProblem>()
   for member in accounts.list().items {
-    if not member.disabled and not people.invitation_has_expired(db, member, now) { continue }
-    id = db.employee_of(member.id) else continue
-    name = db.org.name_of(id)
-    found[id] = if member.disabled {
-      "{name}'s account is disabled, so they can't sign in."
-    } else {
-      "{name}'s invitation has expired, so they can't sign in. Invite them again or withdraw it under Accounts."
-    }
+    problem = problem_of(db, member, now) else continue
+    if db.employee_of(member.id) is some(id) { found[id] = problem }
   }
 
   found
+}
+
+fn problem_of(db: State, member: members.Member, now: Moment) -> AccountProblem? {
+  if member.disabled { return :disabled }
+  if people.invitation_has_expired(db, member, now) { :invitation_expired } else { none }
 }
 
 export mutation take_back(staff: Staff, edit db: State, seen: Seen<Pending>) {

@@ -4,19 +4,20 @@ import router
 import ../../src/briefs { Brief }
 import ../../src/chart
 import ../../src/org { EmployeeId }
-import ../../src/plan { Overview, PlannedMove }
+import ../../src/plan { PlannedMove }
+import ./board_move { BoardMove }
 import ./layout { Shell }
 import ./move_forms { DraftMove, ReviseMove }
-import ./planned_move { PlannedMoveCard, SendButton, stage_of }
+import ./planned_move { PlannedMoveCard, SendButton }
 
 // `draft_for` opens the form for that person.
 view PlanScreen(draft_for: EmployeeId? = none) at "/plan" in Shell {
   live cards = await Server.chart.show()
-  live saved = await Server.plan.overview()
-  live locked_out = await Server.plan.locked_out_people()
-  live overview = with_lockouts(@saved, @locked_out)
+  live overview = await Server.plan.overview()
+  live problems = await Server.plan.account_problems()
+  live moves = @overview.moves.map(planned => BoardMove(planned, @problems))
   live last_wave = @overview.moves.filter_map(planned => planned.wave).max() else 0
-  live looped = @overview.moves.filter(planned => planned.wave is none)
+  live looped = @moves.filter(move => move.planned.wave is none)
   var is_drafting = false
 
   // This is kept here, since a card is drawn afresh whenever it changes wave.
@@ -43,7 +44,7 @@ view PlanScreen(draft_for: EmployeeId? = none) at "/plan" in Shell {
       }
       <button on.click={@is_drafting = true}><Icon name={icons.plus}/>"Draft a move"</button>
     </header>
-    <Progress overview={@overview}/>
+    <Progress moves={@moves} announced={@overview.announced}/>
     if @overview.moves.is_empty() {
       <div class="empty">
         <Icon name={icons.waves}/>
@@ -57,7 +58,7 @@ view PlanScreen(draft_for: EmployeeId? = none) at "/plan" in Shell {
     for number in 1..=@last_wave {
       <Wave
         number={number}
-        moves={@overview.moves.filter(planned => planned.wave == number)}
+        moves={@moves.filter(move => move.planned.wave == number)}
         on.revise={@revising = value}
       />
     }
@@ -82,19 +83,8 @@ view PlanScreen(draft_for: EmployeeId? = none) at "/plan" in Shell {
   }
 }
 
-fn with_lockouts(take overview: Overview, locked_out: Map<EmployeeId, Text>) -> Overview {
-  for edit planned in overview.moves {
-    reason = locked_out.get(planned.brief.move.proposal.manager) else continue
-    planned.lockout = reason
-    planned.obstacle = planned.obstacle else reason
-  }
-
-  overview
-}
-
-view Progress(overview: Overview) {
-  live stages = overview.moves.map(stage_of)
-  live total = overview.announced + overview.moves.size
+view Progress(moves: List<BoardMove>, announced: Int) {
+  live stages = moves.map(move => move.stage())
 
   <dl class="stats">
     <div><dt>"Drafts"</dt><dd>"{@stages.count(stage => stage is :draft)}"</dd></div>
@@ -103,12 +93,12 @@ view Progress(overview: Overview) {
       <dd>"{@stages.count(stage => stage is :waiting | :looped | :locked_out)}"</dd>
     </div>
     <div><dt>"With managers"</dt><dd>"{@stages.count(stage => stage is :sent)}"</dd></div>
-    <div><dt>"Announced"</dt><dd>"{overview.announced} of {@total}"</dd></div>
+    <div><dt>"Announced"</dt><dd>"{announced} of {announced + moves.size}"</dd></div>
   </dl>
 }
 
-view Wave(number: Int, moves: List<PlannedMove>, on.revise: Brief) {
-  live ready = moves.filter(planned => planned.obstacle is none)
+view Wave(number: Int, moves: List<BoardMove>, on.revise: Brief) {
+  live ready = moves.filter(move => move.can_be_sent()).map(move => move.planned)
 
   <div class="wave" class.current={number == 1} id="wave-{number}">
     <span class="marker" aria-hidden="true">"{number}"</span>
@@ -131,7 +121,7 @@ view Wave(number: Int, moves: List<PlannedMove>, on.revise: Brief) {
   </div>
 }
 
-view Loops(moves: List<PlannedMove>, on.revise: Brief) {
+view Loops(moves: List<BoardMove>, on.revise: Brief) {
   <div class="wave looped">
     <span class="marker"><Icon name={icons.repeat}/></span>
     <hgroup>
@@ -144,10 +134,10 @@ view Loops(moves: List<PlannedMove>, on.revise: Brief) {
   </div>
 }
 
-view Cards(moves: List<PlannedMove>, on.revise: Brief) {
+view Cards(moves: List<BoardMove>, on.revise: Brief) {
   <ul class="moves">
-    for planned in moves key planned.brief.move.id {
-      <PlannedMoveCard planned={planned} on.revise={on.revise(planned.brief)}/>
+    for move in moves key move.planned.brief.move.id {
+      <PlannedMoveCard move={move} on.revise={on.revise(move.planned.brief)}/>
     }
   </ul>
 }

@@ -6,36 +6,20 @@ import widgets/relative_time { RelativeTime }
 import ../../src/drafts
 import ../../src/plan { PlannedMove }
 import ../../src/sending
+import ./board_move { BoardMove }
 import ./excusing { TeamProgress }
 import ./move_summary { MoveSummary }
 import ./team_list { heard_warning }
 
-pub table Stage | label: Str     | tone: Literal {
-  draft         | "Draft"        | ""
-  waiting       | "Must wait"    | "warning"
-  looped        | "Loop"         | "danger"
-  locked_out    | "Blocked"      | "warning"
-  sent          | "With manager" | "primary"
-}
-
-pub fn stage_of(planned: PlannedMove) -> Stage {
-  // A confirmation goes by today's chart, so a loop that's only planned doesn't stop one.
-  if planned.brief.move.sent_at is not none and not planned.is_on_hold {
-    return if planned.lockout is none { :sent } else { :locked_out }
-  }
-
-  if planned.wave is none { return :looped }
-  if planned.is_on_hold { :waiting } else { :draft }
-}
-
-pub view PlannedMoveCard(planned: PlannedMove, on.revise) {
-  live stage = stage_of(planned)
+pub view PlannedMoveCard(move: BoardMove, on.revise) {
+  live stage = move.stage()
+  planned = move.planned
 
   <li class="card move" tabindex="-1">
     <MoveSummary brief={planned.brief}>
       <span class="badge {@stage.tone}">{@stage.label}</span>
     </MoveSummary>
-    <Facts planned={planned}/>
+    <Facts planned={planned} lockout={move.lockout}/>
     if planned.progress.size > 0 {
       <TeamProgress brief={planned.brief} progress={planned.progress}/>
     }
@@ -43,11 +27,11 @@ pub view PlannedMoveCard(planned: PlannedMove, on.revise) {
     if not talking_points.is_blank() {
       <details><summary>"Talking points"</summary><p>{talking_points}</p></details>
     }
-    <Buttons planned={planned} on.revise={on.revise()}/>
+    <Buttons planned={planned} can_be_sent={move.can_be_sent()} on.revise={on.revise()}/>
   </li>
 }
 
-view Facts(planned: PlannedMove) {
+view Facts(planned: PlannedMove, lockout: Text?) {
   manager = planned.brief.manager
 
   <p class="fact">
@@ -75,12 +59,12 @@ view Facts(planned: PlannedMove) {
   } else if planned.follows is some(leader) {
     <p class="fact"><Icon name={icons.corner_down_right}/>"Best after {leader} has heard"</p>
   }
-  if planned.lockout is some(reason) {
+  if lockout is some(reason) {
     <p class="fact warning"><Icon name={icons.triangle_alert}/>{reason}</p>
   }
 }
 
-view Buttons(planned: PlannedMove, on.revise) {
+view Buttons(planned: PlannedMove, can_be_sent: Bool, on.revise) {
   live name = planned.brief.name
   live decision = calls.deciding_on(planned.brief.move)
 
@@ -105,7 +89,7 @@ view Buttons(planned: PlannedMove, on.revise) {
 
   <footer class="row tight">
     if planned.brief.move.sent_at is none {
-      if planned.obstacle is none {
+      if can_be_sent {
         <SendButton moves={[planned]} class="small" aria-label="Send {@name}'s move">
           "Send"
         </SendButton>
