@@ -3,7 +3,7 @@
 //     Ada ─┬─ Bo (Sales) ─┬─ Di ── Flo
 //          │              └─ Ed
 //          └─ Cy (Labs) ──── Gus
-import calls { Edit, Seen }
+import calls { Edit, ExportCall, Seen }
 import email { Email }
 import test_tabs { BrowserTab, css }
 import server/scenarios { TestClient }
@@ -11,7 +11,7 @@ import ./account { joined, signed_in }
 import ./chart
 import ./conversations
 import ./drafts
-import ./employees { Details }
+import ./employees { Boss, Details }
 import ./moves { Pending, Proposal }
 import ./org { EmployeeId, Profile }
 import ./plan
@@ -46,12 +46,38 @@ pub fn boss_shown(client: TestClient, id: EmployeeId) -> EmployeeId? {
   client.send(Server.chart.show()).first_where(card => card.id == id)?.boss
 }
 
+// ## Correcting the chart
+
+// The call that an up-to-date form would make, for a test that sends it in some other way.
+pub fn correction(
+  planner: TestClient,
+  id: EmployeeId,
+  change: fn(edit Details),
+) -> ExportCall<Details> {
+  saved = planner.send(Server.employees.details(id))
+  var wanted = copy saved
+  change(edit wanted)
+  Server.employees.correct(id, Edit.of(saved, wanted))
+}
+
+pub fn correct(planner: TestClient, id: EmployeeId, change: fn(edit Details)) {
+  _ = planner.send(correction(planner, id, change))
+}
+
+pub fn correct_boss(planner: TestClient, id: EmployeeId, boss: EmployeeId?) {
+  correct(planner, id, it => it.boss = boss.map(boss_id => Boss { id: boss_id }))
+}
+
+pub fn rename(planner: TestClient, id: EmployeeId, name: Str) {
+  correct(planner, id, it => it.profile.name = name)
+}
+
 // A blank address removes theirs.
 pub fn set_address(planner: TestClient, id: EmployeeId, address: Str) {
-  saved = planner.send(Server.employees.details(id))
-  profile = Profile { ..saved.profile, email: Email.read(address) }
-  _ = planner.send(Server.employees.correct(id, Edit.of(saved, Details { ..saved, profile })))
+  correct(planner, id, it => it.profile.email = Email.read(address))
 }
+
+// ## Moves
 
 pub fn draft(planner: TestClient, id: EmployeeId, new_boss: EmployeeId, manager: EmployeeId) {
   planner.send(Server.drafts.add(drafts.NewMove { id, proposal: Proposal { new_boss, manager } }))
@@ -77,12 +103,6 @@ pub fn send_team_move() -> (TestClient, TestClient) {
   (planner, joined("Ada"))
 }
 
-pub fn correct_boss(planner: TestClient, id: EmployeeId, boss: EmployeeId) {
-  saved = planner.send(Server.employees.details(id))
-  wanted = Details { ..saved, boss: employees.Boss { id: boss } }
-  _ = planner.send(Server.employees.correct(id, Edit.of(saved, wanted)))
-}
-
 // Someone's move, as an up-to-date screen would pass it back.
 pub fn seen(planner: TestClient, id: EmployeeId) -> Seen<Pending> {
   planned = planner.send(Server.plan.overview()).moves.map(it => it.brief.move)
@@ -98,6 +118,8 @@ pub fn mark(manager: TestClient, people: [EmployeeId]) {
   move = copy manager.send(Server.conversations.mine())[0].brief.move
   manager.send(Server.conversations.mark(Seen.of(move), Seen.of(people.map(id => id))))
 }
+
+// ## The page
 
 // Picks someone in one of the page's fields.
 pub fn choose(tab: BrowserTab, field: Str, name: Str) {

@@ -1,10 +1,11 @@
 import server/scenarios
 import ./account { joined }
 import ./chart
-import ./company { ada, bo, boss_shown, cy, di, draft, ed, flo, gus, seen }
-import ./employees { Boss, Details }
+import ./company {
+  ada, bo, boss_shown, correct_boss, correction, cy, di, draft, ed, flo, gus, seen,
+}
+import ./employees
 import ./main { play }
-import ./org { Profile }
 import ./plan
 
 with scenarios
@@ -60,11 +61,7 @@ test "nobody in a move can be removed, and a correction can't announce it early"
         and e.message == "{name} is part of a planned move. Change the plan first."
     }
 
-    saved = planner.send(Server.employees.details(ed))
-    expect planner.send(Server.employees.correct(ed, Edit.of(saved, Details {
-      ..saved,
-      boss: Boss { id: gus },
-    }))) fails e and e.message.starts_with("Ed has a planned move")
+    expect correct_boss(planner, ed, gus) fails e and e.message.starts_with("Ed has a planned move")
   })
 }
 
@@ -74,13 +71,12 @@ test "a correction can't show a move's title early" {
     proposal = Proposal { new_boss: cy, manager: bo, new_title: "Chemist" }
     planner.send(Server.drafts.add(NewMove { id: ed, proposal }))
 
-    saved = planner.send(Server.employees.details(ed))
-    retitled = Details { ..saved, profile: Profile { ..saved.profile, title: "Chemist" } }
-    reply = planner.post_call(Server.employees.correct(ed, Edit.of(saved, retitled)))
+    reply = planner.post_call(correction(planner, ed, it => it.profile.title = "Chemist"))
     expect colleague.send(Server.chart.show())[ed - 1].title == ""
     expect reply.status() == 400 and reply.contains("only that can change their title")
 
-    renamed = Details { ..saved, profile: company.profile("Edwin") }
-    expect planner.send(Server.employees.correct(ed, Edit.of(saved, renamed))) == renamed
+    renamed = planner.send(correction(planner, ed, it => it.profile = company.profile("Edwin")))
+    expect renamed
+      == employees.Details { profile: company.profile("Edwin"), boss: employees.Boss { id: bo } }
   })
 }

@@ -1,21 +1,13 @@
 import test_tabs { css, role }
-import server/scenarios { TestClient }
+import server/scenarios
 import ./account { joined, signed_in }
 import ./chart
-import ./company { ada, bo, boss_shown, cy, di, ed, flo, gus, profile }
+import ./company { ada, bo, boss_shown, correct_boss, correction, cy, di, ed, flo, gus, profile }
 import ./main { play }
 import ./people { id_of, invite_for_code }
 import ./plan
 
 with scenarios
-
-fn correct_boss(planner: TestClient, id: EmployeeId, boss: EmployeeId?) {
-  saved = planner.send(Server.employees.details(id))
-  _ = planner.send(Server.employees.correct(id, Edit.of(saved, Details {
-    ..saved,
-    boss: boss.map(it => Boss { id: it }),
-  })))
-}
 
 test "a planner corrects a line, but can't make a loop or a second top" {
   play(() => {
@@ -36,11 +28,9 @@ test "a planner corrects a line, but can't make a loop or a second top" {
 test "a correction from a screen that's behind doesn't undo another" {
   play(() => {
     planner = company.set_up()
-    stale = planner.send(Server.employees.details(ed))
+    renaming = correction(planner, ed, it => it.profile = profile("Edwin"))
     correct_boss(planner, ed, cy)
-    renaming = Edit.of(stale, Details { ..stale, profile: profile("Edwin") })
-    expect planner.send(Server.employees.correct(ed, renaming)) fails e
-      and e.code == "changed_elsewhere"
+    expect planner.send(renaming) fails e and e.code == "changed_elsewhere"
   })
 }
 

@@ -1,16 +1,17 @@
 // What the planner's forms have in common.
-import calls { Edit, Seen }
+import calls { Seen }
 import email { Email }
 import random
 import test_tabs { BrowserTab, css, wait }
 import server/scenarios { TestClient }
 import ./account { joined }
 import ./company {
-  ada, bo, boss_shown, choose, correct_boss, cy, di, draft, ed, flo, gus, hand_over, seen,
+  ada, bo, boss_shown, choose, correct_boss, correction, cy, di, draft, ed, flo, gus, hand_over,
+  seen,
 }
 import ./conversations
 import ./drafts
-import ./employees { Boss, Details }
+import ./employees { Boss }
 import ./main { play }
 import ./moves { Proposal }
 import ./org { EmployeeId, Profile }
@@ -341,9 +342,7 @@ fn Change.make(self, planner: TestClient) {
   planned = planner.send(Server.plan.overview()).moves.map(it => it.brief.move)
   match self {
     :move_report(boss) => {
-      saved = planner.send(Server.employees.details(gus))
-      wanted = Details { ..saved, boss: Boss { id: boss } }
-      _ = planner.post_call(Server.employees.correct(gus, Edit.of(saved, wanted)))
+      _ = planner.post_call(correction(planner, gus, it => it.boss = Boss { id: boss }))
     }
     :discard => for move in planned { planner.send(Server.drafts.discard(Seen.of(move))) }
     :draft_again => draft(planner, ed, ada, cy) catch e { expect e.kind is :invalid }

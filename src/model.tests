@@ -8,10 +8,11 @@ import ./announcements
 import ./briefing { Member, Progress }
 import ./briefs { Brief }
 import ./chart
-import ./company { ada, bo, board_counts, cy, di, ed, flo, gus, hand_over, seen, set_address }
+import ./company {
+  ada, bo, board_counts, correct, correct_boss, cy, di, ed, flo, gus, hand_over, seen, set_address,
+}
 import ./conversations
 import ./drafts { NewMove }
-import ./employees { Boss }
 import ./excuses
 import ./main { play }
 import ./moves { Proposal }
@@ -284,17 +285,8 @@ fn play_on_server(edit clients: List<TestClient>, model: Model, action: Action) 
         :set_excused(id, false) => planner.send(Server.excuses.withdraw(shown, id))
       }
     }
-    :correct_line(id, boss) => {
-      saved = planner.send(Server.employees.details(id))
-      wanted = employees.Details { ..saved, boss: Boss { id: boss } }
-      _ = planner.send(Server.employees.correct(id, Edit.of(saved, wanted)))
-    }
-    :correct_title(id, title) => {
-      saved = planner.send(Server.employees.details(id))
-      var wanted = copy saved
-      wanted.profile.title = title.text
-      _ = planner.send(Server.employees.correct(id, Edit.of(saved, wanted)))
-    }
+    :correct_line(id, boss) => correct_boss(planner, id, boss)
+    :correct_title(id, title) => correct(planner, id, it => it.profile.title = title.text)
     :correct_address(id, login) => {
       set_address(planner, id, if login == 0 { "" } else { "{names[login]}@example.com" })
     }

@@ -4,7 +4,7 @@ import test_tabs { BrowserTab, becomes_true, css, wait }
 import server/scenarios { TestClient }
 import ./account { joined, signed_in }
 import ./company {
-  ada, bo, boss_shown, cy, di, draft_for_team, ed, flo, gus, hand_over, mark, profile, seen,
+  ada, bo, boss_shown, cy, di, draft_for_team, ed, flo, gus, hand_over, mark, profile, rename, seen,
   send_team_move,
 }
 import ./conversations
@@ -33,13 +33,6 @@ fn whos_who(planner: TestClient, name: Str) -> BrowserTab {
 fn send_move(planner: TestClient, id: EmployeeId, new_boss: EmployeeId, manager: EmployeeId) {
   draft_for_team(planner, id, new_boss, manager)
   hand_over(planner, [id])
-}
-
-fn rename(planner: TestClient, id: EmployeeId, name: Str) {
-  saved = planner.send(Server.employees.details(id))
-  var wanted = copy saved
-  wanted.profile.name = name
-  _ = planner.send(Server.employees.correct(id, Edit.of(saved, wanted)))
 }
 
 const one_has_news = "1 person here has other news"

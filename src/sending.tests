@@ -6,7 +6,8 @@ import server/scenarios {
 }
 import ./account { joined, signed_in }
 import ./company {
-  ada, bo, board_counts, cy, di, draft, draft_for_team, ed, flo, gus, hand_over, seen, set_address,
+  ada, bo, board_counts, correction, cy, di, draft, draft_for_team, ed, flo, gus, hand_over, seen,
+  set_address,
 }
 import ./conversations
 import ./drafts
@@ -131,11 +132,9 @@ test "a confirmation that races its manager's new address is whole, or leaves a 
     (planner, manager) = (company.set_up(), joined("Bo"))
     draft(planner, ed, cy, bo)
     hand_over(planner, [ed])
-    saved = planner.send(Server.employees.details(bo))
-    wanted = employees.Details { ..saved, profile: company.profile("Other") }
     racers = [
       manager.new_call(Server.conversations.confirm(seen(planner, ed))),
-      planner.new_call(Server.employees.correct(bo, Edit.of(saved, wanted))),
+      planner.new_call(correction(planner, bo, it => it.profile = company.profile("Other"))),
     ]
     first = each(0, 1)
     simulate(only: [], () => {
