@@ -109,7 +109,7 @@ fn give_moves_to_deliver(planner: TestClient, user: TestClient, name: Str) {
   leader = planner.send(Server.employees.add(manager, profile("leader-under-{name}")))
   member = planner.send(Server.employees.add(leader, profile("member-under-{name}")))
   company.draft(planner, mover, ada, manager)
-  company.draft_for_team(planner, leader, ada, manager)
+  company.draft(planner, leader, ada, manager, tells_team: true)
   company.hand_over(planner, [mover, leader])
 
   shown = company.seen(planner, leader)

@@ -4,10 +4,8 @@ import server/scenarios { TestClient, wait }
 import ./account { joined }
 import ./company { ada, bo, cy, draft, ed, flo, gus, hand_over, seen }
 import ./conversations
-import ./drafts { NewMove }
 import ./employees
 import ./main { play }
-import ./moves { Proposal }
 
 with scenarios
 
@@ -62,8 +60,7 @@ test "a title or a team of nothing but invisible spaces is shown as none" with t
   play(() => {
     (planner, blank) = (company.set_up(), each("\u{a0}", "\u{200b}"))
     hal = planner.send(Server.employees.add(bo, company.profile("Hal", team: blank)))
-    proposal = Proposal { new_boss: cy, manager: ada, new_title: blank }
-    planner.send(Server.drafts.add(NewMove { id: hal, proposal }))
+    draft(planner, hal, cy, ada, new_title: blank)
     hand_over(planner, [hal])
     joined("Ada").send(Server.conversations.confirm(seen(planner, hal)))
 

@@ -6,8 +6,8 @@ import ./account { joined }
 import ./announcements
 import ./chart
 import ./company {
-  ada, bo, correct_boss, cy, di, draft, draft_for_team, ed, flo, gus, hand_over, mark, set_address,
-  profile, seen, send_team_move,
+  ada, bo, correct_boss, cy, di, draft, ed, flo, gus, hand_over, mark, set_address, profile, seen,
+  send_team_move,
 }
 import ./conversations
 import ./drafts
@@ -40,7 +40,7 @@ test "the team is everyone below the mover on today's chart" {
 test "the manager who delivers the move isn't on its team, but their reports are" {
   play(() => {
     planner = company.set_up()
-    draft_for_team(planner, bo, cy, di)
+    draft(planner, bo, cy, di, tells_team: true)
     hand_over(planner, [bo])
     expect listed(joined("Di")) == ["Ed left", "Flo left"]
   })
@@ -119,7 +119,7 @@ test "marks are secret, and only their manager makes them, for the team, unless 
     (manager, outsiders) = (joined("Ada"), ["Bo", "Cy", "Di", "Ed"].map(name => joined(name)))
     without_move = outsiders.map(all_received)
     expect without_move[0].any(reply => reply.contains("Flo"))
-    draft_for_team(planner, bo, cy, ada)
+    draft(planner, bo, cy, ada, tells_team: true)
     hand_over(planner, [bo])
     wait(1m)
     (since, shown) = (checkpoint(), seen(planner, bo))
@@ -206,7 +206,7 @@ fn send_gus_to_join() -> (TestClient, List<TestClient>) {
   (planner, manager) = send_team_move()
   mark(manager, [bo])
   mark(manager, [di, ed, flo])
-  draft_for_team(planner, gus, di, cy)
+  draft(planner, gus, di, cy, tells_team: true)
   hand_over(planner, [gus])
   (planner, [manager, joined("Cy")])
 }
@@ -243,7 +243,7 @@ test "a team member's own move doesn't show in the list until it's confirmed" {
   play(() => {
     (planner, manager) = send_team_move()
     without_move = all_received(manager)
-    draft_for_team(planner, ed, gus, bo)
+    draft(planner, ed, gus, bo, tells_team: true)
     expect all_received(manager) == without_move
     hand_over(planner, [ed])
     expect all_received(manager) == without_move and listed(manager).has("Ed left")
@@ -387,7 +387,7 @@ test "marks are only lost once the planner is warned of everyone who heard, even
     }
 
     planner.send(Server.drafts.discard(seen(planner, bo), warned_of: 2))
-    draft_for_team(planner, bo, cy, ada)
+    draft(planner, bo, cy, ada, tells_team: true)
     expect counted(planner) == (0, 2, 0)
   })
 }

@@ -3,7 +3,7 @@ import test_tabs { BrowserTab, css, role, wait }
 import server/scenarios { TestClient }
 import ./account { joined }
 import ./company {
-  ada, bo, board_counts, boss_shown, choose, gus, correct_boss, cy, di, draft_for_team, ed, flo,
+  ada, bo, board_counts, boss_shown, choose, gus, correct_boss, cy, di, draft, ed, flo,
   hand_over, mark, profile, seen, send_team_move,
 }
 import ./employees
@@ -75,7 +75,7 @@ test "someone's branch reaches past the manager who delivers the move" {
   play(() => {
     planner = company.set_up()
     _ = planner.send(Server.employees.add(flo, profile("Hal")))
-    draft_for_team(planner, bo, cy, flo)
+    draft(planner, bo, cy, flo, tells_team: true)
     hand_over(planner, [bo])
     tab = joined("Flo").open_tab("/conversations")
     tab.click("Mark Bo as told")
@@ -153,7 +153,7 @@ test "in a draft's list, namesakes have their addresses, and bosses of one name 
     planner = company.set_up()
     other_di = planner.send(Server.employees.add(bo, Profile { ..profile("di2"), name: "Di" }))
     _ = planner.send(Server.employees.add(other_di, profile("Hal")))
-    draft_for_team(planner, bo, cy, ada)
+    draft(planner, bo, cy, ada, tells_team: true)
     tab = planner.open_tab("/plan")
     tab.click("Who's who in Bo's team")
     expect tab.texts(css(".member small")) == ["di@example.com", "di2@example.com"]
@@ -166,7 +166,7 @@ test "in a draft's list, namesakes have their addresses, and bosses of one name 
 test "the board stops saying that a manager hasn't heard of their own move once they're marked" {
   play(() => {
     (planner, manager) = send_team_move()
-    draft_for_team(planner, ed, gus, bo)
+    draft(planner, ed, gus, bo, tells_team: true)
     tab = planner.open_tab("/plan")
     expect tab.is_visible("Bo hasn't heard about their own move yet")
     mark(manager, [bo])
@@ -297,7 +297,7 @@ test "a team with the longest names fits both cards in any window" {
       line.push(planner.send(Server.employees.add(line[count], person)))
     }
 
-    draft_for_team(planner, line[1], cy, ada)
+    draft(planner, line[1], cy, ada, tells_team: true)
     hand_over(planner, [line[1]])
     planner.send(Server.excuses.add(seen(planner, line[1]), line[2]))
     mark(manager, [line[1]])

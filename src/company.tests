@@ -79,18 +79,17 @@ pub fn set_address(planner: TestClient, id: EmployeeId, address: Str) {
 
 // ## Moves
 
-pub fn draft(planner: TestClient, id: EmployeeId, new_boss: EmployeeId, manager: EmployeeId) {
-  planner.send(Server.drafts.add(drafts.NewMove { id, proposal: Proposal { new_boss, manager } }))
-}
-
-// The same, with "Tell their team first" on.
-pub fn draft_for_team(
+// Unlike the form, this leaves "Tell their team first" off unless it's asked for.
+pub fn draft(
   planner: TestClient,
   id: EmployeeId,
   new_boss: EmployeeId,
   manager: EmployeeId,
+  tells_team: Bool = false,
+  new_title: Str = "",
+  talking_points: Str = "",
 ) {
-  proposal = Proposal { new_boss, manager, tells_team: true }
+  proposal = Proposal { new_boss, manager, tells_team, new_title, talking_points }
   planner.send(Server.drafts.add(drafts.NewMove { id, proposal }))
 }
 
@@ -98,7 +97,7 @@ pub fn draft_for_team(
 // planner and Ada.
 pub fn send_team_move() -> (TestClient, TestClient) {
   planner = set_up()
-  draft_for_team(planner, bo, cy, ada)
+  draft(planner, bo, cy, ada, tells_team: true)
   hand_over(planner, [bo])
   (planner, joined("Ada"))
 }

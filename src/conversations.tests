@@ -7,7 +7,6 @@ import ./chart
 import ./company { ada, bo, boss_shown, cy, di, draft, ed, flo, gus, hand_over, seen }
 import ./drafts
 import ./main { play }
-import ./moves
 import ./plan
 import ./sending
 
@@ -16,8 +15,7 @@ with scenarios
 test "confirming moves a person and their team, and that lasts through a restart" {
   play(() => {
     (planner, manager, colleague) = (company.set_up(), joined("Bo"), joined("Gus"))
-    proposal = moves.Proposal { new_boss: cy, manager: bo, new_title: "Lead" }
-    planner.send(Server.drafts.add(drafts.NewMove { id: di, proposal }))
+    draft(planner, di, cy, bo, new_title: "Lead")
     hand_over(planner, [di])
     expect boss_shown(colleague, di) == bo
     manager.send(Server.conversations.confirm(seen(planner, di)))
@@ -152,8 +150,7 @@ test "a manager confirms once, whatever the network does, and a colleague's char
   set_time_limit(2m)
   play(() => {
     planner = company.set_up()
-    proposal = moves.Proposal { new_boss: cy, manager: bo, talking_points: "Same desk." }
-    planner.send(Server.drafts.add(drafts.NewMove { id: di, proposal }))
+    draft(planner, di, cy, bo, talking_points: "Same desk.")
     hand_over(planner, [di])
     (colleague, tab) = (joined("Gus").open_tab("/"), joined("Bo").open_tab("/conversations"))
     expect colleague.texts(css(".drawing .head-count")) == ["7", "4", "2", "2"]

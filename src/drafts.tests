@@ -68,9 +68,7 @@ test "nobody in a move can be removed, and a correction can't announce it early"
 test "a correction can't show a move's title early" {
   play(() => {
     (planner, colleague) = (company.set_up(), joined("Gus"))
-    proposal = Proposal { new_boss: cy, manager: bo, new_title: "Chemist" }
-    planner.send(Server.drafts.add(NewMove { id: ed, proposal }))
-
+    draft(planner, ed, cy, bo, new_title: "Chemist")
     reply = planner.post_call(correction(planner, ed, it => it.profile.title = "Chemist"))
     expect colleague.send(Server.chart.show())[ed - 1].title == ""
     expect reply.status() == 400 and reply.contains("only that can change their title")

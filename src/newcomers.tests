@@ -4,7 +4,7 @@ import test_tabs { BrowserTab, css, role, wait }
 import server/scenarios { TestClient }
 import ./account { joined }
 import ./company {
-  ada, bo, correct_boss, cy, di, draft, draft_for_team, ed, flo, gus, hand_over, mark, profile,
+  ada, bo, correct_boss, cy, di, draft, ed, flo, gus, hand_over, mark, profile,
   seen, send_team_move,
 }
 import ./conversations
@@ -139,7 +139,7 @@ test "a notice of the longest names fits a phone" {
 test "people who join an empty team are newcomers, and the last one left to mark is too" {
   play(() => {
     (planner, manager) = (company.set_up(), joined("Ada"))
-    draft_for_team(planner, ed, cy, ada)
+    draft(planner, ed, cy, ada, tells_team: true)
     hand_over(planner, [ed])
     tab = manager.open_tab("/conversations")
     _ = hire(planner, ed, "Hal")
@@ -159,7 +159,7 @@ test "people who join an empty team are newcomers, and the last one left to mark
 test "someone who joins two teams at once is pointed out on each card" {
   play(() => {
     (planner, manager) = send_team_move()
-    draft_for_team(planner, di, cy, ada)
+    draft(planner, di, cy, ada, tells_team: true)
     hand_over(planner, [di])
     for mover in [bo, di] {
       manager.send(Server.conversations.mark(seen(planner, mover), Seen.of([mover])))
@@ -185,7 +185,7 @@ test "nobody is new for changing branch, or because their move has begun to tell
     planner.send(Server.sending.take_back(seen(planner, bo)))
     planner.send(Server.drafts.discard(seen(planner, bo)))
     wait(3s)
-    draft_for_team(planner, bo, cy, ada)
+    draft(planner, bo, cy, ada, tells_team: true)
     hand_over(planner, [bo])
     wait(3s)
     correct_boss(planner, ed, di)

@@ -4,7 +4,7 @@ import test_tabs { BrowserTab, becomes_true, css, wait }
 import server/scenarios { TestClient }
 import ./account { joined, signed_in }
 import ./company {
-  ada, bo, boss_shown, cy, di, draft_for_team, ed, flo, gus, hand_over, mark, profile, rename, seen,
+  ada, bo, boss_shown, cy, di, draft, ed, flo, gus, hand_over, mark, profile, rename, seen,
   send_team_move,
 }
 import ./conversations
@@ -31,7 +31,7 @@ fn whos_who(planner: TestClient, name: Str) -> BrowserTab {
 }
 
 fn send_move(planner: TestClient, id: EmployeeId, new_boss: EmployeeId, manager: EmployeeId) {
-  draft_for_team(planner, id, new_boss, manager)
+  draft(planner, id, new_boss, manager, tells_team: true)
   hand_over(planner, [id])
 }
 
@@ -106,7 +106,7 @@ test "a note names the nearest mover, and keeps up with a discard, a change and 
     planner = company.set_up()
     _ = planner.send(Server.employees.add(flo, profile("Hal")))
     for (id, new_boss) in [(bo, cy), (di, gus), (flo, ed)] {
-      draft_for_team(planner, id, new_boss, ada)
+      draft(planner, id, new_boss, ada, tells_team: true)
     }
 
     board = whos_who(planner, "Bo")
@@ -168,7 +168,7 @@ test "a manager has notes about a move only while it's sent to them" {
   play(() => {
     (planner, manager) = send_team_move()
     (tab, board) = (manager.open_tab("/conversations"), whos_who(planner, "Bo"))
-    draft_for_team(planner, di, gus, ada)
+    draft(planner, di, gus, ada, tells_team: true)
     wait(3s)
     expect listed(tab, bo) == no_notes and listed(board, bo) == di_moves
     hand_over(planner, [di])

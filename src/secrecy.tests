@@ -6,7 +6,7 @@ import server/two_worlds
 import ./access { planner_routes }
 import ./account { joined }
 import ./company {
-  ada, bo, cy, di, draft, draft_for_team, ed, flo, gus, hand_over, mark, profile, seen,
+  ada, bo, cy, di, draft, ed, flo, gus, hand_over, mark, profile, seen,
 }
 import ./conversations
 import ./drafts
@@ -77,11 +77,11 @@ test "marks and excuses make no difference to the mover, their team or another m
   set_time_limit(5m)
   two_worlds.run(play, worlds => {
     (planner, manager, other_manager) = (company.set_up(), joined("Ada"), joined("Bo"))
-    draft_for_team(planner, di, cy, bo)
+    draft(planner, di, cy, bo, tells_team: true)
     hand_over(planner, [di])
     outsiders = [joined("Flo"), copy other_manager]
     _ = worlds.secretly(owner: planner, outsiders: outsiders, () => {
-      draft_for_team(planner, bo, cy, ada)
+      draft(planner, bo, cy, ada, tells_team: true)
       hand_over(planner, [bo])
       mark(manager, [bo])
       mark(manager, [di, flo])
@@ -108,11 +108,11 @@ test "a move of someone on a team makes no difference to the manager who tells t
 
   two_worlds.run(play, worlds => {
     (planner, manager) = (company.set_up(), joined(name))
-    draft_for_team(planner, bo, cy, teller)
+    draft(planner, bo, cy, teller, tells_team: true)
     hand_over(planner, [bo])
     _ = worlds.secretly(owner: planner, outsiders: [copy manager], () => {
       // A draft is assigned to Ada herself, and a sent move goes to Cy.
-      draft_for_team(planner, mover, gus, if is_sent { cy } else { ada })
+      draft(planner, mover, gus, if is_sent { cy } else { ada }, tells_team: true)
       if is_sent { hand_over(planner, [mover]) }
       planner.post_call(Server.plan.team(bo))
     })

@@ -6,7 +6,7 @@ import server/scenarios {
 }
 import ./account { joined, signed_in }
 import ./company {
-  ada, bo, board_counts, correction, cy, di, draft, draft_for_team, ed, flo, gus, hand_over, seen,
+  ada, bo, board_counts, correction, cy, di, draft, ed, flo, gus, hand_over, seen,
   set_address,
 }
 import ./conversations
@@ -330,7 +330,7 @@ test "each card says why its manager can't sign in, and a disabled account is th
     planner.send(Server.people.set_disabled(id_of(planner, "Cy"), true))
     set_address(planner, di, "")
     for (id, new_boss, manager) in [(ed, cy, bo), (gus, bo, cy), (flo, bo, di), (di, cy, ada)] {
-      draft_for_team(planner, id, new_boss, manager)
+      draft(planner, id, new_boss, manager, tells_team: true)
     }
 
     tab = planner.open_tab("/plan")
@@ -355,8 +355,8 @@ test "a move that must wait also warns of its disabled manager, and is refused f
   play(() => {
     (planner, _) = (company.set_up(), joined("Cy"))
     planner.send(Server.people.set_disabled(id_of(planner, "Cy"), true))
-    draft_for_team(planner, bo, di, cy)
-    draft_for_team(planner, di, ada, ada)
+    draft(planner, bo, di, cy, tells_team: true)
+    draft(planner, di, ada, ada, tells_team: true)
     tab = planner.open_tab("/plan")
     must_wait = "Must wait for Di to move, since Di is under Bo today"
     expect tab.texts(css(".move .badge")) == ["Draft", "Must wait"]
