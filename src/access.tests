@@ -1,4 +1,3 @@
-import calls { Seen }
 import server/access_test { Customer }
 import server/request_search
 import server/scenarios { TestClient, anonymous }
@@ -113,8 +112,8 @@ fn give_moves_to_deliver(planner: TestClient, user: TestClient, name: Str) {
   company.hand_over(planner, [mover, leader])
 
   shown = company.seen(planner, leader)
-  user.send(Server.conversations.mark(shown, Seen.of([leader])))
-  user.send(Server.conversations.mark(shown, Seen.of([member])))
+  company.mark(user, leader, [leader])
+  company.mark(user, leader, [member])
   user.send(Server.conversations.undo_mark(shown, leader))
   planner.send(Server.excuses.add(shown, member))
   planner.send(Server.excuses.withdraw(shown, member))

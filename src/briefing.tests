@@ -6,8 +6,8 @@ import ./account { joined }
 import ./announcements
 import ./chart
 import ./company {
-  ada, bo, correct_boss, cy, di, draft, ed, flo, gus, hand_over, mark, set_address, profile, seen,
-  send_team_move,
+  ada, bo, conversation, correct_boss, cy, di, draft, ed, flo, gus, hand_over, mark, profile, seen,
+  send_team_move, set_address,
 }
 import ./conversations
 import ./drafts
@@ -20,20 +20,20 @@ import ./sending
 
 with scenarios
 
-// The team on a manager's first card.
-fn listed(manager: TestClient) -> List<Text> {
-  manager.send(Server.conversations.mine())[0].team.map(it => "{it.name} {it.standing.name}")
+// Where each of Bo's team stands, on the manager's card.
+fn standings(manager: TestClient) -> List<Text> {
+  conversation(manager, bo).team.map(it => "{it.name} {it.standing.name}")
 }
 
 test "the team is everyone below the mover on today's chart" {
   play(() => {
     (planner, manager) = send_team_move()
-    expect manager.send(Server.conversations.mine())[0].team.map(it => (it.name, it.boss_name))
+    expect conversation(manager, bo).team.map(it => (it.name, it.boss_name))
       == [("Di", "Bo"), ("Ed", "Bo"), ("Flo", "Di")]
 
     correct_boss(planner, di, cy)
     _ = planner.send(Server.employees.add(ed, profile("Hal")))
-    expect listed(manager) == ["Ed left", "Hal left"]
+    expect standings(manager) == ["Ed left", "Hal left"]
   })
 }
 
@@ -42,7 +42,7 @@ test "the manager who delivers the move isn't on its team, but their reports are
     planner = company.set_up()
     draft(planner, bo, cy, di, tells_team: true)
     hand_over(planner, [bo])
-    expect listed(joined("Di")) == ["Ed left", "Flo left"]
+    expect standings(joined("Di")) == ["Ed left", "Flo left"]
   })
 }
 
@@ -51,50 +51,49 @@ test "with the choice off, a move has no list and is confirmed in one step" {
     (planner, manager) = (company.set_up(), joined("Ada"))
     draft(planner, bo, cy, ada)
     hand_over(planner, [bo])
-    expect listed(manager).is_empty()
-    expect mark(manager, [bo]) fails e and e.message == "Bo's move doesn't tell their team first."
+    expect standings(manager).is_empty()
+    expect mark(manager, bo, [bo]) fails e
+      and e.message == "Bo's move doesn't tell their team first."
     manager.send(Server.conversations.confirm(seen(planner, bo)))
   })
 }
 
 // ## Marking
 
-fn is_mover_told(manager: TestClient) -> Bool {
-  manager.send(Server.conversations.mine())[0].is_mover_told
-}
+fn is_bo_told(manager: TestClient) -> Bool { conversation(manager, bo).is_mover_told }
 
 test "the mover is marked first, and undoing that undoes everyone, even someone who has left" {
   play(() => {
     (planner, manager) = send_team_move()
-    expect mark(manager, [di]) fails e and e.message == "Tell Bo before their team."
-    expect mark(manager, [bo, di]) fails e and e.message == "Tell Bo before their team."
+    expect mark(manager, bo, [di]) fails e and e.message == "Tell Bo before their team."
+    expect mark(manager, bo, [bo, di]) fails e and e.message == "Tell Bo before their team."
 
-    mark(manager, [bo])
-    mark(manager, [di, ed, flo])
+    mark(manager, bo, [bo])
+    mark(manager, bo, [di, ed, flo])
     manager.send(Server.conversations.undo_mark(seen(planner, bo), flo))
     kill()
     start([])
-    expect is_mover_told(manager) and listed(manager) == ["Di told", "Ed told", "Flo left"]
+    expect is_bo_told(manager) and standings(manager) == ["Di told", "Ed told", "Flo left"]
 
     correct_boss(planner, ed, cy)
     manager.send(Server.conversations.undo_mark(seen(planner, bo), bo))
     correct_boss(planner, ed, bo)
-    expect not is_mover_told(manager) and listed(manager) == ["Di left", "Ed left", "Flo left"]
+    expect not is_bo_told(manager) and standings(manager) == ["Di left", "Ed left", "Flo left"]
   })
 }
 
 test "whoever leaves the team drops off the list, and has their mark again if they come back" {
   play(() => {
     (planner, manager) = send_team_move()
-    mark(manager, [bo])
-    mark(manager, [di])
+    mark(manager, bo, [bo])
+    mark(manager, bo, [di])
     correct_boss(planner, di, cy)
-    expect listed(manager) == ["Ed left"]
+    expect standings(manager) == ["Ed left"]
 
     // This screen still lists Flo.
-    mark(manager, [ed, flo])
+    mark(manager, bo, [ed, flo])
     correct_boss(planner, di, ed)
-    expect listed(manager) == ["Ed told", "Di told", "Flo left"]
+    expect standings(manager) == ["Ed told", "Di told", "Flo left"]
   })
 }
 
@@ -123,8 +122,8 @@ test "marks are secret, and only their manager makes them, for the team, unless 
     hand_over(planner, [bo])
     wait(1m)
     (since, shown) = (checkpoint(), seen(planner, bo))
-    mark(manager, [bo])
-    mark(manager, [di])
+    mark(manager, bo, [bo])
+    mark(manager, bo, [di])
     wait(1m)
     expect since.outgoing_calls("MAIL").is_empty() and outsiders.map(all_received) == without_move
 
@@ -138,13 +137,13 @@ test "marks are secret, and only their manager makes them, for the team, unless 
     }
 
     expect planner.send(Server.conversations.undo_mark(shown, di)) fails e and e.kind is :forbidden
-    expect mark(manager, [gus]) fails e and e.message == "They aren't on Bo's team."
-    expect listed(manager) == ["Di told", "Ed left", "Flo left"]
+    expect mark(manager, bo, [gus]) fails e and e.message == "They aren't on Bo's team."
+    expect standings(manager) == ["Di told", "Ed left", "Flo left"]
     manager.send(Server.conversations.undo_mark(shown, bo))
-    expect listed(manager) == ["Di left", "Ed left", "Flo left"]
+    expect standings(manager) == ["Di left", "Ed left", "Flo left"]
 
     correct_boss(planner, cy, ed)
-    expect mark(manager, [bo]) fails e
+    expect mark(manager, bo, [bo]) fails e
       and e.message == "Bo's move is on hold, so don't tell anyone yet."
   })
 }
@@ -161,11 +160,11 @@ fn all_received(client: TestClient) -> List<Text> {
 test "while a move is on hold, nobody can be marked, but a mark can be undone" {
   play(() => {
     (planner, manager) = send_team_move()
-    mark(manager, [bo])
+    mark(manager, bo, [bo])
     correct_boss(planner, cy, ed)
-    expect mark(manager, [di]) fails e and e.message.contains("on hold")
+    expect mark(manager, bo, [di]) fails e and e.message.contains("on hold")
     manager.send(Server.conversations.undo_mark(seen(planner, bo), bo))
-    expect not is_mover_told(manager)
+    expect not is_bo_told(manager)
   })
 }
 
@@ -187,12 +186,12 @@ test "confirming waits for the whole team, and marking publishes nothing" {
     (planner, manager) = send_team_move()
     confirming = Server.conversations.confirm(seen(planner, bo))
     expect manager.send(confirming) fails e and e.message.contains("3 people are left")
-    mark(manager, [bo])
-    mark(manager, [di, flo])
+    mark(manager, bo, [bo])
+    mark(manager, bo, [di, flo])
     expect counted(planner) == (2, 3, 0)
     expect manager.send(confirming) fails e and e.message == one_left
 
-    mark(manager, [ed])
+    mark(manager, bo, [ed])
     cards = manager.send(Server.chart.show())
     expect cards[bo - 1].boss == ada and cards[cy - 1].head_count == 2
     manager.send(confirming)
@@ -204,8 +203,8 @@ test "confirming waits for the whole team, and marking publishes nothing" {
 // Bo's team has been told, and Gus's move into it has been sent to Cy.
 fn send_gus_to_join() -> (TestClient, List<TestClient>) {
   (planner, manager) = send_team_move()
-  mark(manager, [bo])
-  mark(manager, [di, ed, flo])
+  mark(manager, bo, [bo])
+  mark(manager, bo, [di, ed, flo])
   draft(planner, gus, di, cy, tells_team: true)
   hand_over(planner, [gus])
   (planner, [manager, joined("Cy")])
@@ -219,7 +218,7 @@ test "someone whose own move brings them into the team has to be told too" {
     expect counted(planner) == (3, 4, 0)
     confirming = Server.conversations.confirm(seen(planner, bo))
     expect managers[0].send(confirming) fails e and e.message == one_left
-    mark(managers[0], [gus])
+    mark(managers[0], bo, [gus])
     managers[0].send(confirming)
   })
 }
@@ -246,12 +245,12 @@ test "a team member's own move doesn't show in the list until it's confirmed" {
     draft(planner, ed, gus, bo, tells_team: true)
     expect all_received(manager) == without_move
     hand_over(planner, [ed])
-    expect all_received(manager) == without_move and listed(manager).has("Ed left")
+    expect all_received(manager) == without_move and standings(manager).has("Ed left")
 
-    mark(manager, [bo])
-    mark(manager, [di, flo])
+    mark(manager, bo, [bo])
+    mark(manager, bo, [di, flo])
     joined("Bo").send(Server.conversations.confirm(seen(planner, ed)))
-    expect listed(manager) == ["Di told", "Flo told"] and counted(planner) == (2, 2, 0)
+    expect standings(manager) == ["Di told", "Flo told"] and counted(planner) == (2, 2, 0)
     manager.send(Server.conversations.confirm(seen(planner, bo)))
   })
 }
@@ -261,8 +260,8 @@ test "only a planner excuses someone, and can withdraw that, and no announcement
   play(() => {
     (planner, manager) = send_team_move()
     shown = seen(planner, bo)
-    mark(manager, [bo])
-    mark(manager, [di, ed])
+    mark(manager, bo, [bo])
+    mark(manager, bo, [di, ed])
     expect manager.send(Server.excuses.add(shown, flo)) fails e and e.kind is :forbidden
     expect planner.send(Server.conversations.mark(shown, Seen.of([flo]))) fails e
       and e.kind is :forbidden
@@ -271,7 +270,7 @@ test "only a planner excuses someone, and can withdraw that, and no announcement
     expect planner.send(Server.excuses.add(shown, gus)) fails e and e.message.contains("aren't on")
 
     planner.send(Server.excuses.add(shown, flo))
-    expect counted(planner) == (2, 3, 1) and listed(manager).has("Flo excused")
+    expect counted(planner) == (2, 3, 1) and standings(manager).has("Flo excused")
     planner.send(Server.excuses.withdraw(shown, flo))
     expect manager.send(Server.conversations.confirm(shown)) fails e and e.message == one_left
     planner.send(Server.excuses.add(shown, flo))
@@ -284,8 +283,8 @@ test "someone who's excused can still be marked, and then counts as told until t
   play(() => {
     (planner, manager) = send_team_move()
     planner.send(Server.excuses.add(seen(planner, bo), flo))
-    mark(manager, [bo])
-    mark(manager, [flo])
+    mark(manager, bo, [bo])
+    mark(manager, bo, [flo])
     expect counted(planner) == (1, 3, 0)
     manager.send(Server.conversations.undo_mark(seen(planner, bo), each(flo, bo)))
     expect counted(planner) == (0, 3, 1)
@@ -296,8 +295,8 @@ test "a confirmation that races a withdrawn excuse or an undo either comes first
   play(() => {
     (planner, manager) = send_team_move()
     shown = seen(planner, bo)
-    mark(manager, [bo])
-    mark(manager, [di, ed])
+    mark(manager, bo, [bo])
+    mark(manager, bo, [di, ed])
     planner.send(Server.excuses.add(shown, flo))
     rival = each(0, 1)
     racers = [
@@ -319,9 +318,9 @@ test "a confirmation that races a withdrawn excuse or an undo either comes first
 test "a new hire isn't marked from a screen that didn't list them, and no mark stops a removal" {
   play(() => {
     (planner, manager) = send_team_move()
-    mark(manager, [bo])
+    mark(manager, bo, [bo])
     hal = planner.send(Server.employees.add(di, profile("Hal")))
-    mark(manager, [di, ed, flo])
+    mark(manager, bo, [di, ed, flo])
     expect counted(planner) == (3, 4, 0)
 
     planner.send(Server.excuses.add(seen(planner, bo), hal))
@@ -337,8 +336,8 @@ test "a new hire isn't marked from a screen that didn't list them, and no mark s
 // Bo and Di have been told, Flo is excused, and the move has been taken back.
 fn take_back_half_told() -> (TestClient, TestClient) {
   (planner, manager) = send_team_move()
-  mark(manager, [bo])
-  mark(manager, [di])
+  mark(manager, bo, [bo])
+  mark(manager, bo, [di])
   planner.send(Server.excuses.add(seen(planner, bo), flo))
   planner.send(Server.sending.take_back(seen(planner, bo)))
   (planner, manager)
@@ -357,7 +356,7 @@ test "marks and excuses outlast every change but new news, which clears the mark
     hand_over(planner, [bo])
     manager = joined("Cy")
     expect first_manager.send(Server.conversations.mine()).is_empty()
-    expect is_mover_told(manager) and listed(manager) == ["Di told", "Ed left", "Flo excused"]
+    expect is_bo_told(manager) and standings(manager) == ["Di told", "Ed left", "Flo excused"]
 
     set_address(planner, cy, "new@example.com")
     expect seen(planner, bo).value.sent_at is none and counted(planner) == (1, 3, 1)

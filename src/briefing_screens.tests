@@ -3,8 +3,8 @@ import test_tabs { BrowserTab, css, role, wait }
 import server/scenarios { TestClient }
 import ./account { joined }
 import ./company {
-  ada, bo, board_counts, boss_shown, choose, gus, correct_boss, cy, di, draft, ed, flo,
-  hand_over, mark, profile, seen, send_team_move,
+  ada, bo, board_counts, boss_shown, choose, correct_boss, cy, di, draft, ed, flo, gus, hand_over,
+  mark, profile, progress_shown, seen, send_team_move,
 }
 import ./employees
 import ./excuses
@@ -17,8 +17,6 @@ with scenarios, test_tabs
 fn rows(tab: BrowserTab) -> List<Text> {
   tab.texts(css(".member .name, .member .standing")).chunks(2).list().map(it => it.join(": "))
 }
-
-fn progress(tab: BrowserTab) -> List<Text> { tab.texts(css(".progress")) }
 
 // The ticket's case 1.
 test "a manager marks the mover, a branch and one person, and then confirms" {
@@ -33,7 +31,7 @@ test "a manager marks the mover, a branch and one person, and then confirms" {
     tab.click("Mark Bo as told")
     tab.click("Mark Di and everyone below as told")
     expect rows(tab) == ["Di: Told", "Ed: To tell", "Flo: Told"]
-      and progress(tab) == ["2 of 3 told"]
+      and progress_shown(tab) == ["2 of 3 told"]
     expect tab.is_visible("Left to tell: Ed") and tab.is_visible("1 left")
     expect tab.is_disabled("Confirm Bo's move")
 
@@ -50,7 +48,7 @@ test "a manager sees who's excused, and is warned that undoing the mover's mark 
     (planner, manager) = send_team_move()
     planner.send(Server.excuses.add(seen(planner, bo), flo))
     tab = manager.open_tab("/conversations")
-    expect rows(tab).has("Flo: Excused") and progress(tab) == ["0 of 3 told, 1 excused"]
+    expect rows(tab).has("Flo: Excused") and progress_shown(tab) == ["0 of 3 told, 1 excused"]
     for button in ["Mark Bo as told", "Mark Bo's whole team as told", "Undo Ed's mark"] {
       tab.click(button)
     }
@@ -60,7 +58,7 @@ test "a manager sees who's excused, and is warned that undoing the mover's mark 
     tab.click("Undo Bo's mark")
     expect tab.has_text(css("dialog"), "this undoes every mark")
     tab.click("Cancel")
-    expect progress(tab) == ["2 of 3 told"]
+    expect progress_shown(tab) == ["2 of 3 told"]
     tab.click("Undo Bo's mark")
     tab.click("Undo all marks")
     expect rows(tab) == ["Di: To tell", "Ed: To tell", "Flo: Excused"]
@@ -88,37 +86,37 @@ test "someone's branch reaches past the manager who delivers the move" {
 test "marking the whole team leaves out someone who was hired as the request travelled" {
   play(() => {
     (planner, manager) = send_team_move()
-    mark(manager, [bo])
+    mark(manager, bo, [bo])
     tab = manager.open_tab("/conversations")
     tab.set_network(:late_request(2s))
     tab.click("Mark Bo's whole team as told")
     _ = planner.send(Server.employees.add(di, profile("Hal")))
     tab.set_network(:ok)
     wait(10s)
-    expect progress(tab) == ["3 of 4 told"] and tab.is_visible("Left to tell: Hal")
+    expect progress_shown(tab) == ["3 of 4 told"] and tab.is_visible("Left to tell: Hal")
   })
 }
 
 test "a hire who appears on an open card isn't marked with the rest until that's been pointed out" {
   play(() => {
     (planner, manager) = send_team_move()
-    mark(manager, [bo])
+    mark(manager, bo, [bo])
     tab = manager.open_tab("/conversations")
     _ = planner.send(Server.employees.add(di, profile("Hal")))
     wait(3s)
     (button, marked) =
       each(("Mark Bo's whole team as told", 4), ("Mark Di and everyone below as told", 3))
     tab.click(button)
-    expect progress(tab) == ["0 of 4 told"] and tab.has_text(role(:alert), "Hal joined")
+    expect progress_shown(tab) == ["0 of 4 told"] and tab.has_text(role(:alert), "Hal joined")
     tab.click(button)
-    expect progress(tab) == ["{marked} of 4 told"]
+    expect progress_shown(tab) == ["{marked} of 4 told"]
   })
 }
 
 test "a double click on Mark doesn't land on Undo" {
   play(() => {
     (_, manager) = send_team_move()
-    mark(manager, [bo])
+    mark(manager, bo, [bo])
     tab = manager.open_tab("/conversations")
     tab.double_click("Mark Ed as told")
     expect rows(tab).has("Ed: Told")
@@ -133,18 +131,18 @@ test "the board shows a team's progress and who's who, and a planner excuses som
     (planner, manager) = send_team_move()
     tab = planner.open_tab("/plan")
     tab.click("Who's who in Bo's team")
-    expect progress(tab) == ["0 of 3 told"] and tab.is_visible("Bo hasn't been told yet")
-    mark(manager, [bo])
-    mark(manager, [di, ed])
+    expect progress_shown(tab) == ["0 of 3 told"] and tab.is_visible("Bo hasn't been told yet")
+    mark(manager, bo, [bo])
+    mark(manager, bo, [di, ed])
     wait(3s)
-    expect progress(tab) == ["2 of 3 told"] and tab.is_visible("Bo has been told")
+    expect progress_shown(tab) == ["2 of 3 told"] and tab.is_visible("Bo has been told")
     expect board_counts(tab) == ["0", "0", "1", "0 of 1"] and tab.is_visible("With manager")
 
     tab.click("Excuse Flo")
-    expect progress(tab) == ["2 of 3 told, 1 excused"]
+    expect progress_shown(tab) == ["2 of 3 told, 1 excused"]
     expect rows(tab) == ["Di: Told", "Ed: Told", "Flo: Excused"]
     tab.click("Withdraw Flo's excuse")
-    expect progress(tab) == ["2 of 3 told"] and tab.is_visible("Left to tell: Flo")
+    expect progress_shown(tab) == ["2 of 3 told"] and tab.is_visible("Left to tell: Flo")
   })
 }
 
@@ -159,7 +157,7 @@ test "in a draft's list, namesakes have their addresses, and bosses of one name 
     expect tab.texts(css(".member small")) == ["di@example.com", "di2@example.com"]
     expect tab.count(css("td"), showing: "Reports to Di") == 2
     tab.click("Excuse Hal")
-    expect progress(tab) == ["0 of 5 told, 1 excused"]
+    expect progress_shown(tab) == ["0 of 5 told, 1 excused"]
   })
 }
 
@@ -169,7 +167,7 @@ test "the board stops saying that a manager hasn't heard of their own move once 
     draft(planner, ed, gus, bo, tells_team: true)
     tab = planner.open_tab("/plan")
     expect tab.is_visible("Bo hasn't heard about their own move yet")
-    mark(manager, [bo])
+    mark(manager, bo, [bo])
     wait(3s)
     expect not tab.is_visible("Bo hasn't heard about their own move yet")
   })
@@ -183,13 +181,13 @@ test "a new draft tells its team first, unless the planner turns that off" {
     choose(tab, "Will report to", "Cy")
     expect tab.is_checked("Tell their team first")
     tab.click("Save draft")
-    expect progress(tab) == ["0 of 3 told"]
+    expect progress_shown(tab) == ["0 of 3 told"]
 
     for button in ["Edit Bo's move", "Tell their team first", "Save draft", "Edit Bo's move"] {
       tab.click(button)
     }
 
-    expect progress(tab).is_empty() and not tab.is_checked("Tell their team first")
+    expect progress_shown(tab).is_empty() and not tab.is_checked("Tell their team first")
   })
 }
 
@@ -199,8 +197,8 @@ const two_heard = "2 people have already heard"
 test "a planner is warned of who has heard before a discard or new news, and not otherwise" {
   play(() => {
     (planner, manager) = send_team_move()
-    mark(manager, [bo])
-    mark(manager, [di])
+    mark(manager, bo, [bo])
+    mark(manager, bo, [di])
     planner.send(Server.excuses.add(seen(planner, bo), flo))
     planner.send(Server.sending.take_back(seen(planner, bo)))
     tab = planner.open_tab("/plan")
@@ -208,7 +206,7 @@ test "a planner is warned of who has heard before a discard or new news, and not
     tab.type("Talking points", "Same desks.")
     choose(tab, "Manager who tells them", "Cy")
     tab.click("Save draft")
-    expect progress(tab) == ["1 of 3 told, 1 excused"] and not tab.is_visible(css("dialog"))
+    expect progress_shown(tab) == ["1 of 3 told, 1 excused"] and not tab.is_visible(css("dialog"))
 
     tab.click("Discard Bo's move")
     expect tab.has_text(css("dialog"), two_heard)
@@ -220,16 +218,17 @@ test "a planner is warned of who has heard before a discard or new news, and not
     tab.click("Save draft")
     expect tab.has_text(css("dialog.confirm"), two_heard)
     tab.click("Go back")
-    expect tab.value(field) == typed and progress(tab) == ["1 of 3 told, 1 excused"]
+    expect tab.value(field) == typed and progress_shown(tab) == ["1 of 3 told, 1 excused"]
     for button in ["Save draft", "Change it", "Who's who in Bo's team"] { tab.click(button) }
-    expect progress(tab) == ["0 of 3 told, 1 excused"] and tab.is_visible("Bo hasn't been told yet")
+    expect progress_shown(tab) == ["0 of 3 told, 1 excused"]
+      and tab.is_visible("Bo hasn't been told yet")
   })
 }
 
 test "a move that people have heard of can be discarded, after the warning" {
   play(() => {
     (planner, manager) = send_team_move()
-    mark(manager, [bo])
+    mark(manager, bo, [bo])
     tab = planner.open_tab("/plan")
     for button in ["Take back Bo's move", "Take it back", "Discard Bo's move"] { tab.click(button) }
     expect tab.has_text(css("dialog"), "1 person has already heard")
@@ -262,7 +261,7 @@ test "a team of 1,003 is marked in one action, and the one who's left is named, 
     expect tab.is_visible("Left to tell: Di, Ed, Person 0, Person 10, Person 20 and 998 more")
     tab.click("Mark Bo as told")
     tab.click("Mark Bo's whole team as told")
-    expect progress(tab) == ["1,003 of 1,003 told"]
+    expect progress_shown(tab) == ["1,003 of 1,003 told"]
 
     tab.type("Find in Bo's team", "Person 777")
     tab.click("Undo Person 777's mark")
@@ -273,7 +272,7 @@ test "a team of 1,003 is marked in one action, and the one who's left is named, 
     board = planner.open_tab("/plan")
     board.resize(360, 800)
     board.click("Who's who in Bo's team")
-    expect progress(board) == ["1,002 of 1,003 told"]
+    expect progress_shown(board) == ["1,002 of 1,003 told"]
       and board.is_visible("Left to tell: Person 777")
     expect_card_fits(board)
 
@@ -300,8 +299,8 @@ test "a team with the longest names fits both cards in any window" {
     draft(planner, line[1], cy, ada, tells_team: true)
     hand_over(planner, [line[1]])
     planner.send(Server.excuses.add(seen(planner, line[1]), line[2]))
-    mark(manager, [line[1]])
-    mark(manager, [line[2]])
+    mark(manager, line[1], [line[1]])
+    mark(manager, line[1], [line[2]])
     (tab, board) = (manager.open_tab("/conversations"), planner.open_tab("/plan"))
     board.click("Who's who in {long}'s team")
     for width in [1280, 769, 360] {

@@ -9,7 +9,7 @@ import test_tabs { BrowserTab, css }
 import server/scenarios { TestClient }
 import ./account { joined, signed_in }
 import ./chart
-import ./conversations
+import ./conversations { Conversation }
 import ./drafts
 import ./employees { Boss, Details }
 import ./moves { Pending, Proposal }
@@ -112,10 +112,16 @@ pub fn hand_over(planner: TestClient, ids: [EmployeeId]) {
   planner.send(Server.sending.send(Seen.of(ids.map(id => seen(planner, id).value))))
 }
 
-// Marks these people from an up-to-date screen, in the manager's first move.
-pub fn mark(manager: TestClient, people: [EmployeeId]) {
-  move = copy manager.send(Server.conversations.mine())[0].brief.move
-  manager.send(Server.conversations.mark(Seen.of(move), Seen.of(people.map(id => id))))
+// The manager's card for this person's move.
+pub fn conversation(manager: TestClient, mover: EmployeeId) -> Conversation {
+  cards = manager.send(Server.conversations.mine())
+  cards.first_where(it => it.brief.move.id == mover) else panic("it wasn't sent to them")
+}
+
+// Marks these people as told of the mover's move, from an up-to-date screen.
+pub fn mark(manager: TestClient, mover: EmployeeId, people: List<EmployeeId>) {
+  shown = Seen.of(conversation(manager, mover).brief.move)
+  manager.send(Server.conversations.mark(shown, Seen.of(people)))
 }
 
 // ## The page
@@ -128,3 +134,6 @@ pub fn choose(tab: BrowserTab, field: Str, name: Str) {
 
 // The board's Drafts, Blocked, With managers and Announced.
 pub fn board_counts(tab: BrowserTab) -> List<Text> { tab.texts(css(".stats dd")) }
+
+// Each team's progress, such as "2 of 3 told", on the board or among a manager's conversations.
+pub fn progress_shown(tab: BrowserTab) -> List<Text> { tab.texts(css(".progress")) }

@@ -9,7 +9,8 @@ import ./briefing { Member, Progress }
 import ./briefs { Brief }
 import ./chart
 import ./company {
-  ada, bo, board_counts, correct, correct_boss, cy, di, ed, flo, gus, hand_over, seen, set_address,
+  ada, bo, board_counts, correct, correct_boss, cy, di, ed, flo, gus, hand_over, progress_shown,
+  seen, set_address,
 }
 import ./conversations
 import ./drafts { NewMove }
@@ -340,7 +341,7 @@ fn compare_board(board: BrowserTab, model: Model) {
   }
 
   expect board_counts(board)[..3] == ["{unsent}", "{blocked}", "{with_managers}"]
-  expect board.texts(css(".progress")).sorted() == progress.sorted()
+  expect progress_shown(board).sorted() == progress.sorted()
 }
 
 fn compare_screens(clients: [TestClient], model: Model) {

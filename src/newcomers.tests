@@ -4,10 +4,9 @@ import test_tabs { BrowserTab, css, role, wait }
 import server/scenarios { TestClient }
 import ./account { joined }
 import ./company {
-  ada, bo, correct_boss, cy, di, draft, ed, flo, gus, hand_over, mark, profile,
+  ada, bo, correct_boss, cy, di, draft, ed, flo, gus, hand_over, mark, profile, progress_shown,
   seen, send_team_move,
 }
-import ./conversations
 import ./drafts
 import ./employees
 import ./main { play }
@@ -19,8 +18,6 @@ with scenarios, test_tabs
 const find = "Find in Bo's team"
 const whole_team = "Mark Bo's whole team as told"
 const dis_branch = "Mark Di and everyone below as told"
-
-fn progress(tab: BrowserTab) -> Text { tab.texts(css(".progress")).join(" / ") }
 
 fn notice(tab: BrowserTab) -> Text { tab.texts(role(:alert)).join(" ").replace("Dismiss", "") }
 
@@ -46,11 +43,11 @@ test "someone who joins while a search hides their branch stops its first press"
     _ = hire(planner, flo, "Hal")
     tab.type(find, "Di")
     tab.click(dis_branch)
-    expect progress(tab) == "0 of 12 told" and notice(tab).contains("Hal")
+    expect progress_shown(tab) == ["0 of 12 told"] and notice(tab).contains("Hal")
     tab.click(dis_branch)
-    expect progress(tab) == "3 of 12 told" and notice(tab) == ""
+    expect progress_shown(tab) == ["3 of 12 told"] and notice(tab) == ""
     tab.click(whole_team)
-    expect progress(tab) == "12 of 12 told"
+    expect progress_shown(tab) == ["12 of 12 told"]
   })
 }
 
@@ -68,9 +65,9 @@ test "so does someone who joins while their branch is scrolled out of view" {
     tab.scroll_by(css(".team-list"), 0.0, -6_000.0)
     wait(1s)
     tab.click(dis_branch)
-    expect progress(tab) == "0 of 304 told" and notice(tab).contains("Hal")
+    expect progress_shown(tab) == ["0 of 304 told"] and notice(tab).contains("Hal")
     tab.click(dis_branch)
-    expect progress(tab) == "3 of 304 told"
+    expect progress_shown(tab) == ["3 of 304 told"]
   })
 }
 
@@ -86,42 +83,42 @@ test "the stop doesn't wear off, and is only for a page that was open" {
     tab.click("Mark Bo as told")
     if is_early {
       tab.click(whole_team)
-      expect progress(tab) == "0 of 4 told" and notice(tab).contains("Hal")
+      expect progress_shown(tab) == ["0 of 4 told"] and notice(tab).contains("Hal")
     }
 
     tab.click(whole_team)
-    expect progress(tab) == "4 of 4 told"
+    expect progress_shown(tab) == ["4 of 4 told"]
   })
 }
 
 test "a departure stops nothing" {
   play(() => {
     (planner, manager) = send_team_move()
-    mark(manager, [bo])
+    mark(manager, bo, [bo])
     tab = manager.open_tab("/conversations")
     planner.send(Server.employees.remove(flo, Seen.of("Flo")))
     wait(3s)
     tab.click(whole_team)
-    expect progress(tab) == "2 of 2 told"
+    expect progress_shown(tab) == ["2 of 2 told"]
   })
 }
 
 test "a double click doesn't get past the notice" {
   play(() => {
     (planner, manager) = send_team_move()
-    mark(manager, [bo])
+    mark(manager, bo, [bo])
     tab = manager.open_tab("/conversations")
     _ = hire(planner, di, "Hal")
     tab.double_click(each(whole_team, dis_branch))
     wait(1m)
-    expect progress(tab) == "0 of 4 told" and notice(tab).contains("Hal")
+    expect progress_shown(tab) == ["0 of 4 told"] and notice(tab).contains("Hal")
   })
 }
 
 test "a notice of the longest names fits a phone" {
   play(() => {
     (planner, manager) = send_team_move()
-    mark(manager, [bo])
+    mark(manager, bo, [bo])
     tab = manager.open_tab("/conversations")
     tab.resize(360, 800)
     for _ in 0..6 {
@@ -144,15 +141,15 @@ test "people who join an empty team are newcomers, and the last one left to mark
     tab = manager.open_tab("/conversations")
     _ = hire(planner, ed, "Hal")
     for button in ["Mark Ed as told", "Mark Ed's whole team as told"] { tab.click(button) }
-    expect progress(tab) == "1 of 1 told"
+    expect progress_shown(tab) == ["1 of 1 told"]
 
     _ = hire(planner, ed, "Ivy")
     tab.click("Mark Ed's whole team as told")
-    expect progress(tab) == "1 of 2 told" and notice(tab).contains("since Ivy joined")
+    expect progress_shown(tab) == ["1 of 2 told"] and notice(tab).contains("since Ivy joined")
     tab.click("Undo Hal's mark")
     wait(1s)
     tab.click("Mark Ed's whole team as told")
-    expect progress(tab) == "0 of 2 told" and notice(tab).contains("since Hal joined")
+    expect progress_shown(tab) == ["0 of 2 told"] and notice(tab).contains("since Hal joined")
   })
 }
 
@@ -161,10 +158,7 @@ test "someone who joins two teams at once is pointed out on each card" {
     (planner, manager) = send_team_move()
     draft(planner, di, cy, ada, tells_team: true)
     hand_over(planner, [di])
-    for mover in [bo, di] {
-      manager.send(Server.conversations.mark(seen(planner, mover), Seen.of([mover])))
-    }
-
+    for mover in [bo, di] { mark(manager, mover, [mover]) }
     tab = manager.open_tab("/conversations")
     _ = hire(planner, flo, "Hal")
     for button in [whole_team, "Mark Di's whole team as told"] {
@@ -172,7 +166,7 @@ test "someone who joins two teams at once is pointed out on each card" {
       expect notice(tab).contains("Hal")
     }
 
-    expect progress(tab) == "0 of 4 told / 0 of 2 told"
+    expect progress_shown(tab) == ["0 of 4 told", "0 of 2 told"]
   })
 }
 
@@ -191,7 +185,7 @@ test "nobody is new for changing branch, or because their move has begun to tell
     correct_boss(planner, ed, di)
     wait(3s)
     for button in ["Mark Bo as told", dis_branch] { tab.click(button) }
-    expect progress(tab) == "3 of 3 told"
+    expect progress_shown(tab) == ["3 of 3 told"]
   })
 }
 
@@ -290,7 +284,7 @@ fn Model.play(edit self, tab: BrowserTab, planner: TestClient, step: Step) {
   }
 
   wait(1s)
-  expect progress(tab) == "{@team.count(it => @told.has(it.name))} of {@team.size} told"
+  expect progress_shown(tab) == ["{@team.count(it => @told.has(it.name))} of {@team.size} told"]
 }
 
 // Each run ends by marking everyone, so a stop that's missing or left over shows.
@@ -298,7 +292,7 @@ fn compare(steps: [Step]) {
   play(() => {
     (planner, manager) = send_team_move()
     add_people(planner, "Bo", 6)
-    mark(manager, [bo])
+    mark(manager, bo, [bo])
     names = List.filled_by(6, n => "Person {n}") + ["Ed", "Di", "Flo"]
     var model = Model {
       team: names.map(name => Person { name, is_in_branch: name is "Di" | "Flo" }),

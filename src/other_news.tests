@@ -1,11 +1,11 @@
 // The notes on a team's list, through the page. The numbered cases are those of their ticket.
-import calls { Edit, Seen }
+import calls { Edit }
 import test_tabs { BrowserTab, becomes_true, css, wait }
 import server/scenarios { TestClient }
 import ./account { joined, signed_in }
 import ./company {
-  ada, bo, boss_shown, cy, di, draft, ed, flo, gus, hand_over, mark, profile, rename, seen,
-  send_team_move,
+  ada, bo, boss_shown, cy, di, draft, ed, flo, gus, hand_over, mark, profile, progress_shown,
+  rename, seen, send_team_move,
 }
 import ./conversations
 import ./drafts
@@ -20,7 +20,7 @@ with scenarios, test_tabs
 fn card_of(mover: EmployeeId) -> Text { ".move:has(h3 a[href='/?person={mover}'])" }
 
 // One card's line, and then its people, each followed by their note.
-fn listed(tab: BrowserTab, mover: EmployeeId) -> List<Text> {
+fn news_shown(tab: BrowserTab, mover: EmployeeId) -> List<Text> {
   tab.texts(css("{card_of(mover)} :is(.other-news, .name, .note)"))
 }
 
@@ -46,11 +46,11 @@ test "a team has no notes and no line while nobody on it moves, even if someone 
   play(() => {
     (planner, manager) = send_team_move()
     (tab, board) = (manager.open_tab("/conversations"), whos_who(planner, "Bo"))
-    expect listed(tab, bo) == no_notes and listed(board, bo) == no_notes
+    expect news_shown(tab, bo) == no_notes and news_shown(board, bo) == no_notes
     send_move(planner, gus, di, ada)
     wait(3s)
     expect tab.is_visible("I've told Gus")
-    expect listed(tab, bo) == no_notes and listed(board, bo) == no_notes
+    expect news_shown(tab, bo) == no_notes and news_shown(board, bo) == no_notes
   })
 }
 
@@ -61,11 +61,11 @@ test "someone with a move of their own has a note, and still has to be told" {
     send_move(planner, ed, gus, ada)
     (tab, board) = (manager.open_tab("/conversations"), whos_who(planner, "Bo"))
     for screen in [tab, board] {
-      expect listed(screen, bo) == [one_has_news, "Di", "Ed", "Own move: to Gus", "Flo"]
+      expect news_shown(screen, bo) == [one_has_news, "Di", "Ed", "Own move: to Gus", "Flo"]
     }
 
-    mark(manager, [bo])
-    mark(manager, [di, flo])
+    mark(manager, bo, [bo])
+    mark(manager, bo, [di, flo])
     expect manager.send(Server.conversations.confirm(seen(planner, bo))) fails e
       and e.message.contains("1 person is left")
     wait(3s)
@@ -85,18 +85,15 @@ test "someone below a mover goes with them, and both notes go when that move is 
     (tab, board) = (manager.open_tab("/conversations"), whos_who(planner, "Bo"))
     board.click("Who's who in Di's team")
     for screen in [tab, board] {
-      expect listed(screen, bo) == di_moves and listed(screen, di) == ["Flo"]
+      expect news_shown(screen, bo) == di_moves and news_shown(screen, di) == ["Flo"]
     }
 
-    for person in [di, flo] {
-      manager.send(Server.conversations.mark(seen(planner, di), Seen.of([person])))
-    }
-
+    for person in [di, flo] { mark(manager, di, [person]) }
     wait(3s)
-    expect tab.texts(css(".progress")) == ["0 of 3 told", "1 of 1 told"]
+    expect progress_shown(tab) == ["0 of 3 told", "1 of 1 told"]
     for button in ["Confirm Di's move", "Yes, announce it"] { tab.click(button) }
     wait(3s)
-    expect listed(tab, bo) == ["Ed"] and listed(board, bo) == ["Ed"]
+    expect news_shown(tab, bo) == ["Ed"] and news_shown(board, bo) == ["Ed"]
   })
 }
 
@@ -110,7 +107,7 @@ test "a note names the nearest mover, and keeps up with a discard, a change and 
     }
 
     board = whos_who(planner, "Bo")
-    expect listed(board, bo) == [
+    expect news_shown(board, bo) == [
       three_have_news,
       "Di",
       "Own move: to Gus",
@@ -123,7 +120,7 @@ test "a note names the nearest mover, and keeps up with a discard, a change and 
 
     planner.send(Server.drafts.discard(seen(planner, flo)))
     wait(3s)
-    expect listed(board, bo) == [
+    expect news_shown(board, bo) == [
       three_have_news,
       "Di",
       "Own move: to Gus",
@@ -170,18 +167,18 @@ test "a manager has notes about a move only while it's sent to them" {
     (tab, board) = (manager.open_tab("/conversations"), whos_who(planner, "Bo"))
     draft(planner, di, gus, ada, tells_team: true)
     wait(3s)
-    expect listed(tab, bo) == no_notes and listed(board, bo) == di_moves
+    expect news_shown(tab, bo) == no_notes and news_shown(board, bo) == di_moves
     hand_over(planner, [di])
     wait(3s)
-    expect listed(tab, bo) == di_moves
+    expect news_shown(tab, bo) == di_moves
 
     // Flo's move is Cy's to deliver, so Ada can't tell that Flo won't go with Di.
     send_move(planner, flo, ed, cy)
     wait(3s)
-    expect listed(tab, bo) == di_moves and listed(board, bo).last() == "Own move: to Ed"
+    expect news_shown(tab, bo) == di_moves and news_shown(board, bo).last() == "Own move: to Ed"
     planner.send(Server.sending.take_back(seen(planner, di)))
     wait(3s)
-    expect listed(tab, bo) == no_notes and board.is_visible("Own move: to Gus")
+    expect news_shown(tab, bo) == no_notes and board.is_visible("Own move: to Gus")
   })
 }
 
@@ -190,8 +187,8 @@ test "the manager who delivers a move isn't counted, and their reports don't giv
     planner = company.set_up()
     send_move(planner, bo, cy, di)
     send_move(planner, di, gus, ada)
-    expect listed(joined("Di").open_tab("/conversations"), bo) == ["Ed", "Flo"]
-    expect listed(whos_who(planner, "Bo"), bo) == [one_has_news, "Ed", "Flo", "Goes with Di"]
+    expect news_shown(joined("Di").open_tab("/conversations"), bo) == ["Ed", "Flo"]
+    expect news_shown(whos_who(planner, "Bo"), bo) == [one_has_news, "Ed", "Flo", "Goes with Di"]
   })
 }
 
@@ -210,13 +207,13 @@ test "the line counts all of a long list, and notes with the longest names wrap 
     (long_di, long_gus) = ("W".repeat(100), "M".repeat(100))
     rename(planner, di, long_di)
     rename(planner, gus, long_gus)
-    mark(manager, [bo])
-    mark(manager, [flo])
+    mark(manager, bo, [bo])
+    mark(manager, bo, [flo])
 
     line = "1,002 people here have other news"
     for screen in [manager.open_tab("/conversations"), whos_who(planner, "Bo")] {
       screen.resize(360, 800)
-      expect listed(screen, bo)[..6]
+      expect news_shown(screen, bo)[..6]
         == [line, long_di, "Own move: to {long_gus}", "Ed", "Flo", "Goes with {long_di}"]
       expect not screen.overflows_horizontally(css("html, .move, .team-list, .member, .person"))
       counts = screen.bounding_boxes(css(".team-list .table-count"))
@@ -225,16 +222,16 @@ test "the line counts all of a long list, and notes with the longest names wrap 
       // Rows with notes are far taller than the list guesses, and its end still has to be in reach.
       expect becomes_true(10s, () => {
         screen.scroll_by(css("{card_of(bo)} .team-list"), 0, 100_000)
-        listed(screen, bo).has("Person 999")
+        news_shown(screen, bo).has("Person 999")
       })
 
       screen.type("Find in Bo's team", "Ed")
       wait(1s)
-      expect listed(screen, bo) == [line, "Ed"]
+      expect news_shown(screen, bo) == [line, "Ed"]
       screen.click(css("{card_of(bo)} .team-list td button", showing: "Reports to Bo"))
-      expect listed(screen, bo) == [line]
+      expect news_shown(screen, bo) == [line]
       screen.click(css("{card_of(bo)} label", text: "Only who's left"))
-      expect listed(screen, bo) == [line]
+      expect news_shown(screen, bo) == [line]
     }
   })
 }

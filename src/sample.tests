@@ -4,7 +4,7 @@ import server/scenarios { TestClient }
 import ./account { joined, signed_in }
 import ./announcements
 import ./chart
-import ./company { hand_over, mark, seen }
+import ./company { conversation, hand_over, mark, seen }
 import ./conversations
 import ./employees
 import ./main { play }
@@ -16,8 +16,8 @@ with scenarios
 fn announce_kenji(planner: TestClient, kenji: EmployeeId) {
   hand_over(planner, [kenji])
   daniel = joined("daniel")
-  mark(daniel, [kenji])
-  mark(daniel, daniel.send(Server.conversations.mine())[0].team.map(member => member.id))
+  mark(daniel, kenji, [kenji])
+  mark(daniel, kenji, conversation(daniel, kenji).team.map(member => member.id))
   daniel.send(Server.conversations.confirm(seen(planner, kenji)))
 }
 

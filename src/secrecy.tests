@@ -6,7 +6,7 @@ import server/two_worlds
 import ./access { planner_routes }
 import ./account { joined }
 import ./company {
-  ada, bo, cy, di, draft, ed, flo, gus, hand_over, mark, profile, seen,
+  ada, bo, conversation, cy, di, draft, ed, flo, gus, hand_over, mark, profile, seen,
 }
 import ./conversations
 import ./drafts
@@ -83,12 +83,12 @@ test "marks and excuses make no difference to the mover, their team or another m
     _ = worlds.secretly(owner: planner, outsiders: outsiders, () => {
       draft(planner, bo, cy, ada, tells_team: true)
       hand_over(planner, [bo])
-      mark(manager, [bo])
-      mark(manager, [di, flo])
+      mark(manager, bo, [bo])
+      mark(manager, bo, [di, flo])
       planner.post_call(Server.excuses.add(seen(planner, bo), ed))
     })
 
-    mark(other_manager, [di])
+    mark(other_manager, di, [di])
     confirming = Server.conversations.confirm(seen(planner, di))
     expect other_manager.post_call(confirming).contains("1 person is left")
     proposal = Proposal { new_boss: cy, manager: ada, tells_team: true }
@@ -117,7 +117,7 @@ test "a move of someone on a team makes no difference to the manager who tells t
       planner.post_call(Server.plan.team(bo))
     })
 
-    expect manager.send(Server.conversations.mine())[0].team.all(member => member.note is none)
+    expect conversation(manager, bo).team.all(member => member.note is none)
     hidden = Pending { id: mover, proposal: Proposal { new_boss: gus, manager: cy }, sent_at: none }
     try_planners_calls(manager, hidden)
     try_managers_calls(manager, hidden)

@@ -6,8 +6,7 @@ import server/scenarios {
 }
 import ./account { joined, signed_in }
 import ./company {
-  ada, bo, board_counts, correction, cy, di, draft, ed, flo, gus, hand_over, seen,
-  set_address,
+  ada, bo, board_counts, correction, cy, di, draft, ed, flo, gus, hand_over, seen, set_address,
 }
 import ./conversations
 import ./drafts
