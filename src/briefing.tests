@@ -111,7 +111,6 @@ test "a mark or an undo is refused if the move has changed since the screen show
   })
 }
 
-// The ticket's case 6.
 test "marks are secret, and only their manager makes them, for the team, unless it's on hold" {
   play(() => {
     planner = company.set_up()
@@ -180,7 +179,6 @@ fn counted(planner: TestClient) -> (Int, Int, Int) {
 
 const one_left = "Bo's team has to hear first, and 1 person is left to tell."
 
-// The ticket's case 1.
 test "confirming waits for the whole team, and marking publishes nothing" {
   play(() => {
     (planner, manager) = send_team_move()
@@ -210,7 +208,6 @@ fn send_gus_to_join() -> (TestClient, List<TestClient>) {
   (planner, [manager, joined("Cy")])
 }
 
-// The ticket's case 2.
 test "someone whose own move brings them into the team has to be told too" {
   play(() => {
     (planner, managers) = send_gus_to_join()
@@ -237,7 +234,6 @@ test "if both managers confirm at once, Bo's move goes before Gus's or is refuse
   })
 }
 
-// The ticket's case 3.
 test "a team member's own move doesn't show in the list until it's confirmed" {
   play(() => {
     (planner, manager) = send_team_move()
@@ -255,7 +251,6 @@ test "a team member's own move doesn't show in the list until it's confirmed" {
   })
 }
 
-// The ticket's case 4.
 test "only a planner excuses someone, and can withdraw that, and no announcement says so" {
   play(() => {
     (planner, manager) = send_team_move()
@@ -314,7 +309,6 @@ test "a confirmation that races a withdrawn excuse or an undo either comes first
   })
 }
 
-// The ticket's case 7.
 test "a new hire isn't marked from a screen that didn't list them, and no mark stops a removal" {
   play(() => {
     (planner, manager) = send_team_move()
@@ -348,7 +342,6 @@ fn revise(planner: TestClient, warned_of: Int = 0, change: fn(Proposal) -> Propo
   _ = planner.send(Server.drafts.revise(bo, Edit.of(saved, change(saved)), warned_of: warned_of))
 }
 
-// The ticket's case 5.
 test "marks and excuses outlast every change but new news, which clears the marks" {
   play(() => {
     (planner, first_manager) = take_back_half_told()

@@ -18,7 +18,6 @@ fn rows(tab: BrowserTab) -> List<Text> {
   tab.texts(css(".member .name, .member .standing")).chunks(2).list().map(it => it.join(": "))
 }
 
-// The ticket's case 1.
 test "a manager marks the mover, a branch and one person, and then confirms" {
   play(() => {
     (planner, manager) = send_team_move()
@@ -82,7 +81,6 @@ test "someone's branch reaches past the manager who delivers the move" {
   })
 }
 
-// The ticket's case 7.
 test "marking the whole team leaves out someone who was hired as the request travelled" {
   play(() => {
     (planner, manager) = send_team_move()
@@ -125,7 +123,6 @@ test "a double click on Mark doesn't land on Undo" {
 
 // ## The board
 
-// The ticket's cases 1 and 4.
 test "the board shows a team's progress and who's who, and a planner excuses someone there" {
   play(() => {
     (planner, manager) = send_team_move()
@@ -193,7 +190,6 @@ test "a new draft tells its team first, unless the planner turns that off" {
 
 const two_heard = "2 people have already heard"
 
-// The ticket's case 5.
 test "a planner is warned of who has heard before a discard or new news, and not otherwise" {
   play(() => {
     (planner, manager) = send_team_move()
@@ -246,7 +242,6 @@ fn expect_card_fits(tab: BrowserTab) {
     .all(it => card.x <= it.x and it.x + it.width <= card.x + card.width)
 }
 
-// The ticket's case 8.
 test "a team of 1,003 is marked in one action, and the one who's left is named, on a phone" {
   set_time_limit(3m)
   play(() => {

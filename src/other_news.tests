@@ -1,4 +1,4 @@
-// The notes on a team's list, through the page. The numbered cases are those of their ticket.
+// The notes on a team's list, through the page.
 import calls { Edit }
 import test_tabs { BrowserTab, becomes_true, css, wait }
 import server/scenarios { TestClient }
@@ -41,7 +41,6 @@ const three_have_news = "3 people here have other news"
 const no_notes: List<Text> = ["Di", "Ed", "Flo"]
 const di_moves: List<Text> = [two_have_news, "Di", "Own move: to Gus", "Ed", "Flo", "Goes with Di"]
 
-// Case 1.
 test "a team has no notes and no line while nobody on it moves, even if someone is to join it" {
   play(() => {
     (planner, manager) = send_team_move()
@@ -54,7 +53,6 @@ test "a team has no notes and no line while nobody on it moves, even if someone 
   })
 }
 
-// Case 2.
 test "someone with a move of their own has a note, and still has to be told" {
   play(() => {
     (planner, manager) = send_team_move()
@@ -77,7 +75,6 @@ test "someone with a move of their own has a note, and still has to be told" {
   })
 }
 
-// Case 3.
 test "someone below a mover goes with them, and both notes go when that move is confirmed" {
   play(() => {
     (planner, manager) = send_team_move()
@@ -97,7 +94,6 @@ test "someone below a mover goes with them, and both notes go when that move is 
   })
 }
 
-// Case 4.
 test "a note names the nearest mover, and keeps up with a discard, a change and a new name" {
   play(() => {
     planner = company.set_up()
@@ -142,7 +138,6 @@ test "a note names the nearest mover, and keeps up with a discard, a change and 
   })
 }
 
-// Case 5.
 test "in the sample, Victor's team has two notes, and Kenji's has none" {
   play(() => {
     planner = signed_in("admin")
@@ -192,7 +187,6 @@ test "the manager who delivers a move isn't counted, and their reports don't giv
   })
 }
 
-// Case 6.
 test "the line counts all of a long list, and notes with the longest names wrap on a phone" {
   set_time_limit(3m)
   play(() => {

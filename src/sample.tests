@@ -21,7 +21,6 @@ fn announce_kenji(planner: TestClient, kenji: EmployeeId) {
   daniel.send(Server.conversations.confirm(seen(planner, kenji)))
 }
 
-// The ticket's case 8.
 test "the sample's moves tell their teams first, so Daniel's card lists Noor and Felix"
     with test_tabs {
   play(() => {
