@@ -119,6 +119,53 @@ test "one of the five headings can't be used twice" {
     and e.message == "Line 1: two columns have the same name."
 }
 
+// ## Which mistake is reported
+
+// Adds them to an empty chart, and returns the refusal, or "".
+fn refusal_of(text: Str) -> Text {
+  var org = Org()
+  _ = add_all(edit org, text) catch refusal { return Text(refusal.message) }
+  ""
+}
+
+test "an open cell comes first, then a dropped column, a repeated heading, and a row's mistake" {
+  var text = "Name|Manager|Title|Title|Office\nAda||||Leeds\nBo|Ada|\"||"
+  expect refusal_of(text).starts_with("Line 3: {unclosed}")
+  text = text.replace("\"", "W".repeat(101))
+  expect refusal_of(text).contains(`no place for: "Office".`)
+  text = text.replace("Leeds", "")
+  expect refusal_of(text) == "Line 1: two columns have the same name."
+  text = text.replace("Title|Title", "Title|Team")
+  expect refusal_of(text) == "Line 3: That title is too long."
+
+  var org = Org()
+  expect add_all(edit org, text.replace("W".repeat(101), "W".repeat(100))) == 2
+}
+
+test "a quotation mark that can't be read is refused, even ahead of a dropped column" {
+  (cell, reason) = each(
+    (` "Buyer"`, "an unquoted cell contains a quote"),
+    (`"The ""Fixer""" too`, "there's text after a cell's closing quote"),
+    (`"Buyer," too`, "there's text after a cell's closing quote"),
+  )
+
+  expect refusal_of("Name,Manager,Title,Office\nAda,,,Leeds\nBo,Ada,{cell},") == "Line 3: {reason}."
+}
+
+test "a repeated heading comes before a missing one, and an earlier row before a later one" {
+  expect refusal_of("\nName,name\nAda,Ada") == "Line 2: two columns have the same name."
+  expect refusal_of("Name,Manager\nBo,Zed\n,Bo\nCy").starts_with("Line 3: Enter a name")
+  expect refusal_of("Name,Manager\nBo,Zed\nCy\n,Bo")
+    == "Line 3: a row has a different number of cells than the header."
+}
+
+test "any line ending counts as one line, but a lone CR among others is refused" {
+  ending = each("\n", "\r\n", "\r\r\n", "\r")
+  expect refusal_of(["Name,Manager", "Ada,", `Bo,"`].join(ending)).starts_with("Line 3: {unclosed}")
+  expect refusal_of(["Name,Manager", "Ada,", "Bo,Zed"].join(ending)).starts_with("Line 3: Zed")
+  expect refusal_of("Name,Manager\nAda,\rBo,Ada") == "Line 2: a CR isn't followed by an LF."
+}
+
 // ## Any columns
 
 table OtherHeading | text: Str {
