@@ -1,3 +1,4 @@
+// Whole imports, so these test spreadsheet.stet too.
 import random
 import ./org { org_of }
 
