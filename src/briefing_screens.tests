@@ -111,6 +111,22 @@ test "a hire who appears on an open card isn't marked with the rest until that's
   })
 }
 
+test "once a team has gone, its mover's mark stays on the card until it's undone" {
+  play(() => {
+    planner = company.set_up()
+    draft(planner, di, cy, bo, tells_team: true)
+    hand_over(planner, [di])
+    tab = joined("Bo").open_tab("/conversations")
+    tab.click("Mark Di as told")
+    correct_boss(planner, flo, bo)
+    wait(3s)
+    shown = css(".move :is(.badge, h4, button)")
+    expect tab.texts(shown) == ["Ready", "1. Tell Di", "Told", "Undo", "I've told Di"]
+    for button in ["Undo Di's mark", "Undo all marks"] { tab.click(button) }
+    expect tab.texts(shown) == ["Ready", "I've told Di"]
+  })
+}
+
 test "a double click on Mark doesn't land on Undo" {
   play(() => {
     (_, manager) = send_team_move()
@@ -140,6 +156,28 @@ test "the board shows a team's progress and who's who, and a planner excuses som
     expect rows(tab) == ["Di: Told", "Ed: Told", "Flo: Excused"]
     tab.click("Withdraw Flo's excuse")
     expect progress_shown(tab) == ["2 of 3 told"] and tab.is_visible("Left to tell: Flo")
+  })
+}
+
+test "someone who's both told and excused stays told when their excuse is withdrawn" {
+  play(() => {
+    (planner, manager) = send_team_move()
+    planner.send(Server.excuses.add(seen(planner, bo), flo))
+    tab = manager.open_tab("/conversations")
+    for button in ["Mark Bo as told", "Mark Bo's whole team as told"] { tab.click(button) }
+
+    board = planner.open_tab("/plan")
+    board.click("Who's who in Bo's team")
+    expect progress_shown(board) == ["3 of 3 told"]
+    expect board.is_visible("Nobody on the team is left to tell")
+    expect board.texts(css(".member button")) == ["Withdraw excuse"]
+    board.click("Withdraw Flo's excuse")
+    wait(3s)
+    expect tab.is_visible("Ready")
+
+    tab.click("Undo Flo's mark")
+    expect progress_shown(tab) == ["2 of 3 told"] and tab.is_visible("1 left")
+    expect rows(tab) == ["Di: Told", "Ed: Told", "Flo: To tell"]
   })
 }
 
