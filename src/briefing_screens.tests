@@ -127,6 +127,36 @@ test "once a team has gone, its mover's mark stays on the card until it's undone
   })
 }
 
+test "if a move changes under an open card, the next mark or undo is stopped once" {
+  set_time_limit(2m)
+  (button, told) = each(
+    ("Mark Di as told", 2),
+    ("Mark Di and everyone below as told", 3),
+    ("Mark Bo's whole team as told", 3),
+    ("Undo Ed's mark", 0),
+  )
+
+  play(() => {
+    (planner, manager) = send_team_move()
+    for person in [bo, ed] { mark(manager, bo, [person]) }
+    tab = manager.open_tab("/conversations")
+
+    // The page doesn't see the move go, so its card stays.
+    tab.set_network(:offline)
+    wait(1s)
+    planner.send(Server.sending.take_back(seen(planner, bo)))
+    hand_over(planner, [bo])
+    tab.set_network(:ok)
+    wait(1m)
+
+    tab.click(button)
+    expect progress_shown(tab) == ["1 of 3 told"] and tab.has_text(role(:alert), "changed")
+    wait(1s)
+    tab.click(button)
+    expect progress_shown(tab) == ["{told} of 3 told"]
+  })
+}
+
 test "a double click on Mark doesn't land on Undo" {
   play(() => {
     (_, manager) = send_team_move()
