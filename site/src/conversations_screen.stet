@@ -7,7 +7,7 @@ import widgets/toasts
 import ../../src/conversations { Conversation }
 import ./layout { Shell }
 import ./move_summary { MoveSummary }
-import ./newcomers
+import ./newcomers { NewcomerWatch }
 import ./telling { Telling }
 
 view ConversationsScreen() at "/conversations" in Shell {
@@ -45,13 +45,6 @@ view ConversationCard(conversation: Conversation) {
   live left = conversation.team.count(member => member.standing is :left)
   live decision = calls.deciding_on(@brief.move)
 
-  task follow_team {
-    run while @brief.move.proposal.tells_team
-    restart on conversation.team
-
-    newcomers.follow(@brief.move.id, conversation.team)
-  }
-
   fn confirm() {
     name = copy @brief.name
     detail = "Everyone will then see that {name} reports to {@brief.to.boss}. This can't be undone."
@@ -67,6 +60,7 @@ view ConversationCard(conversation: Conversation) {
   }
 
   <li class="card move" tabindex="-1">
+    <NewcomerWatch conversation={conversation}/>
     <MoveSummary brief={@brief}>
       if conversation.is_on_hold {
         <span class="badge warning">"On hold"</span>

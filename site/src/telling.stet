@@ -4,8 +4,8 @@ import widgets/dialog
 import ../../src/briefing { Member }
 import ../../src/conversations { Conversation }
 import ../../src/org { EmployeeId }
-import ./newcomers
-import ./team_list { progress_words, some_names, StandingBadge, TeamList }
+import ./newcomers { stop_for_newcomers }
+import ./team_list { progress_words, StandingBadge, TeamList }
 
 pub view Telling(conversation: Conversation) {
   live team = conversation.team
@@ -15,7 +15,6 @@ pub view Telling(conversation: Conversation) {
   live reports = reports_by_leader(@team)
   live told = @team.count(member => member.standing is :told)
   live decision = calls.deciding_on(@move)
-  var stopped_by: List<Member> = []
 
   fn mark(people: List<EmployeeId>) {
     // allow(unchecked-edit): a team may change as they watch, and only a newcomer stops a press.
@@ -23,20 +22,8 @@ pub view Telling(conversation: Conversation) {
   }
 
   fn mark_together(people: List<Member>, click: PointerEvent) {
-    untold = people.filter(member => member.standing is not :told)
-
-    // The second half of a double click repeats the notice, which nobody has read yet.
-    if click.click_count <= 1 or @stopped_by.is_empty() {
-      @stopped_by = if people.size > 1 { newcomers.point_out(@move.id, untold) } else { [] }
-    }
-
-    if not @stopped_by.is_empty() {
-      fail calls.invalid(
-        "Nobody was marked, since {some_names(@stopped_by)} joined the team while this page was open. Once they've heard too, press again."
-      )
-    }
-
-    await mark(untold.map(member => member.id))
+    stop_for_newcomers(@move.id, people, click)
+    await mark(people.filter(member => member.standing is not :told).map(member => member.id))
   }
 
   fn undo_all() {
