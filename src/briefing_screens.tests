@@ -157,6 +157,20 @@ test "if a move changes under an open card, the next mark or undo is stopped onc
   })
 }
 
+test "one row's button doesn't wait for another's" {
+  play(() => {
+    (_, manager) = send_team_move()
+    mark(manager, bo, [bo])
+    tab = manager.open_tab("/conversations")
+    tab.set_network(:late_request(5s))
+    for button in ["Mark Di as told", "Mark Ed as told"] { tab.click(button) }
+    expect progress_shown(tab) == ["0 of 3 told"]
+    tab.set_network(:ok)
+    wait(30s)
+    expect rows(tab) == ["Di: Told", "Ed: Told", "Flo: To tell"]
+  })
+}
+
 test "a double click on Mark doesn't land on Undo" {
   play(() => {
     (_, manager) = send_team_move()

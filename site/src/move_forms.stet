@@ -11,7 +11,6 @@ import ../../src/moves { Proposal }
 import ../../src/org { EmployeeId }
 import ./layout { Field }
 import ./person_field { PersonField }
-import ./team_list { heard_warning }
 
 // `person` is who moves, if the planner came from their place on the chart.
 pub view DraftMove(cards: List<Card>, person: Card?, on.close) {
@@ -51,6 +50,12 @@ pub view DraftMove(cards: List<Card>, person: Card?, on.close) {
 fn choose_mover(edit new: Draft<NewMove>, card: Card) {
   new.id.set(card.id)
   if card.boss is some(boss) { new.proposal.manager.set(boss) }
+}
+
+// For before a planner changes a move's news, or discards it. It's blank if nobody has heard.
+pub fn heard_warning(heard: Int) -> Text {
+  if heard == 0 { return "" }
+  "{heard.with_noun("person has", "people have")} already heard of this move, and will need to be told that it has changed."
 }
 
 // `heard` is how many people are marked as told.

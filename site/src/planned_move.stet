@@ -8,8 +8,8 @@ import ../../src/plan { PlannedMove }
 import ../../src/sending
 import ./board_move { BoardMove }
 import ./excusing { TeamProgress }
+import ./move_forms { heard_warning }
 import ./move_summary { MoveSummary }
-import ./team_list { heard_warning }
 
 pub view PlannedMoveCard(move: BoardMove, on.revise) {
   live stage = move.stage()

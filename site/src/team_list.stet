@@ -9,12 +9,6 @@ pub fn progress_words(told: Int, size: Int, excused: Int) -> Text {
   if excused == 0 { words } else { "{words}, {excused.with_commas()} excused" }
 }
 
-// For before a planner changes a move's news, or discards it. It's blank if nobody has heard.
-pub fn heard_warning(heard: Int) -> Text {
-  if heard == 0 { return "" }
-  "{heard.with_noun("person has", "people have")} already heard of this move, and will need to be told that it has changed."
-}
-
 table badge_of(standing: Standing) -> (Str, Literal) {
   :left    => ("To tell", "warning")
   :told    => ("Told", "success")
