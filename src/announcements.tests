@@ -2,7 +2,9 @@ import calls { Seen }
 import test_tabs { css }
 import server/scenarios { TestClient, wait }
 import ./account { joined }
-import ./company { ada, bo, cy, draft, ed, flo, gus, hand_over, seen }
+import ./company {
+  ada, bo, board_counts, correct, cy, draft, ed, flo, gus, hand_over, rename, seen,
+}
 import ./conversations
 import ./employees
 import ./main { play }
@@ -27,6 +29,27 @@ test "the list has only the confirmed moves, newest first" with test_tabs {
     expect tab.texts(css(".two-lines > *"))
       == ["Gus", "Cy", "Labs", "Bo", "Sales", "Ed", "Bo", "Sales", "Cy", "Labs"]
     expect tab.count(css("td", text: "Ada")) == 2
+  })
+}
+
+test "an announcement keeps its words when names change and its person leaves" with test_tabs {
+  play(() => {
+    planner = company.set_up()
+    draft(planner, ed, cy, bo, tells_team: true, new_title: "Chemist")
+    hand_over(planner, [ed])
+    tab = joined("Bo").open_tab("/conversations")
+    tab.click("I've told Ed")
+    expect tab.has_text(css("dialog"), "Have you told Ed?")
+    tab.click("Yes, announce it")
+    board = planner.open_tab("/plan")
+    expect board.is_visible("Everyone has heard") and board_counts(board)[3] == "1 of 1"
+
+    rename(planner, cy, "Cyd")
+    correct(planner, cy, it => it.profile.team = "Research")
+    planner.send(Server.employees.remove(ed, Seen.of("Ed")))
+    tab.visit("/announced")
+    expect tab.texts(css(".two-lines > *")) == ["Ed", "Now Chemist", "Bo", "Sales", "Cy", "Labs"]
+    expect tab.count(css("td", text: "Bo")) == 1
   })
 }
 

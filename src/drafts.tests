@@ -1,3 +1,4 @@
+import test_tabs { css, role }
 import server/scenarios
 import ./account { joined }
 import ./chart
@@ -62,6 +63,21 @@ test "nobody in a move can be removed, and a correction can't announce it early"
     }
 
     expect correct_boss(planner, ed, gus) fails e and e.message.starts_with("Ed has a planned move")
+  })
+}
+
+test "nor can the manager who's to deliver it, once they have no reports" with test_tabs {
+  play(() => {
+    planner = company.set_up()
+    draft(planner, ed, di, cy, tells_team: true)
+    correct_boss(planner, gus, ada)
+    tab = planner.open_tab("/?person={cy}")
+    for button in ["Remove Cy", "Remove"] { tab.click(button) }
+    expect tab.has_text(role(:alert), "Cy is part of a planned move. Change the plan first.")
+
+    planner.send(Server.drafts.discard(seen(planner, ed)))
+    for button in ["Remove Cy", "Remove"] { tab.click(button) }
+    expect tab.texts(css(".leader .name, .leader .head-count")) == ["6", "Ada"]
   })
 }
 

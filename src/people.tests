@@ -1,9 +1,11 @@
 import tasks
-import test_tabs { open_tab }
+import test_tabs { css }
 import server/scenarios { TestClient, anonymous, checkpoint, stored_rows }
 import ./account { joined, mailed_code, signed_in }
+import ./company
 import ./main { play }
 import ./people
+import ./plan
 import ./reset
 import ./roles { Role }
 
@@ -48,6 +50,24 @@ test "a planner invites another, demotes them, and disables them" with scenarios
     office.click("Change ann@example.com")
     office.click("Disable")
     expect ann.send(Server.people.list()) fails e and e.kind is :signed_out
+  })
+}
+
+test "making someone a planner asks first, and says what they'll see" with scenarios, test_tabs {
+  play(() => {
+    (planner, ed) = (company.set_up(), joined("ed"))
+    office = planner.open_tab("/people")
+    for button in ["Change ed@example.com", "Make planner…"] { office.click(button) }
+    expect office.has_text(css("dialog"), "Make ed@example.com a planner?")
+    expect office.has_text(css("dialog"), "A planner sees every move")
+    office.click("Cancel")
+    expect ed.send(Server.plan.overview()) fails e and e.kind is :forbidden
+
+    for button in ["Change ed@example.com", "Make planner…", "Make planner"] {
+      office.click(button)
+    }
+
+    expect ed.send(Server.plan.overview()) succeeds
   })
 }
 
