@@ -3,17 +3,17 @@ import server/request_search
 import server/scenarios { TestClient, anonymous }
 import server/two_worlds
 import ./account { joined, signed_in }
+import ./account_admin { id_of, invite_for_code, invited }
 import ./company { ada, profile }
 import ./conversations
 import ./employees
 import ./excuses
 import ./main { play }
-import ./people { id_of, invite_for_code, invited }
 import ./sample
 import ./secrecy { try_remaining_calls }
 
 pub const planner_routes: List<Text> = [
-  "/_calls/people/*", "/_calls/employees/*", "/_calls/drafts/*", "/_calls/plan/*",
+  "/_calls/account_admin/*", "/_calls/employees/*", "/_calls/drafts/*", "/_calls/plan/*",
   "/_calls/excuses/*", "/_calls/sample/*", "/_calls/sending/*",
 ]
 
@@ -33,7 +33,7 @@ test "each route keeps users apart" with scenarios {
 const load_sample = "POST /_calls/sample/load"
 const remove_sample = "POST /_calls/sample/remove"
 
-// A search can't read the code out of a mail. reset.tests and people.tests have scenes for this.
+// A search can't read the code out of a mail. reset.tests and account_admin.tests have scenes for this.
 const set_password = "POST /_calls/reset/set_password"
 
 test "no generated request breaks a rule or panics" (seed: request_search.Seed) with scenarios {
@@ -58,8 +58,8 @@ test "only a planner can tell what an account's email address is" with scenarios
     _ = worlds.secretly_either(
       owner: admin,
       outsiders: [bo, anonymous()],
-      () => admin.post_call(Server.people.invite("Ann", "ann@example.com", :employee)),
-      () => admin.post_call(Server.people.invite("Ann", "amy@example.com", :employee)),
+      () => admin.post_call(Server.account_admin.invite("Ann", "ann@example.com", :employee)),
+      () => admin.post_call(Server.account_admin.invite("Ann", "amy@example.com", :employee)),
     )
 
     try_remaining_calls(admin, bo)
@@ -88,8 +88,8 @@ fn set_up_users(name: Str) -> Customer {
   expect signed_out.post("/_calls/sign_out", "").status() == 204
   (leaver, leaver_id) = invited("left-{name}", :planner)
   _ = (invite_for_code(admin, "awaited-{name}"), invite_for_code(admin, "unwanted-{name}"))
-  admin.send(Server.people.set_role(id_of(admin, "awaited-{name}"), :planner))
-  admin.send(Server.people.withdraw(id_of(admin, "unwanted-{name}")))
+  admin.send(Server.account_admin.set_role(id_of(admin, "awaited-{name}"), :planner))
+  admin.send(Server.account_admin.withdraw(id_of(admin, "unwanted-{name}")))
   give_moves_to_deliver(admin, user, name)
   _ = admin.send(Server.employees.add_from_spreadsheet("Name,Manager\nimported-{name},{name}"))
   Customer {
@@ -97,7 +97,7 @@ fn set_up_users(name: Str) -> Customer {
     staff: [copy admin],  // They may see every user's data.
     staff_only: planner_routes,
     refused: [(signed_out, "/_calls/account/me")],
-    leavers: [(leaver, admin.new_call(Server.people.set_disabled(leaver_id, true)))],
+    leavers: [(leaver, admin.new_call(Server.account_admin.set_disabled(leaver_id, true)))],
   }
 }
 

@@ -3,12 +3,12 @@ import random
 import test_tabs { BoundingBox, BrowserTab, css, role, wait }
 import server/scenarios { TestClient, anonymous, checkpoint }
 import ./account { mailed_code, signed_in }
+import ./account_admin
 import ./company { choose, draft, hand_over, profile, seen }
 import ./conversations
 import ./employees
 import ./main { play }
 import ./org { EmployeeId, Profile }
-import ./people
 import ./reset
 import ./sample
 
@@ -123,7 +123,7 @@ fn hire(planner: TestClient, boss: EmployeeId?, name: Str, wordings: Wordings) -
 // move of their own announced, and a conversation to hold about another.
 fn busiest_viewer(wordings: Wordings) -> TestClient {
   (admin, since) = (signed_in("admin"), checkpoint())
-  admin.send(Server.people.invite(wordings.name.of("Cy"), "cy@example.com", :planner))
+  admin.send(Server.account_admin.invite(wordings.name.of("Cy"), "cy@example.com", :planner))
   anonymous().send(Server.reset.set_password(mailed_code("cy", since), "a-password"))
 
   top = hire(admin, none, "Admin", wordings)

@@ -1,10 +1,10 @@
 import test_tabs { css, role }
 import server/scenarios
 import ./account { joined, signed_in }
+import ./account_admin { id_of, invite_for_code }
 import ./chart
 import ./company { ada, bo, boss_shown, correct_boss, correction, cy, di, ed, flo, gus, profile }
 import ./main { play }
-import ./people { id_of, invite_for_code }
 import ./plan
 
 with scenarios
@@ -59,13 +59,13 @@ fn planner_refusal(name: Str) -> Text {
 test "a planner can't be removed until they're demoted, and then sees nothing" with test_tabs {
   play(() => {
     (planner, leaver) = (company.set_up(), joined("Ed"))
-    planner.send(Server.people.set_role(id_of(planner, "Ed"), :planner))
+    planner.send(Server.account_admin.set_role(id_of(planner, "Ed"), :planner))
     tab = planner.open_tab("/?person={ed}")
     for button in ["Remove Ed", "Remove"] { tab.click(button) }
     expect tab.has_text(role(:alert), planner_refusal("Ed"))
     expect planner.send(Server.chart.show())[0].head_count == 7
 
-    planner.send(Server.people.set_role(id_of(planner, "Ed"), :employee))
+    planner.send(Server.account_admin.set_role(id_of(planner, "Ed"), :employee))
     for button in ["Remove Ed", "Remove"] { tab.click(button) }
     expect planner.send(Server.chart.show())[0].head_count == 6
     expect leaver.send(Server.chart.show()) fails e and e.kind is :forbidden
@@ -85,7 +85,9 @@ test "someone who's invited as a planner can't be removed until that's disabled 
     _ = invite_for_code(planner, "gus", :planner)
     (account, removing) = (id_of(planner, "gus"), Server.employees.remove(gus, Seen.of("Gus")))
     expect planner.send(removing) fails e and e.message == planner_refusal("Gus")
-    planner.send(each(Server.people.set_disabled(account, true), Server.people.withdraw(account)))
+    planner.send(
+      each(Server.account_admin.set_disabled(account, true), Server.account_admin.withdraw(account))
+    )
     planner.send(removing)
     expect planner.send(Server.chart.show())[0].head_count == 6
   })

@@ -3,11 +3,11 @@
 import calls { Seen }
 import server/scenarios { anonymous, day, move_clock }
 import ./account { joined, signed_in }
+import ./account_admin { id_of, invite_for_code, invited }
 import ./chart
 import ./company { ada, bo, draft, ed, profile, seen, set_address }
 import ./employees
 import ./main { play }
-import ./people { id_of, invite_for_code, invited }
 import ./plan
 import ./reset
 import ./roles { Role }
@@ -29,7 +29,7 @@ type Step =
 type Steps = List<(Someone, Step)> where it.size <= 12
 
 // Only someone who hasn't accepted has a `sender`. `link` is the one that should work.
-data Standing {
+data ModelAccount {
   role: Role,
   is_disabled: Bool = false,
   sender: Someone? = none,
@@ -38,7 +38,7 @@ data Standing {
 }
 
 // `links` has every one that was mailed.
-data Model { accounts: Map<Someone, Standing> = Map(), links: List<Text> = [] }
+data Model { accounts: Map<Someone, ModelAccount> = Map(), links: List<Text> = [] }
 
 fn Model.is_planner(self, who: Someone) -> Bool {
   @accounts.get(who) is some(it)
@@ -47,39 +47,39 @@ fn Model.is_planner(self, who: Someone) -> Bool {
     and it.sender is none
 }
 
-// Skips a step that the server should refuse, which people.tests tries.
+// Skips a step that the server should refuse, which account_admin.tests tries.
 fn Model.play(edit self, who: Someone, step: Step) {
-  (admin, standing) = (signed_in("admin"), copy @accounts.get(who))
+  (admin, account) = (signed_in("admin"), copy @accounts.get(who))
   match step {
     :invite(sender, role) => {
       if not @is_planner(sender) { return }
-      if standing is some(it) and (it.sender is none or it.is_disabled) { return }
+      if account is some(it) and (it.sender is none or it.is_disabled) { return }
       link = invite_for_code(signed_in(sender.name), who.name, role)
-      @accounts[who] = Standing { role, sender, link }
+      @accounts[who] = ModelAccount { role, sender, link }
       @links.push(link)
     }
     :accept => {
-      anonymous().send(Server.reset.set_password(standing?.link else return, "a-password"))
-      @accounts[who] = Standing { role: standing?.role else return }
+      anonymous().send(Server.reset.set_password(account?.link else return, "a-password"))
+      @accounts[who] = ModelAccount { role: account?.role else return }
     }
     :withdraw => {
-      if standing?.sender is none { return }
-      admin.send(Server.people.withdraw(id_of(admin, who.name)))
+      if account?.sender is none { return }
+      admin.send(Server.account_admin.withdraw(id_of(admin, who.name)))
       _ = @accounts.swap_remove(who)
     }
     :set_role(role) => {
-      @accounts[who] = Standing { ..(standing else return), role }
-      admin.send(Server.people.set_role(id_of(admin, who.name), role))
+      @accounts[who] = ModelAccount { ..(account else return), role }
+      admin.send(Server.account_admin.set_role(id_of(admin, who.name), role))
     }
     :set_disabled(is_disabled) => {
-      was = standing else return
-      @accounts[who] = Standing {
+      was = account else return
+      @accounts[who] = ModelAccount {
         ..was,
         is_disabled,
         link: if is_disabled { none } else { was.link },
       }
 
-      admin.send(Server.people.set_disabled(id_of(admin, who.name), is_disabled))
+      admin.send(Server.account_admin.set_disabled(id_of(admin, who.name), is_disabled))
     }
     :pass_days(days) => {
       move_clock(day * days)
@@ -97,7 +97,7 @@ fn Model.play(edit self, who: Someone, step: Step) {
 
 fn Model.compare_list(self) {
   listed = signed_in("admin")
-    .send(Server.people.list())[1..]
+    .send(Server.account_admin.list())[1..]
     .map(it => (it.name, it.role, it.is_disabled, it.is_invited, it.is_expired))
   expected = @accounts.map((who, it) => {
     is_invited = it.sender is not none
@@ -115,7 +115,7 @@ fn play_all(steps: Steps) -> Model {
   var model = Model {}
   for who in [Someone.ann, Someone.bo] {
     _ = invited(who.name, :planner)
-    model.accounts[who] = Standing { role: :planner }
+    model.accounts[who] = ModelAccount { role: :planner }
   }
 
   for (who, step) in opening + steps {

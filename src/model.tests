@@ -4,6 +4,7 @@ import calls { Edit, Seen }
 import test_tabs { BrowserTab, css }
 import server/scenarios { TestClient, kill, start, wait }
 import ./account { joined, signed_in }
+import ./account_admin { invited }
 import ./announcements
 import ./briefing { Member, Progress }
 import ./briefs { Brief }
@@ -18,7 +19,6 @@ import ./excuses
 import ./main { play }
 import ./moves { Proposal }
 import ./other_news { Note }
-import ./people { invited }
 import ./plan
 import ./sending
 import ./teams { Place }
@@ -292,8 +292,8 @@ fn play_on_server(edit clients: List<TestClient>, model: Model, action: Action) 
       set_address(planner, id, if login == 0 { "" } else { "{names[login]}@example.com" })
     }
     :set_disabled(login, is_disabled) => {
-      account = copy planner.send(Server.people.list())[login].id  // in the order of joining
-      planner.send(Server.people.set_disabled(account, is_disabled))
+      account = copy planner.send(Server.account_admin.list())[login].id  // in the order of joining
+      planner.send(Server.account_admin.set_disabled(account, is_disabled))
       if not is_disabled { clients[login] = signed_in(names[login]) }
     }
     :crash => {

@@ -2,6 +2,7 @@
 import server/backend
 import server/http
 import ./account
+import ./account_admin
 import ./account_mail
 import ./announcements
 import ./chart
@@ -10,7 +11,6 @@ import ./drafts
 import ./employees
 import ./excuses
 import ./manager_mail
-import ./people
 import ./plan
 import ./reset
 import ./sample
@@ -23,13 +23,13 @@ pub fn config() -> http.Config { http.Config {} }
 // A file's add_routes serves its queries and mutations.
 pub fn add(edit router: backend.Router) {
   account.add_routes(edit router)
+  account_admin.add_routes(edit router)
   announcements.add_routes(edit router)
   chart.add_routes(edit router)
   conversations.add_routes(edit router)
   drafts.add_routes(edit router)
   employees.add_routes(edit router)
   excuses.add_routes(edit router)
-  people.add_routes(edit router)
   plan.add_routes(edit router)
   reset.add_routes(edit router)
   sample.add_routes(edit router)

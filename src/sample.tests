@@ -2,13 +2,13 @@ import calls { Seen }
 import test_tabs { css }
 import server/scenarios { TestClient }
 import ./account { joined, signed_in }
+import ./account_admin { invited }
 import ./announcements
 import ./chart
 import ./company { conversation, hand_over, mark, seen }
 import ./conversations
 import ./employees
 import ./main { play }
-import ./people { invited }
 import ./plan
 
 with scenarios

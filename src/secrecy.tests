@@ -5,6 +5,7 @@ import server/scenarios { TestClient, anonymous, checkpoint, served_routes, wait
 import server/two_worlds
 import ./access { planner_routes }
 import ./account { joined }
+import ./account_admin { invite_for_code }
 import ./company {
   ada, bo, conversation, cy, di, draft, ed, flo, gus, hand_over, mark, profile, seen,
 }
@@ -14,7 +15,6 @@ import ./employees
 import ./excuses
 import ./main { play }
 import ./moves { Pending, Proposal }
-import ./people { invite_for_code }
 import ./plan
 import ./reset
 import ./sample
@@ -155,7 +155,7 @@ pub fn try_remaining_calls(planner: TestClient, outsider: TestClient, refusal: I
   ]
   expect replies.all(reply => reply.status() == refusal)
 
-  code = invite_for_code(planner, "guest-{planner.send(Server.people.list()).size}")
+  code = invite_for_code(planner, "guest-{planner.send(Server.account_admin.list()).size}")
   outsider.send(Server.reset.set_password(code, "a-password"))
   _ = outsider.post_call(Server.account.change_password("a-password", "a-password"))
 }

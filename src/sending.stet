@@ -4,10 +4,10 @@ import server/backend { Staff, Tx }
 import server/members { Members }
 import ../share/lockouts { AccountProblem }
 import ./access
+import ./account_admin
 import ./manager_mail
 import ./moves { Move, Moves, Pending }
 import ./org { EmployeeId, Org }
-import ./people
 import ./rules
 import ./state { State }
 import ./waves { NewBosses }
@@ -71,7 +71,7 @@ pub fn account_problems(
 
 fn problem_of(db: State, member: members.Member, now: Moment) -> AccountProblem? {
   if member.disabled { return :disabled }
-  if people.invitation_has_expired(db, member, now) { :invitation_expired } else { none }
+  if account_admin.invitation_has_expired(db, member, now) { :invitation_expired } else { none }
 }
 
 export mutation take_back(staff: Staff, edit db: State, seen: Seen<Pending>) {

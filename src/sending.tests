@@ -5,6 +5,7 @@ import server/scenarios {
   TestClient, anonymous, becomes_true, checkpoint, day, last_as_reply, move_clock, wait,
 }
 import ./account { joined, signed_in }
+import ./account_admin { id_of, invite_for_code, invited }
 import ./company {
   ada, bo, board_counts, correction, cy, di, draft, ed, flo, gus, hand_over, seen, set_address,
 }
@@ -14,7 +15,6 @@ import ./employees
 import ./main { play }
 import ./moves { Proposal }
 import ./org { Profile }
-import ./people { id_of, invite_for_code, invited }
 import ./plan
 import ./reset
 
@@ -230,7 +230,7 @@ test "a move isn't sent to a disabled manager, and one that was sent gets a warn
     draft(planner, ed, cy, bo)
     draft(planner, gus, bo, cy)
     account = id_of(planner, "Bo")
-    planner.send(Server.people.set_disabled(account, true))
+    planner.send(Server.account_admin.set_disabled(account, true))
     tab = planner.open_tab("/plan")
     expect warnings(tab) == ["Ed", bo_is_disabled, "Gus"]
     expect tab.is_visible("Send 1 to managers") and not tab.is_visible("Send Ed's move")
@@ -239,16 +239,16 @@ test "a move isn't sent to a disabled manager, and one that was sent gets a warn
     expect [ed, gus].all(id => seen(planner, id).value.sent_at is none)
 
     // Cy has no account yet.
-    planner.send(Server.people.set_disabled(account, false))
+    planner.send(Server.account_admin.set_disabled(account, false))
     hand_over(planner, [ed, gus])
-    planner.send(Server.people.set_disabled(account, true))
+    planner.send(Server.account_admin.set_disabled(account, true))
     wait(5s)
     expect warnings(tab) == ["Ed", bo_is_disabled, "Gus"]
     expect tab.is_visible("Take back Ed's move")
     expect board_counts(tab) == ["0", "1", "1", "0 of 2"]
     expect tab.texts(css(".move .badge")) == ["Blocked", "With manager"]
 
-    planner.send(Server.people.set_disabled(account, false))
+    planner.send(Server.account_admin.set_disabled(account, false))
     wait(5s)
     expect warnings(tab) == ["Ed", "Gus"]
     expect board_counts(tab) == ["0", "0", "2", "0 of 2"]
@@ -263,7 +263,7 @@ test "a disabled manager is refused however their account was made" {
     name = each("admin", "Joiner", "accepted", "awaited")
     set_address(planner, bo, "{name}@example.com")
     draft(planner, ed, cy, bo)
-    planner.send(Server.people.set_disabled(id_of(planner, name), true))
+    planner.send(Server.account_admin.set_disabled(id_of(planner, name), true))
     expect hand_over(planner, [ed]) fails e and e.message == bo_is_disabled
   })
 }
@@ -312,7 +312,7 @@ test "nothing is sent to a manager whose invitation has expired, until it's with
     for button in ["Send 1 to managers", "Send now"] { tab.click(button) }
     expect tab.texts(css(".move .badge")) == ["Draft", "With manager"]
 
-    planner.send(Server.people.withdraw(id_of(planner, "bo")))
+    planner.send(Server.account_admin.withdraw(id_of(planner, "bo")))
     wait(5s)
     expect warnings(tab) == ["Ed", "Gus"]
     for button in ["Send Ed's move", "Send now"] { tab.click(button) }
@@ -326,7 +326,7 @@ test "each card says why its manager can't sign in, and a disabled account is th
     (planner, _) = (company.set_up(), joined("Cy"))
     _ = invite_for_code(planner, "bo")
     move_clock(day * 8)
-    planner.send(Server.people.set_disabled(id_of(planner, "Cy"), true))
+    planner.send(Server.account_admin.set_disabled(id_of(planner, "Cy"), true))
     set_address(planner, di, "")
     for (id, new_boss, manager) in [(ed, cy, bo), (gus, bo, cy), (flo, bo, di), (di, cy, ada)] {
       draft(planner, id, new_boss, manager, tells_team: true)
@@ -343,7 +343,7 @@ test "each card says why its manager can't sign in, and a disabled account is th
     ]
     expect warnings(tab) == ["Di", "Ed", bo_has_expired] + others
 
-    planner.send(Server.people.set_disabled(id_of(planner, "bo"), true))
+    planner.send(Server.account_admin.set_disabled(id_of(planner, "bo"), true))
     wait(5s)
     expect warnings(tab) == ["Di", "Ed", bo_is_disabled] + others
   })
@@ -353,7 +353,7 @@ test "a move that must wait also warns of its disabled manager, and is refused f
     with test_tabs {
   play(() => {
     (planner, _) = (company.set_up(), joined("Cy"))
-    planner.send(Server.people.set_disabled(id_of(planner, "Cy"), true))
+    planner.send(Server.account_admin.set_disabled(id_of(planner, "Cy"), true))
     draft(planner, bo, di, cy, tells_team: true)
     draft(planner, di, ada, ada, tells_team: true)
     tab = planner.open_tab("/plan")

@@ -3,13 +3,13 @@
 import calls { CallError }
 import icons { Icon }
 import site
+import ./account_admin_screen
 import ./account_screen
 import ./announcements_screen
 import ./chart_screen
 import ./conversations_screen
 import ./layout { Layout }
 import ./outcome_screen
-import ./people_screen
 import ./plan_screen
 import ./reset_screens
 import ./sign_in { SignInForm }

@@ -2,9 +2,9 @@ import tasks
 import test_tabs { css }
 import server/scenarios { TestClient, anonymous, checkpoint, stored_rows }
 import ./account { joined, mailed_code, signed_in }
+import ./account_admin
 import ./company
 import ./main { play }
-import ./people
 import ./plan
 import ./reset
 import ./roles { Role }
@@ -19,7 +19,7 @@ pub fn invited(name: Str, role: Role = :employee) -> (TestClient, Text) {
 // Returns the code in the link that they're mailed.
 pub fn invite_for_code(planner: TestClient, name: Str, role: Role = :employee) -> Text {
   since = checkpoint()
-  planner.send(Server.people.invite(name, "{name}@example.com", role))
+  planner.send(Server.account_admin.invite(name, "{name}@example.com", role))
   mailed_code(name, since)
 }
 
@@ -28,7 +28,7 @@ fn accept(code: Str) {
 }
 
 pub fn id_of(staff: TestClient, name: Str) -> Text {
-  everyone = staff.send(Server.people.list())
+  everyone = staff.send(Server.account_admin.list())
   copy (everyone.first_where(it => it.email == "{name}@example.com") else panic("not listed")).id
 }
 
@@ -43,13 +43,13 @@ test "a planner invites another, demotes them, and disables them" with scenarios
     anonymous().send(Server.reset.set_password(mailed_code("ann", since), "a-password"))
 
     ann = signed_in("ann")
-    expect ann.send(Server.people.list()).size == 2
+    expect ann.send(Server.account_admin.list()).size == 2
     office.click("Change ann@example.com")
     office.click("Make employee")
-    expect ann.send(Server.people.list()) fails e and e.kind is :forbidden
+    expect ann.send(Server.account_admin.list()) fails e and e.kind is :forbidden
     office.click("Change ann@example.com")
     office.click("Disable")
-    expect ann.send(Server.people.list()) fails e and e.kind is :signed_out
+    expect ann.send(Server.account_admin.list()) fails e and e.kind is :signed_out
   })
 }
 
@@ -74,11 +74,13 @@ test "making someone a planner asks first, and says what they'll see" with scena
 test "an employee can't invite anyone, give a role or disable an account" with scenarios {
   play(() => {
     (ann, _) = invited("ann")
-    inviting = Server.people.invite("cy", "cy@example.com", :planner)
+    inviting = Server.account_admin.invite("cy", "cy@example.com", :planner)
     expect ann.send(inviting) fails e and e.kind is :forbidden
-    for person in signed_in("admin").send(Server.people.list()) {
-      expect ann.send(Server.people.set_role(person.id, :planner)) fails e and e.kind is :forbidden
-      expect ann.send(Server.people.set_disabled(person.id, true)) fails e and e.kind is :forbidden
+    for account in signed_in("admin").send(Server.account_admin.list()) {
+      expect ann.send(Server.account_admin.set_role(account.id, :planner)) fails e
+        and e.kind is :forbidden
+      expect ann.send(Server.account_admin.set_disabled(account.id, true)) fails e
+        and e.kind is :forbidden
     }
   })
 }
@@ -86,9 +88,10 @@ test "an employee can't invite anyone, give a role or disable an account" with s
 test "a planner can disable another, even the first, but not themselves" with scenarios {
   play(() => {
     ((ann, ann_id), first) = (invited("ann", :planner), signed_in("admin"))
-    ann.send(Server.people.set_disabled(id_of(ann, "admin"), true))
-    expect first.send(Server.people.list()) fails e and e.kind is :signed_out
-    expect ann.send(Server.people.set_disabled(ann_id, true)) fails e and e.kind is :forbidden
+    ann.send(Server.account_admin.set_disabled(id_of(ann, "admin"), true))
+    expect first.send(Server.account_admin.list()) fails e and e.kind is :signed_out
+    expect ann.send(Server.account_admin.set_disabled(ann_id, true)) fails e
+      and e.kind is :forbidden
   })
 }
 
@@ -96,8 +99,8 @@ test "when two planners demote each other at once, one of them is left" with sce
   play(() => {
     ((ann, ann_id), first) = (invited("ann", :planner), signed_in("admin"))
     racers = [
-      ann.new_call(Server.people.set_role(id_of(ann, "admin"), :employee)),
-      first.new_call(Server.people.set_role(ann_id, :employee)),
+      ann.new_call(Server.account_admin.set_role(id_of(ann, "admin"), :employee)),
+      first.new_call(Server.account_admin.set_role(ann_id, :employee)),
     ]
     order = each([0, 1], [1, 0])
     simulate(only: [], () => {
@@ -146,7 +149,7 @@ test "only a planner withdraws an invitation, and only before it's accepted" wit
   play(() => {
     admin = signed_in("admin")
     code = invite_for_code(admin, "ann")
-    withdrawing = Server.people.withdraw(id_of(admin, "ann"))
+    withdrawing = Server.account_admin.withdraw(id_of(admin, "ann"))
     expect joined("bo").send(withdrawing) fails e and e.kind is :forbidden
     accept(code)
     expect admin.post_call(withdrawing).status() == 409
@@ -157,7 +160,8 @@ test "only a planner withdraws an invitation, and only before it's accepted" wit
 test "an invitation can't take over an account, however its address is spelled" with scenarios {
   play(() => {
     ann = joined("ann")
-    inviting = Server.people.invite("Mal", each("ann@example.com", "ANN@example.com"), :planner)
+    inviting =
+      Server.account_admin.invite("Mal", each("ann@example.com", "ANN@example.com"), :planner)
     expect signed_in("admin").post_call(inviting).status() == 409
     me = ann.send(Server.account.me())
     expect me.name == "ann" and not me.is_planner
@@ -170,20 +174,20 @@ type Removal = disabling | demoting
 
 fn Removal.make(self, planner: TestClient, id: Str) {
   match self {
-    :disabling => planner.send(Server.people.set_disabled(id, true))
-    :demoting => planner.send(Server.people.set_role(id, :employee))
+    :disabling => planner.send(Server.account_admin.set_disabled(id, true))
+    :demoting => planner.send(Server.account_admin.set_role(id, :employee))
   }
 }
 
 fn Removal.undo(self, planner: TestClient, id: Str) {
   match self {
-    :disabling => planner.send(Server.people.set_disabled(id, false))
-    :demoting => planner.send(Server.people.set_role(id, :planner))
+    :disabling => planner.send(Server.account_admin.set_disabled(id, false))
+    :demoting => planner.send(Server.account_admin.set_role(id, :planner))
   }
 }
 
 fn account_names(planner: TestClient) -> List<Text> {
-  planner.send(Server.people.list()).map(person => person.name)
+  planner.send(Server.account_admin.list()).map(account => account.name)
 }
 
 test "disabling or demoting a planner withdraws their unaccepted invitations for good"
@@ -226,11 +230,11 @@ test "an invitation that races its sender's removal isn't left open" with scenar
   play(() => {
     ((ann, ann_id), admin) = (invited("ann", :planner), signed_in("admin"))
     racers = [
-      ann.new_call(Server.people.invite("zed", "zed@example.com", :planner)),
+      ann.new_call(Server.account_admin.invite("zed", "zed@example.com", :planner)),
       if each(Removal.all) is :disabling {
-        admin.new_call(Server.people.set_disabled(ann_id, true))
+        admin.new_call(Server.account_admin.set_disabled(ann_id, true))
       } else {
-        admin.new_call(Server.people.set_role(ann_id, :employee))
+        admin.new_call(Server.account_admin.set_role(ann_id, :employee))
       },
     ]
     order = each([0, 1], [1, 0])
@@ -246,7 +250,7 @@ test "someone who accepts as their sender is disabled is either in or gone" with
     ((ann, ann_id), admin) = (invited("ann", :planner), signed_in("admin"))
     racers = [
       anonymous().new_call(Server.reset.set_password(invite_for_code(ann, "zed"), "a-password")),
-      admin.new_call(Server.people.set_disabled(ann_id, true)),
+      admin.new_call(Server.account_admin.set_disabled(ann_id, true)),
     ]
     first = each(0, 1)
     simulate(only: [], () => {

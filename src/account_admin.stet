@@ -27,7 +27,7 @@ pub fn add_first_planner() {
   )
 }
 
-pub data Person {
+pub data ListedAccount {
   key id: Text,
   name: Text,
   email: Text,
@@ -38,10 +38,10 @@ pub data Person {
   may_change: Bool,
 }
 
-pub Person is fields.Fields
+pub ListedAccount is fields.Fields
 
-export query list(staff: Staff, now: Now) -> List<Person> {
-  database.members().list().items.map(member => Person {
+export query list(staff: Staff, now: Now) -> List<ListedAccount> {
+  database.members().list().items.map(member => ListedAccount {
     id: member.id,
     name: database.state().accounts.get(member.id)?.name else "",
     email: member.name,

@@ -3,19 +3,19 @@ import icons { Icon }
 import extra/data_table { DataTable }
 import widgets/dialog
 import widgets/menus
-import ../../src/people { Person }
+import ../../src/account_admin { ListedAccount }
 import ../../src/roles { Role }
 import ./layout { Field, Shell }
 
-view PeopleScreen() at "/people" in Shell {
-  live everyone = await Server.people.list()
+view AccountAdminScreen() at "/people" in Shell {
+  live accounts = await Server.account_admin.list()
   live columns = [
     data_table.column("name", "Name"),
     data_table.column("email", "Email"),
     data_table.column("role", "Role", filter: true),
     data_table.actions_column("Actions"),
   ]
-  live table = data_table.table(@everyone, person => person.id, @columns, default_sort: "name")
+  live table = data_table.table(@accounts, account => account.id, @columns, default_sort: "name")
 
   <title>"Accounts"</title>
   <main class="flow">
@@ -26,11 +26,11 @@ view PeopleScreen() at "/people" in Shell {
       </p>
     </hgroup>
     <DataTable table={@table} label="Accounts">
-      view cell(person, field) {
+      view cell(account, field) {
         match field {
-          "role" => <Standing person={person}/>
-          "actions" => if person.may_change { <PersonMenu person={person}/> }
-          else => "{@table.cell_text(person, field)}"
+          "role" => <RoleAndStatus account={account}/>
+          "actions" => if account.may_change { <AdminMenu account={account}/> }
+          else => "{@table.cell_text(account, field)}"
         }
       }
     </DataTable>
@@ -38,45 +38,47 @@ view PeopleScreen() at "/people" in Shell {
   </main>
 }
 
-view Standing(person: Person) {
+view RoleAndStatus(account: ListedAccount) {
   <span class="row">
-    <span class="badge" class.primary={person.role is :planner}>{person.role.name}</span>
-    if person.is_expired {
+    <span class="badge" class.primary={account.role is :planner}>{account.role.name}</span>
+    if account.is_expired {
       <span class="badge danger">"invitation expired"</span>
-    } else if person.is_invited {
+    } else if account.is_invited {
       <span class="badge warning">"invited"</span>
     }
-    if person.is_disabled { <span class="badge danger">"disabled"</span> }
+    if account.is_disabled { <span class="badge danger">"disabled"</span> }
   </span>
 }
 
 const planner_warning = "A planner sees every move, and can demote or disable any other planner."
 
-view PersonMenu(person: Person) {
+view AdminMenu(account: ListedAccount) {
   fn promote() {
     if await dialog.confirm(
-      "Make {person.email} a planner?",
+      "Make {account.email} a planner?",
       detail: planner_warning,
       accept: "Make planner",
     ) {
-      await Server.people.set_role(person.id, :planner)
+      await Server.account_admin.set_role(account.id, :planner)
     }
   }
 
-  <menus.Menu aria-label="Change {person.email}" class="ghost icon small">
+  <menus.Menu aria-label="Change {account.email}" class="ghost icon small">
     view label() { <Icon name={icons.ellipsis}/> }
-    if person.role is :planner {
-      <menus.MenuItem on.click={await Server.people.set_role(person.id, :employee)}>
+    if account.role is :planner {
+      <menus.MenuItem on.click={await Server.account_admin.set_role(account.id, :employee)}>
         "Make employee"
       </menus.MenuItem>
     } else {
       <menus.MenuItem on.click={await promote()}>"Make planner…"</menus.MenuItem>
     }
-    <menus.MenuItem on.click={await Server.people.set_disabled(person.id, not person.is_disabled)}>
-      if person.is_disabled { "Enable" } else { "Disable" }
+    <menus.MenuItem
+      on.click={await Server.account_admin.set_disabled(account.id, not account.is_disabled)}
+    >
+      if account.is_disabled { "Enable" } else { "Disable" }
     </menus.MenuItem>
-    if person.is_invited {
-      <menus.MenuItem on.click={await Server.people.withdraw(person.id)}>
+    if account.is_invited {
+      <menus.MenuItem on.click={await Server.account_admin.withdraw(account.id)}>
         "Withdraw invitation"
       </menus.MenuItem>
     }
@@ -86,7 +88,7 @@ view PersonMenu(person: Person) {
 view InviteForm() {
   <form
     on.submit={
-      await Server.people.invite(form)
+      await Server.account_admin.invite(form)
       form.reset()
     }
   >
