@@ -41,7 +41,7 @@ pub spec fn belongs(db: State, user: User) -> Bool {
 pub fn planner(_: Staff) -> Viewer { Viewer { employee: none, is_planner: true } }
 
 // This is the only way to read a move. One that the viewer may not see is the same as none.
-pub fn find_saved(db: State, viewer: Viewer, id: EmployeeId) -> Move? {
+pub fn find_with_briefing(db: State, viewer: Viewer, id: EmployeeId) -> Move? {
   claim if result is some(found) and not viewer.is_planner {
     found.sent_at is not none and viewer.employee == found.proposal.manager
   }
@@ -52,33 +52,36 @@ pub fn find_saved(db: State, viewer: Viewer, id: EmployeeId) -> Move? {
   saved
 }
 
-pub fn find_move(db: State, viewer: Viewer, id: EmployeeId) -> Pending? {
+// The same move without its marks and excuses, as the page is given it.
+pub fn find_pending(db: State, viewer: Viewer, id: EmployeeId) -> Pending? {
   claim if result is some(found) and not viewer.is_planner {
     found.sent_at is not none and viewer.employee == found.proposal.manager
   }
 
-  saved = try find_saved(db, viewer, id)
+  saved = try find_with_briefing(db, viewer, id)
   Pending { id, proposal: saved.proposal, sent_at: saved.sent_at }
 }
 
 // For a move that the viewer has already been given.
 pub fn briefing_of(db: State, viewer: Viewer, move: Pending) -> Briefing {
-  find_saved(db, viewer, move.id)?.briefing else panic("they may see that move")
+  find_with_briefing(db, viewer, move.id)?.briefing else panic("they may see that move")
 }
 
-pub fn move(db: State, viewer: Viewer, id: EmployeeId) -> Pending {
-  find_move(db, viewer, id) else fail calls.not_found("That move has been confirmed or taken back.")
+// Like `find_pending`, but refuses the call if there's none.
+pub fn pending_or_fail(db: State, viewer: Viewer, id: EmployeeId) -> Pending {
+  find_pending(db, viewer, id)
+    else fail calls.not_found("That move has been confirmed or taken back.")
 }
 
 // Fails unless the move is still as the viewer's screen showed it.
 pub fn move_as_seen(db: State, viewer: Viewer, seen: Seen<Pending>) -> Pending {
-  saved = move(db, viewer, seen.value.id)
+  saved = pending_or_fail(db, viewer, seen.value.id)
   seen.check_unchanged(saved)
   saved
 }
 
 pub fn all_moves(db: State, viewer: Viewer) -> List<Pending> {
-  db.moves.all().keys().filter_map(id => find_move(db, viewer, id))
+  db.moves.all().keys().filter_map(id => find_pending(db, viewer, id))
 }
 
 // The move of person `id`, if it has been sent to this manager.
@@ -127,7 +130,9 @@ pub fn moves_to_deliver(db: State, viewer: Viewer) -> List<Pending> {
 
     invariant sent.strictly_sorted((a, b) => a.id < b.id)
 
-    if find_move(db, viewer, id) is some(found) and found.sent_at is not none { sent.push(found) }
+    if find_pending(db, viewer, id) is some(found) and found.sent_at is not none {
+      sent.push(found)
+    }
   }
 
   sent
@@ -148,7 +153,9 @@ pub fn visible_plan(db: State, viewer: Viewer) -> NewBosses {
   )
 }
 
-// What that manager has been sent, for a planner to see.
+// What that manager has been sent, for a planner to see. `moves_to_deliver` is proved to list just
+// those, but only for the viewer's own place on the chart. So the planner stands in the manager's
+// place, which shows them nothing that `Staff` couldn't already read.
 pub fn moves_sent_to(db: State, _: Staff, manager: EmployeeId) -> List<Pending> {
   moves_to_deliver(db, Viewer { employee: manager, is_planner: true })
 }

@@ -33,7 +33,8 @@ test "each route keeps users apart" with scenarios {
 const load_sample = "POST /_calls/sample/load"
 const remove_sample = "POST /_calls/sample/remove"
 
-// A search can't read the code out of a mail. reset.tests and account_admin.tests have scenes for this.
+// A search can't read the code out of a mail. reset.tests and account_admin.tests have scenes for
+// this.
 const set_password = "POST /_calls/reset/set_password"
 
 test "no generated request breaks a rule or panics" (seed: request_search.Seed) with scenarios {

@@ -33,7 +33,7 @@ export mutation revise(
   claim identical(db.org, old db.org)
 
   viewer = access.planner(staff)
-  saved = access.move(db, viewer, id)
+  saved = access.pending_or_fail(db, viewer, id)
   if saved.sent_at is not none {
     fail calls.invalid("That move has been sent to its manager. Take it back before you change it.")
   }

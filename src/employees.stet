@@ -61,7 +61,7 @@ export mutation correct(
   saved = Details(db.org.get(id))
   wanted = change.over(saved)
   if wanted.profile.title != saved.profile.title
-      and access.find_move(db, access.planner(staff), id) is some(move)
+      and access.find_pending(db, access.planner(staff), id) is some(move)
       and not move.proposal.new_title.is_blank() {
     fail calls.invalid(
       "{saved.profile.name}'s planned move has a new title, so only that can change their title."

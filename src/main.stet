@@ -20,7 +20,7 @@ import ./state { database }
 
 // No query or mutation can look inside a move, except by asking access.stet.
 claim never uses private_rows.read_as except [
-  access.find_saved,
+  access.find_with_briefing,
   state.State.rules,
   state.State.invariants,
 ]

@@ -39,7 +39,7 @@ export query overview(staff: Staff, db: State) -> Overview {
       manager = brief.move.proposal.manager
       PlannedMove {
         ..place_in_plan(db.org, plan, brief, access.briefing_of(db, viewer, brief.move)),
-        manager_is_untold: access.find_saved(db, viewer, manager) is some(own)
+        manager_is_untold: access.find_with_briefing(db, viewer, manager) is some(own)
           and not own.briefing.told.has(manager),
       }
     }),
@@ -79,7 +79,7 @@ export query team(staff: Staff, db: State, id: EmployeeId) -> List<Member> {
   viewer = access.planner(staff)
 
   // A card can still be asking as its move is confirmed.
-  move = access.find_move(db, viewer, id) else return []
+  move = access.find_pending(db, viewer, id) else return []
   access.briefing_of(db, viewer, move).members(db.org, move, access.visible_plan(db, viewer))
 }
 

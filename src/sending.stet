@@ -17,7 +17,7 @@ export mutation send(staff: Staff, edit db: State, edit tx: Tx, seen: Seen<List<
   claim identical(db.org, old db.org)
 
   viewer = access.planner(staff)
-  chosen = seen.value.map(move => access.move(db, viewer, move.id))
+  chosen = seen.value.map(move => access.pending_or_fail(db, viewer, move.id))
   seen.check_unchanged(chosen)
   plan = waves.new_bosses(access.all_moves(db, viewer))
   problems = account_problems(db, tx.members, tx.now)
@@ -86,7 +86,7 @@ fn set_sent_at(staff: Staff, edit db: State, id: EmployeeId, sent_at: Moment?) {
   claim db.moves.differs_only_at(old db.moves, id)
     and rules.has_same_marks(old db.moves, db.moves, id)
 
-  saved = access.find_saved(db, access.planner(staff), id) else panic("it's in the plan")
+  saved = access.find_with_briefing(db, access.planner(staff), id) else panic("it's in the plan")
   db.moves.put(id, Move { ..saved, sent_at }.sealed())
 }
 

@@ -1,4 +1,5 @@
-// Reads people from a spreadsheet's pasted cells, or from a CSV. roster.stet puts them on the chart.
+// Reads people from a spreadsheet's pasted cells, or from a CSV. roster.stet puts them on the
+// chart.
 import calls { CallError }
 import csv
 import email { Email }

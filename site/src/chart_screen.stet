@@ -10,7 +10,7 @@ import ./employee_forms { EmployeeActions }
 import ./explorer { Explorer }
 import ./getting_started { EmptyChart, ImportButton, SampleNotice }
 import ./layout { Shell }
-import ./team_drawing { Marks }
+import ./team_drawing { Highlights }
 
 const news_lasts = 24h * 14
 
@@ -20,7 +20,10 @@ view ChartScreen(person: EmployeeId? = none) at "/" in Shell {
   live changes = await Server.announcements.newest_first()
   var opened_at = Clock.now()
   live news = @changes.filter(change => @opened_at - change.at < news_lasts)
-  live marks = Marks { me: @me.employee, moved: Set.of(@news.map(change => change.employee)) }
+  live highlights = Highlights {
+    me: @me.employee,
+    moved: Set.of(@news.map(change => change.employee)),
+  }
 
   <title>"Chart"</title>
   <main class="flow">
@@ -47,7 +50,7 @@ view ChartScreen(person: EmployeeId? = none) at "/" in Shell {
       <Explorer
         cards={@cards}
         person={person}
-        marks={@marks}
+        highlights={@highlights}
         on.select={router.step("/?person={value}")}
       >
         view actions(card) {

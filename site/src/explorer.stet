@@ -5,13 +5,13 @@ import extra/viewers/trees
 import widgets/combobox
 import ../../src/chart { Card }
 import ../../src/org { EmployeeId }
-import ./team_drawing { Marks, TeamDrawing }
+import ./team_drawing { Highlights, TeamDrawing }
 
 // If `person` isn't on the chart, this shows the top. `actions` go under the chosen person's name.
 pub view Explorer(
   cards: List<Card>,
   person: EmployeeId?,
-  marks: Marks,
+  highlights: Highlights,
   actions: view(Card),
   on.select: EmployeeId,
 ) {
@@ -32,7 +32,9 @@ pub view Explorer(
       <tree_view.Rows tree={@tree} label="Everyone" class="outline"/>
     </aside>
     if @chosen is some(leader) {
-      <TeamDrawing cards={@in_order} leader={leader} marks={marks}>actions(leader)</TeamDrawing>
+      <TeamDrawing cards={@in_order} leader={leader} highlights={highlights}>
+        actions(leader)
+      </TeamDrawing>
     }
   </div>
 }

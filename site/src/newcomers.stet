@@ -1,5 +1,5 @@
-// A press for a branch or a whole team mustn't mark someone who joined unseen. So the first one that
-// would mark a newcomer is stopped, and names them. A card draws `NewcomerWatch`, and calls
+// A press for a branch or a whole team mustn't mark someone who joined unseen. So the first one
+// that would mark a newcomer is stopped, and names them. A card draws `NewcomerWatch`, and calls
 // `stop_for_newcomers` before it marks people together.
 import calls
 import ../../src/briefing { Member }

@@ -6,7 +6,7 @@ import ../../src/org { EmployeeId }
 import ../../src/plan
 import ./explorer { Explorer }
 import ./layout { Shell }
-import ./team_drawing { Marks }
+import ./team_drawing { Highlights }
 
 view OutcomeScreen(person: EmployeeId? = none) at "/plan/outcome" in Shell {
   live today = await Server.chart.show()
@@ -33,20 +33,20 @@ view OutcomeScreen(person: EmployeeId? = none) at "/plan/outcome" in Shell {
     <Explorer
       cards={@outcome.cards}
       person={person}
-      marks={differences(@today, @outcome.cards)}
+      highlights={differences(@today, @outcome.cards)}
       on.select={router.step("/plan/outcome?person={value}")}
     />
   </main>
 }
 
-fn differences(today: [Card], planned: [Card]) -> Marks {
+fn differences(today: [Card], planned: [Card]) -> Highlights {
   by_id = Map.of(today, card => (card.id, card))
-  var marks = Marks {}
+  var highlights = Highlights {}
   for card in planned {
     current = by_id.get(card.id) else continue
-    if card.boss != current.boss { marks.moved.put(card.id) }
-    marks.growth[card.id] = card.head_count - current.head_count
+    if card.boss != current.boss { highlights.moved.put(card.id) }
+    highlights.growth[card.id] = card.head_count - current.head_count
   }
 
-  marks
+  highlights
 }

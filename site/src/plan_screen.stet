@@ -44,7 +44,7 @@ view PlanScreen(draft_for: EmployeeId? = none) at "/plan" in Shell {
       }
       <button on.click={@is_drafting = true}><Icon name={icons.plus}/>"Draft a move"</button>
     </header>
-    <Progress moves={@moves} announced={@overview.announced}/>
+    <StageCounts moves={@moves} announced={@overview.announced}/>
     if @overview.moves.is_empty() {
       <div class="empty">
         <Icon name={icons.waves}/>
@@ -83,7 +83,7 @@ view PlanScreen(draft_for: EmployeeId? = none) at "/plan" in Shell {
   }
 }
 
-view Progress(moves: List<BoardMove>, announced: Int) {
+view StageCounts(moves: List<BoardMove>, announced: Int) {
   live stages = moves.map(move => move.stage())
 
   <dl class="stats">

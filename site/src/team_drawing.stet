@@ -5,13 +5,13 @@ import ../../src/chart { Card }
 import ../../src/org { EmployeeId }
 
 // What a screen points out. `growth` is how far each head count is from today's.
-pub data Marks {
+pub data Highlights {
   me: EmployeeId? = none,
   moved: Set<EmployeeId> = Set(),
   growth: Map<EmployeeId, Int> = Map(),
 }
 
-pub view TeamDrawing(cards: List<Card>, leader: Card, marks: Marks, children: view()) {
+pub view TeamDrawing(cards: List<Card>, leader: Card, highlights: Highlights, children: view()) {
   live reports = reports_of(cards, leader)
 
   <section class="drawing" aria-label="{leader.name}'s team">
@@ -19,20 +19,20 @@ pub view TeamDrawing(cards: List<Card>, leader: Card, marks: Marks, children: vi
       for boss in line_above(cards, leader) {
         <li>
           <a href="?person={boss.id}">
-            <span class="name">{boss.name}</span><HeadCount card={boss} marks={marks}/>
+            <span class="name">{boss.name}</span><HeadCount card={boss} highlights={highlights}/>
           </a>
         </li>
       }
     </ol>
     <div class="leader">
-      <Summary card={leader} marks={marks}/>
+      <Summary card={leader} highlights={highlights}/>
       children()
     </div>
     if not @reports.is_empty() {
       <p class="stem">{@reports.size.with_noun("direct report", "direct reports")}</p>
       <ul class="reports" style.max-width="{@reports.size * 17}rem">
         for report in @reports {
-          <Report card={report} team={reports_of(cards, report)} marks={marks}/>
+          <Report card={report} team={reports_of(cards, report)} highlights={highlights}/>
         }
       </ul>
     }
@@ -56,18 +56,19 @@ fn line_above(cards: [Card], person: Card) -> List<Card> {
 
 const most_listed = 7
 
-view Report(card: Card, team: List<Card>, marks: Marks) {
+view Report(card: Card, team: List<Card>, highlights: Highlights) {
   <li class="report">
-    <a href="?person={card.id}"><Summary card={card} marks={marks}/></a>
+    <a href="?person={card.id}"><Summary card={card} highlights={highlights}/></a>
     if not team.is_empty() {
       <ul class="members">
         for member in team[..min(team.size, most_listed)] {
           <li>
             <a href="?person={member.id}">
               <span class="named">
-                <span class="name">{member.name}</span><Badges card={member} marks={marks}/>
+                <span class="name">{member.name}</span>
+                <Badges card={member} highlights={highlights}/>
               </span>
-              <HeadCount card={member} marks={marks}/>
+              <HeadCount card={member} highlights={highlights}/>
             </a>
           </li>
         }
@@ -79,33 +80,33 @@ view Report(card: Card, team: List<Card>, marks: Marks) {
   </li>
 }
 
-view Summary(card: Card, marks: Marks) {
+view Summary(card: Card, highlights: Highlights) {
   if card.head_count > 1 or not card.team.is_blank() {
     <div class="team">
       <span>
         {if card.team.is_blank() { "Team" } else { card.team }}
       </span>
-      <HeadCount card={card} marks={marks}/>
+      <HeadCount card={card} highlights={highlights}/>
     </div>
   }
   <div class="who">
     <Avatar name={card.name}/>
     <div>
       <div class="named">
-        <strong class="name">{card.name}</strong><Badges card={card} marks={marks}/>
+        <strong class="name">{card.name}</strong><Badges card={card} highlights={highlights}/>
       </div>
       <small class="muted">{card.title}</small>
     </div>
   </div>
 }
 
-view Badges(card: Card, marks: Marks) {
-  if marks.me == card.id { <span class="badge primary">"You"</span> }
-  if marks.moved.has(card.id) { <span class="badge success">"Moved"</span> }
+view Badges(card: Card, highlights: Highlights) {
+  if highlights.me == card.id { <span class="badge primary">"You"</span> }
+  if highlights.moved.has(card.id) { <span class="badge success">"Moved"</span> }
 }
 
-view HeadCount(card: Card, marks: Marks) {
-  growth = marks.growth.get(card.id) else 0
+view HeadCount(card: Card, highlights: Highlights) {
+  growth = highlights.growth.get(card.id) else 0
 
   if card.head_count > 1 or growth != 0 {
     <span class="head-count" data-tip="Head count, including {card.name}">
