@@ -1,7 +1,5 @@
 // Joining, signing in, and a user's own account.
-import calls
 import server/backend { Password, Session, User }
-import ../share/joining { anyone_may_join }
 import ./account_mail
 import ./org
 import ./roles
@@ -34,7 +32,6 @@ export mutation join(
 ) by anyone {
   safe to repeat
 
-  if not anyone_may_join { fail calls.forbidden("You need an invitation to join.") }
   account_mail.check_can_send()
   backend.sign_up_with_code(edit session, email, password, code, database, (draft, user) => {
     draft.state.accounts.insert(user.id, Account(name, user.name))
