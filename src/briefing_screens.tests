@@ -1,6 +1,6 @@
 // Telling a team first, through the page.
 import test_tabs { BrowserTab, css, role, wait }
-import server/scenarios { TestClient }
+import server/scenarios
 import ./account { joined }
 import ./company {
   ada, bo, board_counts, boss_shown, choose, correct_boss, cy, di, draft, ed, flo, gus, hand_over,

@@ -1,7 +1,7 @@
 import calls { Seen }
-import test_tabs { css }
+import test_tabs { css, open_tab, wait }
 import server/scenarios { TestClient }
-import ./account { joined, signed_in }
+import ./account { join_by_form, joined, sign_in_by_form, signed_in }
 import ./account_admin { invited }
 import ./announcements
 import ./chart
@@ -109,5 +109,37 @@ test "a planner loads the sample from the page, and removes it" with test_tabs {
     expect [1, 2, 3].map(wave => tab.count(css("#wave-{wave} .move"))) == [4, 3, 1]
     for button in ["Chart", "Remove the sample", "Remove everything"] { tab.click(button) }
     expect tab.is_visible("Nobody is on the chart yet")
+  })
+}
+
+test "README.md's example works as it's written" with test_tabs {
+  set_time_limit(2m)
+  play(() => {
+    planner = open_tab("/")
+    sign_in_by_form(planner, "admin", "a-password")
+    for button in ["Try a sample company", "Plan", "Send Carmen Ortiz's move", "Send now"] {
+      planner.click(button)
+    }
+
+    (liam, walter) = (open_tab("/", browser: "liam"), open_tab("/", browser: "walter"))
+    join_by_form(liam, "liam")
+    expect liam.texts(css(".team .head-count")) == ["32", "12", "8", "4", "7"]
+    liam.click("Announced")
+    expect liam.is_visible("Nothing has been announced")
+
+    join_by_form(walter, "walter")
+    walter.click(css("a[href='/conversations']"))
+    walter.click("Mark Carmen Ortiz as told")
+    walter.click("Mark Carmen Ortiz's whole team as told")
+    for button in ["Confirm Carmen Ortiz's move", "Yes, announce it"] { walter.click(button) }
+
+    wait(3s)
+    expect liam.texts(css(".two-lines > *")) == [
+      "Carmen Ortiz", "Now Director of Customer Experience", "Victor Osei", "Support",
+      "Ingrid Solberg", "Revenue",
+    ]
+
+    liam.click("Chart")
+    expect liam.texts(css(".team .head-count")) == ["32", "12", "10", "4", "5"]
   })
 }
