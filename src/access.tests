@@ -1,3 +1,4 @@
+import calls { Edit, Seen }
 import server/access_test { Customer }
 import server/request_search
 import server/scenarios { TestClient, anonymous }
@@ -6,9 +7,11 @@ import ./account { joined, signed_in }
 import ./account_admin { id_of, invite_for_code, invited }
 import ./company { ada, profile }
 import ./conversations
+import ./drafts
 import ./employees
 import ./excuses
 import ./main { play }
+import ./moves { Proposal }
 import ./sample
 import ./secrecy { try_remaining_calls }
 
@@ -92,6 +95,7 @@ fn set_up_users(name: Str) -> Customer {
   admin.send(Server.account_admin.set_role(id_of(admin, "awaited-{name}"), :planner))
   admin.send(Server.account_admin.withdraw(id_of(admin, "unwanted-{name}")))
   give_moves_to_deliver(admin, user, name)
+  revise_and_remove(admin, name)
   _ = admin.send(Server.employees.add_from_spreadsheet("Name,Manager\nimported-{name},{name}"))
   Customer {
     people: [user],
@@ -118,4 +122,20 @@ fn give_moves_to_deliver(planner: TestClient, user: TestClient, name: Str) {
   user.send(Server.conversations.undo_mark(shown, leader))
   planner.send(Server.excuses.add(shown, member))
   planner.send(Server.excuses.withdraw(shown, member))
+}
+
+// A search seldom makes either of these succeed unless it has an example.
+fn revise_and_remove(planner: TestClient, name: Str) {
+  boss = planner.send(Server.employees.add(ada, profile("boss-for-{name}")))
+  mover = planner.send(Server.employees.add(ada, profile("drafted-for-{name}")))
+  company.draft(planner, mover, boss, ada)
+  saved = company.seen(planner, mover).value.proposal
+  _ = planner.send(Server.drafts.revise(mover, Edit.of(saved, Proposal {
+    ..saved,
+    new_title: "Lead",
+  })))
+
+  leaver: Text = "removed-for-{name}"
+  id = planner.send(Server.employees.add(ada, profile(leaver)))
+  planner.send(Server.employees.remove(id, Seen.of(leaver)))
 }
